@@ -1,0 +1,81 @@
+// The count. In each round, whoever has the fewest votes drops out, and their ballots move on.
+import ./ballot { Ballot, Candidate }
+
+pub const round_count = 3
+
+// Rounds are numbered from 0, so a round's number is how many candidates have gone before it.
+pub type Round = Int where 0 <= it < round_count
+
+// Whose pile the ballot is in, once the candidates in `gone` have dropped out.
+pub fn pile_of(ballot: Ballot, gone: [Candidate]) -> Candidate {
+  claim if gone.size <= round_count { not gone.has(result) }
+  claim every other: Candidate {
+    if ballot.prefers(other, result) { gone.has(other) }
+  }
+
+  if not gone.has(ballot.first) { return ballot.first }
+  if not gone.has(ballot.second) { return ballot.second }
+  if not gone.has(ballot.third) { return ballot.third }
+  ballot.last
+}
+
+pub fn votes(ballots: [Ballot], gone: [Candidate], candidate: Candidate) -> Int {
+  ballots.count(ballot => pile_of(ballot, gone) == candidate)
+}
+
+// Whether the candidate is still in, and has strictly fewer votes than everyone else who is.
+pub fn is_weakest(ballots: [Ballot], gone: [Candidate], candidate: Candidate) -> Bool {
+  not gone.has(candidate)
+    and Candidate.all.all(
+      rival => rival == candidate
+        or gone.has(rival)
+        or votes(ballots, gone, candidate) < votes(ballots, gone, rival)
+    )
+}
+
+// Who drops out, in order. The count stops at a tie for last place, so the list is then short.
+pub fn dropouts(ballots: [Ballot]) -> List<Candidate> {
+  claim result.size <= round_count
+  claim every round, loser in result { is_weakest(ballots, result[..round], loser) }
+  claim result.size == round_count
+    or every candidate: Candidate { not is_weakest(ballots, result, candidate) }
+
+  var gone = List<Candidate>()
+  while gone.size < round_count {
+    loser = Candidate.all.first_where(candidate => is_weakest(ballots, gone, candidate)) else break
+    gone.push(loser)
+  }
+
+  gone
+}
+
+// The three who lose, in the order that they drop out.
+pub type Losers = List<Candidate> where it.size == round_count
+
+// Whether the count has no tie, and puts out these three and so elects the goat.
+pub fn elects_goat(ballots: [Ballot], losers: Losers) -> Bool {
+  not losers.has(:goat)
+    and is_weakest(ballots, losers[..0], losers[0])
+    and is_weakest(ballots, losers[..1], losers[1])
+    and is_weakest(ballots, losers[..2], losers[2])
+}
+
+// No vote is lost or counted twice, and nobody who has dropped out gets one.
+pub proof fn every_ballot_counts_once(ballots: [Ballot], gone: [Candidate]) {
+  claim votes(ballots, gone, :baker)
+      + votes(ballots, gone, :squire)
+      + votes(ballots, gone, :vicar)
+      + votes(ballots, gone, :goat)
+    == ballots.size
+  claim if gone.size <= round_count {
+    every loser in gone { votes(ballots, gone, loser) == 0 }
+  }
+}
+
+// A ballot is never taken from a candidate who's still in.
+pub proof fn ballot_stays_with_survivor(ballot: Ballot, gone: [Candidate], loser: Candidate) {
+  require gone.size < round_count
+  claim if pile_of(ballot, gone) != loser {
+    pile_of(ballot, gone + [loser]) == pile_of(ballot, gone)
+  }
+}

@@ -1,0 +1,27 @@
+// Elections that are written by hand, for the tests of every rule.
+import ./ballot { Ballot, Candidate }
+import ./village { Ballots }
+
+fn candidate(initial: u8) -> Candidate {
+  Candidate.all.first_where(it => it.title[0] == initial) else panic("no such candidate")
+}
+
+// Reads a ballot from its initials, such as "BGSV".
+pub fn ballot(initials: Str) -> Ballot {
+  Ballot {
+    first: candidate(initials[0]),
+    second: candidate(initials[1]),
+    third: candidate(initials[2]),
+    last: candidate(initials[3]),
+  }
+}
+
+pub fn election(text: Str) -> Ballots { text.split(' ').list().map(word => ballot(word)) }
+
+//          Baker  Squire  Vicar  Goat
+// Round 1    5      3       1     3
+// Round 2    5      3       -     4
+// Round 3    5      -       -     7
+pub fn comeback() -> Ballots {
+  election("BSVG BVSG GBSV SGBV VGSB BGVS SVGB GSVB BSGV GVBS SGVB BVGS")
+}
