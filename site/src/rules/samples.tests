@@ -1,5 +1,6 @@
 // Elections that are written by hand, for the tests of every rule.
-import ./ballot { Ballot, Candidate }
+import ./ballot { Ballot, Candidate, Rank }
+import ./runoff { Losers }
 import ./village { Ballots }
 
 fn candidate(initial: u8) -> Candidate {
@@ -25,3 +26,12 @@ pub fn election(text: Str) -> Ballots { text.split(' ').list().map(word => ballo
 pub fn comeback() -> Ballots {
   election("BSVG BVSG GBSV SGBV VGSB BGVS SVGB GSVB BSGV GVBS SGVB BVGS")
 }
+
+pub fn comeback_losers() -> Losers { [:vicar, :squire, :baker] }
+
+pub fn initials(paper: Ballot) -> Text {
+  Rank.all.map(rank => Text(paper.at(rank).title.first_bytes(1))).join("")
+}
+
+// Lists ballots by their initials, as in "BGSV GBSV".
+pub fn spell(ballots: [Ballot]) -> Text { ballots.map(paper => initials(paper)).sorted().join(" ") }
