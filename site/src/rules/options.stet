@@ -1,0 +1,162 @@
+// Which ballots each voter may still have cast, and what one clue says about that.
+import ./ballot { Ballot }
+import ./clue { Clue, Habit, Link, count_fitting }
+import ./runoff { Losers }
+import ./village { Ballots, Voter, voter_count }
+
+pub type Options = List<List<Ballot>> where it.size == voter_count
+
+pub spec fn allows(options: [List<Ballot>], ballots: [Ballot]) -> Bool {
+  options.size == ballots.size
+    and every voter in 0..options.size { options[voter].has(ballots[voter]) }
+}
+
+// Whether something is true, as far as the options can tell.
+pub type Answer = yes | no | maybe
+
+pub fn answer_for(choices: [Ballot], habit: Habit, losers: Losers) -> Answer {
+  claim every ballot in choices {
+    if habit.fits(ballot, losers) { result != :no } else { result != :yes }
+  }
+
+  if not choices.any(ballot => habit.fits(ballot, losers)) { return :no }
+  if choices.all(ballot => habit.fits(ballot, losers)) { :yes } else { :maybe }
+}
+
+// How many of these voters are sure to have the habit.
+pub fn count_sure(options: [List<Ballot>], habit: Habit, losers: Losers) -> Int {
+  options.count(choices => answer_for(choices, habit, losers) == :yes)
+}
+
+// How many of them could have it, including those who are sure to.
+pub fn count_possible(options: [List<Ballot>], habit: Habit, losers: Losers) -> Int {
+  options.count(choices => answer_for(choices, habit, losers) != :no)
+}
+
+// The true total is between the two counts. If it equals one of them, that settles every maybe.
+proof fn total_is_bounded(
+  options: [List<Ballot>],
+  ballots: [Ballot],
+  habit: Habit,
+  losers: Losers,
+) {
+  require allows(options, ballots)
+
+  spec total = count_fitting(ballots, habit, losers)
+  claim count_sure(options, habit, losers) <= total <= count_possible(options, habit, losers)
+  claim every voter in 0..options.size {
+    if answer_for(options[voter], habit, losers) == :maybe {
+      if habit.fits(ballots[voter], losers) {
+        count_sure(options, habit, losers) < total
+      } else {
+        total < count_possible(options, habit, losers)
+      }
+    }
+  }
+
+  if options.size > 0 { total_is_bounded(options[1..], ballots[1..], habit, losers) }
+}
+
+// The voter's options that are left once the clue has been applied.
+pub fn narrow(options: Options, voter: Voter, clue: Clue, losers: Losers) -> List<Ballot> {
+  // The ballot that was really cast is never ruled out.
+  claim every ballots: Ballots {
+    if allows(options, ballots) and clue.holds(ballots, losers) { result.has(ballots[voter]) }
+  }
+
+  own = options[voter]
+  match clue {
+    :about(subject, habit) if subject == voter => own.filter(ballot => habit.fits(ballot, losers))
+    :between(one, link, other) if one == voter =>
+      own.filter(ballot => options[other].any(theirs => link.fits(ballot, theirs)))
+    :between(one, link, other) if other == voter =>
+      own.filter(ballot => options[one].any(theirs => link.fits(theirs, ballot)))
+    :total(group, habit, total) if group.start() <= voter < group.end() => {
+      prove every ballots: Ballots {
+        if allows(options, ballots) {
+          allows(options[group.start()..group.end()], ballots[group.start()..group.end()])
+        }
+      }
+
+      narrow_by_total(
+        options[group.start()..group.end()],
+        voter - group.start(),
+        habit,
+        total,
+        losers,
+      )
+    }
+    else => own
+  }
+}
+
+fn narrow_by_total(
+  group: [List<Ballot>],
+  house: Size,
+  habit: Habit,
+  total: Int,
+  losers: Losers,
+) -> List<Ballot> {
+  require house < group.size
+  claim every ballots: List<Ballot> {
+    if allows(group, ballots) and count_fitting(ballots, habit, losers) == total {
+      result.has(ballots[house])
+    }
+  } by {
+    total_is_bounded(group, ballots, habit, losers)
+  }
+
+  own = group[house]
+  if answer_for(own, habit, losers) != :maybe { return own }
+  if count_sure(group, habit, losers) == total {
+    return own.filter(ballot => not habit.fits(ballot, losers))
+  }
+
+  if count_possible(group, habit, losers) == total {
+    return own.filter(ballot => habit.fits(ballot, losers))
+  }
+
+  own
+}
+
+// Whether the clue is true. The answer is only yes or no if it would be for every way of finishing.
+pub fn judge(options: Options, clue: Clue, losers: Losers) -> Answer {
+  claim every ballots: Ballots {
+    if allows(options, ballots) {
+      if clue.holds(ballots, losers) { result != :no } else { result != :yes }
+    }
+  }
+
+  match clue {
+    :about(voter, habit) => answer_for(options[voter], habit, losers)
+    :between(one, link, other) => judge_link(options[one], link, options[other])
+    :total(group, habit, total) => {
+      prove every ballots: Ballots {
+        if allows(options, ballots) {
+          allows(options[group.start()..group.end()], ballots[group.start()..group.end()])
+        }
+      }
+
+      judge_total(options[group.start()..group.end()], habit, total, losers)
+    }
+  }
+}
+
+fn judge_link(ones: [Ballot], link: Link, others: [Ballot]) -> Answer {
+  if not ones.any(one => others.any(other => link.fits(one, other))) { return :no }
+  if ones.all(one => others.all(other => link.fits(one, other))) { :yes } else { :maybe }
+}
+
+fn judge_total(group: [List<Ballot>], habit: Habit, total: Int, losers: Losers) -> Answer {
+  claim every ballots: List<Ballot> {
+    if allows(group, ballots) {
+      if count_fitting(ballots, habit, losers) == total { result != :no } else { result != :yes }
+    }
+  } by {
+    total_is_bounded(group, ballots, habit, losers)
+  }
+
+  (sure, possible) = (count_sure(group, habit, losers), count_possible(group, habit, losers))
+  if total < sure or total > possible { return :no }
+  if sure == possible { :yes } else { :maybe }
+}

@@ -1,0 +1,49 @@
+import ./ballot { all_ballots }
+import ./samples { comeback, comeback_losers, spell }
+
+// Every ballot of the sample election is known, apart from these voters'.
+fn unsure_of(voters: [Voter]) -> Options {
+  var options: Options = comeback().map(ballot => [ballot])
+  for voter in voters { options[voter] = all_ballots }
+  options
+}
+
+fn left_for(voter: Voter, unsure: [Voter], given: Clue) -> Text {
+  spell(narrow(unsure_of(unsure), voter, given, comeback_losers()))
+}
+
+test "a link narrows either voter from the other" {
+  expect left_for(1, [1], :between(2, :favorite_is_last, 1)) == "BSVG BVSG SBVG SVBG VBSG VSBG"
+  expect left_for(2, [2], :between(2, :favorite_is_last, 1)) == "GBSV GBVS GSBV GSVB GVBS GVSB"
+}
+
+test "a total that needs everyone who's left takes them all" {
+  expect left_for(2, [2, 7], clue.tally(0, :goat, 3)) == "GBSV GBVS GSBV GSVB GVBS GVSB"
+}
+
+test "a total that has been met shuts out everyone else" {
+  left = narrow(unsure_of([0, 1]), 0, clue.tally(0, :goat, 3), comeback_losers())
+  expect left.size == 18 and left.all(ballot => ballot.first != :goat)
+}
+
+test "a total that could be met in two ways narrows nobody" {
+  expect left_for(2, [0, 2], clue.tally(0, :goat, 3)) == spell(all_ballots)
+}
+
+test "a lane's total says nothing about another lane" {
+  expect left_for(4, [4], :total(:lane(:mill), :puts(:goat, :last), 2)) == spell(all_ballots)
+}
+
+fn verdict(unsure: [Voter], given: Clue) -> Answer {
+  judge(unsure_of(unsure), given, comeback_losers())
+}
+
+test "a clue is judged as soon as the options settle it" {
+  expect verdict([], clue.tally(0, :goat, 3)) == :yes
+  expect verdict([0], clue.tally(0, :goat, 3)) == :maybe
+  expect verdict([0], clue.tally(0, :goat, 2)) == :no
+  expect verdict([0], clue.tally(0, :goat, 5)) == :no
+  expect verdict([5], :between(0, :swaps_top_two, 1)) == :no
+  expect verdict([1], :between(0, :swaps_top_two, 1)) == :maybe
+  expect verdict([5], :between(0, :agrees_on(:last), 1)) == :yes
+}
