@@ -1,0 +1,116 @@
+// Makes up an election and its clues. Nothing here has to be trusted, since `Puzzle.of` checks it.
+import random { Rng }
+import ./ballot { Ballot, Candidate, all_ballots }
+import ./clue { Clue, count_fitting }
+import ./evidence { Evidence, HeadToHead }
+import ./level { Level, Topic }
+import ./options { Options }
+import ./puzzle { Puzzle }
+import ./rumors
+import ./runoff { Losers, round_count, votes }
+import ./sheet { Sheet }
+import ./solver
+import ./village { Ballots, Group, houses_per_lane, voter_count }
+
+// The same level and number always give the same puzzle, so a link can name one.
+pub fn make(level: Level, number: Int) -> Puzzle {
+  var rng = random.stream(number, Int(level))
+  (ballots, losers) = hold_election(edit rng)
+  var evidence = Evidence {
+    sheet: nibbled_sheet(edit rng, level, ballots, losers),
+    head_to_heads: pick_head_to_heads(edit rng, level, ballots, losers),
+    gossip: [],
+  }
+
+  gather_gossip(edit rng, edit evidence, level, ballots)
+  drop_spare_gossip(edit evidence, ballots)
+  Puzzle.of(evidence, ballots) else panic("the setter's clues don't lead to its ballots")
+}
+
+// Holds elections until the goat comes from behind to win one. Any with a tie is thrown away.
+fn hold_election(edit rng: Rng) -> (Ballots, Losers) {
+  loop {
+    ballots = cast_ballots(edit rng)
+    losers = Losers.of(runoff.dropouts(ballots)) else continue
+    if not losers.has(:goat) and is_upset(ballots, losers) { return (ballots, losers) }
+  }
+}
+
+// The runner-up leads the goat until the last round, and there are ballots to move in every round.
+fn is_upset(ballots: Ballots, losers: Losers) -> Bool {
+  votes(ballots, [], losers[0]) > 0
+    and [0, 1].all(
+      round => votes(ballots, losers[..round], :goat) < votes(ballots, losers[..round], losers[2])
+    )
+}
+
+// Some villagers take their lead from a neighbor, which gives the gossips more to talk about.
+fn cast_ballots(edit rng: Rng) -> Ballots {
+  var ballots = List<Ballot>()
+  for voter in 0..voter_count {
+    house = voter % houses_per_lane
+    if house > 0 and rng.chance(0.3) {
+      lead = ballots[voter - 1 - rng.below(house)]
+      link = rumors.close_links[rng.below(rumors.close_links.size)]
+      ballots.append(all_ballots.filter(ballot => link.fits(ballot, lead)))
+    } else {
+      ballots.push(all_ballots[rng.below(all_ballots.size)])
+    }
+  }
+
+  ballots
+}
+
+fn nibbled_sheet(edit rng: Rng, level: Level, ballots: Ballots, losers: Losers) -> Sheet {
+  var eaten = sheet.written_for(ballots, losers)
+  for _ in 0..level.holes { _ = eaten.tallies.remove(rng.below(eaten.tallies.size)) }
+  eaten
+}
+
+// The finalists are never paired, since that would only repeat the last round.
+fn pick_head_to_heads(
+  edit rng: Rng,
+  level: Level,
+  ballots: Ballots,
+  losers: Losers,
+) -> List<HeadToHead> {
+  var pairs = List<HeadToHead>()
+  for upper in Candidate.all {
+    for lower in Candidate.all[Int(upper) + 1..] {
+      if upper == losers[2] and lower == :goat { continue }
+      pairs.push(HeadToHead {
+        upper,
+        lower,
+        votes: count_fitting(ballots, :prefers(upper, lower), losers),
+      })
+    }
+  }
+
+  rng.sample(pairs, level.head_to_heads)
+}
+
+// Adds gossip about voters who are still in doubt until nobody is. A rumor is only kept if it
+// helps.
+fn gather_gossip(edit rng: Rng, edit evidence: Evidence, level: Level, ballots: Ballots) {
+  weights = Topic.all.map(topic => topic.weight(level))
+  var options: Options = solver.deduce(evidence)
+  loop {
+    in_doubt = Group.village.voters().filter(voter => options[voter].size > 1)
+    voter = rng.choice(in_doubt) else return
+    topic = Topic.all[rng.weighted(weights) else panic("a level has no topics")]
+    rumor = rng.choice(rumors.about(voter, topic, ballots, evidence.sheet.losers)) else continue
+    evidence.gossip.push(rumor)
+    narrowed = solver.deduce(evidence)
+    if doubt(narrowed) < doubt(options) { options = narrowed } else { _ = evidence.gossip.pop() }
+  }
+}
+
+fn doubt(options: Options) -> Int { options.sum(choices => choices.size) }
+
+// Takes out each rumor that the puzzle can do without, which leaves more for the tallies to do.
+fn drop_spare_gossip(edit evidence: Evidence, ballots: Ballots) {
+  for index in reverse 0..evidence.gossip.size {
+    rumor = evidence.gossip.remove(index)
+    if not solver.leads_to(evidence, ballots) { evidence.gossip.insert(index, rumor) }
+  }
+}
