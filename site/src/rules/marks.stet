@@ -1,0 +1,104 @@
+// What the player has written on the grid.
+import json { Json }
+import ./ballot { Ballot, Candidate, Rank, all_ballots }
+import ./options { Options }
+import ./village { Ballots, Voter, voter_count }
+
+pub type Tool = place | cross
+
+// That a candidate is at a rank, or that they aren't.
+pub data Mark { tool: Tool, rank: Rank, candidate: Candidate }
+
+pub fn Mark.fits(self, ballot: Ballot) -> Bool {
+  (ballot.at(@rank) == @candidate) == (@tool == :place)
+}
+
+fn is_possible(marks: [Mark]) -> Bool {
+  all_ballots.any(ballot => marks.all(mark => mark.fits(ballot)))
+}
+
+// One voter's marks, oldest first.
+pub type Row { pub readonly marks: List<Mark> }
+  // However it's marked, a row can still be finished as a proper ballot.
+  claim is_possible(@marks)
+
+pub Row is Json
+
+pub fn Row.blank() -> Row { Row { marks: [] } }
+
+// The ballots that the marks leave open.
+pub fn Row.ballots(self) -> List<Ballot> {
+  claim not result.is_empty()
+  claim every paper: Ballot { result.has(paper) == @allows(paper) } by { ballot.is_listed(paper) }
+
+  all_ballots.filter(paper => @allows(paper))
+}
+
+pub fn Row.allows(self, ballot: Ballot) -> Bool { @marks.all(mark => mark.fits(ballot)) }
+
+// The candidates who are at this rank in at least one of the ballots.
+pub fn candidates_at(ballots: [Ballot], rank: Rank) -> List<Candidate> {
+  Candidate.all.filter(candidate => ballots.any(ballot => ballot.at(rank) == candidate))
+}
+
+// Who's at this rank, whether the player placed them there or left nobody else who could be.
+pub fn Row.settled(self, rank: Rank) -> Candidate? {
+  [only] = candidates_at(@ballots(), rank) else return none
+  only
+}
+
+// The newest mark always wins, and any older one that can't stand beside it is rubbed out.
+pub fn Row.add(edit self, mark: Mark) {
+  claim @marks.last() == mark
+
+  prove is_possible([mark])
+  var kept: List<Mark> = [mark]
+  for older in reverse @marks {
+    invariant is_possible(kept) and kept.last() == mark
+
+    with_older = [older] + kept
+    if older != mark and is_possible(with_older) { kept = with_older }
+  }
+
+  @marks = kept
+}
+
+pub fn Row.erase(edit self, mark: Mark) { @marks.retain(other => other != mark) }
+
+// Rubs out each mark that this ballot goes against.
+pub fn Row.correct(edit self, truth: Ballot) {
+  claim @allows(truth)
+
+  @marks.retain(mark => mark.fits(truth))
+}
+
+// Makes a settled rank open again, by rubbing out the latest marks that settle it.
+pub fn Row.reopen(edit self, rank: Rank) {
+  var kept = Row.blank()
+  for mark in @marks {
+    var with_mark = copy kept
+    with_mark.add(mark)
+    if with_mark.settled(rank) is none { kept = with_mark }
+  }
+
+  self = kept
+}
+
+pub data Grid { rows: List<Row> } where rows.size == voter_count
+
+pub Grid is Json
+
+pub fn Grid.blank() -> Grid { Grid { rows: List.filled(voter_count, Row.blank()) } }
+
+pub fn Grid.options(self) -> Options { @rows.map(row => row.ballots()) }
+
+// The twelve ballots, once the marks leave each voter just one.
+pub fn Grid.finished(self) -> Ballots? {
+  claim (result is none) == @rows.any(row => row.ballots().size > 1)
+  claim if result is some(ballots) {
+    every voter, row in @rows { row.allows(ballots[voter]) }
+  }
+
+  if @rows.any(row => row.ballots().size > 1) { return none }
+  some(@rows.map(row => row.ballots()[0]))
+}
