@@ -1,0 +1,94 @@
+// Puts clues into English. Each sentence says just what its clue does, with a little color.
+import ./rules/ballot { Candidate, Rank }
+import ./rules/clue { Clue, Habit, Link }
+import ./rules/runoff { Losers }
+import ./rules/village { Group, name_of }
+
+pub fn the(candidate: Candidate) -> Text { "the {candidate.title}" }
+
+pub fn sentence(clue: Clue, losers: Losers) -> Text {
+  match clue {
+    :about(voter, habit) => about(name_of(voter), habit, losers)
+    :between(voter, link, neighbor) => between(name_of(voter), link, name_of(neighbor))
+    :total(group, habit, 0) => "Nobody {place_of(group)} {deed(habit, losers)}."
+    :total(group, habit, total) =>
+      "Exactly {total.with_noun("person", "people")} {place_of(group)} {deed(habit, losers)}."
+  }
+}
+
+fn place_of(group: Group) -> Text {
+  match group {
+    :village => "in the village"
+    :lane(lane) => "on {lane.title}"
+  }
+}
+
+// What someone with the habit did, in words that can follow any subject.
+pub fn deed(habit: Habit, losers: Losers) -> Text {
+  match habit {
+    :exactly(ballot) => "voted " + Rank.all.map(rank => Text(ballot.at(rank).title)).join(", ")
+    :puts(candidate, rank) => "put {the(candidate)} {rank.name}"
+    :avoids(candidate, rank) => "didn't put {the(candidate)} {rank.name}"
+    :prefers(upper, lower) => "ranked {the(upper)} somewhere above {the(lower)}"
+    :just_above(upper, lower) => "ranked {the(upper)} directly above {the(lower)}"
+    :top_two(one, other) => "had {the(one)} and {the(other)} as top two, in some order"
+    :at_an_end(candidate) => "put {the(candidate)} either first or last"
+    :counts_for(round, candidate) => "counted for {the(candidate)} in round {round + 1}"
+    :moves_to(round, candidate) => "moved to {the(candidate)} when {the(losers[round])} dropped out"
+  }
+}
+
+fn about(name: Str, habit: Habit, losers: Losers) -> Text {
+  did = deed(habit, losers)
+  match habit {
+    :exactly(_) => "{name} {did}, and told the whole pub."
+    :puts(candidate, rank) => "{name} {did}, {motive(candidate, rank)}."
+    :avoids(_, _) => "{name} certainly {did}."
+    :at_an_end(_) => "{name} has strong views, and {did}."
+    :counts_for(_, _) | :moves_to(_, _) => "{name}'s ballot {did}."
+    else => "{name} {did}."
+  }
+}
+
+table motive(candidate: Candidate, rank: Rank) -> Str {
+  :baker  | :first  => "hoping for buns"
+  :baker  | :second => "on an empty stomach"
+  :baker  | :third  => "since the loaves shrank"
+  :baker  | :last   => "over a stale scone"
+  :squire | :first  => "with the rent due"
+  :squire | :second => "out of habit"
+  :squire | :third  => "and still doffs a cap"
+  :squire | :last   => "over a right of way"
+  :vicar  | :first  => "just in case"
+  :vicar  | :second => "after some soul-searching"
+  :vicar  | :third  => "after Sunday's sermon"
+  :vicar  | :last   => "on account of the bells"
+  :goat   | :first  => "as a joke"
+  :goat   | :second => "admiring the beard"
+  :goat   | :third  => "never dreaming it mattered"
+  :goat   | :last   => "in memory of the roses"
+}
+
+fn between(name: Str, link: Link, neighbor: Str) -> Text {
+  match link {
+    :copies => "{name} peeked, and copied {neighbor}'s ballot exactly."
+    :reverses => "Out of spite, {name} voted the exact reverse of {neighbor}."
+    :swaps_top_two => "{name} copied {neighbor}, but swapped the top two."
+    :swaps_bottom_two => "{name} copied {neighbor}, but swapped the bottom two."
+    :agrees_on(rank) => "{name} and {neighbor} had the same {rank.name} choice."
+    :agrees_nowhere => "{name} and {neighbor} disagreed at all four ranks, as usual."
+    :favorite_is_last => "{name}'s first choice was {neighbor}'s last."
+  }
+}
+
+pub type Piece = plain(Text) | name(Candidate)
+
+// Cuts a text at the candidates' names, so that each can be shown in their own color.
+pub fn pieces(text: Str) -> List<Piece> {
+  for candidate in Candidate.all {
+    (before, some(after)) = text.cut_text(candidate.title) else continue
+    return pieces(before) + [Piece.name(candidate)] + pieces(after)
+  }
+
+  if text.is_empty() { [] } else { [:plain(text)] }
+}

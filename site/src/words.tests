@@ -1,0 +1,48 @@
+import ./rules/samples { comeback_losers }
+
+fn said(clue: Clue) -> Text { sentence(clue, comeback_losers()) }
+
+fn of_ada(habit: Habit) -> Text { said(:about(0, habit)) }
+
+test "gossip about one voter says what its habit means" {
+  expect of_ada(:exactly(samples.ballot("GVBS")))
+    == "Ada voted Goat, Vicar, Baker, Squire, and told the whole pub."
+  expect of_ada(:puts(:baker, :last)) == "Ada put the Baker last, over a stale scone."
+  expect of_ada(:avoids(:goat, :first)) == "Ada certainly didn't put the Goat first."
+  expect of_ada(:prefers(:goat, :vicar)) == "Ada ranked the Goat somewhere above the Vicar."
+  expect of_ada(:just_above(:goat, :vicar)) == "Ada ranked the Goat directly above the Vicar."
+  expect of_ada(:top_two(:baker, :goat))
+    == "Ada had the Baker and the Goat as top two, in some order."
+  expect of_ada(:at_an_end(:goat)) == "Ada has strong views, and put the Goat either first or last."
+  expect of_ada(:counts_for(1, :goat)) == "Ada's ballot counted for the Goat in round 2."
+  expect of_ada(:moves_to(1, :goat))
+    == "Ada's ballot moved to the Goat when the Squire dropped out."
+}
+
+test "gossip about neighbors says what its link means" {
+  links: List<Link> = [
+    :copies, :reverses, :swaps_top_two, :swaps_bottom_two, :agrees_on(:third), :agrees_nowhere,
+    :favorite_is_last,
+  ]
+  expect links.map(link => said(:between(2, link, 1))) == [
+    "Cora peeked, and copied Bert's ballot exactly.",
+    "Out of spite, Cora voted the exact reverse of Bert.",
+    "Cora copied Bert, but swapped the top two.",
+    "Cora copied Bert, but swapped the bottom two.",
+    "Cora and Bert had the same third choice.",
+    "Cora and Bert disagreed at all four ranks, as usual.",
+    "Cora's first choice was Bert's last.",
+  ]
+}
+
+test "a total says how many, and where" {
+  expect said(:total(:lane(:pond), :puts(:goat, :last), 0))
+    == "Nobody on Pond Row put the Goat last."
+  expect said(:total(:lane(:mill), :puts(:goat, :last), 1))
+    == "Exactly 1 person on Mill Lane put the Goat last."
+  expect said(clue.tally(0, :vicar, 2))
+    == "Exactly 2 people in the village counted for the Vicar in round 1."
+}
+
+expect pieces("Goat, the Baker's Goat.")
+  == [:name(:goat), :plain(", the "), :name(:baker), :plain("'s "), :name(:goat), :plain(".")]
