@@ -1,4 +1,3 @@
-import ./ballot { Candidate }
 import ./clue { Clue }
 import ./evidence { HeadToHead }
 import ./samples { comeback, comeback_losers }

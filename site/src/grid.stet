@@ -1,0 +1,45 @@
+// The grid of voters against ranks, with the gossip about each voter beside their row.
+import ./art/portraits { Portrait }
+import ./cell { Cell }
+import ./game { game }
+import ./gossip { Rumor }
+import ./rules/ballot { Rank }
+import ./rules/village { Group, Lane, Voter, name_of }
+
+pub view BallotGrid(game: game) {
+  <div class="lanes">
+    for lane in Lane.all { <LaneRows game={game} lane={lane}/> }
+  </div>
+}
+
+view LaneRows(game: game, lane: Lane) {
+  <section class="lane" aria-label={lane.title}>
+    <header>
+      <h2>{lane.title}</h2>
+      <div class="ranks" aria-hidden="true">
+        for rank in Rank.all { <span>{rank.name}</span> }
+      </div>
+      <ul class="gossip">
+        for index, rumor in gossip.about_lane(game.puzzle.evidence.gossip, lane) key index {
+          <Rumor game={game} rumor={rumor}/>
+        }
+      </ul>
+    </header>
+    for voter in Group.lane(lane).voters() { <VoterRow game={game} voter={voter}/> }
+  </section>
+}
+
+view VoterRow(game: game, voter: Voter) {
+  <div class="voter" role="group" aria-label="{name_of(voter)}'s ballot">
+    <div class="who"><Portrait voter={voter}/><span>{name_of(voter)}</span></div>
+    <div class="ranks">
+      for rank in Rank.all { <Cell game={game} voter={voter} rank={rank}/> }
+    </div>
+    <ul class="gossip">
+      for index, rumor in gossip.about_voter(game.puzzle.evidence.gossip, voter) key index {
+        <Rumor game={game} rumor={rumor}/>
+      }
+      <gossip.Mentions game={game} voter={voter}/>
+    </ul>
+  </div>
+}

@@ -1,0 +1,49 @@
+import test_tabs { css, open_tab }
+import ./playing { blank_row, fill_row, read_row }
+
+with test_tabs
+
+test "a click places a candidate, and rules them out of that voter's other ranks" {
+  tab = open_tab("/")
+  tab.click("Ada: Goat second")
+  expect read_row(tab, 0) == "BSV G BSV BSV" and read_row(tab, 1) == blank_row
+  tab.click("Ada: Goat last")
+  expect read_row(tab, 0) == "BSV BSV BSV G"
+  tab.click("Ada's last choice is the Goat")
+  expect read_row(tab, 0) == blank_row
+}
+
+test "a right click crosses a face out, and another brings it back" {
+  tab = open_tab("/")
+  tab.right_click("Kit: Vicar first")
+  expect read_row(tab, 10) == "BSG BSVG BSVG BSVG" and tab.count(css(".crossed")) == 1
+  tab.right_click("Kit: Vicar first")
+  expect read_row(tab, 10) == blank_row
+}
+
+test "the last place fills itself, and can be opened again" {
+  tab = open_tab("/")
+  fill_row(tab, 3, "GVBS")
+  expect read_row(tab, 3) == "G V B S"
+  tab.click("Dev's last choice is the Squire")
+  expect read_row(tab, 3) == "G V BS BS"
+}
+
+test "gossip is beside the voter that it's about" {
+  tab = open_tab("/")
+  expect tab.texts(css("[aria-label=\"Bert's ballot\"] li"))
+    == ["Bert voted Vicar, Goat, Squire, Baker, and told the whole pub.", "See Ada."]
+  expect tab.count(css("[aria-label=\"Cora's ballot\"] li")) == 0
+  expect tab.count(css(".rumor")) == 12
+}
+
+test "gossip is ticked when the marks keep it, and flagged when they break it" {
+  tab = open_tab("/")
+  expect tab.count(css(".rumor.verdict-maybe")) == 12
+  tab.click("Iris: Squire third")
+  expect tab.texts(css(".rumor.verdict-yes"))
+    == ["Iris put the Squire third, and still doffs a cap."]
+  tab.click("Edie: Goat first")
+  tab.click("Gwen: Baker first")
+  expect tab.texts(css(".rumor.verdict-no")) == ["Edie peeked, and copied Gwen's ballot exactly."]
+}

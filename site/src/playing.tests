@@ -1,0 +1,40 @@
+// Steps and questions that the page tests share.
+import test_tabs { BrowserTab, css }
+import ./rules/ballot { Rank }
+import ./rules/samples
+import ./rules/village { Voter, name_of }
+
+// The first puzzle's answer, worked out by hand from what the page shows.
+//
+//          Baker  Squire  Vicar  Goat
+// Round 1    4      2       3     3
+// Round 2    5      -       3     4
+// Round 3    5      -       -     7
+pub const first_answer = "VGSB VGSB VSGB GVBS BSVG GSVB BSVG SBGV GVSB BGSV SGVB BVGS"
+
+// Fills a blank row from initials such as "VGSB". The last place fills itself.
+pub fn fill_row(tab: BrowserTab, voter: Voter, initials: Str) {
+  paper = samples.ballot(initials)
+  for rank in Rank.all[..3] {
+    tab.click("{name_of(voter)}: {paper.at(rank).title} {rank.name}")
+  }
+}
+
+pub fn fill_grid(tab: BrowserTab, ballots: Str) {
+  for voter, initials in ballots.split(' ').list() { fill_row(tab, voter, initials) }
+}
+
+// Reads a row back as the initials that each cell has left, as in "G BSV BSV SV".
+pub fn read_row(tab: BrowserTab, voter: Voter) -> Text {
+  cells = Rank.all.map(rank => {
+    cell = "#cell-{voter}-{rank.name}"
+    shown = ["baker", "squire", "vicar", "goat"].filter(
+      name => tab.count(css("{cell} button:not(.ruled-out) use[href='#face-{name}']")) == 1
+    )
+    shown.map(name => name.first_bytes(1).upper_ascii()).join("")
+  })
+
+  cells.join(" ")
+}
+
+pub const blank_row = "BSVG BSVG BSVG BSVG"
