@@ -1,6 +1,7 @@
 import ./art/faces
 import ./game { game }
 import ./grid { BallotGrid }
+import ./paperwork { HeadToHeads, TallySheet }
 import ./rules/level { Level }
 
 view Page() {
@@ -9,6 +10,12 @@ view Page() {
   <faces.Definitions/>
   <main>
     <h1>"How the Goat Got Elected"</h1>
-    <BallotGrid game={@playing}/>
+    <div class="board">
+      <aside aria-label="The numbers">
+        <TallySheet game={@playing}/>
+        <HeadToHeads game={@playing}/>
+      </aside>
+      <BallotGrid game={@playing}/>
+    </div>
   </main>
 }

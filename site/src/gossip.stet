@@ -35,7 +35,7 @@ pub view Mentions(game: game, voter: Voter) {
   if not @neighbors.is_empty() {
     <li class="mention">
       <Icon name={icons.corner_down_right}/>
-      <span>"See " {@neighbors.map(other => Text(name_of(other))).join(" and ")} "."</span>
+      <span>"See also " {@neighbors.map(other => Text(name_of(other))).join(" and ")} "."</span>
     </li>
   }
 }

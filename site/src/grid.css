@@ -40,6 +40,25 @@ h2 {
   font: 600 1rem var(--font-heading);
 }
 
+/* While a number is pressed, each row says whether it counts toward it. */
+.lit { background: var(--glow) }
+.unlit .who :global(.portrait) { opacity: 0.35 }
+
+.answer {
+  position: absolute;
+  bottom: -0.125rem;
+  left: -0.25rem;
+  width: 2.75rem;
+  border-radius: 1rem;
+  background: var(--well);
+  color: var(--ink-faint);
+  font: 700 0.65rem/1.35 var(--font-sans);
+  text-align: center;
+}
+
+.answer-yes { background: var(--right); color: var(--paper) }
+.answer-maybe { background: var(--gold); color: #33291f }
+
 .ranks {
   display: grid;
   grid-template-columns: repeat(4, var(--cell));
@@ -75,4 +94,5 @@ header .ranks {
   header .ranks { grid-column: 2 }
   .gossip:has(:global(li)) { margin-top: 0.375rem }
   .who { flex-direction: column; gap: 0; font-size: 0.85rem }
+  .answer { position: static }
 }

@@ -4,6 +4,7 @@ import ./cell { Cell }
 import ./game { game }
 import ./gossip { Rumor }
 import ./rules/ballot { Rank }
+import ./rules/options { answer_for }
 import ./rules/village { Group, Lane, Voter, name_of }
 
 pub view BallotGrid(game: game) {
@@ -30,8 +31,23 @@ view LaneRows(game: game, lane: Lane) {
 }
 
 view VoterRow(game: game, voter: Voter) {
-  <div class="voter" role="group" aria-label="{name_of(voter)}'s ballot">
-    <div class="who"><Portrait voter={voter}/><span>{name_of(voter)}</span></div>
+  live answer =
+    game.spotlight.map(habit => answer_for(game.open_ballots[voter], habit, game.losers))
+
+  <div
+    class="voter"
+    class.lit={@answer == :yes}
+    class.unlit={@answer == :no}
+    role="group"
+    aria-label="{name_of(voter)}'s ballot"
+  >
+    <div class="who">
+      <Portrait voter={voter}/>
+      <span>{name_of(voter)}</span>
+      if @answer is some(known) {
+        <span class="answer answer-{known.name}">{known.name}</span>
+      }
+    </div>
     <div class="ranks">
       for rank in Rank.all { <Cell game={game} voter={voter} rank={rank}/> }
     </div>

@@ -32,7 +32,7 @@ test "the last place fills itself, and can be opened again" {
 test "gossip is beside the voter that it's about" {
   tab = open_tab("/")
   expect tab.texts(css("[aria-label=\"Bert's ballot\"] li"))
-    == ["Bert voted Vicar, Goat, Squire, Baker, and told the whole pub.", "See Ada."]
+    == ["Bert voted Vicar, Goat, Squire, Baker, out loud.", "See also Ada."]
   expect tab.count(css("[aria-label=\"Cora's ballot\"] li")) == 0
   expect tab.count(css(".rumor")) == 12
 }

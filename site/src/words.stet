@@ -41,7 +41,7 @@ pub fn deed(habit: Habit, losers: Losers) -> Text {
 fn about(name: Str, habit: Habit, losers: Losers) -> Text {
   did = deed(habit, losers)
   match habit {
-    :exactly(_) => "{name} {did}, and told the whole pub."
+    :exactly(_) => "{name} {did}, out loud."
     :puts(candidate, rank) => "{name} {did}, {motive(candidate, rank)}."
     :avoids(_, _) => "{name} certainly {did}."
     :at_an_end(_) => "{name} has strong views, and {did}."

@@ -6,7 +6,7 @@ fn of_ada(habit: Habit) -> Text { said(:about(0, habit)) }
 
 test "gossip about one voter says what its habit means" {
   expect of_ada(:exactly(samples.ballot("GVBS")))
-    == "Ada voted Goat, Vicar, Baker, Squire, and told the whole pub."
+    == "Ada voted Goat, Vicar, Baker, Squire, out loud."
   expect of_ada(:puts(:baker, :last)) == "Ada put the Baker last, over a stale scone."
   expect of_ada(:avoids(:goat, :first)) == "Ada certainly didn't put the Goat first."
   expect of_ada(:prefers(:goat, :vicar)) == "Ada ranked the Goat somewhere above the Vicar."

@@ -1,0 +1,20 @@
+.board {
+  display: grid;
+  grid-template-columns: 18.5rem minmax(0, 1fr);
+  align-items: start;
+  gap: 0.75rem;
+  max-width: 84rem;
+  margin: 0 auto;
+  padding: 0.75rem;
+}
+
+aside { display: grid; gap: 0.75rem }
+
+@media (height > 44rem) and (width >= 60rem) {
+  aside { position: sticky; top: 0.75rem }
+}
+
+@media (width < 60rem) {
+  .board { grid-template-columns: minmax(0, 1fr) }
+  aside { grid-template-columns: repeat(auto-fit, minmax(min(17rem, 100%), 1fr)) }
+}

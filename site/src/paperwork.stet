@@ -1,0 +1,140 @@
+// The clerk's numbers: the tally sheet and the head-to-head totals.
+import fields
+import extra/data_table
+import ./art/faces { Face }
+import ./game { game }
+import ./gossip { Verdict }
+import ./rules/ballot { Candidate }
+import ./rules/clue { Habit }
+import ./rules/evidence { HeadToHead }
+import ./rules/options { Answer }
+import ./rules/runoff { Round }
+import ./rules/sheet { Votes }
+import ./rules/village { voter_count }
+import ./words
+
+data SheetRow { candidate: Candidate }
+
+SheetRow is fields.Fields
+
+const round_fields: List<Text> = ["round_1", "round_2", "round_3"]
+
+pub view TallySheet(game: game) {
+  live rows = Candidate.all.map(candidate => SheetRow { candidate })
+  live columns = [data_table.column("candidate", "Candidate", sortable: false)] + List.filled_by(
+    round_fields.size,
+    round => data_table.column(
+      round_fields[round],
+      "Round {round + 1}",
+      sortable: false,
+      has_data: false,
+    ),
+  )
+  live table = data_table.table(@rows, row => row.candidate.name, @columns)
+
+  <section class="paper tally-sheet" aria-labelledby="sheet-title">
+    <h2 id="sheet-title">"The tally sheet"</h2>
+    <p>"The goat has eaten some of it. Pencil in what you can work out."</p>
+    <data_table.Table table={@table} label="Votes in each round" cards={false}>
+      view cell(row, field) {
+        if round_fields.find(field) is some(round) {
+          <SheetCell game={game} round={round} candidate={row.candidate}/>
+        } else {
+          <Badge candidate={row.candidate}/>
+        }
+      }
+    </data_table.Table>
+  </section>
+}
+
+view Badge(candidate: Candidate) {
+  <span class="name-tag candidate {candidate.name}">
+    <Face candidate={candidate}/>{candidate.title}
+  </span>
+}
+
+view SheetCell(game: game, round: Round, candidate: Candidate) {
+  live written = game.puzzle.evidence.sheet
+  live label = "{candidate.title} in round {round + 1}"
+
+  if @written.is_standing(round, candidate) {
+    <div class="entry" id="tally-{round + 1}-{candidate.name}">
+      if @written.number(round, candidate) is some(votes) {
+        <Figure game={game} habit={:counts_for(round, candidate)} total={votes} label={@label}/>
+      } else {
+        <Hole game={game} round={round} candidate={candidate} label={@label}/>
+      }
+      if game.losers[round] == candidate { <span class="stamp">"out"</span> }
+      if round == 2 and candidate == :goat { <span class="stamp elected">"mayor"</span> }
+    </div>
+  }
+}
+
+// A number that's been eaten. What the player writes in it is only a note.
+view Hole(game: game, round: Round, candidate: Candidate, label: Str) {
+  live guess = game.guess(round, candidate)
+
+  <span class="bite">
+    <input
+      inputmode="numeric"
+      maxlength="2"
+      placeholder="?"
+      autocomplete="off"
+      aria-label="Your number for {label}"
+      value={@guess.map(votes => "{votes}") else ""}
+      on.input={game.set_guess(round, candidate, read_votes(value))}
+    />
+  </span>
+  <Figure game={game} habit={:counts_for(round, candidate)} total={@guess} label={label} is_eaten/>
+}
+
+fn read_votes(text: Str) -> Votes? { Votes.of(try text.trim().parse_digits(10)) }
+
+// A total, with how many of its voters the marks have found. Pressing it points them out.
+view Figure(game: game, habit: Habit, total: Votes?, label: Str, is_eaten: Bool = false) {
+  live found = options.count_sure(game.open_ballots, habit, game.losers)
+  live verdict = total.map(votes => game.verdict(:total(:village, habit, votes))) else Answer.maybe
+  live shown = if is_eaten { "eaten" } else { "{total else 0}" }
+
+  <button
+    class="plain figure verdict-{@verdict.name}"
+    aria-label="{label}: {@shown}"
+    aria-description="{@found} found"
+    aria-pressed={game.spotlight == habit}
+    on.click={game.toggle_spotlight(habit)}
+  >
+    if not is_eaten { <strong>{@shown}</strong> }
+    <small>
+      if @verdict != :maybe { <Verdict verdict={@verdict}/> }
+      "{@found} found"
+    </small>
+  </button>
+}
+
+pub view HeadToHeads(game: game) {
+  <section class="paper" aria-labelledby="pairs-title">
+    <h2 id="pairs-title">"Head to head"</h2>
+    <p>"How many ranked each of a pair above the other, however low down."</p>
+    <ul class="pairs">
+      for index, pair in game.puzzle.evidence.head_to_heads key index {
+        <li>
+          <Side game={game} upper={pair.upper} lower={pair.lower} votes={pair.votes}/>
+          <i>"v."</i>
+          <Side game={game} upper={pair.lower} lower={pair.upper} votes={voter_count - pair.votes}/>
+        </li>
+      }
+    </ul>
+  </section>
+}
+
+view Side(game: game, upper: Candidate, lower: Candidate, votes: Votes) {
+  <div class="side">
+    <Badge candidate={upper}/>
+    <Figure
+      game={game}
+      habit={:prefers(upper, lower)}
+      total={votes}
+      label="{upper.title} above {lower.title}"
+    />
+  </div>
+}
