@@ -1,4 +1,6 @@
+import widgets/tooltips
 import ./art/faces
+import ./dock { Dock }
 import ./game { game }
 import ./grid { BallotGrid }
 import ./paperwork { HeadToHeads, TallySheet }
@@ -17,5 +19,7 @@ view Page() {
       </aside>
       <BallotGrid game={@playing}/>
     </div>
+    <Dock game={@playing}/>
   </main>
+  <tooltips.Tooltips/>
 }

@@ -50,7 +50,7 @@ view Choice(game: game, voter: Voter, rank: Rank, candidate: Candidate, is_left:
     class.crossed={@is_crossed}
     aria-label="{name_of(voter)}: {candidate.title} {rank.name}"
     aria-description={if not is_left { "Ruled out" }}
-    on.click={apply(:place)}
+    on.click={apply(game.tool)}
     on.contextmenu={apply(:cross)}
   >
     <Face candidate={candidate}/>

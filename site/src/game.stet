@@ -1,44 +1,82 @@
 // The state of one puzzle while it's being played.
+import json { Json }
+import storage
+import extra/undo
 import ./rules/ballot { Candidate, Rank }
 import ./rules/clue { Clue, Habit }
 import ./rules/level { Level }
-import ./rules/marks { Grid, Mark, Row, Tool }
+import ./rules/marks { Grid, Mark, Tool }
 import ./rules/options { Answer }
 import ./rules/runoff { Round }
 import ./rules/setter
 import ./rules/sheet { Sheet, Tally, Votes }
 import ./rules/village { Voter }
 
+// The puzzle itself isn't saved, since the setter makes it again from its level and number.
+data Progress { grid: Grid = Grid.blank(), guesses: List<Tally> = [] }
+
+Progress is Json
+
 pub helper game(level: Level, number: Int) {
-  pub var grid = Grid.blank()
-  var guesses: List<Tally> = []
+  var history = undo.History<Grid>.new()
+  pub var tool = Tool.place
 
   // The habit whose voters are being pointed out on the grid.
   pub var spotlight: Habit? = none
 
+  live saved =
+    storage.slot("village/{level.name}/{number}", Progress {}, on.outside_change: @history.clear())
+
   pub live puzzle = setter.make(level, number)
   pub live losers = @puzzle.losers()
+  pub live grid = @saved.value.grid
   pub live open_ballots = @grid.options()
+  pub live is_blank = @grid == Grid.blank()
+  pub live can_undo = @history.can_undo()
+  pub live can_redo = @history.can_redo()
 
   // Whether the marks so far keep the clue, break it or leave it open.
   pub fn verdict(clue: Clue) -> Answer { options.judge(@open_ballots, clue, @losers) }
 
-  // Makes the mark, or rubs it out if it's already there.
-  pub fn toggle(voter: Voter, mark: Mark) {
-    edit row = @grid.rows[voter]
-    if row.marks.has(mark) { row.erase(mark) } else { row.add(mark) }
+  fn save(next: Grid) { @saved.change(it => it.grid = next) }
+
+  // Changes the grid, as one step for Undo.
+  fn change(make_change: fn(edit Grid)) {
+    var next = copy @grid
+    make_change(edit next)
+    if next == @grid { return }
+    @history.record(@grid)
+    save(next)
   }
 
-  pub fn reopen(voter: Voter, rank: Rank) { @grid.rows[voter].reopen(rank) }
+  pub fn toggle(voter: Voter, mark: Mark) { change(it => it.rows[voter].toggle(mark)) }
+
+  pub fn reopen(voter: Voter, rank: Rank) { change(it => it.rows[voter].reopen(rank)) }
+
+  pub fn clear() { change(it => it = Grid.blank()) }
+
+  pub fn step_back() {
+    var next = copy @grid
+    if @history.undo(edit next) { save(next) }
+  }
+
+  pub fn step_forward() {
+    var next = copy @grid
+    if @history.redo(edit next) { save(next) }
+  }
 
   pub fn guess(round: Round, candidate: Candidate) -> Votes? {
-    Sheet { losers: @losers, tallies: @guesses }.number(round, candidate)
+    Sheet { losers: @losers, tallies: @saved.value.guesses }.number(round, candidate)
   }
 
-  pub fn set_guess(round: Round, candidate: Candidate, number: Votes?) {
-    @guesses.retain(other => other.round != round or other.candidate != candidate)
-    if number is some(votes) { @guesses.push(Tally { round, candidate, votes }) }
+  pub fn set_guess(round: Round, candidate: Candidate, guessed: Votes?) {
+    @saved.change(it => {
+      it.guesses.retain(other => other.round != round or other.candidate != candidate)
+      if guessed is some(votes) { it.guesses.push(Tally { round, candidate, votes }) }
+    })
   }
+
+  pub fn pick_tool(picked: Tool) { @tool = picked }
 
   pub fn toggle_spotlight(habit: Habit) {
     @spotlight = if @spotlight == habit { none } else { some(habit) }

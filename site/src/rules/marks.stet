@@ -63,7 +63,10 @@ pub fn Row.add(edit self, mark: Mark) {
   @marks = kept
 }
 
-pub fn Row.erase(edit self, mark: Mark) { @marks.retain(other => other != mark) }
+// Makes the mark, or rubs it out if it's already there.
+pub fn Row.toggle(edit self, mark: Mark) {
+  if @marks.has(mark) { @marks.retain(other => other != mark) } else { @add(mark) }
+}
 
 // Rubs out each mark that this ballot goes against.
 pub fn Row.correct(edit self, truth: Ballot) {

@@ -1,0 +1,73 @@
+// The tools, which stay at the bottom of the window.
+import icons { Icon }
+import ./game { game }
+import ./prose { Prose }
+import ./rules/clue { Habit }
+import ./rules/options { count_possible, count_sure }
+import ./words
+
+pub view Dock(game: game) {
+  <div class="dock">
+    if game.spotlight is some(habit) { <SpotlightNote game={game} habit={habit}/> }
+    <div class="tools">
+      <div class="segmented" role="group" aria-label="What a click does">
+        <button aria-pressed={game.tool == :place} on.click={game.pick_tool(:place)}>
+          <Icon name={icons.stamp}/>"Place"
+        </button>
+        <button
+          aria-pressed={game.tool == :cross}
+          data-tip="Or right-click a face"
+          on.click={game.pick_tool(:cross)}
+        >
+          <Icon name={icons.slash}/>"Cross out"
+        </button>
+      </div>
+      <button
+        class="ghost icon"
+        aria-label="Undo"
+        data-tip="Undo"
+        disabled={not game.can_undo}
+        on.click={game.step_back()}
+      >
+        <Icon name={icons.undo_2}/>
+      </button>
+      <button
+        class="ghost icon"
+        aria-label="Redo"
+        data-tip="Redo"
+        disabled={not game.can_redo}
+        on.click={game.step_forward()}
+      >
+        <Icon name={icons.redo_2}/>
+      </button>
+      <button
+        class="ghost icon"
+        aria-label="Clear the grid"
+        data-tip="Clear the grid"
+        disabled={game.is_blank}
+        on.click={game.clear()}
+      >
+        <Icon name={icons.eraser}/>
+      </button>
+    </div>
+  </div>
+}
+
+view SpotlightNote(game: game, habit: Habit) {
+  live sure = count_sure(game.open_ballots, habit, game.losers)
+  live unsure = count_possible(game.open_ballots, habit, game.losers) - @sure
+
+  <div class="note" role="status">
+    <p>
+      <Prose text="Who {words.deed(habit, game.losers)}? "/>
+      "By your marks, {@sure} did and {@unsure} more may have."
+    </p>
+    <button
+      class="ghost icon small"
+      aria-label="Stop pointing them out"
+      on.click={game.toggle_spotlight(habit)}
+    >
+      <Icon name={icons.x}/>
+    </button>
+  </div>
+}

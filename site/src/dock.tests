@@ -1,0 +1,79 @@
+import test_tabs { css, open_tab }
+import ./playing { blank_row, fill_row, read_row }
+
+with test_tabs
+
+test "with the other tool, a plain click crosses out" {
+  tab = open_tab("/")
+  tab.click("Cross out")
+  tab.click("Ada: Goat first")
+  expect read_row(tab, 0) == "BSV BSVG BSVG BSVG"
+  tab.click("Place")
+  tab.click("Ada: Goat first")
+  expect read_row(tab, 0) == "G BSV BSV BSV"
+}
+
+test "a double click places a candidate, and doesn't take them back" {
+  tab = open_tab("/")
+  tab.double_click("Ada: Goat first")
+  expect read_row(tab, 0) == "G BSV BSV BSV"
+}
+
+test "undo and redo go a mark at a time, and clearing can be undone" {
+  tab = open_tab("/")
+  expect tab.is_disabled("Undo") and tab.is_disabled("Redo") and tab.is_disabled("Clear the grid")
+  fill_row(tab, 0, "VGSB")
+  tab.click("Undo")
+  expect read_row(tab, 0) == "V G BS BS"
+  tab.click("Redo")
+  tab.click("Clear the grid")
+  expect read_row(tab, 0) == blank_row
+  tab.click("Undo")
+  expect read_row(tab, 0) == "V G S B"
+}
+
+test "marks and pencilled numbers outlast a reload" {
+  tab = open_tab("/")
+  tab.click("Ada: Goat first")
+  tab.right_click("Ada: Baker last")
+  tab.type("Your number for Goat in round 3", "7")
+  tab.reload()
+  expect read_row(tab, 0) == "G BSV BSV SV" and tab.value("Your number for Goat in round 3") == "7"
+}
+
+test "two tabs share one grid, and neither can undo the other's work" {
+  (one, other) = (open_tab("/"), open_tab("/"))
+  one.click("Ada: Goat first")
+  other.click("Bert: Vicar last")
+  expect read_row(one, 1) == "BSG BSG BSG V" and read_row(other, 0) == "G BSV BSV BSV"
+  expect one.is_disabled("Undo")
+}
+
+test "the puzzle can still be played when nothing can be saved" {
+  tab = open_tab("/")
+  tab.set_storage_full(true)
+  fill_row(tab, 0, "VGSB")
+  expect read_row(tab, 0) == "V G S B"
+}
+
+test "a saved row that contradicts itself isn't believed" {
+  tab = open_tab("/")
+  tab.click("Ada: Goat first")
+  tab.click("Ada: Baker last")
+  saved = tab.stored(:local, "village/kid/1") else panic("nothing was saved")
+  tab.store(:local, "village/kid/1", saved.replace("baker", "goat"))
+  tab.reload()
+  expect read_row(tab, 0) == blank_row
+}
+
+test "the dock adds up the voters that are pointed out" {
+  tab = open_tab("/")
+  tab.click("Ada: Squire first")
+  tab.click("Bert: Squire last")
+  tab.click("Cora: Goat first")
+  tab.click("Squire above Goat: 5")
+  expect tab.texts(css(".note p"))
+    == ["Who ranked the Squire somewhere above the Goat? By your marks, 1 did and 9 more may have."]
+  tab.click("Stop pointing them out")
+  expect tab.count(css(".note, .answer")) == 0
+}
