@@ -1,25 +1,47 @@
+import router
+import widgets/tabs
 import widgets/tooltips
 import ./art/faces
-import ./dock { Dock }
+import ./board { Board }
 import ./game { game }
-import ./grid { BallotGrid }
-import ./paperwork { HeadToHeads, TallySheet }
+import ./masthead { Masthead, Signpost }
 import ./rules/level { Level }
+import ./villages { Village, VillageNumber }
 
-view Page() {
-  live playing = game(Level.kid, 1)
+// Whatever the address leaves out is taken from where the player last was.
+view Home(level: Level?, village: VillageNumber?) at "/" {
+  var last_visited = villages.latest()
+  live chosen = Village {
+    level: level else @last_visited.level,
+    number: village else @last_visited.number,
+  }
 
-  <faces.Definitions/>
+  task keep_place {
+    restart on @chosen
+
+    villages.remember(@chosen)
+    router.replace(@chosen.address())
+  }
+
   <main>
-    <h1>"How the Goat Got Elected"</h1>
-    <div class="board">
-      <aside aria-label="The numbers">
-        <TallySheet game={@playing}/>
-        <HeadToHeads game={@playing}/>
-      </aside>
-      <BallotGrid game={@playing}/>
-    </div>
-    <Dock game={@playing}/>
+    <title>"How the Goat Got Elected in {@chosen.name()}"</title>
+    <faces.Definitions/>
+    <Masthead village={@chosen}/>
+    <Signpost village={@chosen}/>
+    <tabs.Panel id="levels"><Play key={@chosen} village={@chosen}/></tabs.Panel>
+    <tooltips.Tooltips/>
   </main>
-  <tooltips.Tooltips/>
+}
+
+view Play(village: Village) {
+  live playing = game(village)
+
+  <Board game={@playing}/>
+}
+
+view Lost() at else {
+  <main class="flow narrow">
+    <h1>"The goat has eaten this page"</h1>
+    <p><a href="/">"Go back to the village"</a></p>
+  </main>
 }

@@ -60,8 +60,8 @@ test "a saved row that contradicts itself isn't believed" {
   tab = open_tab("/")
   tab.click("Ada: Goat first")
   tab.click("Ada: Baker last")
-  saved = tab.stored(:local, "village/kid/1") else panic("nothing was saved")
-  tab.store(:local, "village/kid/1", saved.replace("baker", "goat"))
+  saved = tab.stored(:local, "village/easy/1") else panic("nothing was saved")
+  tab.store(:local, "village/easy/1", saved.replace("baker", "goat"))
   tab.reload()
   expect read_row(tab, 0) == blank_row
 }

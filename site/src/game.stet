@@ -4,30 +4,33 @@ import storage
 import extra/undo
 import ./rules/ballot { Candidate, Rank }
 import ./rules/clue { Clue, Habit }
-import ./rules/level { Level }
 import ./rules/marks { Grid, Mark, Tool }
 import ./rules/options { Answer }
 import ./rules/runoff { Round }
 import ./rules/setter
 import ./rules/sheet { Sheet, Tally, Votes }
 import ./rules/village { Voter }
+import ./villages { Village }
 
 // The puzzle itself isn't saved, since the setter makes it again from its level and number.
 data Progress { grid: Grid = Grid.blank(), guesses: List<Tally> = [] }
 
 Progress is Json
 
-pub helper game(level: Level, number: Int) {
+pub helper game(village: Village) {
   var history = undo.History<Grid>.new()
   pub var tool = Tool.place
 
   // The habit whose voters are being pointed out on the grid.
   pub var spotlight: Habit? = none
 
-  live saved =
-    storage.slot("village/{level.name}/{number}", Progress {}, on.outside_change: @history.clear())
+  live saved = storage.slot(
+    "village/{village.level.name}/{village.number}",
+    Progress {},
+    on.outside_change: @history.clear(),
+  )
 
-  pub live puzzle = setter.make(level, number)
+  pub live puzzle = setter.make(village.level, village.number)
   pub live losers = @puzzle.losers()
   pub live grid = @saved.value.grid
   pub live open_ballots = @grid.options()
