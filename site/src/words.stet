@@ -92,3 +92,9 @@ pub fn pieces(text: Str) -> List<Piece> {
 
   if text.is_empty() { [] } else { [:plain(text)] }
 }
+
+// Joins items as in "Ada, Bert and Cora".
+pub fn listed(items: [Text]) -> Text {
+  last = items.last() else return ""
+  if items.size == 1 { last } else { "{items[..items.size - 1].join(", ")} and {last}" }
+}
