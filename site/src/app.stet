@@ -3,6 +3,7 @@ import widgets/tabs
 import widgets/tooltips
 import ./art/faces
 import ./board { Board }
+import ./count_night { CountNight }
 import ./game { game }
 import ./masthead { Masthead, Signpost }
 import ./rules/level { Level }
@@ -37,6 +38,14 @@ view Play(village: Village) {
   live playing = game(village)
 
   <Board game={@playing}/>
+  if @playing.counting is some(ballots) {
+    <CountNight
+      game={@playing}
+      village={village}
+      ballots={ballots}
+      on.close={@playing.end_count()}
+    />
+  }
 }
 
 view Lost() at else {

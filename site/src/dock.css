@@ -16,6 +16,8 @@
   padding: 0.5rem;
 }
 
+.count { min-width: 10.5rem }
+
 .note {
   display: flex;
   align-items: center;

@@ -4,6 +4,7 @@ import ./game { game }
 import ./prose { Prose }
 import ./rules/clue { Habit }
 import ./rules/options { count_possible, count_sure }
+import ./rules/village { voter_count }
 import ./words
 
 pub view Dock(game: game) {
@@ -49,8 +50,21 @@ pub view Dock(game: game) {
       >
         <Icon name={icons.eraser}/>
       </button>
+      <CountButton game={game}/>
     </div>
   </div>
+}
+
+view CountButton(game: game) {
+  live filled = game.open_ballots.count(choices => choices.size == 1)
+
+  if @filled == voter_count {
+    <button class="primary count" on.click={game.start_count()}>
+      <Icon name={icons.vote}/>"Count the ballots"
+    </button>
+  } else {
+    <button class="count" disabled>"{@filled} of {voter_count} ballots"</button>
+  }
 }
 
 view SpotlightNote(game: game, habit: Habit) {

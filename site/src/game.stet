@@ -9,7 +9,7 @@ import ./rules/options { Answer }
 import ./rules/runoff { Round }
 import ./rules/setter
 import ./rules/sheet { Sheet, Tally, Votes }
-import ./rules/village { Voter }
+import ./rules/village { Ballots, Voter }
 import ./villages { Village }
 
 // The puzzle itself isn't saved, since the setter makes it again from its level and number.
@@ -24,10 +24,13 @@ pub helper game(village: Village) {
   // The habit whose voters are being pointed out on the grid.
   pub var spotlight: Habit? = none
 
+  // The ballots whose count is being shown.
+  pub var counting: Ballots? = none
+
   live saved = storage.slot(
     "village/{village.level.name}/{village.number}",
     Progress {},
-    on.outside_change: @history.clear(),
+    on.outside_change: yield_to_other_tab(),
   )
 
   pub live puzzle = setter.make(village.level, village.number)
@@ -40,6 +43,12 @@ pub helper game(village: Village) {
 
   // Whether the marks so far keep the clue, break it or leave it open.
   pub fn verdict(clue: Clue) -> Answer { options.judge(@open_ballots, clue, @losers) }
+
+  // Once another tab has changed the grid, an Undo here would erase its work.
+  fn yield_to_other_tab() {
+    @history.clear()
+    @counting = none
+  }
 
   fn save(next: Grid) { @saved.change(it => it.grid = next) }
 
@@ -78,6 +87,10 @@ pub helper game(village: Village) {
       if guessed is some(votes) { it.guesses.push(Tally { round, candidate, votes }) }
     })
   }
+
+  pub fn start_count() { @counting = @grid.finished() }
+
+  pub fn end_count() { @counting = none }
 
   pub fn pick_tool(picked: Tool) { @tool = picked }
 

@@ -8,7 +8,7 @@ pub view Goat(is_mayor: Bool) {
   <path d="M60 100v35M126 98v37" stroke="#f7f1e1" stroke-width="9"/>
   <path d="M74 128v6M112 128v6M60 130v6M126 130v6" stroke="#5b4a3a" stroke-width="9.5"/>
   <path class="tail" d="M128 72q10-4 14-17 7 16-6 27z" fill="#f7f1e1"/>
-  <path d="M38 48h28l8 16h42q21 1 20 23t-20 23h-48q-24-2-26-26z" fill="#fffdf7"/>
+  <path d="M38 42h22l14 22h42q21 1 20 23t-20 23h-48q-24-2-26-26z" fill="#fffdf7"/>
   if is_mayor {
     <path d="M70 61h46q20 1 22 24l2 22h-66q4-24-4-46z" fill="#b3283a"/>
     <path

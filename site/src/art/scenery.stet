@@ -40,7 +40,7 @@ view Tree() {
 const flag_colors: List<Literal> = ["#f0a92e", "#d1495b", "#5f6fd3", "#4f9d5d"]
 
 // The string is a parabola, which leaves the top of the picture at both ends.
-view Bunting() {
+pub view Bunting() {
   <path d="M20-2Q220 46 420-2" fill="none" stroke="#8a7a62"/>
   for flag in 1..16 {
     along = F64(flag) / 16.0

@@ -1,0 +1,117 @@
+import test_tabs { BrowserTab, css, open_tab, role, wait }
+import ./playing { blank_row, fill_grid, fill_row, first_answer, read_row }
+import ./rules/village { name_of }
+
+with test_tabs
+
+fn start_count(ballots: Str) -> BrowserTab {
+  tab = open_tab("/")
+  fill_grid(tab, ballots)
+  tab.click("Count the ballots")
+  tab
+}
+
+fn step_to_end(tab: BrowserTab) {
+  while tab.is_enabled("Step on") { tab.click("Step on") }
+}
+
+// Reads the piles from where the cards are drawn: left to right, and each from the bottom up.
+fn piles(tab: BrowserTab) -> List<Text> {
+  cards = List.filled_by(12, voter => {
+    style = tab.attribute(css("#card-{voter}"), "style") else panic("a card has no place")
+    (x, rest) = (style.cut('(').1 else "").cut_text("px, ")
+    (x.to_int() else -1, (rest else "").cut('p').0.to_int() else -1, Text(name_of(voter)))
+  })
+
+  [0, 160, 320, 480].map(
+    x => cards
+      .filter(card => card.0 == x)
+      .sorted_by(card => -card.1)
+      .map(card => copy card.2)
+      .join(" ")
+  )
+}
+
+test "the ballots can't be counted until all twelve are filled in" {
+  tab = open_tab("/")
+  fill_grid(tab, first_answer.first_bytes(11 * 5 - 1))
+  expect tab.is_disabled("11 of 12 ballots")
+  fill_row(tab, 11, "BVGS")
+  expect tab.is_enabled("Count the ballots")
+}
+
+test "the ballots slide from pile to pile until the goat takes office" {
+  set_time_limit(120s)
+  tab = start_count(first_answer)
+  wait(2s)
+  expect piles(tab) == ["Edie Gwen Joe Lena", "Hugo Kit", "Ada Bert Cora", "Dev Finn Iris"]
+  expect tab.texts(css(".total")) == ["4", "2", "3", "3"]
+  wait(3.2s)
+  expect tab.texts(css(".podium.out .title")) == ["Squire"]
+  wait(3.2s)
+  expect piles(tab) == ["Edie Gwen Joe Lena Hugo", "", "Ada Bert Cora", "Dev Finn Iris Kit"]
+  expect tab.is_visible("Round 2. The Squire's pile moves on: 1 to the Baker and 1 to the Goat.")
+  wait(6.4s)
+  expect piles(tab) == ["Edie Gwen Joe Lena Hugo", "", "", "Dev Finn Iris Kit Ada Bert Cora"]
+  expect tab.texts(css(".baker .total, .goat .total")) == ["5", "7"]
+    and tab.count(css(".mayor")) == 0
+  wait(6.4s)
+  expect tab.is_visible("The Goat is duly elected mayor.") and tab.count(css(".mayor")) == 1
+  tab.click("Another village")
+  expect tab.address() == "/?level=easy&village=2" and tab.count(role(:dialog)) == 0
+  expect read_row(tab, 0) == blank_row
+}
+
+test "stepping pauses the count, and it can be played again from the top" {
+  tab = start_count(first_answer)
+  tab.click("Step on")
+  wait(1m)
+  expect tab.is_visible("Round 1. Each ballot goes to its first choice.")
+  step_to_end(tab)
+  tab.click("Replay")
+  expect tab.is_disabled("Step back")
+  wait(2s)
+  tab.click("Pause")
+  wait(1m)
+  expect tab.is_visible("Round 1. Each ballot goes to its first choice.")
+}
+
+test "a count that's closed part way starts over" {
+  tab = start_count(first_answer)
+  wait(6s)
+  tab.press("escape")
+  tab.click("Count the ballots")
+  expect tab.is_disabled("Step back")
+}
+
+test "a wrong lower choice keeps the goat out of office, though the count never reaches it" {
+  tab = start_count(first_answer.replace("GVBS", "GBVS"))
+  step_to_end(tab)
+  expect tab.texts(css(".commentary p")) == [
+    "The Goat beats the Baker by 7 votes to 5.",
+    "The right winner, but not the right ballots. They break 1 clue, marked in red.",
+  ]
+
+  expect tab.count(css(".mayor")) == 0
+  tab.click("Back to the grid")
+  expect tab.texts(css(".verdict-no")) == ["Dev voted Goat, Vicar, Baker, Squire, out loud."]
+}
+
+test "ballots that tie stop the count" {
+  tab = start_count(first_answer.replace("VSGB", "BSGV"))
+  step_to_end(tab)
+  expect tab.texts(css(".commentary p")) == [
+    "There's a tie between the Squire and the Vicar, and the count can't go on.",
+    "That isn't how it went. On the night, the Squire, the Vicar and the Baker dropped out in that order, with no ties.",
+  ]
+}
+
+test "the count ends if another tab changes the ballots, and doesn't come back by itself" {
+  tab = start_count(first_answer)
+  step_to_end(tab)
+  other = open_tab("/")
+  other.click("Clear the grid")
+  expect tab.count(role(:dialog)) == 0
+  other.click("Undo")
+  expect tab.count(role(:dialog)) == 0 and tab.is_enabled("Count the ballots")
+}
