@@ -1,0 +1,111 @@
+// Finds the player's next step, by the same reasoning that the solver uses.
+import ./ballot { Ballot, Candidate, Rank }
+import ./clue { Clue }
+import ./marks { Grid, Mark, Tool }
+import ./options { Options, allows }
+import ./puzzle { Puzzle }
+import ./solver
+import ./village { Ballots, Voter, voter_count }
+
+pub data Advice { voter: Voter, mark: Mark }
+
+// `clue` is none if the gossip about one voter is enough. `known` is what the step starts from.
+pub data Deduction { clue: Clue?, known: Options, advice: List<Advice> }
+
+pub type Hint = mistake(Voter) | deduction(Deduction)
+
+spec fn is_sound(advice: [Advice], answer: Ballots) -> Bool {
+  every one in advice { one.mark.fits(answer[one.voter]) }
+}
+
+pub fn next(puzzle: Puzzle, grid: Grid) -> Hint? {
+  // A row is blamed only if it's wrong, and a wrong row comes before any other hint.
+  claim if result is some(:mistake(voter)) {
+    not grid.rows[voter].allows(puzzle.answer[voter])
+  } else {
+    every voter, row in grid.rows { row.allows(puzzle.answer[voter]) }
+  }
+
+  // Whatever it says to mark is true.
+  claim if result is some(:deduction(found)) { is_sound(found.advice, puzzle.answer) }
+
+  for voter, row in grid.rows {
+    if not row.allows(puzzle.answer[voter]) { return :mistake(voter) }
+  }
+
+  :deduction(try deduce(puzzle, grid.options()))
+}
+
+// This reasons from the clues and the marks alone, and never looks at the answer.
+fn deduce(puzzle: Puzzle, marked: Options) -> Deduction? {
+  proved require allows(marked, puzzle.answer)
+  claim if result is some(found) { is_sound(found.advice, puzzle.answer) }
+
+  (clues, losers) = (puzzle.evidence.clues(), puzzle.losers())
+  known: Options = solver.with_own_gossip(marked, clues, losers)
+  for voter in 0..voter_count {
+    advice = advise(voter, marked[voter], known[voter])
+    if not advice.is_empty() { return Deduction { clue: none, known, advice } }
+  }
+
+  for clue in clues {
+    var advice = List<Advice>()
+    for voter in clue.voters() {
+      left = solver.step(known, voter, clue, losers) else continue
+      advice.append(advise(voter, marked[voter], left))
+    }
+
+    if not advice.is_empty() { return Deduction { clue, known, advice } }
+  }
+
+  none
+}
+
+// Places come before crosses, since one place saves several crosses.
+const all_marks: List<Mark> = Tool.all.flat_map(
+  tool => Rank.all.flat_map(rank => Candidate.all.map(candidate => Mark { tool, rank, candidate }))
+)
+
+// The marks that are true of every ballot that's left, without any that the others imply.
+fn advise(voter: Voter, marked: [Ballot], left: [Ballot]) -> List<Advice> {
+  claim every one in result {
+    one.voter == voter and left.all(paper => one.mark.fits(paper))
+  }
+
+  var advice = List<Advice>(), open = marked.list()
+  for mark in all_marks {
+    if left.all(paper => mark.fits(paper)) and not open.all(paper => mark.fits(paper)) {
+      advice.push(Advice { voter, mark })
+      open.retain(paper => mark.fits(paper))
+    }
+  }
+
+  advice
+}
+
+// The voters whose rows the hint would change.
+pub fn Hint.voters(self) -> List<Voter> {
+  match self {
+    :mistake(voter) => [voter]
+    :deduction(found) =>
+      village.Group.village.voters().filter(voter => found.advice.any(one => one.voter == voter))
+  }
+}
+
+pub fn Hint.follow(self, edit grid: Grid, puzzle: Puzzle) {
+  match self {
+    :mistake(voter) => grid.rows[voter].correct(puzzle.answer[voter])
+    :deduction(found) => {
+      for one in found.advice { grid.rows[one.voter].add(one.mark) }
+    }
+  }
+}
+
+// Whether the grid already has all that the hint would give it.
+pub fn Hint.is_done(self, grid: Grid, puzzle: Puzzle) -> Bool {
+  match self {
+    :mistake(voter) => grid.rows[voter].allows(puzzle.answer[voter])
+    :deduction(found) =>
+      found.advice.all(one => grid.rows[one.voter].ballots().all(paper => one.mark.fits(paper)))
+  }
+}
