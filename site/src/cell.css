@@ -38,6 +38,10 @@ button {
   .choice:not(.ruled-out):hover :global(.face) { opacity: 1 }
 }
 
+:is(.to-place, .to-cross) :global(.face) { border-radius: 50%; opacity: 1; outline-offset: 1px }
+.to-place :global(.face) { outline: 3px solid var(--right) }
+.to-cross :global(.face) { outline: 3px dotted var(--wrong) }
+
 .crossed::after {
   content: "";
   position: absolute;

@@ -41,6 +41,7 @@ pub view Cell(game: game, voter: Voter, rank: Rank) {
 
 view Choice(game: game, voter: Voter, rank: Rank, candidate: Candidate, is_left: Bool) {
   live is_crossed = game.grid.rows[voter].marks.has(Mark { tool: :cross, rank, candidate })
+  live advised = game.advised(voter, rank, candidate)
 
   fn apply(tool: Tool) { game.toggle(voter, Mark { tool, rank, candidate }) }
 
@@ -48,6 +49,8 @@ view Choice(game: game, voter: Voter, rank: Rank, candidate: Candidate, is_left:
     class="plain choice"
     class.ruled-out={not is_left}
     class.crossed={@is_crossed}
+    class.to-place={@advised == :place}
+    class.to-cross={@advised == :cross and is_left}
     aria-label="{name_of(voter)}: {candidate.title} {rank.name}"
     aria-description={if not is_left { "Ruled out" }}
     on.click={apply(game.tool)}

@@ -18,7 +18,7 @@
 
 .count { min-width: 10.5rem }
 
-.note {
+.dock :global(.note) {
   display: flex;
   align-items: center;
   justify-content: center;
@@ -27,4 +27,5 @@
   background: var(--glow);
 }
 
-.note p { max-width: 50rem; margin: 0; font-size: 0.9rem; line-height: 1.35 }
+.dock :global(.note button) { flex: none }
+.dock :global(.note p) { max-width: 50rem; margin: 0; font-size: 0.9rem; line-height: 1.35 }

@@ -1,6 +1,7 @@
 // The tools, which stay at the bottom of the window.
 import icons { Icon }
 import ./game { game }
+import ./hints { HintButton, HintNote }
 import ./prose { Prose }
 import ./rules/clue { Habit }
 import ./rules/options { count_possible, count_sure }
@@ -9,7 +10,10 @@ import ./words
 
 pub view Dock(game: game) {
   <div class="dock">
-    if game.spotlight is some(habit) { <SpotlightNote game={game} habit={habit}/> }
+    <div role="status">
+      if game.shown_hint is some(hint) { <HintNote game={game} hint={hint}/> }
+      if game.spotlight is some(habit) { <SpotlightNote game={game} habit={habit}/> }
+    </div>
     <div class="tools">
       <div class="segmented" role="group" aria-label="What a click does">
         <button aria-pressed={game.tool == :place} on.click={game.pick_tool(:place)}>
@@ -50,6 +54,7 @@ pub view Dock(game: game) {
       >
         <Icon name={icons.eraser}/>
       </button>
+      <HintButton game={game}/>
       <CountButton game={game}/>
     </div>
   </div>
@@ -71,7 +76,7 @@ view SpotlightNote(game: game, habit: Habit) {
   live sure = count_sure(game.open_ballots, habit, game.losers)
   live unsure = count_possible(game.open_ballots, habit, game.losers) - @sure
 
-  <div class="note" role="status">
+  <div class="note">
     <p>
       <Prose text="Who {words.deed(habit, game.losers)}? "/>
       "By your marks, {@sure} did and {@unsure} more may have."
@@ -79,7 +84,7 @@ view SpotlightNote(game: game, habit: Habit) {
     <button
       class="ghost icon small"
       aria-label="Stop pointing them out"
-      on.click={game.toggle_spotlight(habit)}
+      on.click={game.hide_notes()}
     >
       <Icon name={icons.x}/>
     </button>

@@ -4,6 +4,7 @@ import storage
 import extra/undo
 import ./rules/ballot { Candidate, Rank }
 import ./rules/clue { Clue, Habit }
+import ./rules/hint { Advice, Hint }
 import ./rules/marks { Grid, Mark, Tool }
 import ./rules/options { Answer }
 import ./rules/runoff { Round }
@@ -24,6 +25,10 @@ pub helper game(village: Village) {
   // The habit whose voters are being pointed out on the grid.
   pub var spotlight: Habit? = none
 
+  // A hint stays up while the player works through it, until it's done or they hide it.
+  pub var shown_hint: Hint? = none
+  pub var is_hint_explained = false
+
   // The ballots whose count is being shown.
   pub var counting: Ballots? = none
 
@@ -38,6 +43,7 @@ pub helper game(village: Village) {
   pub live grid = @saved.value.grid
   pub live open_ballots = @grid.options()
   pub live is_blank = @grid == Grid.blank()
+  pub live is_solved = @grid.finished() == @puzzle.answer
   pub live can_undo = @history.can_undo()
   pub live can_redo = @history.can_redo()
 
@@ -48,9 +54,13 @@ pub helper game(village: Village) {
   fn yield_to_other_tab() {
     @history.clear()
     @counting = none
+    @shown_hint = none
   }
 
-  fn save(next: Grid) { @saved.change(it => it.grid = next) }
+  fn save(next: Grid) {
+    @saved.change(it => it.grid = next)
+    if @shown_hint is some(shown) and shown.is_done(next, @puzzle) { @shown_hint = none }
+  }
 
   // Changes the grid, as one step for Undo.
   fn change(make_change: fn(edit Grid)) {
@@ -65,14 +75,20 @@ pub helper game(village: Village) {
 
   pub fn reopen(voter: Voter, rank: Rank) { change(it => it.rows[voter].reopen(rank)) }
 
-  pub fn clear() { change(it => it = Grid.blank()) }
+  // These three can take away the marks that a hint was reasoning from, so they put it away.
+  pub fn clear() {
+    @shown_hint = none
+    change(it => it = Grid.blank())
+  }
 
   pub fn step_back() {
+    @shown_hint = none
     var next = copy @grid
     if @history.undo(edit next) { save(next) }
   }
 
   pub fn step_forward() {
+    @shown_hint = none
     var next = copy @grid
     if @history.redo(edit next) { save(next) }
   }
@@ -96,5 +112,38 @@ pub helper game(village: Village) {
 
   pub fn toggle_spotlight(habit: Habit) {
     @spotlight = if @spotlight == habit { none } else { some(habit) }
+    @shown_hint = none
+  }
+
+  pub fn hide_notes() {
+    @spotlight = none
+    @shown_hint = none
+  }
+
+  // Asking once gives a nudge, and asking again explains it.
+  pub fn ask_for_hint() {
+    @spotlight = none
+    if @shown_hint is some(shown) {
+      Window.scroll_into_view("voter-{shown.voters()[0]}")
+      @is_hint_explained = true
+    } else {
+      @shown_hint = hint.next(@puzzle, @grid)
+      @is_hint_explained = false
+    }
+  }
+
+  pub fn follow_hint() {
+    (followed, solved) = (@shown_hint else return, @puzzle)
+    change(it => followed.follow(edit it, solved))
+  }
+
+  // The mark that an explained hint advises for this face.
+  pub fn advised(voter: Voter, rank: Rank, candidate: Candidate) -> Tool? {
+    if not @is_hint_explained { return none }
+    some(:deduction(found)) = @shown_hint else return none
+    Tool.all.first_where(it => found.advice.has(Advice {
+      voter,
+      mark: Mark { tool: it, rank, candidate },
+    }))
   }
 }

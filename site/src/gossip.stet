@@ -4,7 +4,7 @@ import ./game { game }
 import ./prose { Prose }
 import ./rules/clue { Clue }
 import ./rules/options { Answer }
-import ./rules/village { Group, Lane, Voter, name_of }
+import ./rules/village { Group, Lane, Voter }
 import ./words
 
 pub fn about_lane(gossip: [Clue], lane: Lane) -> List<Clue> {
@@ -35,7 +35,7 @@ pub view Mentions(game: game, voter: Voter) {
   if not @neighbors.is_empty() {
     <li class="mention">
       <Icon name={icons.corner_down_right}/>
-      <span>"See also " {@neighbors.map(other => Text(name_of(other))).join(" and ")} "."</span>
+      <span>"See also " {words.names(@neighbors)} "."</span>
     </li>
   }
 }

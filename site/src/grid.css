@@ -30,7 +30,8 @@ h2 {
   white-space: nowrap;
 }
 
-.voter { border-top: 1px solid var(--rule-faint) }
+/* The margin keeps a row clear of the dock when it's scrolled to. */
+.voter { border-top: 1px solid var(--rule-faint); scroll-margin-block: 2rem 13rem }
 
 .who {
   position: relative;

@@ -33,10 +33,13 @@ view LaneRows(game: game, lane: Lane) {
 view VoterRow(game: game, voter: Voter) {
   live answer =
     game.spotlight.map(habit => answer_for(game.open_ballots[voter], habit, game.losers))
+  live is_hinted =
+    game.is_hint_explained and game.shown_hint is some(hint) and hint.voters().has(voter)
 
   <div
     class="voter"
-    class.lit={@answer == :yes}
+    id="voter-{voter}"
+    class.lit={@answer == :yes or @is_hinted}
     class.unlit={@answer == :no}
     role="group"
     aria-label="{name_of(voter)}'s ballot"

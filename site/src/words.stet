@@ -2,7 +2,7 @@
 import ./rules/ballot { Candidate, Rank }
 import ./rules/clue { Clue, Habit, Link }
 import ./rules/runoff { Losers }
-import ./rules/village { Group, name_of }
+import ./rules/village { Group, Voter, name_of }
 
 pub fn the(candidate: Candidate) -> Text { "the {candidate.title}" }
 
@@ -94,7 +94,9 @@ pub fn pieces(text: Str) -> List<Piece> {
 }
 
 // Joins items as in "Ada, Bert and Cora".
-pub fn listed(items: [Text]) -> Text {
+pub fn listed(items: [Text], by: Str = "and") -> Text {
   last = items.last() else return ""
-  if items.size == 1 { last } else { "{items[..items.size - 1].join(", ")} and {last}" }
+  if items.size == 1 { last } else { "{items[..items.size - 1].join(", ")} {by} {last}" }
 }
+
+pub fn names(voters: [Voter]) -> Text { listed(voters.map(voter => Text(name_of(voter)))) }

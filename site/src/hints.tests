@@ -1,0 +1,65 @@
+import test_tabs { css, open_tab }
+import ./playing { blank_row, fill_row, read_row }
+
+with test_tabs
+
+test "a hint nudges, then explains, and then marks the grid as one step" {
+  tab = open_tab("/")
+  tab.click("Hint")
+  expect tab.texts(css(".hint p")) == ["There's more to be had from the gossip about Bert."]
+  expect tab.count(css(".to-place, .lit")) == 0
+  tab.click("Tell me more")
+  expect tab.has_text(
+    css(".hint p"),
+    "So Bert put the Vicar first, the Goat second and the Squire third.",
+  )
+  expect tab.count(css("#voter-1.lit .to-place")) == 3 and tab.count(css(".to-place")) == 3
+  expect read_row(tab, 1) == blank_row
+  tab.click("Mark it for me")
+  expect read_row(tab, 1) == "V G S B" and tab.count(css(".hint")) == 0
+  tab.click("Undo")
+  expect read_row(tab, 1) == blank_row
+}
+
+test "a hint stays until the player has done all of it by hand" {
+  tab = open_tab("/")
+  tab.click("Hint")
+  tab.click("Bert: Vicar first")
+  tab.click("Bert: Goat second")
+  expect tab.count(css(".hint")) == 1
+  tab.click("Bert: Baker last")
+  expect tab.count(css(".hint")) == 0
+}
+
+test "a wrong mark is pointed out before anything else, and only it is rubbed out" {
+  tab = open_tab("/")
+  tab.click("Hugo: Squire first")
+  tab.right_click("Hugo: Vicar last")
+  tab.click("Hint")
+  expect tab.texts(css(".hint p")) == ["There's a wrong mark somewhere on Pond Row."]
+  tab.click("Hint")
+  expect tab.texts(css(".hint p")) == ["Hugo's row has a mark that isn't true."]
+  tab.click("Rub it out")
+  expect read_row(tab, 7) == "S BVG BVG BVG"
+}
+
+test "a hint is put away when the marks that it rests on may have gone" {
+  tab = open_tab("/")
+  fill_row(tab, 1, "VGSB")
+  tab.click("Hint")
+  expect tab.count(css(".hint")) == 1
+  tab.click(each("Undo", "Clear the grid", "Hide the hint"))
+  expect tab.count(css(".hint")) == 0
+}
+
+test "hints alone finish a stubborn village" {
+  set_time_limit(120s)
+  tab = open_tab("/?level=stubborn&village=1")
+  while tab.is_enabled("Hint") {
+    for step in ["Hint", "Tell me more", "Mark it for me"] { tab.click(step) }
+  }
+
+  tab.click("Count the ballots")
+  while tab.is_enabled("Step on") { tab.click("Step on") }
+  expect tab.is_visible("The Goat is duly elected mayor.")
+}
