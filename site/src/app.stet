@@ -3,8 +3,6 @@ import widgets/tabs
 import widgets/tooltips
 import ./art/faces
 import ./board { Board }
-import ./count_night { CountNight }
-import ./game { game }
 import ./masthead { Masthead, Signpost }
 import ./rules/level { Level }
 import ./villages { Village, VillageNumber }
@@ -29,23 +27,9 @@ view Home(level: Level?, village: VillageNumber?) at "/" {
     <faces.Definitions/>
     <Masthead village={@chosen}/>
     <Signpost village={@chosen}/>
-    <tabs.Panel id="levels"><Play key={@chosen} village={@chosen}/></tabs.Panel>
+    <tabs.Panel id="levels"><Board key={@chosen} village={@chosen}/></tabs.Panel>
     <tooltips.Tooltips/>
   </main>
-}
-
-view Play(village: Village) {
-  live playing = game(village)
-
-  <Board game={@playing}/>
-  if @playing.counting is some(ballots) {
-    <CountNight
-      game={@playing}
-      village={village}
-      ballots={ballots}
-      on.close={@playing.end_count()}
-    />
-  }
 }
 
 view Lost() at else {

@@ -1,3 +1,5 @@
+.table { outline: none }
+
 .board {
   display: grid;
   grid-template-columns: 18.5rem minmax(0, 1fr);

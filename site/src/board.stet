@@ -1,17 +1,35 @@
-// One puzzle, from its clues to its tools.
+// One puzzle, from its clues to its count.
+import widgets/shortcuts
+import ./count_night { CountNight }
 import ./dock { Dock }
 import ./game { game }
 import ./grid { BallotGrid }
+import ./keys
 import ./paperwork { HeadToHeads, TallySheet }
 import ./villages { Village }
 
-pub view Board(game: game) {
-  <div class="board">
-    <aside aria-label="The numbers">
-      <TallySheet game={game}/>
-      <HeadToHeads game={game}/>
-    </aside>
-    <BallotGrid game={game}/>
+// Its tag needs the village as a key, since a game belongs to one village.
+pub view Board(village: Village) {
+  var listener = shortcuts.Listener()
+  live playing = game(village)
+
+  <div
+    class="table"
+    tabindex="-1"
+    on.keydown={
+      if @listener.press(event, keys.tool_keys) is some(shortcut) { keys.run(@playing, shortcut) }
+    }
+  >
+    <div class="board">
+      <aside aria-label="The numbers">
+        <TallySheet game={@playing}/>
+        <HeadToHeads game={@playing}/>
+      </aside>
+      <BallotGrid game={@playing}/>
+    </div>
+    <Dock game={@playing}/>
   </div>
-  <Dock game={game}/>
+  if @playing.counting is some(ballots) {
+    <CountNight game={@playing} village={village} ballots={ballots}/>
+  }
 }

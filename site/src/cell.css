@@ -5,10 +5,12 @@
   padding: 0 0.125rem;
   border-radius: 0.5rem;
   background: var(--well);
+  scroll-margin-block: 2rem 8rem;
   user-select: none;
   -webkit-touch-callout: none;
 }
 
+.cell:is(:focus-visible, :has(:focus-visible)) { outline: 2px solid var(--ink); outline-offset: 1px }
 .cell:has(.settled) { padding: 0 }
 
 button {

@@ -10,7 +10,7 @@ import ./rules/village { Ballots }
 import ./stage { Stage }
 import ./villages { Village }
 
-pub view CountNight(game: game, village: Village, ballots: Ballots, on.close) {
+pub view CountNight(game: game, village: Village, ballots: Ballots) {
   var position = 0
   var is_playing = true
 
@@ -40,10 +40,10 @@ pub view CountNight(game: game, village: Village, ballots: Ballots, on.close) {
     @is_playing = not @is_playing
   }
 
-  <dialog.Dialog class="count-night" aria-labelledby="count-title" on.close={on.close()}>
+  <dialog.Dialog class="count-night" aria-labelledby="count-title" on.close={game.end_count()}>
     <div class="heading">
       <h2 id="count-title">"The count at {village.name()}"</h2>
-      <button class="ghost icon" aria-label="Close" on.click={on.close()}>
+      <button class="ghost icon" aria-label="Close" on.click={game.end_count()}>
         <Icon name={icons.x}/>
       </button>
     </div>
@@ -67,7 +67,7 @@ pub view CountNight(game: game, village: Village, ballots: Ballots, on.close) {
         <Icon name={icons.chevron_right}/>
       </button>
       if @is_over and not @is_right {
-        <button class="primary end" on.click={on.close()}>"Back to the grid"</button>
+        <button class="primary end" on.click={game.end_count()}>"Back to the grid"</button>
       } else if @is_over and village.after(1) is some(next) {
         <button class="primary end" on.click={router.push(next.address())}>
           "Another village"

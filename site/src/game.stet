@@ -71,6 +71,8 @@ pub helper game(village: Village) {
     save(next)
   }
 
+  pub fn add(voter: Voter, mark: Mark) { change(it => it.rows[voter].add(mark)) }
+
   pub fn toggle(voter: Voter, mark: Mark) { change(it => it.rows[voter].toggle(mark)) }
 
   pub fn reopen(voter: Voter, rank: Rank) { change(it => it.rows[voter].reopen(rank)) }

@@ -3,17 +3,20 @@ import ./art/portraits { Portrait }
 import ./cell { Cell }
 import ./game { game }
 import ./gossip { Rumor }
+import ./keys { cursor }
 import ./rules/ballot { Rank }
 import ./rules/options { answer_for }
 import ./rules/village { Group, Lane, Voter, name_of }
 
 pub view BallotGrid(game: game) {
-  <div class="lanes">
-    for lane in Lane.all { <LaneRows game={game} lane={lane}/> }
+  live keyboard = cursor(game)
+
+  <div class="lanes" on.keydown={@keyboard.press(event)}>
+    for lane in Lane.all { <LaneRows game={game} cursor={@keyboard} lane={lane}/> }
   </div>
 }
 
-view LaneRows(game: game, lane: Lane) {
+view LaneRows(game: game, cursor: cursor, lane: Lane) {
   <section class="lane" aria-label={lane.title}>
     <header>
       <h2>{lane.title}</h2>
@@ -26,11 +29,11 @@ view LaneRows(game: game, lane: Lane) {
         }
       </ul>
     </header>
-    for voter in Group.lane(lane).voters() { <VoterRow game={game} voter={voter}/> }
+    for voter in Group.lane(lane).voters() { <VoterRow game={game} cursor={cursor} voter={voter}/> }
   </section>
 }
 
-view VoterRow(game: game, voter: Voter) {
+view VoterRow(game: game, cursor: cursor, voter: Voter) {
   live answer =
     game.spotlight.map(habit => answer_for(game.open_ballots[voter], habit, game.losers))
   live is_hinted =
@@ -52,7 +55,9 @@ view VoterRow(game: game, voter: Voter) {
       }
     </div>
     <div class="ranks">
-      for rank in Rank.all { <Cell game={game} voter={voter} rank={rank}/> }
+      for rank in Rank.all {
+        <Cell game={game} cursor={cursor} voter={voter} rank={rank}/>
+      }
     </div>
     <ul class="gossip">
       for index, rumor in gossip.about_voter(game.puzzle.evidence.gossip, voter) key index {

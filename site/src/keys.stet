@@ -1,0 +1,78 @@
+// The keyboard: shortcuts for the tools, and a cursor that moves over the grid's cells.
+import widgets/shortcuts { Command }
+import ./game { game }
+import ./rules/ballot { Candidate, Rank }
+import ./rules/marks { Mark, Tool }
+import ./rules/village { Voter }
+
+pub type Shortcut = undo | redo | hint | switch_tool | hide_notes
+
+pub const tool_keys: List<Command<Shortcut>> = [
+  Command { id: :undo, label: "Undo", keys: "mod+z" },
+  Command { id: :redo, label: "Redo", keys: "mod+shift+z" },
+  Command { id: :hint, label: "Hint", keys: "h" },
+  Command { id: :switch_tool, label: "Switch between Place and Cross out", keys: "x" },
+  Command { id: :hide_notes, label: "Hide a hint", keys: "escape" },
+]
+
+pub fn run(game: game, shortcut: Shortcut) {
+  match shortcut {
+    :undo => game.step_back()
+    :redo => game.step_forward()
+    :hint => game.ask_for_hint()
+    :switch_tool => game.pick_tool(if game.tool == :place { :cross } else { :place })
+    :hide_notes => game.hide_notes()
+  }
+}
+
+type CellKey = move(down: Int, right: Int) | mark(Tool, Candidate) | reopen
+
+const cell_keys: List<Command<CellKey>> = [
+  Command { id: :move(-1, 0), label: "Up", keys: "up" },
+  Command { id: :move(1, 0), label: "Down", keys: "down" },
+  Command { id: :move(0, -1), label: "Left", keys: "left" },
+  Command { id: :move(0, 1), label: "Right", keys: "right" },
+  Command { id: :reopen, label: "Take back", keys: "backspace" },
+  Command { id: :reopen, label: "Take back", keys: "delete" },
+]
+  + Candidate.all.flat_map(candidate => [
+    Command {
+      id: CellKey.mark(:place, candidate),
+      label: "Place",
+      keys: candidate.name.first_bytes(1),
+    },
+    Command {
+      id: CellKey.mark(:cross, candidate),
+      label: "Cross out",
+      keys: "shift+{candidate.name.first_bytes(1)}",
+    },
+  ])
+
+// The Tab key stops at only one cell, which is the one that last had the focus.
+pub helper cursor(game: game) {
+  pub var voter: Voter = 0
+  pub var rank = Rank.first
+  var listener = shortcuts.Listener()
+
+  pub fn rest_at(row: Voter, column: Rank) { (@voter, @rank) = (row, column) }
+
+  pub fn press(event: KeyEvent) {
+    match @listener.press(event, cell_keys) else return {
+      :move(down, right) => go_to(@voter + down, Int(@rank) + right)
+      :reopen => game.reopen(@voter, @rank)
+      :mark(:cross, candidate) => game.toggle(@voter, Mark { tool: :cross, rank: @rank, candidate })
+      :mark(:place, candidate) => {
+        game.add(@voter, Mark { tool: :place, rank: @rank, candidate })
+
+        // Moving on lets a whole ballot be typed as a word.
+        if @rank == :last { go_to(@voter + 1, 0) } else { go_to(@voter, Int(@rank) + 1) }
+      }
+    }
+  }
+
+  // At the edge of the grid, the cursor stays where it is.
+  fn go_to(row: Int, column: Int) {
+    rest_at(Voter.of(row) else return, Rank.all.get(column) else return)
+    Window.focus("cell-{@voter}-{@rank.name}")
+  }
+}
