@@ -29,5 +29,8 @@ h1, h2, h3 { font-family: var(--font-heading) }
 .goat { --color: #4f9d5d; --color-text: light-dark(#286c36, #8bd498) }
 .candidate { color: var(--color-text); font-weight: 700 }
 
+/* Toasts go above the dock. */
+.toasts { --toasts-inset: auto 1rem 4.5rem auto }
+
 .definitions { position: absolute; width: 0; height: 0 }
 .face, .portrait { flex: none; width: 2.25rem; height: auto; aspect-ratio: 1 }

@@ -1,5 +1,6 @@
 import router
 import widgets/tabs
+import widgets/toasts
 import widgets/tooltips
 import ./art/faces
 import ./board { Board }
@@ -28,6 +29,7 @@ view Home(level: Level?, village: VillageNumber?) at "/" {
     <Masthead village={@chosen}/>
     <Signpost village={@chosen}/>
     <tabs.Panel id="levels"><Board key={@chosen} village={@chosen}/></tabs.Panel>
+    <toasts.ToastList/>
     <tooltips.Tooltips/>
   </main>
 }

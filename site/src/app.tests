@@ -47,3 +47,32 @@ test "another path leads back to the village" {
   tab.click("Go back to the village")
   expect tab.address() == "/?level=easy&village=1"
 }
+
+test "the instructions open and close" {
+  tab = open_tab("/")
+  tab.click("How to play")
+  expect tab.has_text(role(:dialog), "There's exactly one answer")
+  tab.press("escape")
+  expect tab.count(role(:dialog)) == 0
+}
+
+test "the link that's copied names this village" {
+  tab = open_tab("/?level=tricky&village=12")
+  tab.click("Copy a link to this village")
+  expect (tab.copied() else "").ends_with("/?level=tricky&village=12")
+  expect tab.is_visible("The link is copied. It doesn't include your marks.")
+}
+
+test "the page fits the window" {
+  set_time_limit(120s)
+  tab = open_tab("/?level=stubborn&village=3")
+  for width in [340, 390, 680, 970, 1250] {
+    tab.resize(width, 800)
+    expect not tab.overflows_horizontally(css("html, .voter, .paper, .dock"))
+  }
+}
+
+test "clicking at random breaks nothing" {
+  set_time_limit(120s)
+  open_tab("/").run_random_steps(60)
+}

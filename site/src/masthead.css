@@ -15,7 +15,7 @@ header {
 .story { position: relative; z-index: 1; align-self: center; padding: 0.875rem 0 1.5rem }
 h1 { margin: 0; font-size: clamp(1.7rem, 3.4vw, 2.6rem); line-height: 1.1 }
 h1 em { color: var(--right) }
-p { max-width: 37rem; margin: 0.5rem 0 0; font-size: 0.95rem; line-height: 1.4 }
+.story p { max-width: 37rem; margin: 0.5rem 0 0; font-size: 0.95rem; line-height: 1.4 }
 
 nav {
   display: flex;
@@ -29,12 +29,14 @@ nav {
 }
 
 nav :global([role="tablist"]) { margin: 0; border: 0; box-shadow: none }
+.tip { margin: 0; color: var(--ink-faint); font-size: 0.875rem; text-align: center }
 .village { display: flex; align-items: center; font-family: var(--font-heading) }
 .village span { min-width: 12rem; text-align: center }
 
 @media (width < 60rem) {
   .banner { grid-template-columns: minmax(0, 1fr); justify-items: center; padding: 0 1rem }
-  .story { padding-bottom: 0.25rem }
+  .story { padding-bottom: 0.5rem }
+  .tip { order: 1; width: 100% }
   .picture { width: min(100%, 30rem) }
 }
 

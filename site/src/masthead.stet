@@ -1,8 +1,11 @@
 // The top of the page: the story, and the way to other puzzles.
+import browser
 import icons { Icon }
 import router
 import widgets/tabs
+import widgets/toasts
 import ./art/scenery { Scenery }
+import ./help { HowToPlay }
 import ./rules/level { Level }
 import ./villages { Village }
 
@@ -24,6 +27,8 @@ pub view Masthead(village: Village) {
 }
 
 pub view Signpost(village: Village) {
+  var shows_help = false
+
   <nav aria-label="Puzzles">
     <tabs.Tabs
       id="levels"
@@ -34,6 +39,10 @@ pub view Signpost(village: Village) {
     >
       view label(level) { {level.title} }
     </tabs.Tabs>
+    <p class="tip">
+      "The gossip is all true. Pick a face to place it. "
+      <button class="link" on.click={@shows_help = true}>"How to play"</button>
+    </p>
     <div class="village">
       <Neighbor village={village.after(-1)} label="Previous village">
         <Icon name={icons.chevron_left}/>
@@ -42,8 +51,27 @@ pub view Signpost(village: Village) {
       <Neighbor village={village.after(1)} label="Next village">
         <Icon name={icons.chevron_right}/>
       </Neighbor>
+      <button
+        class="ghost icon"
+        aria-label="Copy a link to this village"
+        data-tip="Copy a link to this village"
+        on.click={copy_link()}
+      >
+        <Icon name={icons.link}/>
+      </button>
     </div>
   </nav>
+  if @shows_help { <HowToPlay on.close={@shows_help = false}/> }
+}
+
+action copy_link() {
+  skip if running
+
+  if await Clipboard.write(window.location.href) {
+    toasts.show("The link is copied. It doesn't include your marks.")
+  } else {
+    toasts.show("This browser wouldn't copy it, but it's in the address bar.", kind: :warning)
+  }
 }
 
 view Neighbor(village: Village?, label: Str, children: view()) {
