@@ -33,4 +33,6 @@ h1, h2, h3 { font-family: var(--font-heading) }
 .toasts { --toasts-inset: auto 1rem 4.5rem auto }
 
 .definitions { position: absolute; width: 0; height: 0 }
+/* Dark hair would be lost on a dark page. */
+.portrait { border-radius: 50%; background: light-dark(#0000, #6f685c) }
 .face, .portrait { flex: none; width: 2.25rem; height: auto; aspect-ratio: 1 }

@@ -12,8 +12,15 @@
 
 aside { display: grid; gap: 0.75rem }
 
-@media (height > 44rem) and (width >= 60rem) {
-  aside { position: sticky; top: 0.75rem }
+/* The numbers stay in view beside the grid, and scroll by themselves if the window is short. */
+@media (width >= 60rem) {
+  aside {
+    position: sticky;
+    top: 0.75rem;
+    max-height: calc(100dvh - 4.5rem);
+    overflow: hidden auto;
+    scrollbar-width: thin;
+  }
 }
 
 @media (width < 60rem) {

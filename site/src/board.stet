@@ -5,7 +5,7 @@ import ./dock { Dock }
 import ./game { game }
 import ./grid { BallotGrid }
 import ./keys
-import ./paperwork { HeadToHeads, TallySheet }
+import ./paperwork { Paperwork }
 import ./villages { Village }
 
 // Its tag needs the village as a key, since a game belongs to one village.
@@ -21,10 +21,7 @@ pub view Board(village: Village) {
     }
   >
     <div class="board">
-      <aside aria-label="The numbers">
-        <TallySheet game={@playing}/>
-        <HeadToHeads game={@playing}/>
-      </aside>
+      <aside aria-label="The numbers"><Paperwork game={@playing}/></aside>
       <BallotGrid game={@playing}/>
     </div>
     <Dock game={@playing}/>

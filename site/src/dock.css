@@ -30,10 +30,17 @@
 .dock :global(.note button) { flex: none }
 .dock :global(.note p) { max-width: 50rem; margin: 0; font-size: 0.9rem; line-height: 1.35 }
 
+.drawer { display: grid; gap: 0.5rem; max-height: 94dvh; padding: 0.5rem; background: var(--ground); color: var(--ink) }
+.drawer > :global(*) { margin: 0 }
+
+@media (width >= 60rem) {
+  .numbers { display: none }
+}
+
 /* A phone has room for one row of tools, so the count only appears once it's ready. */
 @media (width < 42rem) {
   .tools { gap: 0.375rem 0.125rem; padding-inline: 0.25rem }
-  .tools :global(button:not(.icon, .count) svg), .count:disabled { display: none }
+  .segmented :global(svg), .count:disabled { display: none }
   .count { width: 100% }
   .dock :global(.note) { gap: 0.25rem; padding-right: 0.25rem }
   .dock :global(.note p) { flex: 1; font-size: 0.85rem }

@@ -1,7 +1,9 @@
 // The tools, which stay at the bottom of the window.
 import icons { Icon }
+import widgets/dialog
 import ./game { game }
 import ./hints { HintButton, HintNote }
+import ./paperwork { Paperwork }
 import ./prose { Prose }
 import ./rules/clue { Habit }
 import ./rules/options { count_possible, count_sure }
@@ -54,10 +56,38 @@ pub view Dock(game: game) {
       >
         <Icon name={icons.eraser}/>
       </button>
+      <NumbersButton game={game}/>
       <HintButton game={game}/>
       <CountButton game={game}/>
     </div>
   </div>
+}
+
+// In a narrow window the numbers scroll out of sight, so this brings them up over the grid.
+view NumbersButton(game: game) {
+  var is_open = false
+
+  // Pressing a number points its voters out on the grid, so the drawer gets out of the way.
+  task close_on_spotlight {
+    restart on game.spotlight
+
+    @is_open = false
+  }
+
+  <button class="ghost icon numbers" aria-label="Show the numbers" on.click={@is_open = true}>
+    <Icon name={icons.tally_5}/>
+  </button>
+  if @is_open {
+    <dialog.Sheet
+      class="drawer"
+      side={:bottom}
+      aria-label="The numbers"
+      on.close={@is_open = false}
+    >
+      <Paperwork game={game}/>
+      <button autofocus on.click={@is_open = false}>"Back to the grid"</button>
+    </dialog.Sheet>
+  }
 }
 
 view CountButton(game: game) {

@@ -77,3 +77,14 @@ test "the dock adds up the voters that are pointed out" {
   tab.click("Stop pointing them out")
   expect tab.count(css(".note, .answer")) == 0
 }
+
+test "on a phone the numbers come up over the grid, and go when one is pressed" {
+  set_time_limit(120s)
+  tab = open_tab("/")
+  tab.resize(390, 800)
+  tab.tap("Lena: Goat first")
+  tab.tap("Show the numbers")
+  expect tab.texts(css("dialog .tally-1-goat")) == ["3 1 found"]
+  tab.tap(css("dialog .tally-1-goat button"))
+  expect tab.count(css("dialog")) == 0 and tab.texts(css("#voter-11 .answer")) == ["yes"]
+}

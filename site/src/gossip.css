@@ -10,6 +10,8 @@ li {
 .mention { font-style: italic }
 li :global(svg) { flex: none; width: 0.9rem; height: 0.9rem; margin-top: 0.1rem; vertical-align: top }
 
-.verdict-yes, .verdict-yes :global(b) { color: var(--ink-faint); font-weight: 400 }
+/* Only colors change, since a line that wrapped differently would move the grid under the pointer. */
+.verdict-yes, .verdict-yes :global(b) { color: var(--ink-faint) }
 .verdict-yes .verdict { color: var(--right) }
-.verdict-no, .verdict-no .verdict, .verdict-no :global(b) { color: var(--wrong); font-weight: 600 }
+.verdict-no, .verdict-no .verdict, .verdict-no :global(b) { color: var(--wrong) }
+.verdict-no { border-radius: 0.25rem; background: color-mix(in srgb, var(--wrong) 12%, transparent) }

@@ -19,7 +19,12 @@ SheetRow is fields.Fields
 
 const round_fields: List<Text> = ["round_1", "round_2", "round_3"]
 
-pub view TallySheet(game: game) {
+pub view Paperwork(game: game) {
+  <TallySheet game={game}/>
+  <HeadToHeads game={game}/>
+}
+
+view TallySheet(game: game) {
   live rows = Candidate.all.map(candidate => SheetRow { candidate })
   live columns = [data_table.column("candidate", "Candidate", sortable: false)] + List.filled_by(
     round_fields.size,
@@ -32,8 +37,8 @@ pub view TallySheet(game: game) {
   )
   live table = data_table.table(@rows, row => row.candidate.name, @columns)
 
-  <section class="paper tally-sheet" aria-labelledby="sheet-title">
-    <h2 id="sheet-title">"The tally sheet"</h2>
+  <section class="paper tally-sheet" aria-label="The tally sheet">
+    <h2>"The tally sheet"</h2>
     <p>"The goat has eaten some of it. Pencil in what you can work out."</p>
     <data_table.Table table={@table} label="Votes in each round" cards={false}>
       view cell(row, field) {
@@ -58,7 +63,7 @@ view SheetCell(game: game, round: Round, candidate: Candidate) {
   live label = "{candidate.title} in round {round + 1}"
 
   if @written.is_standing(round, candidate) {
-    <div class="entry" id="tally-{round + 1}-{candidate.name}">
+    <div class="entry tally-{round + 1}-{candidate.name}">
       if @written.number(round, candidate) is some(votes) {
         <Figure game={game} habit={:counts_for(round, candidate)} total={votes} label={@label}/>
       } else {
@@ -111,9 +116,9 @@ view Figure(game: game, habit: Habit, total: Votes?, label: Str, is_eaten: Bool 
   </button>
 }
 
-pub view HeadToHeads(game: game) {
-  <section class="paper" aria-labelledby="pairs-title">
-    <h2 id="pairs-title">"Head to head"</h2>
+view HeadToHeads(game: game) {
+  <section class="paper" aria-label="Head to head">
+    <h2>"Head to head"</h2>
     <p>"How many ranked each of a pair above the other, however low down."</p>
     <ul class="pairs">
       for index, pair in game.puzzle.evidence.head_to_heads key index {

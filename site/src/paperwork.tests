@@ -6,12 +6,12 @@ with test_tabs
 test "the sheet shows the numbers that survived, and who dropped out when" {
   tab = open_tab("/")
   expect tab.texts(css(".tally-sheet strong")) == ["4", "5", "5", "2", "3", "3", "4"]
-  expect tab.count(css("#tally-2-vicar .bite, #tally-3-goat .bite")) == 2
+  expect tab.count(css(".tally-2-vicar .bite, .tally-3-goat .bite")) == 2
     and tab.count(css(".bite")) == 2
-  expect tab.texts(css("#tally-1-squire .stamp, #tally-2-vicar .stamp, #tally-3-baker .stamp")).size
+  expect tab.texts(css(".tally-1-squire .stamp, .tally-2-vicar .stamp, .tally-3-baker .stamp")).size
     == 3
-  expect tab.count(css(".stamp")) == 4 and tab.count(css("#tally-3-goat .elected")) == 1
-  expect tab.count(css("#tally-2-squire, #tally-3-squire, #tally-3-vicar")) == 0
+  expect tab.count(css(".stamp")) == 4 and tab.count(css(".tally-3-goat .elected")) == 1
+  expect tab.count(css(".tally-2-squire, .tally-3-squire, .tally-3-vicar")) == 0
 }
 
 test "each head-to-head shows both sides" {
@@ -42,7 +42,7 @@ test "the answer accounts for every number, eaten or not" {
 test "a pile with too many ballots is flagged" {
   tab = open_tab("/")
   for name in ["Cora", "Hugo", "Kit"] { tab.click("{name}: Squire first") }
-  expect tab.count(css("#tally-1-squire .verdict-no")) == 1
+  expect tab.count(css(".tally-1-squire .verdict-no")) == 1
     and tab.count(css(".figure.verdict-no")) == 1
 }
 
@@ -62,9 +62,9 @@ test "a number that's pencilled in is judged by the marks, and nonsense isn't ke
   hole = "Your number for Vicar in round 2"
   tab.click("Ada: Vicar first")
   tab.type(hole, "0")
-  expect tab.count(css("#tally-2-vicar .verdict-no")) == 1
+  expect tab.count(css(".tally-2-vicar .verdict-no")) == 1
   (typed, kept) = each(("", ""), ("3", "3"), ("99", ""), ("x", ""))
   tab.type(hole, typed)
   expect tab.value(hole) == kept
-  expect tab.count(css("#tally-2-vicar .verdict-no")) == 0
+  expect tab.count(css(".tally-2-vicar .verdict-no")) == 0
 }
