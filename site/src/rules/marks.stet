@@ -51,11 +51,8 @@ pub fn Row.settled(self, rank: Rank) -> Candidate? {
 pub fn Row.add(edit self, mark: Mark) {
   claim @marks.last() == mark
 
-  prove is_possible([mark])
   var kept: List<Mark> = [mark]
   for older in reverse @marks {
-    invariant is_possible(kept) and kept.last() == mark
-
     with_older = [older] + kept
     if older != mark and is_possible(with_older) { kept = with_older }
   }

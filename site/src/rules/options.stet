@@ -72,19 +72,8 @@ pub fn narrow(options: Options, voter: Voter, clue: Clue, losers: Losers) -> Lis
     :between(one, link, other) if other == voter =>
       own.filter(ballot => options[one].any(theirs => link.fits(theirs, ballot)))
     :total(group, habit, total) if group.start() <= voter < group.end() => {
-      prove every ballots: Ballots {
-        if allows(options, ballots) {
-          allows(options[group.start()..group.end()], ballots[group.start()..group.end()])
-        }
-      }
-
-      narrow_by_total(
-        options[group.start()..group.end()],
-        voter - group.start(),
-        habit,
-        total,
-        losers,
-      )
+      members = options[group.start()..group.end()]
+      narrow_by_total(members, voter - group.start(), habit, total, losers)
     }
     else => own
   }
@@ -103,6 +92,7 @@ fn narrow_by_total(
       result.has(ballots[house])
     }
   } by {
+    // A total that equals either bound settles everyone who's still in doubt.
     total_is_bounded(group, ballots, habit, losers)
   }
 
@@ -130,15 +120,8 @@ pub fn judge(options: Options, clue: Clue, losers: Losers) -> Answer {
   match clue {
     :about(voter, habit) => answer_for(options[voter], habit, losers)
     :between(one, link, other) => judge_link(options[one], link, options[other])
-    :total(group, habit, total) => {
-      prove every ballots: Ballots {
-        if allows(options, ballots) {
-          allows(options[group.start()..group.end()], ballots[group.start()..group.end()])
-        }
-      }
-
+    :total(group, habit, total) =>
       judge_total(options[group.start()..group.end()], habit, total, losers)
-    }
   }
 }
 

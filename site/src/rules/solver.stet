@@ -78,6 +78,8 @@ pub fn deduce(evidence: Evidence) -> Options {
   }
 
   (clues, losers) = (evidence.clues(), evidence.sheet.losers)
+
+  // Nothing is ruled out to begin with.
   prove every paper: Ballot { all_ballots.has(paper) } by { ballot.is_listed(paper) }
   var options: Options = with_own_gossip(List.filled(voter_count, all_ballots), clues, losers)
   while sweep(edit options, clues, losers) {}
