@@ -88,3 +88,15 @@ test "on a phone the numbers come up over the grid, and go when one is pressed" 
   tab.tap(css("dialog .tally-1-goat button"))
   expect tab.count(css("dialog")) == 0 and tab.texts(css("#voter-11 .answer")) == ["yes"]
 }
+
+test "a tab that missed another's marks doesn't write over them" {
+  tab = open_tab("/")
+  tab.click("Bert: Vicar last")
+  with_bert = tab.stored(:local, "village/easy/1")
+  tab.click("Bert's last choice is the Vicar")
+  tab.click("Cora: Goat first")
+  tab.store(:local, "village/easy/1", with_bert, is_heard: false)
+  (step, ada) = each(("Ada: Goat first", "G BSV BSV BSV"), ("Undo", blank_row))
+  tab.click(step)
+  expect read_row(tab, 0) == ada and read_row(tab, 1) == "BSG BSG BSG V"
+}

@@ -64,6 +64,8 @@ pub helper game(village: Village) {
 
   // Changes the grid, as one step for Undo.
   fn change(make_change: fn(edit Grid)) {
+    // A tab that was asleep may not have heard of another's marks.
+    @saved.read_again()
     var next = copy @grid
     make_change(edit next)
     if next == @grid { return }
@@ -85,12 +87,14 @@ pub helper game(village: Village) {
 
   pub fn step_back() {
     @shown_hint = none
+    @saved.read_again()
     var next = copy @grid
     if @history.undo(edit next) { save(next) }
   }
 
   pub fn step_forward() {
     @shown_hint = none
+    @saved.read_again()
     var next = copy @grid
     if @history.redo(edit next) { save(next) }
   }
