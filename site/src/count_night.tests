@@ -62,6 +62,18 @@ test "the ballots slide from pile to pile until the goat takes office" {
   expect read_row(tab, 0) == blank_row
 }
 
+test "a card shows its voter's ballot, with the choice that counts and those that are out" {
+  tab = start_count(first_answer)
+  for _ in 0..5 { tab.click("Step on") }
+  faces = [".struck", ".struck", ".counted", ":not(.struck, .counted)"]
+  for rank, name in ["vicar", "squire", "goat", "baker"] {
+    expect tab.attribute(
+      css("#card-2 > g:nth-of-type({rank + 2}) > .pick{faces[rank]} use"),
+      "href",
+    ) == "#face-{name}"
+  }
+}
+
 test "stepping pauses the count, and it can be played again from the top" {
   tab = start_count(first_answer)
   tab.click("Step on")

@@ -1,5 +1,8 @@
 import test_tabs { css, open_tab }
 import ./playing { blank_row, fill_row, read_row }
+import ./rules/level { Level }
+import ./rules/setter
+import ./words
 
 with test_tabs
 
@@ -46,4 +49,18 @@ test "gossip is ticked when the marks keep it, and flagged when they break it" {
   tab.click("Edie: Goat first")
   tab.click("Gwen: Baker first")
   expect tab.texts(css(".rumor.verdict-no")) == ["Edie peeked, and copied Gwen's ballot exactly."]
+}
+
+test "every piece of gossip that the answer rests on is shown, once" {
+  (level, number) = (each(Level.all), each(3, 4))
+  made = setter.make(level, number)
+  tab = open_tab("/?level={level.name}&village={number}")
+  expect tab.texts(css(".rumor")).sorted()
+    == made.evidence.gossip.map(rumor => words.sentence(rumor, made.losers())).sorted()
+}
+
+test "gossip about a whole lane is at the top of that lane" {
+  tab = open_tab("/?level=stubborn&village=3")
+  expect tab.texts(css("[aria-label='Pond Row'] header .rumor"))
+    == ["Nobody on Pond Row put the Goat last."]
 }

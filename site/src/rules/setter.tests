@@ -35,3 +35,15 @@ test "every rumor that's offered is true" (topic: Topic, voter: village.Voter) {
   (ballots, losers) = (samples.comeback(), samples.comeback_losers())
   expect rumors.about(voter, topic, ballots, losers).all(rumor => rumor.holds(ballots, losers))
 }
+
+// Links and saved marks name a puzzle only by its level and number. If this fails, the setter has
+// changed what those mean, and game.stet needs a new key to save under.
+test "each level's first puzzle stays the same" {
+  firsts = Level.all.map(level => make(level, 1))
+  expect firsts.map(made => made.answer.map(samples.initials).join(" ")) == [
+    "VGSB VGSB VSGB GVBS BSVG GSVB BSVG SBGV GVSB BGSV SGVB BVGS",
+    "BGVS BGSV GSVB SVGB VGSB GSVB SGBV GSVB BVSG BVSG SGBV VBGS",
+    "GSVB GSBV VBGS VBGS SGBV SGVB SGVB GVBS VGBS VGSB VBGS BGVS",
+  ]
+  expect firsts.map(made => made.evidence.gossip.size) == [12, 16, 11]
+}
