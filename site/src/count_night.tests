@@ -48,6 +48,7 @@ test "the ballots slide from pile to pile until the goat takes office" {
   expect tab.texts(css(".total")) == ["4", "2", "3", "3"]
   wait(3.2s)
   expect tab.texts(css(".podium.out .title")) == ["Squire"]
+  expect tab.texts(css(".total")) == ["4", "2", "3", "3"]
   wait(3.2s)
   expect piles(tab) == ["Edie Gwen Joe Lena Hugo", "", "Ada Bert Cora", "Dev Finn Iris Kit"]
   expect tab.is_visible("Round 2. The Squire's pile moves on: 1 to the Baker and 1 to the Goat.")

@@ -21,6 +21,17 @@ test "a hint nudges, then explains, and then marks the grid as one step" {
   expect read_row(tab, 1) == blank_row
 }
 
+test "faces to cross out are ringed differently from those to place" {
+  tab = open_tab("/")
+  fill_row(tab, 1, "VGSB")
+  fill_row(tab, 3, "GVBS")
+  tab.click("Hint")
+  tab.click("Tell me more")
+  expect tab.name_of(css(".to-place")) == "Finn: Baker last"
+  expect ["first", "second", "third"].map(rank => tab.name_of(css("#cell-5-{rank} .to-cross")))
+    == ["Finn: Squire first", "Finn: Vicar second", "Finn: Goat third"]
+}
+
 test "a hint stays until the player has done all of it by hand" {
   tab = open_tab("/")
   tab.click("Hint")

@@ -68,3 +68,11 @@ test "a number that's pencilled in is judged by the marks, and nonsense isn't ke
   expect tab.value(hole) == kept
   expect tab.count(css(".tally-2-vicar .verdict-no")) == 0
 }
+
+test "each hole keeps its own number" {
+  tab = open_tab("/?level=stubborn&village=3")
+  holes =
+    ["Baker in round 2", "Baker in round 3", "Goat in round 2"].map(it => "Your number for {it}")
+  for index, hole in holes { tab.type(hole, "{index + 4}") }
+  expect holes.map(hole => tab.value(hole)) == ["4", "5", "6"]
+}
