@@ -32,7 +32,7 @@ These are only tested.
 - The setter finds a puzzle for any level and number, and the goat comes from behind in it.
 - There's always another hint until the grid is right, so you never have to guess.
 - A clue does get ticked or flagged once the marks settle it.
-- Each English sentence means what its clue does. The proofs are about the clues, and not their wording.
+- Each kind of clue, as `clue.stet` defines it, means what its English sentence says. The proofs take those definitions as given.
 - All that the page draws and does, including that every clue is shown, the count, undo and saving.
 
 ## Where the brief was silent

@@ -25,6 +25,13 @@ pub fn votes(ballots: [Ballot], gone: [Candidate], candidate: Candidate) -> Int 
 
 // Whether the candidate is still in, and has strictly fewer votes than everyone else who is.
 pub fn is_weakest(ballots: [Ballot], gone: [Candidate], candidate: Candidate) -> Bool {
+  // Whoever is put out, nobody who stays has as few votes.
+  claim every rival: Candidate {
+    if result and rival != candidate and not gone.has(rival) {
+      votes(ballots, gone, rival) > votes(ballots, gone, candidate)
+    }
+  }
+
   not gone.has(candidate)
     and Candidate.all.all(
       rival => rival == candidate
