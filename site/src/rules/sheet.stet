@@ -61,17 +61,31 @@ fn Sheet.at_most(self, round: Round, candidate: Candidate) -> Int {
     if @describes(ballots) { result >= @true_number(ballots, round, candidate) }
   }
 
-  prove every ballots: Ballots {
-    if @describes(ballots) { @true_total(ballots, round) == voter_count }
-  } by {
-    runoff.every_ballot_counts_once(ballots, @losers[..round])
-  }
-
   if not @is_standing(round, candidate) { return 0 }
   if @number(round, candidate) is some(known) { return known }
-  if candidate == @losers[round] { return voter_count / (Candidate.all.size - round) - 1 }
+  if candidate == @losers[round] {
+    prove every ballots: Ballots {
+      if @describes(ballots) {
+        (Candidate.all.size - round) * @true_number(ballots, round, candidate) < voter_count
+      }
+    } by {
+      loser_has_under_a_share(ballots, @losers, round)
+    }
+
+    return voter_count / (Candidate.all.size - round) - 1
+  }
+
   if round + 1 == round_count { return voter_count }
   @number(round + 1, candidate) else voter_count
+}
+
+proof fn loser_has_under_a_share(ballots: Ballots, losers: Losers, round: Round) {
+  require elects_goat(ballots, losers)
+
+  spec fewest = votes(ballots, losers[..round], losers[round])
+  claim (Candidate.all.size - round) * fewest < voter_count by { cases round }
+
+  runoff.every_ballot_counts_once(ballots, losers[..round])
 }
 
 // The only number that can go in a hole, if the limits on the round's numbers leave just one.
