@@ -41,6 +41,23 @@ test "marks and pencilled numbers outlast a reload" {
   expect read_row(tab, 0) == "G BSV BSV SV" and tab.value("Your number for Goat in round 3") == "7"
 }
 
+test "marks that were saved by an earlier build are still found, in their own village alone" {
+  tab = open_tab("/")
+  marks = `{"tool":"place","rank":"first","candidate":"goat"},`
+    + `{"tool":"cross","rank":"last","candidate":"baker"}`
+  rows = `{"marks":[]},`.repeat(11) + `{"marks":[` + marks + `]}`
+  guess = `{"round":0,"candidate":"goat","votes":3}`
+  tab.store(
+    :local,
+    "village/tricky/1",
+    `{"grid":{"rows":[` + rows + `]},"guesses":[` + guess + `]}`,
+  )
+  tab.visit("/?level=tricky&village=1")
+  expect read_row(tab, 11) == "G BSV BSV SV" and tab.value("Your number for Goat in round 1") == "3"
+  tab.visit(each("/?level=easy&village=1", "/?level=tricky&village=2"))
+  expect read_row(tab, 11) == blank_row
+}
+
 test "two tabs share one grid, and neither can undo the other's work" {
   (one, other) = (open_tab("/"), open_tab("/"))
   one.click("Ada: Goat first")

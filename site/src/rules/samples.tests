@@ -1,6 +1,7 @@
 // Elections that are written by hand, for the tests of every rule.
 import ./ballot { Ballot, Candidate, Rank }
 import ./runoff { Losers }
+import ./sheet { Sheet }
 import ./village { Ballots }
 
 fn candidate(initial: u8) -> Candidate {
@@ -35,3 +36,13 @@ pub fn initials(paper: Ballot) -> Text {
 
 // Lists ballots by their initials, as in "BGSV GBSV".
 pub fn spell(ballots: [Ballot]) -> Text { ballots.map(paper => initials(paper)).sorted().join(" ") }
+
+// Writes the rounds as in "5 3 1 3 / 5 3 4 / 5 7", with a "?" for each hole.
+pub fn spell_sheet(sheet: Sheet) -> Text {
+  rounds = [0, 1, 2].map(round => {
+    standing = Candidate.all.filter(candidate => sheet.is_standing(round, candidate))
+    standing.map(candidate => sheet.number(round, candidate).map(n => "{n}") else "?").join(" ")
+  })
+
+  rounds.join(" / ")
+}

@@ -1,16 +1,6 @@
-import ./samples { comeback, comeback_losers }
+import ./samples { comeback, comeback_losers, spell_sheet }
 
 fn whole() -> Sheet { written_for(comeback(), comeback_losers()) }
-
-// Writes the rounds as in "5 3 1 3 / 5 3 4 / 5 7", with a "?" for each hole.
-fn spell(sheet: Sheet) -> Text {
-  rounds = [0, 1, 2].map(round => {
-    standing = Candidate.all.filter(candidate => sheet.is_standing(round, candidate))
-    standing.map(candidate => sheet.number(round, candidate).map(n => "{n}") else "?").join(" ")
-  })
-
-  rounds.join(" / ")
-}
 
 fn bitten(holes: [Int]) -> Sheet {
   var sheet = whole()
@@ -18,27 +8,27 @@ fn bitten(holes: [Int]) -> Sheet {
   sheet
 }
 
-expect spell(whole()) == "5 3 1 3 / 5 3 4 / 5 7"
+expect spell_sheet(whole()) == "5 3 1 3 / 5 3 4 / 5 7"
 expect whole().describes(comeback())
 
 test "a round's only hole is whatever makes twelve" {
   sheet = bitten([3, 4, 8])
-  expect spell(sheet) == "5 3 1 ? / ? 3 4 / 5 ?"
-  expect spell(sheet.mended()) == "5 3 1 3 / 5 3 4 / 5 7"
+  expect spell_sheet(sheet) == "5 3 1 ? / ? 3 4 / 5 ?"
+  expect spell_sheet(sheet.mended()) == "5 3 1 3 / 5 3 4 / 5 7"
 }
 
 test "a pile that's the same before and after a hole is the same in it" {
   sheet = bitten([4, 6])
-  expect spell(sheet) == "5 3 1 3 / ? 3 ? / 5 7"
-  expect spell(sheet.mended()) == "5 3 1 3 / 5 3 4 / 5 7"
+  expect spell_sheet(sheet) == "5 3 1 3 / ? 3 ? / 5 7"
+  expect spell_sheet(sheet.mended()) == "5 3 1 3 / 5 3 4 / 5 7"
 }
 
 test "the goat needs seven in the last round, which can settle it" {
-  expect spell(bitten([7, 8]).mended()) == "5 3 1 3 / 5 3 4 / 5 7"
+  expect spell_sheet(bitten([7, 8]).mended()) == "5 3 1 3 / 5 3 4 / 5 7"
 }
 
 test "holes that could be filled in two ways are left" {
-  expect spell(bitten([2, 3]).mended()) == "5 3 ? ? / 5 3 4 / 5 7"
+  expect spell_sheet(bitten([2, 3]).mended()) == "5 3 ? ? / 5 3 4 / 5 7"
 }
 
 test "a pile's growth is how many ballots moved to it" {
