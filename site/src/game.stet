@@ -25,12 +25,14 @@ pub helper game(village: Village) {
   // The habit whose voters are being pointed out on the grid.
   pub var spotlight: Habit? = none
 
-  // A hint stays up while the player works through it, until it's done or they hide it.
+  // A hint stays up while the player works through it, until it no longer applies or they hide it.
   pub var shown_hint: Hint? = none
   pub var is_hint_explained = false
+  tested claim if @shown_hint is some(shown) { shown.applies(@grid, @puzzle) }
 
   // The ballots whose count is being shown.
   pub var counting: Ballots? = none
+  tested claim if @counting is some(ballots) { @grid.finished() == ballots }
 
   live saved = storage.slot(
     "village/{village.level.name}/{village.number}",
@@ -59,7 +61,7 @@ pub helper game(village: Village) {
 
   fn save(next: Grid) {
     @saved.change(it => it.grid = next)
-    if @shown_hint is some(shown) and shown.is_done(next, @puzzle) { @shown_hint = none }
+    if @shown_hint is some(shown) and not shown.applies(next, @puzzle) { @shown_hint = none }
   }
 
   // Changes the grid, as one step for Undo.
@@ -79,7 +81,7 @@ pub helper game(village: Village) {
 
   pub fn reopen(voter: Voter, rank: Rank) { change(it => it.rows[voter].reopen(rank)) }
 
-  // These three can take away the marks that a hint was reasoning from, so they put it away.
+  // These three change marks that the player may not be looking at, so they put any hint away.
   pub fn clear() {
     @shown_hint = none
     change(it => it = Grid.blank())

@@ -1,4 +1,4 @@
-import test_tabs { css, open_tab }
+import test_tabs { BrowserTab, css, open_tab }
 import ./playing { blank_row, fill_row, read_row }
 
 with test_tabs
@@ -61,6 +61,78 @@ test "a hint is put away when the marks that it rests on may have gone" {
   expect tab.count(css(".hint")) == 1
   tab.click(each("Undo", "Clear the grid", "Hide the hint"))
   expect tab.count(css(".hint")) == 0
+}
+
+fn explain_after(tab: BrowserTab, followed: Int) {
+  for _ in 0..followed {
+    for step in ["Hint", "Tell me more", "Mark it for me"] { tab.click(step) }
+  }
+
+  tab.click("Hint")
+  tab.click("Tell me more")
+}
+
+fn explain_twelfth_hint() -> BrowserTab {
+  tab = open_tab("/")
+  explain_after(tab, 11)
+  expect tab.has_text(css(".hint p"), "By your marks and the gossip, Edie, Gwen, Joe and Lena did")
+  tab
+}
+
+test "a hint is put away when a row that it rests on is typed over, crossed out or taken back" {
+  tab = explain_twelfth_hint()
+  tab.focus("Joe's first choice")
+  for key in each("g s v b", "shift+b", "backspace").split(' ') { tab.press(key) }
+  expect tab.count(css(".hint, .lit, .to-place, .to-cross")) == 0
+}
+
+test "a hint is put away when a click takes back a mark that it rests on" {
+  tab = explain_twelfth_hint()
+  tab.click("Joe's first choice is the Baker")
+  expect tab.count(css(".hint")) == 0
+}
+
+test "a hint is put away when another tab takes back a mark, even if this one slept through it" {
+  tab = explain_twelfth_hint()
+  tab.store(:local, "village/easy/1", none, is_heard: false)
+  if each(true, false) {
+    tab.click("Cora: Vicar first")
+  } else {
+    tab.type("Your number for Goat in round 3", "7")
+  }
+
+  expect read_row(tab, 9) == blank_row and tab.count(css(".hint")) == 0
+}
+
+// Only gossip says that Finn counted for the Squire. The new marks rub nothing out, but deny that.
+test "a hint is put away when new marks go against the gossip that it quotes" {
+  tab = open_tab("/?level=easy&village=2")
+  explain_after(tab, 12)
+  expect tab.has_text(
+    css(".hint p"),
+    "By your marks and the gossip, Bert, Finn, Gwen, Hugo and Joe",
+  )
+  tab.click("Finn: Vicar first")
+  expect tab.count(css(".hint")) == 1
+  tab.click("Finn: Goat second")
+  expect read_row(tab, 5) == "V G S B" and tab.count(css(".hint")) == 0
+}
+
+test "a hint stays through a slip that's taken back, and a ballot that's typed again" {
+  tab = explain_twelfth_hint()
+  tab.click("Cora: Goat last")
+  tab.click("Cora's last choice is the Goat")
+  tab.focus("Joe's first choice")
+  for key in ["b", "g", "s", "v"] { tab.press(key) }
+  expect tab.count(css(".hint")) == 1
+}
+
+test "a hint stays when a mark is taken back from a row that it doesn't rest on" {
+  tab = open_tab("/")
+  tab.click("Hugo: Squire first")
+  tab.click("Hint")
+  tab.click("Hugo's first choice is the Squire")
+  expect tab.texts(css(".hint p")) == ["There's more to be had from the gossip about Bert."]
 }
 
 test "hints alone finish a stubborn village" {

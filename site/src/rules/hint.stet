@@ -9,8 +9,14 @@ import ./village { Ballots, Voter, voter_count }
 
 pub data Advice { voter: Voter, mark: Mark }
 
-// `clue` is none if the gossip about one voter is enough. `known` is what the step starts from.
-pub data Deduction { clue: Clue?, known: Options, advice: List<Advice> }
+// `clue` is none if the gossip about one voter is enough. `marked` is what the grid left open when
+// the step was found, and `known` is what's left of that after the gossip about single voters.
+pub data Deduction { clue: Clue?, marked: Options, known: Options, advice: List<Advice> }
+
+// The voters whose rows the step reasons from.
+pub fn Deduction.rests_on(self) -> List<Voter> {
+  if @clue is some(used) { used.voters() } else { @advice.map(one => one.voter) }
+}
 
 pub type Hint = mistake(Voter) | deduction(Deduction)
 
@@ -45,7 +51,7 @@ fn deduce(puzzle: Puzzle, marked: Options) -> Deduction? {
   known: Options = solver.with_own_gossip(marked, clues, losers)
   for voter in 0..voter_count {
     advice = advise(voter, marked[voter], known[voter])
-    if not advice.is_empty() { return Deduction { clue: none, known, advice } }
+    if not advice.is_empty() { return Deduction { clue: none, marked, known, advice } }
   }
 
   for clue in clues {
@@ -55,7 +61,7 @@ fn deduce(puzzle: Puzzle, marked: Options) -> Deduction? {
       advice.append(advise(voter, marked[voter], left))
     }
 
-    if not advice.is_empty() { return Deduction { clue, known, advice } }
+    if not advice.is_empty() { return Deduction { clue, marked, known, advice } }
   }
 
   none
@@ -108,4 +114,18 @@ pub fn Hint.is_done(self, grid: Grid, puzzle: Puzzle) -> Bool {
     :deduction(found) =>
       found.advice.all(one => grid.rows[one.voter].ballots().all(paper => one.mark.fits(paper)))
   }
+}
+
+// Whether the hint is still worth showing, and all that it says is still so.
+pub fn Hint.applies(self, grid: Grid, puzzle: Puzzle) -> Bool {
+  if @is_done(grid, puzzle) { return false }
+  :deduction(found) = self else return true
+  found.rests_on().all(voter => found.stands_on(voter, grid.rows[voter].ballots()))
+}
+
+// The row has to rule out all that it did. And since a clue's step quotes what the marks and the
+// gossip show together, the row mustn't have come to go against its gossip.
+fn Deduction.stands_on(self, voter: Voter, open: [Ballot]) -> Bool {
+  open.all(paper => @marked[voter].has(paper))
+    and (@clue is none or open.any(paper => @known[voter].has(paper)))
 }
