@@ -24,6 +24,23 @@ spec fn is_sound(advice: [Advice], answer: Ballots) -> Bool {
   every one in advice { one.mark.fits(answer[one.voter]) }
 }
 
+spec fn is_news(mark: Mark, open: [Ballot]) -> Bool {
+  any paper in open { not mark.fits(paper) }
+}
+
+// Whether the ballots fit all that the step names: its rows' marks, their own gossip and its clue.
+spec fn fits_reasons(found: Deduction, puzzle: Puzzle, ballots: Ballots) -> Bool {
+  (every voter in found.rests_on() { found.marked[voter].has(ballots[voter]) })
+    and solver.keeps_own_gossip(ballots, puzzle.evidence.clues(), puzzle.losers())
+    and (if found.clue is some(used) { used.holds(ballots, puzzle.losers()) })
+}
+
+spec fn follows(found: Deduction, puzzle: Puzzle) -> Bool {
+  every ballots: Ballots {
+    if fits_reasons(found, puzzle, ballots) { is_sound(found.advice, ballots) }
+  }
+}
+
 pub fn next(puzzle: Puzzle, grid: Grid) -> Hint? {
   // A row is blamed only if it's wrong, and a wrong row comes before any other hint.
   claim if result is some(:mistake(voter)) {
@@ -34,6 +51,14 @@ pub fn next(puzzle: Puzzle, grid: Grid) -> Hint? {
 
   // Whatever it says to mark is true.
   claim if result is some(:deduction(found)) { is_sound(found.advice, puzzle.answer) }
+
+  // It follows from the reasons that are given, so it's never a peek at the answer.
+  claim if result is some(:deduction(found)) {
+    found.marked == grid.options() and follows(found, puzzle)
+  }
+
+  // It applies when it's given, so it has something new to say.
+  claim if result is some(given) { given.applies(grid, puzzle) }
 
   for voter, row in grid.rows {
     if not row.allows(puzzle.answer[voter]) { return :mistake(voter) }
@@ -46,6 +71,12 @@ pub fn next(puzzle: Puzzle, grid: Grid) -> Hint? {
 fn deduce(puzzle: Puzzle, marked: Options) -> Deduction? {
   proved require allows(marked, puzzle.answer)
   claim if result is some(found) { is_sound(found.advice, puzzle.answer) }
+  claim if result is some(found) { found.marked == marked and follows(found, puzzle) }
+  claim if result is some(found) {
+    allows(found.known, puzzle.answer)
+      and not found.advice.is_empty()
+      and every one in found.advice { is_news(one.mark, marked[one.voter]) }
+  }
 
   (clues, losers) = (puzzle.evidence.clues(), puzzle.losers())
   known: Options = solver.with_own_gossip(marked, clues, losers)
@@ -75,11 +106,16 @@ const all_marks: List<Mark> = Tool.all.flat_map(
 // The marks that are true of every ballot that's left, without any that the others imply.
 fn advise(voter: Voter, marked: [Ballot], left: [Ballot]) -> List<Advice> {
   claim every one in result {
-    one.voter == voter and left.all(paper => one.mark.fits(paper))
+    one.voter == voter and left.all(paper => one.mark.fits(paper)) and is_news(one.mark, marked)
   }
 
   var advice = List<Advice>(), open = marked.list()
   for mark in all_marks {
+    invariant every paper in open { marked.has(paper) }
+    invariant every one in advice {
+      one.voter == voter and left.all(paper => one.mark.fits(paper)) and is_news(one.mark, marked)
+    }
+
     if left.all(paper => mark.fits(paper)) and not open.all(paper => mark.fits(paper)) {
       advice.push(Advice { voter, mark })
       open.retain(paper => mark.fits(paper))
@@ -118,6 +154,18 @@ pub fn Hint.is_done(self, grid: Grid, puzzle: Puzzle) -> Bool {
 
 // Whether the hint is still worth showing, and all that it says is still so.
 pub fn Hint.applies(self, grid: Grid, puzzle: Puzzle) -> Bool {
+  // A row is only blamed for as long as it's wrong.
+  claim if self is :mistake(voter) { result == not grid.rows[voter].allows(puzzle.answer[voter]) }
+
+  // A step only stays up while its rows still rule out every ballot that they did.
+  claim if result and self is :deduction(step) {
+    every voter in step.rests_on() {
+      every paper: Ballot {
+        if grid.rows[voter].allows(paper) { step.marked[voter].has(paper) }
+      }
+    }
+  }
+
   if @is_done(grid, puzzle) { return false }
   :deduction(found) = self else return true
   found.rests_on().all(voter => found.stands_on(voter, grid.rows[voter].ballots()))

@@ -11,6 +11,13 @@ pub spec fn allows(options: [List<Ballot>], ballots: [Ballot]) -> Bool {
     and every voter in 0..options.size { options[voter].has(ballots[voter]) }
 }
 
+// The same, for just this voter and those that the clue is about.
+pub spec fn allows_for(options: Options, voter: Voter, clue: Clue, ballots: Ballots) -> Bool {
+  every one: Voter {
+    if one == voter or clue.voters().has(one) { options[one].has(ballots[one]) }
+  }
+}
+
 // Whether something is true, as far as the options can tell.
 pub type Answer = yes | no | maybe
 
@@ -59,9 +66,11 @@ proof fn total_is_bounded(
 
 // The voter's options that are left once the clue has been applied.
 pub fn narrow(options: Options, voter: Voter, clue: Clue, losers: Losers) -> List<Ballot> {
-  // The ballot that was really cast is never ruled out.
+  // The ballot that was really cast is never ruled out, whatever is in the other voters' rows.
   claim every ballots: Ballots {
-    if allows(options, ballots) and clue.holds(ballots, losers) { result.has(ballots[voter]) }
+    if allows_for(options, voter, clue, ballots) and clue.holds(ballots, losers) {
+      result.has(ballots[voter])
+    }
   }
 
   own = options[voter]

@@ -4,15 +4,30 @@
 import ./ballot { Ballot, Rank, all_ballots }
 import ./clue { Clue }
 import ./evidence { Evidence }
-import ./options { Options, allows, narrow }
+import ./options { Options, allows, allows_for, narrow }
 import ./runoff { Losers }
 import ./village { Ballots, Voter, voter_count }
+
+pub spec fn keeps_own_gossip(ballots: Ballots, clues: [Clue], losers: Losers) -> Bool {
+  every clue in clues {
+    if clue is :about(_, _) { clue.holds(ballots, losers) }
+  }
+}
 
 // Applies each clue that's about just one voter.
 pub fn with_own_gossip(take options: Options, clues: [Clue], losers: Losers) -> Options {
   claim every ballots: Ballots {
     if allows(old options, ballots) and clues.all(clue => clue.holds(ballots, losers)) {
       allows(result, ballots)
+    }
+  }
+
+  // What's left of a row depends on no other row, and on no other kind of clue.
+  claim every ballots: Ballots {
+    every voter: Voter {
+      if (old options)[voter].has(ballots[voter]) and keeps_own_gossip(ballots, clues, losers) {
+        result[voter].has(ballots[voter])
+      }
     }
   }
 
@@ -38,7 +53,9 @@ fn as_pencilled(before: [Ballot], kept: [Ballot]) -> List<Ballot> {
 // The voter's options after the clue, if it gives the player something new to mark.
 pub fn step(options: Options, voter: Voter, clue: Clue, losers: Losers) -> List<Ballot>? {
   claim every ballots: Ballots {
-    if allows(options, ballots) and clue.holds(ballots, losers) and result is some(left) {
+    if allows_for(options, voter, clue, ballots)
+        and clue.holds(ballots, losers)
+        and result is some(left) {
       left.has(ballots[voter])
     }
   }
