@@ -135,6 +135,15 @@ pub fn Hint.voters(self) -> List<Voter> {
 }
 
 pub fn Hint.follow(self, edit grid: Grid, puzzle: Puzzle) {
+  claim if self is :mistake(voter) { grid.rows[voter].allows(puzzle.answer[voter]) }
+
+  // Following true advice leaves a right grid right.
+  claim if self is :deduction(step)
+      and is_sound(step.advice, puzzle.answer)
+      and (old grid).allows(puzzle.answer) {
+    grid.allows(puzzle.answer)
+  }
+
   match self {
     :mistake(voter) => grid.rows[voter].correct(puzzle.answer[voter])
     :deduction(found) => {

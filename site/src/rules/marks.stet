@@ -38,6 +38,10 @@ pub fn Row.allows(self, ballot: Ballot) -> Bool { @marks.all(mark => mark.fits(b
 
 // The candidates who are at this rank in at least one of the ballots.
 pub fn candidates_at(ballots: [Ballot], rank: Rank) -> List<Candidate> {
+  claim every candidate: Candidate {
+    result.has(candidate) == any paper in ballots { paper.at(rank) == candidate }
+  }
+
   Candidate.all.filter(candidate => ballots.any(ballot => ballot.at(rank) == candidate))
 }
 
@@ -50,10 +54,29 @@ pub fn Row.settled(self, rank: Rank) -> Candidate? {
 // The newest mark always wins, and any older one that can't stand beside it is rubbed out.
 pub fn Row.add(edit self, mark: Mark) {
   claim @marks.last() == mark
+  claim every kept in @marks { kept == mark or old @marks.has(kept) }
+
+  // Nothing is rubbed out if some ballot fits the row and the new mark too.
+  claim every paper in all_ballots {
+    if old @allows(paper) and mark.fits(paper) {
+      every older in old @marks { @marks.has(older) }
+    }
+  }
 
   var kept: List<Mark> = [mark]
-  for older in reverse @marks {
+  for at, older in reverse @marks {
+    invariant kept.has(mark) and every one in kept { one == mark or @marks.has(one) }
+    invariant every paper in all_ballots {
+      if @allows(paper) and mark.fits(paper) {
+        every later in at..@marks.size { kept.has(@marks[later]) }
+      }
+    }
+
     with_older = [older] + kept
+    prove every paper in all_ballots {
+      if @allows(paper) and mark.fits(paper) { with_older.all(one => one.fits(paper)) }
+    }
+
     if older != mark and is_possible(with_older) { kept = with_older }
   }
 
@@ -68,6 +91,9 @@ pub fn Row.toggle(edit self, mark: Mark) {
 // Rubs out each mark that this ballot goes against.
 pub fn Row.correct(edit self, truth: Ballot) {
   claim @allows(truth)
+  claim every mark: Mark {
+    @marks.has(mark) == (old @marks.has(mark) and mark.fits(truth))
+  }
 
   @marks.retain(mark => mark.fits(truth))
 }
@@ -90,13 +116,30 @@ pub Grid is Json
 
 pub fn Grid.blank() -> Grid { Grid { rows: List.filled(voter_count, Row.blank()) } }
 
-pub fn Grid.options(self) -> Options { @rows.map(row => row.ballots()) }
+pub fn Grid.options(self) -> Options {
+  claim every voter, row in @rows {
+    every paper: Ballot { result[voter].has(paper) == row.allows(paper) }
+  }
+
+  @rows.map(row => row.ballots())
+}
+
+pub spec fn Grid.allows(self, ballots: Ballots) -> Bool {
+  every voter, row in @rows { row.allows(ballots[voter]) }
+}
 
 // The twelve ballots, once the marks leave each voter just one.
 pub fn Grid.finished(self) -> Ballots? {
   claim (result is none) == @rows.any(row => row.ballots().size > 1)
   claim if result is some(ballots) {
     every voter, row in @rows { row.allows(ballots[voter]) }
+  }
+
+  // The marks leave no doubt, so the count never picks a ballot for the player.
+  claim if result is some(ballots) {
+    every other: Ballots {
+      if @allows(other) { other == ballots }
+    }
   }
 
   if @rows.any(row => row.ballots().size > 1) { return none }

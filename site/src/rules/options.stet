@@ -26,6 +26,11 @@ pub fn answer_for(choices: [Ballot], habit: Habit, losers: Losers) -> Answer {
     if habit.fits(ballot, losers) { result != :no } else { result != :yes }
   }
 
+  claim if result == :maybe {
+    (any ballot in choices { habit.fits(ballot, losers) })
+      and any ballot in choices { not habit.fits(ballot, losers) }
+  }
+
   if not choices.any(ballot => habit.fits(ballot, losers)) { return :no }
   if choices.all(ballot => habit.fits(ballot, losers)) { :yes } else { :maybe }
 }
@@ -125,6 +130,9 @@ pub fn judge(options: Options, clue: Clue, losers: Losers) -> Answer {
       if clue.holds(ballots, losers) { result != :no } else { result != :yes }
     }
   }
+
+  // On a full grid, every clue is either ticked or flagged.
+  claim if every choices in options { choices.size == 1 } { result != :maybe }
 
   match clue {
     :about(voter, habit) => answer_for(options[voter], habit, losers)

@@ -47,3 +47,40 @@ test "a clue is judged as soon as the options settle it" {
   expect verdict([1], :between(0, :swaps_top_two, 1)) == :maybe
   expect verdict([5], :between(0, :agrees_on(:last), 1)) == :yes
 }
+
+type Doubt = (Voter, ballot.Ballot)
+type Doubts = List<Doubt> where it.size <= 6
+
+// Every way of finishing the sample election, when each doubt gives a voter one more option.
+fn endings(options: Options) -> List<Ballots> {
+  var found: List<Ballots> = [comeback()]
+  for voter, choices in options {
+    found = found.flat_map(ballots => choices.map(paper => {
+      var changed: Ballots = copy ballots
+      changed[voter] = paper
+      changed
+    }))
+  }
+
+  found
+}
+
+test "a clue is left open only if it could still go either way" (
+  doubts: Doubts,
+  habit: Habit,
+  link: Link,
+) {
+  var options = unsure_of([])
+  for (voter, paper) in doubts { options[voter].push(paper) }
+  (losers, ways) = (comeback_losers(), endings(options))
+  var clues: List<Clue> = [:about(0, habit), :between(0, link, 1), :between(1, link, 0)]
+  for total in 0..=voter_count {
+    clues.extend([Clue.total(:village, habit, total), :total(:lane(:pond), habit, total)])
+  }
+
+  for given in clues {
+    kept = ways.count(ballots => given.holds(ballots, losers))
+    expected: Answer = if kept == 0 { :no } else if kept == ways.size { :yes } else { :maybe }
+    expect judge(options, given, losers) == expected
+  }
+}
