@@ -1,5 +1,7 @@
 import ./rules/level { Level }
 import ./rules/marks { Grid }
+import ./rules/puzzle { Puzzle }
+import ./rules/runoff { votes }
 import ./rules/setter
 
 // What each hint says, for someone who follows them all.
@@ -17,6 +19,48 @@ fn walkthrough(level: Level, number: Int) -> List<Text> {
 test "every hint can be put into words" (level: Level, number: u16) {
   set_time_limit(120s)
   expect walkthrough(level, number).all(line => line.ends_with(".") and not line.contains("  "))
+}
+
+// The explanation names just the voters who really have the habit, and only true eaten numbers.
+fn expect_true(said: Str, clue: Clue, made: Puzzle) {
+  :total(group, habit, total) = clue else return
+  doers = names(group.voters().filter(voter => habit.fits(made.answer[voter], made.losers())))
+  expect total == 0
+    or said.contains("the gossip, {doers} did, so nobody else did.")
+    or said.contains("it can only have been {doers}.")
+  for sentence in said.split_text("The sheet only works if ").list()[1..] {
+    expect Candidate.all.any(candidate => [0, 1, 2].any(round => {
+      number = votes(made.answer, made.losers()[..round], candidate)
+      sentence.starts_with("{the(candidate)} had {number} in round {round + 1}.")
+    }))
+  }
+}
+
+test "the voters and numbers in an explanation are the true ones" (level: Level, number: u16) {
+  set_time_limit(120s)
+  made = setter.make(level, number)
+  var grid = Grid.blank()
+  while hint.next(made, grid) is some(next) {
+    if next is :deduction(found) and found.clue is some(used) {
+      expect_true(explanation(next, made.evidence.sheet), used, made)
+    }
+
+    next.follow(edit grid, made)
+  }
+}
+
+test "a step from gossip says whose, and what to place and to cross out" {
+  said = walkthrough(:easy, 1)
+  expect said[2]
+    == "There's more to be had from the gossip about Finn. / The gossip about Finn is enough, with what"
+      + " you've marked. So Finn put the Baker last, and didn't put the Squire first, the Vicar second or"
+      + " the Goat third."
+  expect said[8]
+    == "Compare Kit's ballot with Lena's. / Out of spite, Kit voted the exact reverse of Lena. Use the"
+      + " marks and the gossip in both rows. So Lena put the Baker first, the Vicar second and the Goat third."
+  expect said[11].ends_with(
+    "For Cora, Hugo and Iris, place each face in a solid ring and cross out each in a dotted one."
+  )
 }
 
 test "a total is explained by who has met it, or by who's left to" {
