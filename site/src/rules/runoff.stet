@@ -40,12 +40,31 @@ pub fn is_weakest(ballots: [Ballot], gone: [Candidate], candidate: Candidate) ->
     )
 }
 
+// Whether two who are still in have the same votes, and nobody who's still in has fewer.
+pub spec fn is_tied(ballots: [Ballot], gone: [Candidate]) -> Bool {
+  any one: Candidate {
+    any other: Candidate {
+      one != other and has_fewest(ballots, gone, one) and has_fewest(ballots, gone, other)
+    }
+  }
+}
+
+spec fn has_fewest(ballots: [Ballot], gone: [Candidate], candidate: Candidate) -> Bool {
+  not gone.has(candidate) and every rival: Candidate {
+    gone.has(rival) or votes(ballots, gone, candidate) <= votes(ballots, gone, rival)
+  }
+}
+
 // Who drops out, in order. The count stops at a tie for last place, so the list is then short.
 pub fn dropouts(ballots: [Ballot]) -> List<Candidate> {
   claim result.size <= round_count
   claim every round, loser in result { is_weakest(ballots, result[..round], loser) }
   claim result.size == round_count
     or every candidate: Candidate { not is_weakest(ballots, result, candidate) }
+
+  // However `is_weakest` is written, the count only stalls at a real tie, and never goes past one.
+  claim result.size == round_count or is_tied(ballots, result)
+  claim every round in 0..result.size { not is_tied(ballots, result[..round]) }
 
   var gone = List<Candidate>()
   while gone.size < round_count {
@@ -65,6 +84,22 @@ pub fn elects_goat(ballots: [Ballot], losers: Losers) -> Bool {
     and is_weakest(ballots, losers[..0], losers[0])
     and is_weakest(ballots, losers[..1], losers[1])
     and is_weakest(ballots, losers[..2], losers[2])
+}
+
+// The setter's test of an election agrees with the count that the player watches.
+pub proof fn count_elects_goat(ballots: [Ballot], losers: Losers) {
+  claim elects_goat(ballots, losers) == (dropouts(ballots) == losers and not losers.has(:goat))
+
+  // A round has only one weakest candidate, so the two lists agree a round at a time.
+  if elects_goat(ballots, losers) {
+    counted = dropouts(ballots)
+    prove counted[..0] == losers[..0]
+    prove counted.size >= 1 and counted[0] == losers[0]
+    prove counted[..1] == losers[..1]
+    prove counted.size >= 2 and counted[1] == losers[1]
+    prove counted[..2] == losers[..2]
+    prove counted.size == 3 and counted[2] == losers[2]
+  }
 }
 
 // No vote is lost or counted twice, and nobody who has dropped out gets one.
