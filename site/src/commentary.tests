@@ -2,7 +2,7 @@ import ./rules/samples { comeback, election }
 import ./rules/setter
 
 fn told(ballots: Ballots) -> List<Text> {
-  replay.scenes(ballots, false).map(scene => announcement(scene, ballots))
+  replay.count(ballots).map(scene => announcement(scene, ballots))
 }
 
 test "the count is told round by round" {

@@ -14,8 +14,7 @@ pub view CountNight(game: game, village: Village, ballots: Ballots) {
   var position = 0
   var is_playing = true
 
-  live is_right = ballots == game.puzzle.answer
-  live scenes = replay.scenes(ballots, @is_right)
+  live scenes = replay.scenes(game.puzzle, ballots)
   live scene = @scenes[@position]
   live is_over = @position == @scenes.size - 1
 
@@ -50,7 +49,7 @@ pub view CountNight(game: game, village: Village, ballots: Ballots) {
     <Stage ballots={ballots} scene={@scene}/>
     <div class="commentary" role="status">
       <p class="announcement"><Prose text={commentary.announcement(@scene, ballots)}/></p>
-      if @is_over and @is_right {
+      if @scene == :in_office {
         <p class="epilogue">{commentary.epilogue(village.number)}</p>
       } else if @is_over {
         <p class="objection">{commentary.objection(game.puzzle, ballots)}</p>
@@ -66,7 +65,7 @@ pub view CountNight(game: game, village: Village, ballots: Ballots) {
       <button class="icon" aria-label="Step on" disabled={@is_over} on.click={step(1)}>
         <Icon name={icons.chevron_right}/>
       </button>
-      if @is_over and not @is_right {
+      if @is_over and @scene != :in_office {
         <button class="primary end" on.click={game.end_count()}>"Back to the grid"</button>
       } else if @is_over and village.after(1) is some(next) {
         <button class="primary end" on.click={router.push(next.address())}>

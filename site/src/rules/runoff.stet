@@ -102,6 +102,18 @@ pub proof fn count_elects_goat(ballots: [Ballot], losers: Losers) {
   }
 }
 
+// Whoever outlasts the other three had more than half of the votes in the last round.
+pub proof fn survivor_has_a_majority(ballots: [Ballot], losers: Losers, winner: Candidate) {
+  require not losers.has(winner)
+  require every round, loser in losers { is_weakest(ballots, losers[..round], loser) }
+  claim 2 * votes(ballots, losers[..2], winner) > ballots.size
+
+  every_ballot_counts_once(ballots, losers[..2])
+  prove losers[0] != losers[1] and losers[0] != losers[2] and losers[1] != losers[2]
+  prove votes(ballots, losers[..2], losers[0]) == 0 and votes(ballots, losers[..2], losers[1]) == 0
+  prove votes(ballots, losers[..2], losers[2]) < votes(ballots, losers[..2], winner)
+}
+
 // No vote is lost or counted twice, and nobody who has dropped out gets one.
 pub proof fn every_ballot_counts_once(ballots: [Ballot], gone: [Candidate]) {
   claim votes(ballots, gone, :baker)
