@@ -9,6 +9,10 @@
 }
 
 .count-night > :global(*) { margin: 0 }
+
+/* A landslide's picture is taller, so it's scaled down to keep its top cards in the window. */
+.count-night > :global(svg) { width: auto; max-height: max(15rem, 100dvh - 15.5rem); margin-inline: auto }
+
 .heading, .controls { display: flex; align-items: center; gap: 0.375rem }
 .count-night > .heading { justify-content: space-between; margin-bottom: 0.375rem }
 h2 { margin: 0; font-size: 1.25rem }

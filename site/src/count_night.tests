@@ -1,5 +1,6 @@
 import test_tabs { BrowserTab, css, open_tab, role, wait }
-import ./playing { blank_row, fill_grid, fill_row, first_answer, read_row }
+import ./playing { blank_row, fill_grid, fill_row, first_answer, read_row, store_grid }
+import ./rules/samples
 import ./rules/village { name_of }
 
 with test_tabs
@@ -61,6 +62,37 @@ test "the ballots slide from pile to pile until the goat takes office" {
   tab.click("Another village")
   expect tab.address() == "/?level=easy&village=2" and tab.count(role(:dialog)) == 0
   expect read_row(tab, 0) == blank_row
+}
+
+test "in a landslide, every card is in sight, above the table and clear of the others" {
+  set_time_limit(120s)
+  (ballots, totals) = each(
+    ("BSVG BSVG BSVG BSVG BSVG BSVG BSVG BSVG BSVG BSVG BSVG BSVG", "12 0 0 0"),
+    ("BSVG BSVG BSVG BSVG BSVG BSVG GSVB GSVB GSVB SBGV SBGV VBSG", "9   3"),
+  )
+
+  tab = open_tab("/")
+  tab.resize(1280, 720)
+  tab.set_reduced_motion(true)
+  store_grid(tab, samples.election(ballots))
+  tab.click("Count the ballots")
+  while tab.is_enabled("Step on") {
+    tab.click("Step on")
+    (picture, table) = (tab.bounding_box(css(".stage")), tab.bounding_box(css(".stage .table-top")))
+    cards = tab.bounding_boxes(css(".stage .paper > rect"))
+    expect cards.size == 12
+
+    // The dialog would scroll if the picture were too tall for the window.
+    (frame, buttons) = (tab.bounding_box(role(:dialog)), tab.bounding_box("Step back"))
+    expect frame.y <= picture.y and buttons.y + buttons.height <= frame.y + frame.height
+    for card in cards {
+      expect picture.y <= card.y and card.y + card.height <= table.y
+      expect picture.x <= card.x and card.x + card.width <= picture.x + picture.width
+      expect cards.count(other => other.overlaps(card)) == 1
+    }
+  }
+
+  expect tab.texts(css(".total")).join(" ") == totals
 }
 
 test "a card shows its voter's ballot, with the choice that counts and those that are out" {

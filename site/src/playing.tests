@@ -1,8 +1,10 @@
 // Steps and questions that the page tests share.
+import json
 import test_tabs { BrowserTab, css }
 import ./rules/ballot { Rank }
+import ./rules/marks { Grid, Mark }
 import ./rules/samples
-import ./rules/village { Voter, name_of }
+import ./rules/village { Ballots, Voter, name_of }
 
 // The first puzzle's answer, worked out by hand from what the page shows.
 //
@@ -22,6 +24,18 @@ pub fn fill_row(tab: BrowserTab, voter: Voter, initials: Str) {
 
 pub fn fill_grid(tab: BrowserTab, ballots: Str) {
   for voter, initials in ballots.split(' ').list() { fill_row(tab, voter, initials) }
+}
+
+// Saves a full grid for the first village, which is quicker than clicking it in.
+pub fn store_grid(tab: BrowserTab, ballots: Ballots) {
+  var grid = Grid.blank()
+  for voter, paper in ballots {
+    for rank in Rank.all {
+      grid.rows[voter].add(Mark { tool: :place, rank, candidate: paper.at(rank) })
+    }
+  }
+
+  tab.store(:local, "village/easy/1", "\{\"grid\":{json.encode(grid)}\}")
 }
 
 // Reads a row back as the initials that each cell has left, as in "G BSV BSV SV".

@@ -4,8 +4,9 @@ import ./art/inauguration { Inauguration }
 import ./art/portraits { Bust }
 import ./art/scenery { Bunting }
 import ./rules/ballot { Candidate, Rank }
+import ./rules/piles
 import ./rules/replay { Scene }
-import ./rules/runoff { dropouts, pile_of, votes }
+import ./rules/runoff { dropouts, votes }
 import ./rules/village { Ballots, Group, Voter, name_of }
 
 const column_width = 160
@@ -13,16 +14,11 @@ const stage_width = 4 * column_width
 const card_pitch = 37
 const podium_height = 78
 
-// There's always room for this many cards in a pile, and the picture grows for a landslide.
-const usual_pile = 8
-
 pub view Stage(ballots: Ballots, scene: Scene) {
   live losers = dropouts(ballots)
-  live gone = @losers[..scene.round() else 0].list()
+  live gone = @losers[..scene.round()].list()
   live out = @losers[..scene.out_count()].list()
-  live tallest =
-    Candidate.all.map(it => votes(ballots, @losers[..min(@losers.size, 2)], it)).max() else 0
-  live table_top = max(@tallest, usual_pile) * card_pitch + 14
+  live table_top = piles.room(ballots) * card_pitch + 14
 
   <svg
     class="stage"
@@ -89,17 +85,20 @@ view Card(
   is_sealed: Bool,
 ) {
   live paper = ballots[voter]
-  live holder = pile_of(@paper, gone)
-  live height =
-    replay.pile(ballots, gone, @holder).find(voter) else panic("a ballot isn't in its pile")
-  live x = if is_sealed { (stage_width - column_width) / 2 } else { Int(@holder) * column_width }
-  live y = if is_sealed { table_top - 90 } else { table_top - (@height + 1) * card_pitch }
+  live place = piles.place_of(ballots, gone, voter)
+  live x = if is_sealed {
+    (stage_width - column_width) / 2
+  } else {
+    Int(@place.holder) * column_width
+  }
+
+  live y = if is_sealed { table_top - 90 } else { table_top - (@place.height + 1) * card_pitch }
 
   <g
     class="paper {@paper.first.name}"
     id="card-{voter}"
     style.transform="translate({@x}px, {@y}px)"
-    style.transition-delay="{@height * 140 + Int(@holder) * 35}ms"
+    style.transition-delay="{@place.height * 140 + Int(@place.holder) * 35}ms"
   >
     <rect x="4" width={column_width - 8} height={card_pitch - 3} rx="5"/>
     <g transform="translate(5 4) scale(.61)"><Bust voter={voter}/></g>
@@ -108,7 +107,11 @@ view Card(
       candidate = @paper.at(rank)
 
       <g transform="translate({81 + Int(rank) * 21} 17)">
-        <g class="pick" class.counted={candidate == @holder} class.struck={out.has(candidate)}>
+        <g
+          class="pick"
+          class.counted={candidate == @place.holder}
+          class.struck={out.has(candidate)}
+        >
           <g transform="translate(-24 -24)"><Disc candidate={candidate}/></g>
         </g>
       </g>

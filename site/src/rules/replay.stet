@@ -1,8 +1,8 @@
-// The count as something to watch: a list of scenes, and where each ballot lies in them.
-import ./ballot { Ballot, Candidate }
+// The count as something to watch, which is a list of scenes.
+import ./ballot { Candidate }
 import ./puzzle { Puzzle }
 import ./runoff { Round, dropouts, is_tied, is_weakest, pile_of, round_count, votes }
-import ./village { Ballots, Group, Voter, voter_count }
+import ./village { Ballots, voter_count }
 
 pub type Scene =
   | sealed
@@ -94,17 +94,20 @@ pub fn scenes(puzzle: Puzzle, ballots: Ballots) -> List<Scene> {
       and puzzle.evidence.describes(ballots)
   }
 
+  // No scene is from a round that the count doesn't reach.
+  claim every scene in result { scene.round() <= scene.out_count() <= dropouts(ballots).size }
+
   var list = count(ballots)
   if ballots == puzzle.answer { list.push(:in_office) }
   list
 }
 
-// The round whose piles are on the table, once the box has been opened.
-pub fn Scene.round(self) -> Round? {
+// The round whose piles are on the table. While the box is sealed, that's the first.
+pub fn Scene.round(self) -> Round {
   match self {
-    :sealed => none
-    :sorted(round) | :dropped(round, _) | :tied(round) => some(round)
-    :won(_) | :in_office => some(round_count - 1)
+    :sealed => 0
+    :sorted(round) | :dropped(round, _) | :tied(round) => round
+    :won(_) | :in_office => round_count - 1
   }
 }
 
@@ -116,22 +119,4 @@ pub fn Scene.out_count(self) -> Size {
     :dropped(round, _) => round + 1
     :won(_) | :in_office => round_count
   }
-}
-
-// A pile from the bottom up. Ballots that have moved lie on top of those that were there before.
-pub fn pile(ballots: Ballots, gone: [Candidate], candidate: Candidate) -> List<Voter> {
-  claim every voter: Voter {
-    result.has(voter) == (pile_of(ballots[voter], gone) == candidate)
-  }
-
-  Group.village.voters()
-    .filter(voter => pile_of(ballots[voter], gone) == candidate)
-    .sorted_by(voter => arrival(ballots[voter], gone))
-}
-
-// The round in which the ballot reached the pile that it's in.
-fn arrival(ballot: Ballot, gone: [Candidate]) -> Size {
-  var round = gone.size
-  while round > 0 and pile_of(ballot, gone[..round - 1]) == pile_of(ballot, gone) { round -= 1 }
-  round
 }

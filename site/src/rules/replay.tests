@@ -37,10 +37,3 @@ test "a tie ends the replay" {
   ballots = election("BSVG BSVG BSVG BSVG BSVG BSVG GSVB GSVB GSVB SGVB SGVB VSGB")
   expect count(ballots) == [:sealed, :sorted(0), :dropped(0, :vicar), :sorted(1), :tied(1)]
 }
-
-test "ballots that move land on top of the pile" {
-  expect pile(comeback(), [], :goat) == [2, 7, 9]
-  expect pile(comeback(), [:vicar], :goat) == [2, 7, 9, 4]
-  expect pile(comeback(), [:vicar, :squire], :goat) == [2, 7, 9, 4, 3, 6, 10]
-  expect pile(comeback(), [:vicar, :squire], :squire) == []
-}
