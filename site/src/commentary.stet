@@ -49,11 +49,7 @@ pub fn objection(puzzle: Puzzle, ballots: Ballots) -> Text {
     return "That isn't how it went. On the night, {listed(losers.map(the))} dropped out in that order, with no ties."
   }
 
-  evidence = puzzle.evidence
-  shown = evidence.gossip
-    + evidence.sheet.tallies.map(it => it.clue())
-    + evidence.head_to_heads.map(it => it.clue())
-  broken = shown.count(clue => not clue.holds(ballots, losers))
+  broken = puzzle.broken_by(ballots).size
   "The right winner, but not the right ballots. They break {broken.with_noun("clue", "clues")}, marked in red."
 }
 

@@ -1,20 +1,11 @@
-// The gossip, and where on the grid each piece of it goes.
+// The gossip, as it's printed on the grid.
 import icons { Icon }
 import ./game { game }
 import ./prose { Prose }
 import ./rules/clue { Clue }
 import ./rules/options { Answer }
-import ./rules/village { Group, Lane, Voter }
+import ./rules/village { Group, Voter }
 import ./words
-
-pub fn about_lane(gossip: [Clue], lane: Lane) -> List<Clue> {
-  gossip.filter(rumor => rumor is :total(group, _, _) and group == Group.lane(lane))
-}
-
-// Gossip about two neighbors goes beside the one that it names first.
-pub fn about_voter(gossip: [Clue], voter: Voter) -> List<Clue> {
-  gossip.filter(rumor => rumor is not :total(_, _, _) and rumor.voters()[0] == voter)
-}
 
 pub view Rumor(game: game, rumor: Clue) {
   live verdict = game.verdict(rumor)
@@ -28,7 +19,7 @@ pub view Rumor(game: game, rumor: Clue) {
 // Points from a voter's row to the neighbors' rows that have gossip about them.
 pub view Mentions(game: game, voter: Voter) {
   live neighbors = Group.village.voters().filter(
-    other => about_voter(game.puzzle.evidence.gossip, other)
+    other => game.puzzle.evidence.gossip_at(:beside(other))
       .any(rumor => other != voter and rumor.voters().has(voter))
   )
 

@@ -24,7 +24,7 @@ view LaneRows(game: game, cursor: cursor, lane: Lane) {
         for rank in Rank.all { <span>{rank.name}</span> }
       </div>
       <ul class="gossip">
-        for index, rumor in gossip.about_lane(game.puzzle.evidence.gossip, lane) key index {
+        for index, rumor in game.puzzle.evidence.gossip_at(:over(lane)) key index {
           <Rumor game={game} rumor={rumor}/>
         }
       </ul>
@@ -60,7 +60,7 @@ view VoterRow(game: game, cursor: cursor, voter: Voter) {
       }
     </div>
     <ul class="gossip">
-      for index, rumor in gossip.about_voter(game.puzzle.evidence.gossip, voter) key index {
+      for index, rumor in game.puzzle.evidence.gossip_at(:beside(voter)) key index {
         <Rumor game={game} rumor={rumor}/>
       }
       <gossip.Mentions game={game} voter={voter}/>

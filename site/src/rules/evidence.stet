@@ -1,12 +1,12 @@
 // All that the player is told about an election.
 import ./ballot { Ballot, Candidate }
 import ./clue { Clue }
-import ./runoff { Losers }
+import ./runoff { Losers, elects_goat, votes }
 import ./sheet { Sheet, Votes }
-import ./village { Ballots }
+import ./village { Ballots, Lane, Voter, voter_count }
 
 // `votes` villagers ranked `upper` somewhere above `lower`.
-pub data HeadToHead { upper: Candidate, lower: Candidate, votes: Votes }
+pub data HeadToHead { upper: Candidate, lower: Candidate, votes: Votes } where upper != lower
 
 pub fn HeadToHead.clue(self) -> Clue { clue.head_to_head(@upper, @lower, @votes) }
 
@@ -16,6 +16,48 @@ pub fn Evidence.describes(self, ballots: Ballots) -> Bool {
   @sheet.describes(ballots)
     and @head_to_heads.all(pair => pair.clue().holds(ballots, @sheet.losers))
     and @gossip.all(rumor => rumor.holds(ballots, @sheet.losers))
+}
+
+// Where on the grid a rumor is printed.
+pub type Spot = beside(Voter) | over(Lane)
+
+// Gossip about two neighbors goes beside the one that it names first.
+pub fn spot_of(rumor: Clue) -> Spot? {
+  match rumor {
+    :about(voter, _) | :between(voter, _, _) => some(:beside(voter))
+    :total(:lane(lane), _, _) => some(:over(lane))
+    :total(:village, _, _) => none
+  }
+}
+
+pub fn Evidence.gossip_at(self, spot: Spot) -> List<Clue> {
+  @gossip.filter(rumor => spot_of(rumor) == spot)
+}
+
+// Each rumor and number as a clue, with nothing worked out from them.
+pub fn Evidence.written(self) -> List<Clue> {
+  claim every ballots: Ballots {
+    @describes(ballots)
+      == (elects_goat(ballots, @sheet.losers)
+        and result.all(one => one.holds(ballots, @sheet.losers)))
+  }
+
+  tallies = @sheet.tallies.map(tally => tally.clue())
+  pairs = @head_to_heads.map(pair => pair.clue())
+  all = @gossip + tallies + pairs
+  prove every rumor in @gossip { all.has(rumor) }
+  prove every tally in @sheet.tallies { all.has(tally.clue()) }
+  prove every pair in @head_to_heads { all.has(pair.clue()) }
+  prove every ballots: Ballots {
+    every tally in @sheet.tallies {
+      tally.clue().holds(ballots, @sheet.losers)
+        == (votes(ballots, @sheet.losers[..tally.round], tally.candidate) == tally.votes)
+    }
+  } by {
+    prove ballots[0..voter_count] == ballots
+  }
+
+  all
 }
 
 // Every clue that there is to reason from, including those that follow from the tally sheet.

@@ -1,8 +1,10 @@
 // A puzzle that's fit to be played. There's no other way to make one than `Puzzle.of`.
-import ./evidence { Evidence }
-import ./runoff { Losers, dropouts, elects_goat }
+import ./ballot { Ballot, Candidate }
+import ./clue { Clue }
+import ./evidence { Evidence, Spot, spot_of }
+import ./runoff { Losers, Round, dropouts, elects_goat, votes }
 import ./solver
-import ./village { Ballots }
+import ./village { Ballots, voter_count }
 
 pub type Puzzle { pub readonly evidence: Evidence, pub readonly answer: Ballots }
   // The goat wins, and there's never a tie for who drops out.
@@ -15,11 +17,88 @@ pub type Puzzle { pub readonly evidence: Evidence, pub readonly answer: Ballots 
   claim every other: Ballots {
     if @evidence.describes(other) { other == @answer }
   }
+  // The grid has a place for every rumor.
+  claim every rumor in @evidence.gossip { spot_of(rumor) is not none }
 
 pub fn Puzzle.of(evidence: Evidence, answer: Ballots) -> Puzzle? {
+  if evidence.gossip.any(rumor => spot_of(rumor) is none) { return none }
   if not evidence.describes(answer) or not solver.leads_to(evidence, answer) { return none }
   proof runoff.count_elects_goat(answer, evidence.sheet.losers)
   Puzzle { evidence, answer }
 }
 
 pub fn Puzzle.losers(self) -> Losers { @evidence.sheet.losers }
+
+// The numbers and the rumors that these ballots go against.
+pub fn Puzzle.broken_by(self, ballots: Ballots) -> List<Clue> {
+  // Wrong ballots whose losers drop out in the right order always break something.
+  claim if dropouts(ballots) == @losers() { result.is_empty() == (ballots == @answer) }
+
+  losers = @losers()
+  proof runoff.count_elects_goat(ballots, losers)
+  @evidence.written().filter(one => not one.holds(ballots, losers))
+}
+
+// Whether the ballots fit the clues as the page lays them out: the order of the losers, a number in
+// each uneaten box of the sheet, both sides of each head-to-head, and the gossip at each spot.
+spec fn fits_page(given: Evidence, ballots: Ballots) -> Bool {
+  (sheet, losers) = (given.sheet, given.sheet.losers)
+  fits_sheet = every round: Round {
+    every candidate: Candidate {
+      if sheet.is_standing(round, candidate) and sheet.number(round, candidate) is some(number) {
+        votes(ballots, losers[..round], candidate) == number
+      }
+    }
+  }
+
+  fits_pairs = every pair in given.head_to_heads {
+    ballots.count(paper => paper.prefers(pair.upper, pair.lower)) == pair.votes
+      and ballots.count(paper => paper.prefers(pair.lower, pair.upper)) == voter_count - pair.votes
+  }
+
+  fits_gossip = every spot: Spot {
+    every rumor in given.gossip_at(spot) { rumor.holds(ballots, losers) }
+  }
+
+  dropouts(ballots) == losers and fits_sheet and fits_pairs and fits_gossip
+}
+
+// The answer fits all that's laid out, and nothing else does. So no clue that it needs is left off.
+pub proof fn page_has_one_answer(puzzle: Puzzle, ballots: Ballots) {
+  claim fits_page(puzzle.evidence, ballots) == (ballots == puzzle.answer)
+
+  runoff.count_elects_goat(ballots, puzzle.losers())
+  prove every pair in puzzle.evidence.head_to_heads {
+    ballots.count(paper => paper.prefers(pair.upper, pair.lower))
+        + ballots.count(paper => paper.prefers(pair.lower, pair.upper))
+      == voter_count
+  } by {
+    sides_add_up(ballots, pair.upper, pair.lower)
+  }
+
+  if fits_page(puzzle.evidence, ballots) {
+    (given, losers) = (puzzle.evidence, puzzle.losers())
+    prove every rumor in given.gossip { rumor.holds(ballots, losers) } by {
+      if spot_of(rumor) is some(spot) { prove given.gossip_at(spot).has(rumor) }
+    }
+
+    // A tally that has no box of its own is a repeat, or a loser's zero, so it adds nothing.
+    prove every tally in given.sheet.tallies {
+      votes(ballots, losers[..tally.round], tally.candidate) == tally.votes
+    } by {
+      runoff.every_ballot_counts_once(ballots, losers[..tally.round])
+      runoff.every_ballot_counts_once(puzzle.answer, losers[..tally.round])
+      prove given.sheet.number(tally.round, tally.candidate) == tally.votes
+    }
+
+    prove every pair in given.head_to_heads { pair.clue().holds(ballots, losers) }
+    prove given.describes(ballots)
+  }
+}
+
+proof fn sides_add_up(ballots: [Ballot], one: Candidate, other: Candidate) {
+  require one != other
+  claim ballots.count(paper => paper.prefers(one, other))
+      + ballots.count(paper => paper.prefers(other, one))
+    == ballots.size
+}

@@ -30,6 +30,11 @@ test "a false clue is refused, even where the rest would lead to the answer" {
   expect Puzzle.of(all_but_edie(gossip: gossip), comeback()) is none
 }
 
+test "gossip that the grid has no place for is refused, though it's true and would settle it" {
+  total = HeadToHead { upper: :baker, lower: :squire, votes: 7 }
+  expect Puzzle.of(all_but_edie(gossip: [total.clue()]), comeback()) is none
+}
+
 test "an election with a tie for who drops out is refused" {
   tied = samples.election("BSVG BSVG BSVG BSVG BSVG GSVB GSVB GSVB GSVB GSVB SGVB VGSB")
   gossip = List.filled_by(12, voter => Clue.about(voter, :exactly(tied[voter])))

@@ -26,6 +26,8 @@ pub fn Sheet.is_standing(self, round: Round, candidate: Candidate) -> Bool {
 
 pub fn Sheet.number(self, round: Round, candidate: Candidate) -> Votes? {
   claim if result is some(found) { @tallies.has(Tally { round, candidate, votes: found }) }
+  claim (result is none)
+    == every tally in @tallies { tally.round != round or tally.candidate != candidate }
 
   @tallies.first_where(tally => tally.round == round and tally.candidate == candidate)?.votes
 }
