@@ -1,5 +1,6 @@
 import test_tabs { css, open_tab }
 import ./playing { blank_row, fill_row, read_row }
+import ./rules/evidence { Spot }
 import ./rules/level { Level }
 import ./rules/setter
 import ./words
@@ -57,6 +58,27 @@ test "every piece of gossip that the answer rests on is shown, once" {
   tab = open_tab("/?level={level.name}&village={number}")
   expect tab.texts(css(".rumor")).sorted()
     == made.evidence.gossip.map(rumor => words.sentence(rumor, made.losers())).sorted()
+}
+
+// Between them, these villages have every kind of rumor.
+test "each rumor is shown at its own spot" {
+  set_time_limit(120s)
+  (level, number) = (each(Level.all), each(1, 2, 3, 4, 5, 6, 7, 999_999))
+  made = setter.make(level, number)
+  tab = open_tab("/?level={level.name}&village={number}")
+  expected = Lane.all.flat_map(lane => {
+    spots = [Spot.over(lane)] + Group.lane(lane).voters().map(voter => Spot.beside(voter))
+    spots.map(
+      spot => made.evidence.gossip_at(spot).map(rumor => words.sentence(rumor, made.losers()))
+    )
+  })
+
+  shown = Lane.all.flat_map(lane => {
+    rows = Group.lane(lane).voters().map(voter => "#voter-{voter}")
+    (["[aria-label='{lane.title}'] header"] + rows).map(spot => tab.texts(css("{spot} .rumor")))
+  })
+
+  expect shown == expected
 }
 
 test "gossip about a whole lane is at the top of that lane" {

@@ -1,5 +1,8 @@
 import test_tabs { BrowserTab, css, open_tab }
 import ./playing { fill_grid, fill_row, first_answer }
+import ./rules/level { Level }
+import ./rules/puzzle { Puzzle }
+import ./rules/setter
 
 with test_tabs
 
@@ -18,6 +21,48 @@ test "each head-to-head shows both sides" {
   tab = open_tab("/")
   expect tab.texts(css(".side .name-tag")) == ["Squire", "Goat", "Baker", "Squire"]
   expect tab.texts(css(".side strong")) == ["5", "7", "5", "7"]
+}
+
+// What each box of the sheet should read on a blank grid, a candidate at a time.
+fn expected_boxes(made: Puzzle) -> List<Text> {
+  losers = made.losers()
+  Candidate.all.flat_map(candidate => [0, 1, 2].map(round => {
+    if losers[..round].has(candidate) { return Text("") }
+    tally =
+      made.evidence.sheet.tallies.first_where(it => it.round == round and it.candidate == candidate)
+    stamp = if losers[round] == candidate { " out" } else if round == 2 { " mayor" } else { "" }
+    "{tally.map(it => "{it.votes} ") else ""}0 found{stamp}"
+  }))
+}
+
+fn expect_numbers(tab: BrowserTab, within: Str, made: Puzzle) {
+  expect tab.texts(css("{within} .tally-sheet thead th"))
+    == ["Candidate", "Round 1", "Round 2", "Round 3"]
+  expect tab.texts(css("{within} .tally-sheet .name-tag")) == ["Baker", "Squire", "Vicar", "Goat"]
+  expect tab.texts(css("{within} .tally-sheet tbody tr > :not(:first-child)"))
+      .map(box => box.lower_ascii())
+    == expected_boxes(made)
+  expect tab.texts(css("{within} .side :is(.name-tag, strong)"))
+    == made.evidence.head_to_heads.flat_map(pair => {
+      against = made.answer.count(paper => paper.prefers(pair.lower, pair.upper))
+      [Text(pair.upper.title), "{pair.votes}", Text(pair.lower.title), "{against}"]
+    })
+}
+
+// Between them, these villages have all six orders of losers.
+test "every number that the answer rests on is shown in its place" {
+  set_time_limit(120s)
+  (level, number) = (each(Level.all), each(1, 2, 3, 6, 999_999))
+  tab = open_tab("/?level={level.name}&village={number}")
+  expect_numbers(tab, "aside", setter.make(level, number))
+}
+
+test "on a phone, the drawer has every number too" {
+  set_time_limit(120s)
+  tab = open_tab("/?level=stubborn&village=3")
+  tab.resize(390, 800)
+  tab.tap("Show the numbers")
+  expect_numbers(tab, "dialog", setter.make(:stubborn, 3))
 }
 
 fn found(tab: BrowserTab, within: Str) -> Text {
