@@ -1,3 +1,4 @@
+import ./clerk
 import ./rules/samples { comeback, election }
 import ./rules/setter
 
@@ -13,6 +14,11 @@ test "the count is told round by round" {
     "Round 3. The Squire's pile moves on: 3 to the Goat.",
     "The Goat beats the Baker by 7 votes to 5.",
   ]
+}
+
+test "any count is told as a clerk would tell it" (picks: [u8; 12]) {
+  ballots: Ballots = picks.map(pick => ballot.all_ballots[Int(pick) % 24])
+  expect told(ballots)[1..] == clerk.watch(ballots).map(still => still.said)
 }
 
 test "a tie names everyone who's in it" {

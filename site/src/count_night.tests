@@ -1,4 +1,5 @@
 import test_tabs { BrowserTab, css, open_tab, role, wait }
+import ./clerk
 import ./playing { blank_row, fill_grid, fill_row, first_answer, read_row, store_grid }
 import ./rules/samples
 import ./rules/village { name_of }
@@ -59,9 +60,46 @@ test "the ballots slide from pile to pile until the goat takes office" {
     and tab.count(css(".mayor")) == 0
   wait(6.4s)
   expect tab.is_visible("The Goat is duly elected mayor.") and tab.count(css(".mayor")) == 1
+  expect tab.texts(css(".epilogue, .objection")) == ["Her first act was to eat the budget."]
   tab.click("Another village")
   expect tab.address() == "/?level=easy&village=2" and tab.count(role(:dialog)) == 0
   expect read_row(tab, 0) == blank_row
+}
+
+test "whoever wins or ties, each scene has a clerk's words, totals and stamps" {
+  set_time_limit(120s)
+  ballots = samples.election(
+    each(
+      // The goat drops out in each round, and Ada's ballot is with the last round's loser.
+      "SBVG SBVG SBVG SBVG SBVG BSVG BSVG BSVG BSVG VBSG VBSG GBSV",
+      "BSVG BSVG BSVG BSVG BSVG VSBG VSBG VSBG VSBG GVSB GVSB SVGB",
+      "GSVB GSVB GSVB GSVB GSVB SBVG SBVG SBVG SBVG BSVG BSVG BSVG",
+      // The goat wins, but not in the order that's on the sheet.
+      "BSVG BVSG GBSV SGBV VGSB BGVS SVGB GSVB BSGV GVBS SGVB BVGS",
+      // There's a tie in each round.
+      "BSVG BSVG BSVG BSVG BSVG GSVB GSVB GSVB GSVB GSVB SGVB VGSB",
+      "BSVG BSVG BSVG BSVG BSVG BSVG GSVB GSVB GSVB SGVB SGVB VSGB",
+      "BSVG BSVG BSVG BSVG BSVG BSVG GSVB GSVB GSVB SGVB SGVB VGSB",
+    )
+  )
+
+  tab = open_tab("/")
+  store_grid(tab, ballots)
+  tab.click("Count the ballots")
+  expect tab.texts(css(".total")).all(total => total.is_empty())
+    and tab.count(css(".out-stamp")) == 0
+  for still in clerk.watch(ballots) {
+    tab.click("Step on")
+    expect tab.texts(css(".announcement")) == [still.said]
+    expect tab.texts(css(".total")) == still.totals
+    expect tab.texts(css(".podium.out .title")) == still.out
+    expect tab.count(css(".out-stamp")) == still.out.size
+      and tab.count(css(".struck")) == 12 * still.out.size
+  }
+
+  expect tab.is_disabled("Step on") and tab.count(css(".mayor, .epilogue")) == 0
+  expect tab.has_text(css(".objection"), "That isn't how it went.")
+  expect not tab.is_visible("Another village") and tab.is_visible("Back to the grid")
 }
 
 test "in a landslide, every card is in sight, above the table and clear of the others" {
