@@ -3,6 +3,7 @@ import ./clerk
 import ./playing { blank_row, fill_grid, fill_row, first_answer, read_row, store_grid }
 import ./rules/samples
 import ./rules/village { name_of }
+import ./rules/ballot { Candidate }
 
 with test_tabs
 
@@ -45,6 +46,7 @@ test "the ballots can't be counted until all twelve are filled in" {
 test "the ballots slide from pile to pile until the goat takes office" {
   set_time_limit(120s)
   tab = start_count(first_answer)
+  expect piles(tab) == ["", "", "", ""]
   wait(2s)
   expect piles(tab) == ["Edie Gwen Joe Lena", "Hugo Kit", "Ada Bert Cora", "Dev Finn Iris"]
   expect tab.texts(css(".total")) == ["4", "2", "3", "3"]
@@ -128,6 +130,13 @@ test "in a landslide, every card is in sight, above the table and clear of the o
       expect picture.x <= card.x and card.x + card.width <= picture.x + picture.width
       expect cards.count(other => other.overlaps(card)) == 1
     }
+
+    // Each podium's number is how many cards stand over it.
+    for candidate in Candidate.all {
+      plinth = tab.bounding_box(css(".podium.{candidate.name} .plinth"))
+      over = cards.count(card => plinth.x < card.x + card.width / 2.0 < plinth.x + plinth.width)
+      expect over == (tab.texts(css(".podium.{candidate.name} .total")).join("").to_int() else 0)
+    }
   }
 
   expect tab.texts(css(".total")).join(" ") == totals
@@ -136,6 +145,7 @@ test "in a landslide, every card is in sight, above the table and clear of the o
 test "a card shows its voter's ballot, with the choice that counts and those that are out" {
   tab = start_count(first_answer)
   for _ in 0..5 { tab.click("Step on") }
+  expect tab.texts(css("#card-2 text")) == ["Cora"] and tab.count(css("#card-2.vicar")) == 1
   faces = [".struck", ".struck", ".counted", ":not(.struck, .counted)"]
   for rank, name in ["vicar", "squire", "goat", "baker"] {
     expect tab.attribute(
@@ -178,6 +188,19 @@ test "a wrong lower choice keeps the goat out of office, though the count never 
   expect tab.count(css(".mayor")) == 0
   tab.click("Back to the grid")
   expect tab.texts(css(".verdict-no")) == ["Dev voted Goat, Vicar, Baker, Squire, out loud."]
+}
+
+test "the objection counts each broken rumor and number" {
+  tab = open_tab("/")
+  store_grid(tab, samples.election(first_answer.replace("GVBS", "GBVS").replace("BGSV", "BSGV")))
+  tab.click("Count the ballots")
+  step_to_end(tab)
+  expect tab.has_text(css(".objection"), "They break 3 clues, marked in red.")
+  tab.click("Back to the grid")
+
+  // Dev's and Joe's own words, and both sides of the Squire against the Goat.
+  expect tab.count(css(".rumor.verdict-no")) == 2
+    and tab.texts(css(".figure.verdict-no strong")) == ["5", "7"]
 }
 
 test "ballots that tie stop the count" {

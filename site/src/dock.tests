@@ -32,6 +32,12 @@ test "undo and redo go a mark at a time, and clearing can be undone" {
   expect read_row(tab, 0) == "V G S B"
 }
 
+test "a key that changes nothing isn't a step to undo" {
+  tab = open_tab("/")
+  tab.press_in("Ada's first choice", "backspace")
+  expect tab.is_disabled("Undo")
+}
+
 test "marks and pencilled numbers outlast a reload" {
   tab = open_tab("/")
   tab.click("Ada: Goat first")
@@ -116,4 +122,16 @@ test "a tab that missed another's marks doesn't write over them" {
   (step, ada) = each(("Ada: Goat first", "G BSV BSV BSV"), ("Undo", blank_row))
   tab.click(step)
   expect read_row(tab, 0) == ada and read_row(tab, 1) == "BSG BSG BSG V"
+}
+
+test "a tab that missed another's marks doesn't redo over them" {
+  tab = open_tab("/")
+  tab.click("Bert: Vicar last")
+  with_bert = tab.stored(:local, "village/easy/1")
+  tab.click("Undo")
+  tab.click("Cora: Goat first")
+  tab.click("Undo")
+  tab.store(:local, "village/easy/1", with_bert, is_heard: false)
+  tab.click("Redo")
+  expect read_row(tab, 1) == "BSG BSG BSG V" and read_row(tab, 2) == blank_row
 }

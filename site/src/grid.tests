@@ -33,12 +33,33 @@ test "the last place fills itself, and can be opened again" {
   expect read_row(tab, 3) == "G V BS BS"
 }
 
+// The other tests find controls by their labels, which a sighted player never sees.
+test "the names and headings that are printed are those of the rows and cells under them" {
+  tab = open_tab("/")
+  expect Lane.all.map(
+    lane => tab.texts(css("[aria-label='{lane.title}'] :is(h2, .who span)")).join(", ")
+  )
+    == [
+      "Mill Lane, Ada, Bert, Cora, Dev",
+      "Pond Row, Edie, Finn, Gwen, Hugo",
+      "Orchard End, Iris, Joe, Kit, Lena",
+    ]
+
+  expect tab.texts(css("[aria-label=\"Joe's ballot\"] .who span")) == ["Joe"]
+  expect tab.texts(css("[aria-label='Pond Row'] header .ranks span"))
+    == ["first", "second", "third", "last"]
+  fill_row(tab, 9, "VGBS")
+  expect tab.texts(css("#voter-9 .settled span")) == ["Vicar", "Goat", "Baker", "Squire"]
+}
+
 test "gossip is beside the voter that it's about" {
   tab = open_tab("/")
   expect tab.texts(css("[aria-label=\"Bert's ballot\"] li"))
     == ["Bert voted Vicar, Goat, Squire, Baker, out loud.", "See also Ada."]
   expect tab.count(css("[aria-label=\"Cora's ballot\"] li")) == 0
   expect tab.count(css(".rumor")) == 12
+  expect tab.texts(css("#voter-6 .mention, #voter-11 .mention"))
+    == ["See also Edie.", "See also Kit."]
 }
 
 test "gossip is ticked when the marks keep it, and flagged when they break it" {
@@ -50,6 +71,8 @@ test "gossip is ticked when the marks keep it, and flagged when they break it" {
   tab.click("Edie: Goat first")
   tab.click("Gwen: Baker first")
   expect tab.texts(css(".rumor.verdict-no")) == ["Edie peeked, and copied Gwen's ballot exactly."]
+  expect tab.name_of(css(".rumor.verdict-yes .verdict")) == "Fits"
+  expect tab.name_of(css(".rumor.verdict-no .verdict")) == "Broken"
 }
 
 test "every piece of gossip that the answer rests on is shown, once" {
@@ -79,6 +102,16 @@ test "each rumor is shown at its own spot" {
   })
 
   expect shown == expected
+}
+
+test "a narrow window hides no gossip" {
+  set_time_limit(120s)
+  tab = open_tab("/?level=stubborn&village=3")
+  for width in [340, 680, 970] {
+    tab.resize(width, 800)
+    drawn = tab.bounding_boxes(css(".rumor")).count(box => box.width > 0.0 and box.height > 0.0)
+    expect drawn == setter.make(:stubborn, 3).evidence.gossip.size
+  }
 }
 
 test "gossip about a whole lane is at the top of that lane" {

@@ -63,6 +63,16 @@ test "a step from gossip says whose, and what to place and to cross out" {
   )
 }
 
+test "a nudge names the right lane" {
+  nibbled = setter.make(:easy, 1).evidence.sheet
+  expect [3, 4, 8].map(voter => nudge(:mistake(voter), nibbled))
+    == ["Mill Lane", "Pond Row", "Orchard End"].map(
+      lane => "There's a wrong mark somewhere on {lane}."
+    )
+  expect walkthrough(:stubborn, 3)
+    .any(line => line.starts_with("Who on Pond Row put the Goat last? / Nobody on Pond Row"))
+}
+
 test "a total is explained by who has met it, or by who's left to" {
   said = walkthrough(:easy, 1)
   expect said.has(
@@ -79,6 +89,8 @@ test "a total is explained by who has met it, or by who's left to" {
 test "a number that isn't on the sheet is accounted for" {
   nibbled = setter.make(:easy, 1).evidence.sheet
   expect source(:counts_for(1, :baker), :village, nibbled) == ""
+  expect source(:counts_for(1, :vicar), :village, nibbled)
+    == "The sheet only works if the Vicar had 3 in round 2. "
   expect source(:moves_to(1, :goat), :village, nibbled)
     == "The sheet only works if the Goat had 7 in round 3. Compare the Goat's votes in rounds 2 and 3. "
 }

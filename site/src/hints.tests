@@ -1,5 +1,6 @@
 import test_tabs { BrowserTab, css, open_tab }
-import ./playing { blank_row, fill_row, read_row }
+import ./playing { blank_row, fill_row, first_answer, read_row, store_grid }
+import ./rules/samples
 
 with test_tabs
 
@@ -52,6 +53,15 @@ test "a wrong mark is pointed out before anything else, and only it is rubbed ou
   expect tab.texts(css(".hint p")) == ["Hugo's row has a mark that isn't true."]
   tab.click("Rub it out")
   expect read_row(tab, 7) == "S BVG BVG BVG"
+}
+
+test "a full grid that's wrong still gets a hint, and the right one needs none" {
+  tab = open_tab("/")
+  store_grid(tab, samples.election(first_answer.replace("GVBS", "GBVS")))
+  tab.click("Hint")
+  expect tab.texts(css(".hint p")) == ["There's a wrong mark somewhere on Mill Lane."]
+  store_grid(tab, samples.election(first_answer))
+  expect tab.is_disabled("Hint") and tab.count(css(".hint")) == 0
 }
 
 test "a hint is put away when the marks that it rests on may have gone" {

@@ -46,6 +46,9 @@ test "the tools have shortcuts" {
   tab.press("x")
   tab.click("Ada: Goat last")
   expect read_row(tab, 0) == "V BSG BSG BS"
+  tab.press("x")
+  tab.click("Bert: Vicar first")
+  expect read_row(tab, 1) == "V BSG BSG BSG"
   tab.press("h")
   expect tab.count(css(".hint")) == 1
   tab.press("escape")

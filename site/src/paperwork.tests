@@ -21,6 +21,10 @@ test "each head-to-head shows both sides" {
   tab = open_tab("/")
   expect tab.texts(css(".side .name-tag")) == ["Squire", "Goat", "Baker", "Squire"]
   expect tab.texts(css(".side strong")) == ["5", "7", "5", "7"]
+  for candidate in Candidate.all {
+    tags = ".name-tag.{candidate.name}"
+    expect tab.count(css("{tags} use[href='#face-{candidate.name}']")) == tab.count(css(tags)) > 0
+  }
 }
 
 // What each box of the sheet should read on a blank grid, a candidate at a time.

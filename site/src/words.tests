@@ -19,6 +19,13 @@ test "gossip about one voter says what its habit means" {
     == "Ada's ballot moved to the Goat when the Squire dropped out."
 }
 
+test "gossip about the count names the right round, and that round's loser" {
+  expect [0, 1, 2].map(round => of_ada(:counts_for(round, :baker)))
+    == ["1", "2", "3"].map(number => "Ada's ballot counted for the Baker in round {number}.")
+  expect of_ada(:moves_to(0, :baker))
+    == "Ada's ballot moved to the Baker when the Vicar dropped out."
+}
+
 test "gossip about neighbors says what its link means" {
   links: List<Link> = [
     :copies, :reverses, :swaps_top_two, :swaps_bottom_two, :agrees_on(:third), :agrees_nowhere,
