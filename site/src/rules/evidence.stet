@@ -45,6 +45,8 @@ pub fn Evidence.written(self) -> List<Clue> {
   tallies = @sheet.tallies.map(tally => tally.clue())
   pairs = @head_to_heads.map(pair => pair.clue())
   all = @gossip + tallies + pairs
+
+  // Nothing is left out, and a tally's clue says what its number does.
   prove every rumor in @gossip { all.has(rumor) }
   prove every tally in @sheet.tallies { all.has(tally.clue()) }
   prove every pair in @head_to_heads { all.has(pair.clue()) }

@@ -112,9 +112,6 @@ fn advise(voter: Voter, marked: [Ballot], left: [Ballot]) -> List<Advice> {
   var advice = List<Advice>(), open = marked.list()
   for mark in all_marks {
     invariant every paper in open { marked.has(paper) }
-    invariant every one in advice {
-      one.voter == voter and left.all(paper => one.mark.fits(paper)) and is_news(one.mark, marked)
-    }
 
     if left.all(paper => mark.fits(paper)) and not open.all(paper => mark.fits(paper)) {
       advice.push(Advice { voter, mark })

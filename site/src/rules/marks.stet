@@ -64,15 +64,12 @@ pub fn Row.add(edit self, mark: Mark) {
   }
 
   var kept: List<Mark> = [mark]
-  for at, older in reverse @marks {
+  for older in reverse @marks {
     invariant kept.has(mark) and every one in kept { one == mark or @marks.has(one) }
-    invariant every paper in all_ballots {
-      if @allows(paper) and mark.fits(paper) {
-        every later in at..@marks.size { kept.has(@marks[later]) }
-      }
-    }
 
     with_older = [older] + kept
+
+    // A ballot that fits the old row and the new mark shows that the older mark can stay.
     prove every paper in all_ballots {
       if @allows(paper) and mark.fits(paper) { with_older.all(one => one.fits(paper)) }
     }

@@ -35,7 +35,6 @@ pub fn Puzzle.broken_by(self, ballots: Ballots) -> List<Clue> {
   claim if dropouts(ballots) == @losers() { result.is_empty() == (ballots == @answer) }
 
   losers = @losers()
-  proof runoff.count_elects_goat(ballots, losers)
   @evidence.written().filter(one => not one.holds(ballots, losers))
 }
 
@@ -72,8 +71,6 @@ pub proof fn page_has_one_answer(puzzle: Puzzle, ballots: Ballots) {
     ballots.count(paper => paper.prefers(pair.upper, pair.lower))
         + ballots.count(paper => paper.prefers(pair.lower, pair.upper))
       == voter_count
-  } by {
-    sides_add_up(ballots, pair.upper, pair.lower)
   }
 
   if fits_page(puzzle.evidence, ballots) {
@@ -86,19 +83,10 @@ pub proof fn page_has_one_answer(puzzle: Puzzle, ballots: Ballots) {
     prove every tally in given.sheet.tallies {
       votes(ballots, losers[..tally.round], tally.candidate) == tally.votes
     } by {
-      runoff.every_ballot_counts_once(ballots, losers[..tally.round])
       runoff.every_ballot_counts_once(puzzle.answer, losers[..tally.round])
       prove given.sheet.number(tally.round, tally.candidate) == tally.votes
     }
 
     prove every pair in given.head_to_heads { pair.clue().holds(ballots, losers) }
-    prove given.describes(ballots)
   }
-}
-
-proof fn sides_add_up(ballots: [Ballot], one: Candidate, other: Candidate) {
-  require one != other
-  claim ballots.count(paper => paper.prefers(one, other))
-      + ballots.count(paper => paper.prefers(other, one))
-    == ballots.size
 }

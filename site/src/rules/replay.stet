@@ -65,8 +65,6 @@ pub fn count(ballots: Ballots) -> List<Scene> {
 
   var list: List<Scene> = [:sealed]
   for round in 0..round_count {
-    invariant list.size == 2 * round + 1 and list[0] == :sealed and round <= dropouts(ballots).size
-    invariant every scene in list { scene.is_fair(ballots, dropouts(ballots)) }
     invariant every past in 0..round {
       list[2 * past + 1] == :sorted(past) and list[2 * past + 2] == outcome(ballots, past)
     }

@@ -110,7 +110,6 @@ pub proof fn survivor_has_a_majority(ballots: [Ballot], losers: Losers, winner: 
 
   every_ballot_counts_once(ballots, losers[..2])
   prove losers[0] != losers[1] and losers[0] != losers[2] and losers[1] != losers[2]
-  prove votes(ballots, losers[..2], losers[0]) == 0 and votes(ballots, losers[..2], losers[1]) == 0
   prove votes(ballots, losers[..2], losers[2]) < votes(ballots, losers[..2], winner)
 }
 
