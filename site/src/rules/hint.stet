@@ -35,8 +35,9 @@ spec fn fits_reasons(found: Deduction, puzzle: Puzzle, ballots: Ballots) -> Bool
     and (if found.clue is some(used) { used.holds(ballots, puzzle.losers()) })
 }
 
+// The step's clue is one of the puzzle's, and any ballots that fit its reasons fit its advice too.
 spec fn follows(found: Deduction, puzzle: Puzzle) -> Bool {
-  every ballots: Ballots {
+  (if found.clue is some(used) { puzzle.evidence.clues().has(used) }) and every ballots: Ballots {
     if fits_reasons(found, puzzle, ballots) { is_sound(found.advice, ballots) }
   }
 }
