@@ -17,23 +17,41 @@ It's written in Stet, whose pages are experimental. It has only been tried in Ch
 
 ## The rules that it keeps
 
-These are proved, by claims in site/src/rules.
+These are proved, by claims in site/src/rules. A proof is about calls that return, so it doesn't rule out a panic or a hang. None reaches into a view.
 
-- **A ballot ranks every candidate once.** However a row is marked, it can still be finished as such a ballot.
+**Ballots and the count**
+
+- **A ballot ranks every candidate once.** However a row is marked, it can still be finished as such a ballot. A new mark rubs nothing out unless it contradicts the row.
 - **A ballot counts for exactly one survivor in each round,** which is its highest choice who's still in. The piles add up to the number of ballots, and a ballot only moves when its candidate drops out.
-- **Whoever drops out has strictly the fewest votes,** and the count stops early only at a tie for that.
-- **In every puzzle the goat wins with no such tie, and every clue is true.** This is checked each time that a puzzle is made, and it's proved that none gets past the check.
+- **Whoever drops out has strictly the fewest votes.** The count stops early if two share the fewest, and only then.
+- **The scenes that you watch keep those rules, for any full grid.** The rounds come in order, each names its true loser or a real tie, and the winner has more than half of the last round's votes. The words and numbers that go with a scene are only tested.
+- **The goat takes office for the right ballots, and for no others,** and only after winning the count.
+- **Each card has a place of its own in its holder's pile, and no pile is taller than the room that's allowed for it.** Turning those into pixels is only tested.
+
+**Puzzles**
+
+- **In every puzzle, the answer's losers drop out in the sheet's order with no tie, the goat wins, and every clue is true.** This is checked each time that a puzzle is made, and it's proved that none gets past the check.
 - **Every puzzle has exactly one answer,** down to the lower choices that the count never reaches. A solver is run on each new puzzle, and it's proved that if the solver finishes, no other twelve ballots fit the clues.
-- **A clue is never wrongly judged to fit or to be broken** by the marks so far.
-- **A hint only blames a row that's wrong, and only advises marks that are true.**
+- **The clues that the page has a place for are enough.** Those are the order of the losers, the uneaten boxes of the sheet, the head-to-heads, and the gossip for each row and lane. That the page draws them all is only tested.
+- **A clue is never wrongly judged to fit or to be broken** by the marks so far, and on a full grid each is one or the other. Wrong ballots with the right order of losers always break a clue.
+
+**Hints**
+
+- **A hint only blames a row that's wrong, and only advises marks that are true.** Following it leaves a right grid right, and makes a blamed row right.
+- **Its advice is new, and needs no peek at the answer.** It follows from the marks in the rows that the hint rests on, the gossip about single voters, and at most one other clue, which may be worked out from the sheet.
+- **A hint stops applying once a row that it rests on allows a ballot that it had ruled out,** or once a blamed row is right. That the page then puts it away is only tested.
 
 These are only tested.
 
 - The setter finds a puzzle for any level and number, and the goat comes from behind in it.
-- There's always another hint until the grid is right, so you never have to guess.
-- A clue does get ticked or flagged once the marks settle it.
+- A village stays the same. Every clue of each level's first puzzle is pinned, and so is a fingerprint of 33 puzzles at each level, and the form that marks are saved in.
+- There's always another hint until the grid is right, so you never have to guess. The voters and numbers in its explanation are the true ones.
+- On a grid that isn't full, a clue is ticked or flagged as soon as the marks settle it.
 - Each kind of clue, as `clue.stet` defines it, means what its English sentence says. The proofs take those definitions as given.
-- All that the page draws and does, including that every clue is shown, the count, undo and saving.
+- Every clue is shown. The numbers are read back from 15 villages, which have every order of losers, and the gossip from 24, which have every kind of rumor.
+- The count's words, totals and stamps are those of a plain model, in `clerk.tests`. In a landslide, every card is in sight.
+- A hint that's up still applies, and a count that's up is of the grid's ballots. Page tests check both after every event.
+- All else that the page draws and does, including undo and saving.
 
 ## Where the brief was silent
 
@@ -42,12 +60,13 @@ These are only tested.
 - "Neighbors" are the four voters of one lane.
 - Numbers that you pencil into the sheet are notes, and aren't needed to win.
 - If a new mark contradicts older ones in its row, the older ones are rubbed out.
+- A hint stays up while you work through it. It's put away if you take back or overwrite a mark that it rests on, or if your marks come to deny gossip that it quotes. Undo, Redo, Clear and a change from another tab always put it away.
 
 ## The code
 
-site/src/rules has no state or views. Read it in this order: `ballot`, `runoff`, `clue`, `sheet`, `options`, `solver`, `puzzle` and `setter`, and then `marks`, `hint` and `replay`. Beside it, `game` holds one puzzle's state, `words`, `hint_words` and `commentary` have the English, art/ has the drawings, and the rest are views.
+site/src/rules has no state or views. Read it in this order: `ballot`, `runoff`, `clue`, `sheet`, `evidence`, `options`, `solver`, `puzzle` and `setter`, and then `marks`, `hint`, `replay` and `piles`. Beside it, `game` holds one puzzle's state, `words`, `hint_words` and `commentary` have the English, art/ has the drawings, and the rest are views.
 
-Saved marks and links name a puzzle only by its level and number, so a change to the setter changes what they mean. A test pins the first puzzles to warn of that.
+Saved marks and links name a puzzle only by its level and number, so a change to the setter changes what they mean. The pins in `setter.tests` warn of that.
 
 The page uses Stet's look, icons, dialogs, tabs, toasts, tooltips, shortcuts and undo, and its data table for the tally sheet. It leaves two parts that might have fitted.
 
