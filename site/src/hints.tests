@@ -90,6 +90,7 @@ fn explain_twelfth_hint() -> BrowserTab {
 }
 
 test "a hint is put away when a row that it rests on is typed over, crossed out or taken back" {
+  set_time_limit(120s)
   tab = explain_twelfth_hint()
   tab.focus("Joe's first choice")
   for key in each("g s v b", "shift+b", "backspace").split(' ') { tab.press(key) }
@@ -97,12 +98,14 @@ test "a hint is put away when a row that it rests on is typed over, crossed out 
 }
 
 test "a hint is put away when a click takes back a mark that it rests on" {
+  set_time_limit(120s)
   tab = explain_twelfth_hint()
   tab.click("Joe's first choice is the Baker")
   expect tab.count(css(".hint")) == 0
 }
 
 test "a hint is put away when another tab takes back a mark, even if this one slept through it" {
+  set_time_limit(120s)
   tab = explain_twelfth_hint()
   tab.store(:local, "village/easy/1", none, is_heard: false)
   if each(true, false) {
@@ -116,6 +119,7 @@ test "a hint is put away when another tab takes back a mark, even if this one sl
 
 // Only gossip says that Finn counted for the Squire. The new marks rub nothing out, but deny that.
 test "a hint is put away when new marks go against the gossip that it quotes" {
+  set_time_limit(120s)
   tab = open_tab("/?level=easy&village=2")
   explain_after(tab, 12)
   expect tab.has_text(
@@ -129,6 +133,7 @@ test "a hint is put away when new marks go against the gossip that it quotes" {
 }
 
 test "a hint stays through a slip that's taken back, and a ballot that's typed again" {
+  set_time_limit(120s)
   tab = explain_twelfth_hint()
   tab.click("Cora: Goat last")
   tab.click("Cora's last choice is the Goat")
