@@ -1,7 +1,8 @@
 import test_tabs { BrowserTab, css, open_tab }
-import ./playing { fill_grid, fill_row, first_answer }
+import ./playing { fill_grid, fill_row, first_answer, store_grid }
 import ./rules/level { Level }
 import ./rules/puzzle { Puzzle }
+import ./rules/samples
 import ./rules/setter
 
 with test_tabs
@@ -93,6 +94,14 @@ test "a pile with too many ballots is flagged" {
   for name in ["Cora", "Hugo", "Kit"] { tab.click("{name}: Squire first") }
   expect tab.count(css(".tally-1-squire .verdict-no")) == 1
     and tab.count(css(".figure.verdict-no")) == 1
+}
+
+// Hugo voted SGBV. With SBGV every rumor and number still fits, but the Goat goes out in round 2.
+test "ballots that put the losers out in the wrong order are flagged" {
+  tab = open_tab("/?level=stubborn&village=4")
+  ballots = samples.election("VSBG VSGB SVBG GBVS BGSV BGVS BSGV SBGV GBSV VBSG GVBS VGBS")
+  store_grid(tab, ballots, village: "stubborn/4")
+  expect tab.is_enabled("Count the ballots") and tab.count(css(".verdict-no")) == 1
 }
 
 test "pressing a number says which voters count toward it" {

@@ -26,8 +26,8 @@ pub fn fill_grid(tab: BrowserTab, ballots: Str) {
   for voter, initials in ballots.split(' ').list() { fill_row(tab, voter, initials) }
 }
 
-// Saves a full grid for the first village, which is quicker than clicking it in.
-pub fn store_grid(tab: BrowserTab, ballots: Ballots) {
+// Saves a full grid for a village, which is quicker than clicking it in.
+pub fn store_grid(tab: BrowserTab, ballots: Ballots, village: Str = "easy/1") {
   var grid = Grid.blank()
   for voter, paper in ballots {
     for rank in Rank.all {
@@ -35,7 +35,7 @@ pub fn store_grid(tab: BrowserTab, ballots: Ballots) {
     }
   }
 
-  tab.store(:local, "village/easy/1", "\{\"grid\":{json.encode(grid)}\}")
+  tab.store(:local, "village/{village}", "\{\"grid\":{json.encode(grid)}\}")
 }
 
 // Reads a row back as the initials that each cell has left, as in "G BSV BSV SV".
