@@ -1,9 +1,11 @@
 import test_tabs { BrowserTab, css, open_tab }
 import ./playing { fill_grid, fill_row, first_answer, store_grid }
+import ./rules/ballot { all_ballots }
 import ./rules/level { Level }
 import ./rules/puzzle { Puzzle }
 import ./rules/samples
 import ./rules/setter
+import ./rules/village { Ballots }
 
 with test_tabs
 
@@ -102,6 +104,35 @@ test "ballots that put the losers out in the wrong order are flagged" {
   ballots = samples.election("VSBG VSGB SVBG GBVS BGSV BGVS BSGV SBGV GBSV VBSG GVBS VGBS")
   store_grid(tab, ballots, village: "stubborn/4")
   expect tab.is_enabled("Count the ballots") and tab.count(css(".verdict-no")) == 1
+}
+
+// The answer with any one ballot changed, where no rumor gives the change away.
+fn near_misses(made: Puzzle) -> List<Ballots> {
+  var found = List<Ballots>()
+  for voter, cast in made.answer {
+    for paper in all_ballots {
+      var ballots: Ballots = copy made.answer
+      ballots[voter] = paper
+      if paper != cast and made.evidence.gossip.all(rumor => rumor.holds(ballots, made.losers())) {
+        found.push(ballots)
+      }
+    }
+  }
+
+  found
+}
+
+// Each of these villages needs its order of losers.
+test "a full grid has something flagged unless it's the answer" {
+  set_time_limit(120s)
+  (level, number) = each((Level.easy, 17), (Level.stubborn, 4), (Level.stubborn, 32))
+  made = setter.make(level, number)
+  tab = open_tab("/?level={level.name}&village={number}")
+  expect not near_misses(made).is_empty()
+  for ballots in near_misses(made) + [made.answer] {
+    store_grid(tab, ballots, village: "{level.name}/{number}")
+    expect (tab.count(css(".verdict-no")) == 0) == (ballots == made.answer)
+  }
 }
 
 test "pressing a number says which voters count toward it" {

@@ -29,10 +29,10 @@ pub fn Puzzle.of(evidence: Evidence, answer: Ballots) -> Puzzle? {
 
 pub fn Puzzle.losers(self) -> Losers { @evidence.sheet.losers }
 
-// The numbers and the rumors that these ballots go against.
+// The clues that these ballots go against.
 pub fn Puzzle.broken_by(self, ballots: Ballots) -> List<Clue> {
-  // Wrong ballots whose losers drop out in the right order always break something.
-  claim if dropouts(ballots) == @losers() { result.is_empty() == (ballots == @answer) }
+  // Wrong ballots always break something.
+  claim result.is_empty() == (ballots == @answer)
 
   losers = @losers()
   @evidence.written().filter(one => not one.holds(ballots, losers))
