@@ -33,7 +33,7 @@ These are proved, by claims in site/src/rules. A proof is about calls that retur
 - **In every puzzle, the answer's losers drop out in the sheet's order with no tie, the goat wins, and every clue is true.** This is checked each time that a puzzle is made, and it's proved that none gets past the check.
 - **Every puzzle has exactly one answer,** down to the lower choices that the count never reaches. A solver is run on each new puzzle, and it's proved that if the solver finishes, no other twelve ballots fit the clues.
 - **The clues that the page has a place for are enough.** Those are the order of the losers, the uneaten boxes of the sheet, the head-to-heads, and the gossip for each row and lane. That the page draws them all is only tested.
-- **A clue is never wrongly judged to fit or to be broken** by the marks so far, and on a full grid each is one or the other. Wrong ballots with the right order of losers always break a clue.
+- **A clue is never wrongly judged to fit or to be broken** by the marks so far, and on a full grid each is one or the other. Wrong ballots always break a clue, which may be the order of the losers.
 
 **Hints**
 
@@ -46,7 +46,7 @@ These are only tested.
 - The setter finds a puzzle for any level and number, and the goat comes from behind in it.
 - A village stays the same. Every clue of each level's first puzzle is pinned, and so is a fingerprint of 33 puzzles at each level, and the form that marks are saved in.
 - There's always another hint until the grid is right, so you never have to guess. The voters and numbers in its explanation are the true ones.
-- On a grid that isn't full, a clue is ticked or flagged as soon as the marks settle it.
+- On a grid that isn't full, a rumor or a number is ticked or flagged as soon as the marks settle it. The order of the losers may be flagged later, once a loser can't have fewer votes than some one rival.
 - Each kind of clue, as `clue.stet` defines it, means what its English sentence says. The proofs take those definitions as given.
 - Every clue is shown. The numbers are read back from 15 villages, which have every order of losers, and the gossip from 24, which have every kind of rumor.
 - The count's words, totals and stamps are those of a plain model, in `clerk.tests`. In a landslide, every card is in sight.
@@ -56,7 +56,7 @@ These are only tested.
 ## Where the brief was silent
 
 - The count always runs three rounds, even if someone has a majority sooner. A 6–6 final is a tie for elimination, so the setter rejects it.
-- The order in which the losers dropped out is always shown. Only numbers are eaten.
+- The order in which the losers dropped out is always shown, and is ticked or flagged like any other clue. Only numbers are eaten.
 - "Neighbors" are the four voters of one lane.
 - Numbers that you pencil into the sheet are notes, and aren't needed to win.
 - If a new mark contradicts older ones in its row, the older ones are rubbed out.

@@ -108,6 +108,12 @@ p { margin: 0.125rem 0 0.375rem; color: var(--ink-faint); font-size: 0.8rem; lin
 
 .stamp.elected { top: -0.25rem; right: -0.625rem; color: var(--right) }
 
+.order { display: flex; gap: 0.375rem; margin: 0.375rem 0 0; border-radius: 0.25rem }
+.order :global(svg) { width: 0.9rem; height: 0.9rem; margin-top: 0.1rem; vertical-align: top }
+.order.verdict-yes :global(.verdict) { color: var(--right) }
+.order.verdict-no, .order.verdict-no :global(:is(b, .verdict)) { color: var(--wrong) }
+.order.verdict-no { background: color-mix(in srgb, var(--wrong) 12%, transparent) }
+
 .pairs { margin: 0; padding: 0; list-style: none }
 
 .pairs li {

@@ -4,6 +4,7 @@ import extra/data_table
 import ./art/faces { Face }
 import ./game { game }
 import ./gossip { Verdict }
+import ./prose { Prose }
 import ./rules/ballot { Candidate }
 import ./rules/clue { Habit }
 import ./rules/evidence { HeadToHead }
@@ -49,7 +50,18 @@ view TallySheet(game: game) {
         }
       }
     </data_table.Table>
+    <OrderOfLosers game={game}/>
   </section>
+}
+
+// The stamps say this too, but ballots can break it while they fit every number and rumor.
+view OrderOfLosers(game: game) {
+  live verdict = game.verdict(:order_of_losers)
+
+  <p class="order verdict-{@verdict.name}">
+    <Verdict verdict={@verdict}/>
+    <span><Prose text={words.sentence(:order_of_losers, game.losers)}/></span>
+  </p>
 }
 
 view Badge(candidate: Candidate) {

@@ -49,6 +49,7 @@ fn expect_numbers(tab: BrowserTab, within: Str, made: Puzzle) {
   expect tab.texts(css("{within} .tally-sheet tbody tr > :not(:first-child)"))
       .map(box => box.lower_ascii())
     == expected_boxes(made)
+  expect tab.texts(css("{within} .order b")) == made.losers().map(loser => Text(loser.title))
   expect tab.texts(css("{within} .side :is(.name-tag, strong)"))
     == made.evidence.head_to_heads.flat_map(pair => {
       against = made.answer.count(paper => paper.prefers(pair.lower, pair.upper))
@@ -89,6 +90,7 @@ test "the answer accounts for every number, eaten or not" {
   fill_grid(tab, first_answer)
   expect found(tab, ".tally-sheet") == "4 5 5 2 3 3 3 4 7" and found(tab, ".pairs") == "5 7 5 7"
   expect tab.count(css(".figure.verdict-yes")) == 11 and tab.count(css(".verdict-no")) == 0
+  expect tab.count(css(".order.verdict-yes")) == 1
 }
 
 test "a pile with too many ballots is flagged" {
@@ -104,6 +106,8 @@ test "ballots that put the losers out in the wrong order are flagged" {
   ballots = samples.election("VSBG VSGB SVBG GBVS BGSV BGVS BSGV SBGV GBSV VBSG GVBS VGBS")
   store_grid(tab, ballots, village: "stubborn/4")
   expect tab.is_enabled("Count the ballots") and tab.count(css(".verdict-no")) == 1
+  expect tab.texts(css(".order.verdict-no"))
+    == ["Out went the Squire, then the Baker, then the Vicar, with no ties."]
 }
 
 // The answer with any one ballot changed, where no rumor gives the change away.

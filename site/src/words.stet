@@ -13,6 +13,7 @@ pub fn sentence(clue: Clue, losers: Losers) -> Text {
     :total(group, habit, 0) => "Nobody {place_of(group)} {deed(habit, losers)}."
     :total(group, habit, total) =>
       "Exactly {total.with_noun("person", "people")} {place_of(group)} {deed(habit, losers)}."
+    :order_of_losers => "Out went {losers.map(the).join(", then ")}, with no ties."
   }
 }
 

@@ -1,6 +1,6 @@
 // What a clue can say, and when it's true.
 import ./ballot { Ballot, Candidate, Rank }
-import ./runoff { Losers, Round, pile_of }
+import ./runoff { Losers, Round, elects_goat, pile_of }
 import ./village { Ballots, Group, Voter }
 
 // Something that's true or false of one ballot.
@@ -55,8 +55,13 @@ pub fn Link.fits(self, one: Ballot, other: Ballot) -> Bool {
   }
 }
 
-// A tally, a head-to-head total and gossip about a whole lane are all totals.
-pub type Clue = about(Voter, Habit) | between(Voter, Link, Voter) | total(Group, Habit, Int)
+pub type Clue =
+  | about(Voter, Habit)
+  | between(Voter, Link, Voter)
+  // A tally, a head-to-head total and gossip about a whole lane are all totals.
+  | total(Group, Habit, Int)
+  // The losers drop out in the sheet's order, with no tie.
+  | order_of_losers
 
 pub fn tally(round: Round, candidate: Candidate, votes: Int) -> Clue {
   :total(:village, :counts_for(round, candidate), votes)
@@ -76,6 +81,7 @@ pub fn Clue.holds(self, ballots: Ballots, losers: Losers) -> Bool {
     :between(voter, link, neighbor) => link.fits(ballots[voter], ballots[neighbor])
     :total(group, habit, total) =>
       count_fitting(ballots[group.start()..group.end()], habit, losers) == total
+    :order_of_losers => elects_goat(ballots, losers)
   }
 }
 
@@ -85,5 +91,6 @@ pub fn Clue.voters(self) -> List<Voter> {
     :about(voter, _) => [voter]
     :between(voter, _, neighbor) => [voter, neighbor]
     :total(group, _, _) => group.voters()
+    :order_of_losers => Group.village.voters()
   }
 }

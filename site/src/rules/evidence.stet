@@ -1,7 +1,7 @@
 // All that the player is told about an election.
 import ./ballot { Ballot, Candidate }
 import ./clue { Clue }
-import ./runoff { Losers, elects_goat, votes }
+import ./runoff { Losers, votes }
 import ./sheet { Sheet, Votes }
 import ./village { Ballots, Lane, Voter, voter_count }
 
@@ -26,7 +26,7 @@ pub fn spot_of(rumor: Clue) -> Spot? {
   match rumor {
     :about(voter, _) | :between(voter, _, _) => some(:beside(voter))
     :total(:lane(lane), _, _) => some(:over(lane))
-    :total(:village, _, _) => none
+    :total(:village, _, _) | :order_of_losers => none
   }
 }
 
@@ -34,19 +34,18 @@ pub fn Evidence.gossip_at(self, spot: Spot) -> List<Clue> {
   @gossip.filter(rumor => spot_of(rumor) == spot)
 }
 
-// Each rumor and number as a clue, with nothing worked out from them.
+// Each rumor and number as a clue, and the order of the losers, with nothing worked out from them.
 pub fn Evidence.written(self) -> List<Clue> {
   claim every ballots: Ballots {
-    @describes(ballots)
-      == (elects_goat(ballots, @sheet.losers)
-        and result.all(one => one.holds(ballots, @sheet.losers)))
+    @describes(ballots) == result.all(one => one.holds(ballots, @sheet.losers))
   }
 
   tallies = @sheet.tallies.map(tally => tally.clue())
   pairs = @head_to_heads.map(pair => pair.clue())
-  all = @gossip + tallies + pairs
+  all = @gossip + tallies + pairs + [Clue.order_of_losers]
 
   // Nothing is left out, and a tally's clue says what its number does.
+  prove all.has(:order_of_losers)
   prove every rumor in @gossip { all.has(rumor) }
   prove every tally in @sheet.tallies { all.has(tally.clue()) }
   prove every pair in @head_to_heads { all.has(pair.clue()) }

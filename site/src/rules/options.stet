@@ -1,7 +1,7 @@
 // Which ballots each voter may still have cast, and what one clue says about that.
-import ./ballot { Ballot }
+import ./ballot { Ballot, Candidate }
 import ./clue { Clue, Habit, Link, count_fitting }
-import ./runoff { Losers }
+import ./runoff { Losers, Round, elects_goat, is_weakest, votes }
 import ./village { Ballots, Voter, voter_count }
 
 pub type Options = List<List<Ballot>> where it.size == voter_count
@@ -139,6 +139,7 @@ pub fn judge(options: Options, clue: Clue, losers: Losers) -> Answer {
     :between(one, link, other) => judge_link(options[one], link, options[other])
     :total(group, habit, total) =>
       judge_total(options[group.start()..group.end()], habit, total, losers)
+    :order_of_losers => judge_order(options, losers)
   }
 }
 
@@ -159,4 +160,50 @@ fn judge_total(group: [List<Ballot>], habit: Habit, total: Int, losers: Losers) 
   (sure, possible) = (count_sure(group, habit, losers), count_possible(group, habit, losers))
   if total < sure or total > possible { return :no }
   if sure == possible { :yes } else { :maybe }
+}
+
+fn judge_order(options: Options, losers: Losers) -> Answer {
+  rounds = [0, 1, 2].map(round => judge_loser(options, round, losers))
+  if losers.has(:goat) or rounds.has(:no) { return :no }
+  if rounds.has(:maybe) { :maybe } else { :yes }
+}
+
+// Whether the round's loser has fewer votes than each rival.
+fn judge_loser(options: Options, round: Round, losers: Losers) -> Answer {
+  claim every ballots: Ballots {
+    if allows(options, ballots) {
+      if is_weakest(ballots, losers[..round], losers[round]) {
+        result != :no
+      } else {
+        result != :yes
+      }
+    }
+  }
+
+  claim if every choices in options { choices.size == 1 } { result != :maybe }
+
+  (gone, loser) = (losers[..round], losers[round])
+  if gone.has(loser) { return :no }
+  rivals = Candidate.all.filter(rival => rival != loser and not gone.has(rival))
+  (least, most) = vote_range(options, round, loser, losers)
+  if rivals.any(rival => vote_range(options, round, rival, losers).1 <= least) { return :no }
+  if rivals.all(rival => vote_range(options, round, rival, losers).0 > most) {
+    :yes
+  } else {
+    :maybe
+  }
+}
+
+// The fewest and the most votes that the candidate may have in the round.
+fn vote_range(options: Options, round: Round, candidate: Candidate, losers: Losers) -> (Int, Int) {
+  claim every ballots: Ballots {
+    if allows(options, ballots) {
+      result.0 <= votes(ballots, losers[..round], candidate) <= result.1
+    }
+  } by {
+    total_is_bounded(options, ballots, :counts_for(round, candidate), losers)
+  }
+
+  habit = Habit.counts_for(round, candidate)
+  (count_sure(options, habit, losers), count_possible(options, habit, losers))
 }

@@ -48,6 +48,13 @@ test "a clue is judged as soon as the options settle it" {
   expect verdict([5], :between(0, :agrees_on(:last), 1)) == :yes
 }
 
+test "the order of the losers is judged once no ballot in doubt could change a round" {
+  // The Vicar has 1 vote in round 1, and the Squire has 3 to the Goat's 4 in round 2.
+  expect verdict([], :order_of_losers) == :yes
+  expect verdict([0], :order_of_losers) == :maybe
+  expect judge(unsure_of([0]), :order_of_losers, [:squire, :vicar, :baker]) == :no
+}
+
 type Doubt = (Voter, ballot.Ballot)
 type Doubts = List<Doubt> where it.size <= 6
 

@@ -48,6 +48,7 @@ fn spell_rumor(rumor: Clue) -> Text {
     :about(voter, habit) => "{village.name_of(voter)} {spell_habit(habit)}"
     :between(voter, link, other) => "{village.name_of(voter)} {link} {village.name_of(other)}"
     :total(group, habit, total) => "{group} {spell_habit(habit)} {total}"
+    :order_of_losers => "{rumor}"
   }
 }
 
