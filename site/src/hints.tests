@@ -150,6 +150,16 @@ test "a hint stays when a mark is taken back from a row that it doesn't rest on"
   expect tab.texts(css(".hint p")) == ["There's more to be had from the gossip about Bert."]
 }
 
+// Finn voted GSVB. By now the Baker is placed last, and the hint crosses out the Vicar first.
+test "marking a hint after a slip rubs out the slip, and not a right mark" {
+  set_time_limit(120s)
+  tab = open_tab("/")
+  explain_after(tab, 16)
+  tab.click("Finn: Squire third")
+  tab.click("Mark it for me")
+  expect read_row(tab, 5) == "G S V B"
+}
+
 test "hints alone finish a stubborn village" {
   set_time_limit(120s)
   tab = open_tab("/?level=stubborn&village=1")
