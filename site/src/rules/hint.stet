@@ -142,6 +142,19 @@ pub fn Hint.follow(self, edit grid: Grid, puzzle: Puzzle) {
     grid.allows(puzzle.answer)
   }
 
+  // Whatever has been marked since the hint was given, it costs the player no mark that's true.
+  spec is_true = if self is :deduction(step) { is_sound(step.advice, puzzle.answer) }
+  claim every voter, row in (old grid).rows {
+    every mark in row.marks {
+      if is_true and mark.fits(puzzle.answer[voter]) { grid.rows[voter].marks.has(mark) }
+    }
+  }
+
+  // And all of its advice ends up on the grid.
+  claim if is_true and self is :deduction(step) {
+    every one in step.advice { grid.rows[one.voter].marks.has(one.mark) }
+  }
+
   match self {
     :mistake(voter) => grid.rows[voter].correct(puzzle.answer[voter])
     :deduction(found) => {
