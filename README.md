@@ -37,7 +37,7 @@ These are proved, by claims in site/src/rules. A proof is about calls that retur
 
 **Hints**
 
-- **A hint only blames a row that's wrong, and only advises marks that are true.** Following it leaves a right grid right, and makes a blamed row right.
+- **A hint only blames a row that's wrong, and only advises marks that are true.** Following it makes all of its marks, and never rubs out a true one, even after a slip. It leaves a right grid right, and makes a blamed row right.
 - **Its advice is new, and needs no peek at the answer.** It follows from the marks in the rows that the hint rests on, the gossip about single voters, and at most one other clue, which may be worked out from the sheet.
 - **A hint stops applying once a row that it rests on allows a ballot that it had ruled out,** or once a blamed row is right. That the page then puts it away is only tested.
 
@@ -59,7 +59,7 @@ These are only tested.
 - The order in which the losers dropped out is always shown, and is ticked or flagged like any other clue. Only numbers are eaten.
 - "Neighbors" are the four voters of one lane.
 - Numbers that you pencil into the sheet are notes, and aren't needed to win.
-- If a new mark contradicts older ones in its row, the older ones are rubbed out.
+- If a new mark contradicts older ones in its row, the older ones are rubbed out. If the new one comes from a hint, it's the row's wrong marks that go.
 - A hint stays up while you work through it. It's put away if you take back or overwrite a mark that it rests on, or if your marks come to deny gossip that it quotes. Undo, Redo, Clear and a change from another tab always put it away.
 
 ## The code

@@ -132,6 +132,14 @@ pub fn Hint.voters(self) -> List<Voter> {
   }
 }
 
+spec fn keeps_true_marks(before: Grid, after: Grid, answer: Ballots) -> Bool {
+  every voter, row in before.rows {
+    every mark in row.marks {
+      if mark.fits(answer[voter]) { after.rows[voter].marks.has(mark) }
+    }
+  }
+}
+
 pub fn Hint.follow(self, edit grid: Grid, puzzle: Puzzle) {
   claim if self is :mistake(voter) { grid.rows[voter].allows(puzzle.answer[voter]) }
 
@@ -144,11 +152,7 @@ pub fn Hint.follow(self, edit grid: Grid, puzzle: Puzzle) {
 
   // Whatever has been marked since the hint was given, it costs the player no mark that's true.
   spec is_true = if self is :deduction(step) { is_sound(step.advice, puzzle.answer) }
-  claim every voter, row in (old grid).rows {
-    every mark in row.marks {
-      if is_true and mark.fits(puzzle.answer[voter]) { grid.rows[voter].marks.has(mark) }
-    }
-  }
+  claim if is_true { keeps_true_marks(old grid, grid, puzzle.answer) }
 
   // And all of its advice ends up on the grid.
   claim if is_true and self is :deduction(step) {
@@ -158,7 +162,14 @@ pub fn Hint.follow(self, edit grid: Grid, puzzle: Puzzle) {
   match self {
     :mistake(voter) => grid.rows[voter].correct(puzzle.answer[voter])
     :deduction(found) => {
-      for one in found.advice { grid.rows[one.voter].add(one.mark) }
+      for index, one in found.advice {
+        invariant if is_true { keeps_true_marks(old grid, grid, puzzle.answer) }
+        invariant if is_true {
+          every made in found.advice[..index] { grid.rows[made.voter].marks.has(made.mark) }
+        }
+
+        grid.rows[one.voter].add_advised(one.mark, puzzle.answer[one.voter])
+      }
     }
   }
 }

@@ -95,6 +95,19 @@ pub fn Row.correct(edit self, truth: Ballot) {
   @marks.retain(mark => mark.fits(truth))
 }
 
+// Adds a mark that's true of `truth`. If the row can't take it, it's the wrong marks that give way.
+pub fn Row.add_advised(edit self, mark: Mark, truth: Ballot) {
+  claim @marks.has(mark)
+  claim every kept in @marks { kept == mark or old @marks.has(kept) }
+  claim every older in old @marks {
+    if mark.fits(truth) and older.fits(truth) { @marks.has(older) }
+  }
+
+  proof ballot.is_listed(truth)
+  if not is_possible(@marks + [mark]) { @correct(truth) }
+  @add(mark)
+}
+
 // Makes a settled rank open again, by rubbing out the latest marks that settle it.
 pub fn Row.reopen(edit self, rank: Rank) {
   var kept = Row.blank()
