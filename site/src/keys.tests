@@ -60,3 +60,14 @@ test "a letter that's typed in the tally sheet isn't a shortcut" {
   tab.press_in("Your number for Goat in round 3", "h")
   expect tab.count(css(".hint")) == 0
 }
+
+test "the shortcuts work as soon as the page opens, and after reading about them" {
+  tab = open_tab("/")
+  if each(false, true) {
+    tab.click("How to play")
+    tab.press("escape")
+  }
+
+  tab.press("h")
+  expect tab.count(css(".hint")) == 1
+}
