@@ -1,5 +1,6 @@
-import test_tabs { css, open_tab }
-import ./playing { blank_row, read_row }
+import test_tabs { css, open_tab, role }
+import ./playing { blank_row, first_answer, read_row, store_grid }
+import ./rules/samples
 
 with test_tabs
 
@@ -70,4 +71,52 @@ test "the shortcuts work as soon as the page opens, and after reading about them
 
   tab.press("h")
   expect tab.count(css(".hint")) == 1
+}
+
+test "every shortcut works wherever the focus is, outside a field or a dialog" {
+  set_time_limit(120s)
+  tab = open_tab("/?level=easy&village=2")
+  tab.click("Ada: Vicar first")
+  tab.click(css("h1"))
+
+  // That's more than once round all that the Tab key stops at.
+  for _ in 0..32 {
+    if tab.count(css("input:focus")) == 0 {
+      for key in ["ctrl+z", "x", "h"] { tab.press(key) }
+      expect tab.count(css(".settled")) == 0 and tab.count(css(".hint")) == 1
+      expect tab.attribute("Cross out", "aria-pressed") == "true"
+      for key in ["escape", "x"] { tab.press(key) }
+      expect tab.count(css(".hint")) == 0 and tab.attribute("Place", "aria-pressed") == "true"
+      tab.press("ctrl+shift+z")
+      expect tab.count(css(".settled")) == 1
+    }
+
+    tab.press("tab")
+  }
+}
+
+test "a shortcut is for the village that's shown, and leaves the focus where it was" {
+  tab = open_tab("/")
+  tab.press_in("Next village", "enter")
+  tab.press("h")
+  expect tab.count(css(".hint")) == 1 and tab.is_focused("Next village")
+  tab.click("Previous village")
+  expect tab.count(css(".hint")) == 0
+}
+
+// The last step disables the button that had the focus.
+test "no shortcut reaches the grid under the count, and Escape still closes it" {
+  set_time_limit(120s)
+  tab = open_tab("/")
+  tab.resize(1280, 720)
+  store_grid(tab, samples.election(first_answer))
+  tab.click("Ada's first choice is the Vicar")
+  tab.click("Ada: Vicar first")
+  tab.click("Count the ballots")
+  while tab.is_enabled("Step on") { tab.click("Step on") }
+  if each(false, true) { tab.click(css(".announcement")) }
+  expect tab.bounding_box(role(:dialog)).height > 0.0
+  tab.press("ctrl+z")
+  tab.press("escape")
+  expect tab.count(role(:dialog)) == 0 and tab.is_enabled("Count the ballots")
 }
