@@ -4,6 +4,7 @@ import widgets/toasts
 import widgets/tooltips
 import ./art/faces
 import ./board { Board }
+import ./keys
 import ./masthead { Masthead, Signpost }
 import ./rules/level { Level }
 import ./villages { Village, VillageNumber }
@@ -23,7 +24,7 @@ view Home(level: Level?, village: VillageNumber?) at "/" {
     router.replace(@chosen.address())
   }
 
-  <main>
+  <main on.keydown={keys.hear(event)}>
     <title>"How the Goat Got Elected in {@chosen.name()}"</title>
     <faces.Definitions/>
     <Masthead village={@chosen}/>

@@ -1,5 +1,4 @@
 // One puzzle, from its clues to its count.
-import widgets/shortcuts
 import ./count_night { CountNight }
 import ./dock { Dock }
 import ./game { game }
@@ -10,16 +9,10 @@ import ./villages { Village }
 
 // Its tag needs the village as a key, since a game belongs to one village.
 pub view Board(village: Village) {
-  var listener = shortcuts.Listener()
   live playing = game(village)
+  live shortcuts = keys.tool_shortcuts(@playing)
 
-  <div
-    class="table"
-    tabindex="-1"
-    on.keydown={
-      if @listener.press(event, keys.tool_keys) is some(shortcut) { keys.run(@playing, shortcut) }
-    }
-  >
+  <div class="table" tabindex="-1">
     <div class="board">
       <aside aria-label="The numbers"><Paperwork game={@playing}/></aside>
       <BallotGrid game={@playing}/>

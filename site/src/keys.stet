@@ -15,7 +15,24 @@ pub const tool_keys: List<Command<Shortcut>> = [
   Command { id: :hide_notes, label: "Hide a hint", keys: "escape" },
 ]
 
-pub fn run(game: game, shortcut: Shortcut) {
+// The whole page listens, and it outlasts each game, so a shortcut waits here for the game to run.
+var tool_listener = shortcuts.Listener()
+var waiting = Deque<Shortcut>()
+
+pub fn hear(event: KeyEvent) {
+  if @tool_listener.press(event, tool_keys) is some(shortcut) { @waiting.push_back(shortcut) }
+}
+
+pub helper tool_shortcuts(game: game) {
+  task obey {
+    loop {
+      await until not @waiting.is_empty()
+      while @waiting.pop_front() is some(shortcut) { run(game, shortcut) }
+    }
+  }
+}
+
+fn run(game: game, shortcut: Shortcut) {
   match shortcut {
     :undo => game.step_back()
     :redo => game.step_forward()
