@@ -169,3 +169,11 @@ test "each hole keeps its own number" {
   for index, hole in holes { tab.type(hole, "{index + 4}") }
   expect holes.map(hole => tab.value(hole)) == ["4", "5", "6"]
 }
+
+test "a stray key doesn't wipe a pencilled number" {
+  tab = open_tab("/")
+  hole = "Your number for Goat in round 3"
+  tab.type(hole, "7")
+  tab.press("h")
+  expect tab.value(hole) == "7"
+}
