@@ -177,3 +177,28 @@ test "a stray key doesn't wipe a pencilled number" {
   tab.press("h")
   expect tab.value(hole) == "7"
 }
+
+test "a key adds to a pencilled number or is refused, and only deleting takes any of it away" {
+  set_time_limit(120s)
+  tab = open_tab("/")
+  hole = "Your number for Goat in round 3"
+  numbers = List.filled_by(13, votes => "{votes}")
+  for before in ["1", "7", "12"] {
+    for key in ["0", "2", "3", "9", "x", "-", ".", "backspace"] {
+      tab.type(hole, before)
+      tab.press(key)
+      typed: Text = if key == "backspace" {
+        before.first_bytes(before.size - 1)
+      } else {
+        before + key
+      }
+
+      expected: Text = if typed.is_empty() or numbers.has(typed) { typed } else { before }
+      expect tab.value(hole) == expected
+    }
+  }
+
+  tab.press("x")
+  tab.reload()
+  expect tab.value(hole) == "1"
+}
