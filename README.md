@@ -58,7 +58,7 @@ These are only tested.
 - The count always runs three rounds, even if someone has a majority sooner. A 6–6 final is a tie for elimination, so the setter rejects it.
 - The order in which the losers dropped out is always shown, and is ticked or flagged like any other clue. Only numbers are eaten.
 - "Neighbors" are the four voters of one lane.
-- Numbers that you pencil into the sheet are notes, and aren't needed to win.
+- Numbers that you pencil into the sheet are notes, and aren't needed to win. A key that wouldn't leave a number from 0 to 12 is refused.
 - If a new mark contradicts older ones in its row, the older ones are rubbed out. If the new one comes from a hint, it's the row's wrong marks that go.
 - A hint stays up while you work through it. It's put away if you take back or overwrite a mark that it rests on, or if your marks come to deny gossip that it quotes. Undo, Redo, Clear and a change from another tab always put it away.
 

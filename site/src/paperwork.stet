@@ -91,6 +91,12 @@ view SheetCell(game: game, round: Round, candidate: Candidate) {
 view Hole(game: game, round: Round, candidate: Candidate, label: Str) {
   live guess = game.guess(round, candidate)
 
+  // Text that can't be a number of votes is refused, and the box goes back to what it had.
+  fn pencil(text: Str) {
+    votes = read_votes(text)
+    if votes is not none or text.is_blank() { game.set_guess(round, candidate, votes) }
+  }
+
   <span class="bite">
     <input
       inputmode="numeric"
@@ -99,7 +105,7 @@ view Hole(game: game, round: Round, candidate: Candidate, label: Str) {
       autocomplete="off"
       aria-label="Your number for {label}"
       value={@guess.map(votes => "{votes}") else ""}
-      on.input={game.set_guess(round, candidate, read_votes(value))}
+      on.input={pencil(value)}
     />
   </span>
   <Figure game={game} habit={:counts_for(round, candidate)} total={@guess} label={label} is_eaten/>

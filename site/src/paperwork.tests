@@ -156,10 +156,10 @@ test "a number that's pencilled in is judged by the marks, and nonsense isn't ke
   tab.click("Ada: Vicar first")
   tab.type(hole, "0")
   expect tab.count(css(".tally-2-vicar .verdict-no")) == 1
-  (typed, kept) = each(("", ""), ("3", "3"), ("99", ""), ("x", ""))
+  (typed, kept) = each(("", ""), ("3", "3"), ("99", "9"), ("x", "0"))
   tab.type(hole, typed)
   expect tab.value(hole) == kept
-  expect tab.count(css(".tally-2-vicar .verdict-no")) == 0
+  expect tab.count(css(".tally-2-vicar .verdict-no")) == Int(kept == "0")
 }
 
 test "each hole keeps its own number" {
