@@ -21,7 +21,7 @@ These are proved, by claims in site/src/rules. A proof is about calls that retur
 
 **Ballots and the count**
 
-- **A ballot ranks every candidate once.** However a row is marked, it can still be finished as such a ballot. A new mark rubs nothing out unless it contradicts the row.
+- **A ballot ranks every candidate once.** However a row is marked, it can still be finished as such a ballot. A new mark rubs nothing out unless it contradicts the row, and then only marks that can't stand beside those that stay.
 - **A ballot counts for exactly one survivor in each round,** which is its highest choice who's still in. The piles add up to the number of ballots, and a ballot only moves when its candidate drops out.
 - **Whoever drops out has strictly the fewest votes.** The count stops early if two share the fewest, and only then.
 - **The scenes that you watch keep those rules, for any full grid.** The rounds come in order, each names its true loser or a real tie, and the winner has more than half of the last round's votes. The words and numbers that go with a scene are only tested.

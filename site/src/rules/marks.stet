@@ -17,6 +17,12 @@ fn is_possible(marks: [Mark]) -> Bool {
   all_ballots.any(ballot => marks.all(mark => mark.fits(ballot)))
 }
 
+spec fn rules_out(marks: [Mark], other: Mark) -> Bool {
+  every paper in all_ballots {
+    not (other.fits(paper) and marks.all(mark => mark.fits(paper)))
+  }
+}
+
 // One voter's marks, oldest first.
 pub type Row { pub readonly marks: List<Mark> }
   // However it's marked, a row can still be finished as a proper ballot.
@@ -63,9 +69,13 @@ pub fn Row.add(edit self, mark: Mark) {
     }
   }
 
+  // Otherwise, a mark only goes if it can't stand beside those that stay.
+  claim every older in old @marks { @marks.has(older) or rules_out(@marks, older) }
+
   var kept: List<Mark> = [mark]
-  for older in reverse @marks {
+  for index, older in reverse @marks {
     invariant kept.has(mark) and every one in kept { one == mark or @marks.has(one) }
+    invariant every seen in @marks[index..] { kept.has(seen) or rules_out(kept, seen) }
 
     with_older = [older] + kept
 

@@ -44,6 +44,18 @@ test "any rank can be reopened, and that adds no marks" (marks: List<Mark>, rank
   expect before.settled(rank) is not none or after == before
 }
 
+test "reopening a rank rubs out only marks that would settle it again" (
+  marks: List<Mark>,
+  rank: Rank,
+) {
+  before = row_of(marks)
+  var after = copy before
+  after.reopen(rank)
+  for mark in before.marks {
+    expect after.marks.has(mark) or row_of(after.marks + [mark]).settled(rank) is not none
+  }
+}
+
 test "a grid is finished only when every row is" {
   rows = samples.comeback().map(paper => row_of(Rank.all.map(rank => place(rank, paper.at(rank)))))
   var grid = Grid { rows }
