@@ -163,6 +163,7 @@ pub fn Hint.follow(self, edit grid: Grid, puzzle: Puzzle) {
     :mistake(voter) => grid.rows[voter].correct(puzzle.answer[voter])
     :deduction(found) => {
       for index, one in found.advice {
+        // Each piece of advice is a true mark too, so the later ones leave it alone.
         invariant if is_true { keeps_true_marks(old grid, grid, puzzle.answer) }
         invariant if is_true {
           every made in found.advice[..index] { grid.rows[made.voter].marks.has(made.mark) }
