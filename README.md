@@ -15,6 +15,15 @@ It's written in Stet, whose pages are experimental. It has only been tried in Ch
     stet prove          # proves the claims
     stet release        # writes the site to site/dist
 
+## Open questions
+
+The brief doesn't settle these, so they're left as they were built.
+
+- **Should Clear ask first?** It's one press, and only Undo brings the marks back. Undo is forgotten on a reload, on a change of village, and when another tab saves anything in that village. Clear could ask, or the cleared grid could be saved too.
+- **Is the browser's ordinary storage enough?** A browser that's killed may lose the last minute's marks. If its storage is full the page says so, and unsaved marks go when you leave the village. Stet's `:unsent` area would outlast a crash, but the marks that are saved now would have to be moved there.
+- **Should a friend's link move your place?** Each level reopens at the village that was last seen, however it was reached. No marks are lost, but the way back from a far number is the Back button or the address bar.
+- **Does it have to be playable with a screen reader?** The grid and the gossip are labeled. But a number's tick or flag isn't read out, and a hint about several voters only gives its marks as rings.
+
 ## The rules that it keeps
 
 These are proved, by claims in site/src/rules. A proof is about calls that return, so it doesn't rule out a panic or a hang. None reaches into a view.
@@ -48,10 +57,10 @@ These are only tested.
 - There's always another hint until the grid is right, so you never have to guess. The voters and numbers in its explanation are the true ones.
 - On a grid that isn't full, a rumor or a number is ticked or flagged as soon as the marks settle it. The order of the losers may be flagged later, once a loser can't have fewer votes than some one rival.
 - Each kind of clue, as `clue.stet` defines it, means what its English sentence says. The proofs take those definitions as given.
-- Every clue is shown. The numbers are read back from 15 villages, which have every order of losers, and the gossip from 24, which have every kind of rumor.
-- The count's words, totals and stamps are those of a plain model, in `clerk.tests`. In a landslide, every card is in sight.
+- Every clue is shown, and a wrong full grid has one flagged. The numbers are read back from 15 villages, which have every order of losers, and the gossip from 24, which have every kind of rumor.
+- The count's words, totals and stamps are those of a plain model, in `clerk.tests`. In a landslide, every card is in sight in a 1280×720 window. In one as short as a phone on its side, the count has to be scrolled.
 - A hint that's up still applies, and a count that's up is of the grid's ballots. Page tests check both after every event.
-- All else that the page draws and does, including undo and saving.
+- All else that the page draws and does, including undo, saving and the shortcuts, which work anywhere outside a field or a dialog.
 
 ## Where the brief was silent
 
