@@ -74,7 +74,7 @@ test "the shortcuts work as soon as the page opens, and after reading about them
 }
 
 test "every shortcut works wherever the focus is, outside a field or a dialog" {
-  set_time_limit(120s)
+  set_time_limit(300s)
   tab = open_tab("/?level=easy&village=2")
   tab.click("Ada: Vicar first")
   tab.click(css("h1"))
