@@ -52,7 +52,7 @@ These are proved, by claims in site/src/rules. A proof is about calls that retur
 
 These are only tested.
 
-- The setter finds a puzzle for any level and number, and the goat comes from behind in it.
+- The setter finds a puzzle for any level and number, and the goat comes from behind in it. The tests draw a sample. All 2,999,997 villages were also made once, in a native build, with no panic or hang.
 - A village stays the same. Every clue of each level's first puzzle is pinned, and so is a fingerprint of 33 puzzles at each level, and the form that marks are saved in.
 - There's always another hint until the grid is right, so you never have to guess. The voters and numbers in its explanation are the true ones.
 - On a grid that isn't full, a rumor or a number is ticked or flagged as soon as the marks settle it. The order of the losers may be flagged later, once a loser can't have fewer votes than some one rival.
