@@ -15,15 +15,6 @@ It's written in Stet, whose pages are experimental. It has only been tried in Ch
     stet prove          # proves the claims
     stet release        # writes the site to site/dist
 
-## Open questions
-
-The brief doesn't settle these, so they're left as they were built.
-
-- **Should Clear ask first?** It's one press, and only Undo brings the marks back. Undo is forgotten on a reload, on a change of village, and when another tab saves anything in that village. Clear could ask, or the cleared grid could be saved too.
-- **Is the browser's ordinary storage enough?** A browser that's killed may lose the last minute's marks. If its storage is full the page says so, and unsaved marks go when you leave the village. Stet's `:unsent` area would outlast a crash, but the marks that are saved now would have to be moved there.
-- **Should a friend's link move your place?** Each level reopens at the village that was last seen, however it was reached. No marks are lost, but the way back from a far number is the Back button or the address bar.
-- **Does it have to be playable with a screen reader?** The grid and the gossip are labeled. But a number's tick or flag isn't read out, and a hint about several voters only gives its marks as rings.
-
 ## The rules that it keeps
 
 These are proved, by claims in site/src/rules. A proof is about calls that return, so it doesn't rule out a panic or a hang. None reaches into a view.
@@ -61,6 +52,23 @@ These are only tested.
 - The count's words, totals and stamps are those of a plain model, in `clerk.tests`. In a landslide, every card is in sight in a 1280×720 window. In one as short as a phone on its side, the count has to be scrolled.
 - A hint that's up still applies, and a count that's up is of the grid's ballots. Page tests check both after every event.
 - All else that the page draws and does, including undo, saving and the shortcuts, which work anywhere outside a field or a dialog.
+
+## What the owner has settled
+
+These must always hold.
+
+- The grid is only cleared after a yes, and only the grid that was asked about.
+- A hint's words, its rings and **Mark it for me** all give the same marks.
+- Every village, link and saved mark means what it did before.
+
+And these are the rules that go with them.
+
+- **Clear asks first,** with the focus on "Keep my marks". "Clear it" is one step for Undo, and pencilled numbers stay. Any other way out leaves the marks, Undo, Redo and a hint as they were. If the village changes, the question goes and nothing is cleared.
+- **An explained hint says every mark in words,** in the grid's order, and rings it too. Voters with just the same marks share a sentence. On a phone the note takes a third of the height at most. Its words scroll by touch or keyboard, and its buttons stay in sight.
+- **A screen reader is told "Fits" or "Broken" for a number,** pencilled or not, along with how many are found. A number that's neither ticked nor flagged says neither. Nothing more is promised, and the page hasn't been tried with a screen reader.
+- **The count can be read in a 375×667 window.** Names are 11 px or more, and the faces on a card at least 14 px across. While no pile has more than seven cards, the cards, totals, announcement and buttons are all in sight. A taller pile may be smaller.
+- **Marks are kept in the browser's ordinary storage.** Its limit is that a browser that's killed may lose the last minute's marks. It also holds only about 5 MB. If it's full the page says so, and unsaved marks go when you leave the village.
+- **A friend's link moves your place in a level.** Each level reopens at the village that was last seen, however it was reached. No marks are lost.
 
 ## Where the brief was silent
 
