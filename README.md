@@ -17,7 +17,7 @@ It's written in Stet, whose pages are experimental. It has only been tried in Ch
 
 ## The rules that it keeps
 
-These are proved, by claims in site/src/rules. A proof is about calls that return, so it doesn't rule out a panic or a hang. None reaches into a view.
+These are proved, by claims in site/src/rules and one in `app.stet`. A proof is about calls that return, so it doesn't rule out a panic or a hang. None says what a view draws.
 
 **Ballots and the count**
 
@@ -40,6 +40,10 @@ These are proved, by claims in site/src/rules. A proof is about calls that retur
 - **A hint only blames a row that's wrong, and only advises marks that are true.** Following it makes all of its marks, and never rubs out a true one, even after a slip. It leaves a right grid right, and makes a blamed row right.
 - **Its advice is new, and needs no peek at the answer.** It follows from the marks in the rows that the hint rests on, the gossip about single voters, and at most one other clue, which may be worked out from the sheet.
 - **A hint stops applying once a row that it rests on allows a ballot that it had ruled out,** or once a blamed row is right. That the page then puts it away is only tested.
+
+**Clearing**
+
+- **Nothing on the page runs Clear without a yes to a question.** The question's words, and that the yes clears only the marks that it was about, are only tested.
 
 These are only tested.
 
@@ -77,6 +81,7 @@ And these are the rules that go with them.
 - "Neighbors" are the four voters of one lane.
 - Numbers that you pencil into the sheet are notes, and aren't needed to win. A key that wouldn't leave a number from 0 to 12 is refused.
 - If a new mark contradicts older ones in its row, the older ones are rubbed out. If the new one comes from a hint, it's the row's wrong marks that go.
+- Clear's question is about the marks as they stand. If another tab changes them meanwhile, the question goes and nothing is cleared. A tab that slept through the change shows the new marks in place of clearing them.
 - A hint stays up while you work through it. It's put away if you take back or overwrite a mark that it rests on, or if your marks come to deny gossip that it quotes. Undo, Redo, Clear and a change from another tab always put it away.
 
 ## The code

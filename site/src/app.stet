@@ -1,13 +1,18 @@
 import router
+import widgets/dialog
 import widgets/tabs
 import widgets/toasts
 import widgets/tooltips
 import ./art/faces
 import ./board { Board }
+import ./game { game }
 import ./keys
 import ./masthead { Masthead, Signpost }
 import ./rules/level { Level }
 import ./villages { Village, VillageNumber }
+
+// No button, key or task clears a grid until the player has said yes.
+claim before game.game.clear(_) { dialog.confirm returned true }
 
 // Whatever the address leaves out is taken from where the player last was.
 view Home(level: Level?, village: VillageNumber?) at "/" {
@@ -30,6 +35,7 @@ view Home(level: Level?, village: VillageNumber?) at "/" {
     <Masthead village={@chosen}/>
     <Signpost village={@chosen}/>
     <tabs.Panel id="levels"><Board key={@chosen} village={@chosen}/></tabs.Panel>
+    <dialog.ConfirmDialog/>
     <toasts.ToastList/>
     <tooltips.Tooltips/>
   </main>

@@ -217,6 +217,7 @@ test "the count ends if another tab changes the ballots, and doesn't come back b
   step_to_end(tab)
   other = open_tab("/")
   other.click("Clear the grid")
+  other.click("Clear it")
   expect tab.count(role(:dialog)) == 0
   other.click("Undo")
   expect tab.count(role(:dialog)) == 0 and tab.is_enabled("Count the ballots")

@@ -47,20 +47,46 @@ pub view Dock(game: game) {
       >
         <Icon name={icons.redo_2}/>
       </button>
-      <button
-        class="ghost icon"
-        aria-label="Clear the grid"
-        data-tip="Clear the grid"
-        disabled={game.is_blank}
-        on.click={game.clear()}
-      >
-        <Icon name={icons.eraser}/>
-      </button>
+      <ClearButton game={game}/>
       <NumbersButton game={game}/>
       <HintButton game={game}/>
       <CountButton game={game}/>
     </div>
   </div>
+}
+
+// The question goes when this view does, so it never outlasts its village.
+view ClearButton(game: game) {
+  action ask() {
+    skip if running
+
+    asked_about = copy game.grid
+    is_sure = await dialog.confirm(
+      "Clear this village's grid?",
+      accept: "Clear it",
+      decline: "Keep my marks",
+      is_destructive: true,
+    )
+
+    if is_sure { game.clear(asked_about) }
+  }
+
+  // If another tab changes the marks, they're no longer the ones that were asked about.
+  task withdraw {
+    restart on game.grid
+
+    ask.stop()
+  }
+
+  <button
+    class="ghost icon"
+    aria-label="Clear the grid"
+    data-tip="Clear the grid"
+    disabled={game.is_blank}
+    on.click={ask()}
+  >
+    <Icon name={icons.eraser}/>
+  </button>
 }
 
 // In a narrow window the numbers scroll out of sight, so this brings them up over the grid.

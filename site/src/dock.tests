@@ -27,6 +27,7 @@ test "undo and redo go a mark at a time, and clearing can be undone" {
   expect read_row(tab, 0) == "V G BS BS"
   tab.click("Redo")
   tab.click("Clear the grid")
+  tab.click("Clear it")
   expect read_row(tab, 0) == blank_row
   tab.click("Undo")
   expect read_row(tab, 0) == "V G S B"

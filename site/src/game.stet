@@ -82,9 +82,11 @@ pub helper game(village: Village) {
   pub fn reopen(voter: Voter, rank: Rank) { change(it => it.rows[voter].reopen(rank)) }
 
   // These three change marks that the player may not be looking at, so they put any hint away.
-  pub fn clear() {
+  pub fn clear(asked_about: Grid) {
     @shown_hint = none
-    change(it => it = Grid.blank())
+
+    // A tab that was asleep may find marks that the player wasn't asked about, and those stay.
+    change(it => if it == asked_about { it = Grid.blank() })
   }
 
   pub fn step_back() {

@@ -69,7 +69,10 @@ test "a hint is put away when the marks that it rests on may have gone" {
   fill_row(tab, 1, "VGSB")
   tab.click("Hint")
   expect tab.count(css(".hint")) == 1
-  tab.click(each("Undo", "Clear the grid", "Hide the hint"))
+  for step in each("Undo", "Clear the grid/Clear it", "Hide the hint").split('/') {
+    tab.click(step)
+  }
+
   expect tab.count(css(".hint")) == 0
 }
 

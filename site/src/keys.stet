@@ -20,6 +20,8 @@ var tool_listener = shortcuts.Listener()
 var waiting = Deque<Shortcut>()
 
 pub fn hear(event: KeyEvent) {
+  // An Escape that's still held after it has closed a dialog mustn't hide the hint too.
+  if event.repeat and event.key == "Escape" { return }
   if @tool_listener.press(event, tool_keys) is some(shortcut) { @waiting.push_back(shortcut) }
 }
 
