@@ -37,8 +37,9 @@ These are proved, by claims in site/src/rules and one in `app.stet`. A proof is 
 
 **Hints**
 
-- **A hint only blames a row that's wrong, and only advises marks that are true.** Following it makes all of its marks, and never rubs out a true one, even after a slip. It leaves a right grid right, and makes a blamed row right.
+- **A hint only blames a row that's wrong, and only advises marks that are true.** Following it makes all of its marks and no others, and never rubs out a true one, even after a slip. It leaves a right grid right, and makes a blamed row right.
 - **Its advice is new, and needs no peek at the answer.** It follows from the marks in the rows that the hint rests on, the gossip about single voters, and at most one other clue, which may be worked out from the sheet.
+- **The marks that are put into words are just the advice,** with none left out and none given to the wrong voter. The English and the rings are only tested.
 - **A hint stops applying once a row that it rests on allows a ballot that it had ruled out,** or once a blamed row is right. That the page then puts it away is only tested.
 
 **Clearing**
@@ -50,6 +51,7 @@ These are only tested.
 - The setter finds a puzzle for any level and number, and the goat comes from behind in it. The tests draw a sample. All 2,999,997 villages were also made once, in a native build, with no panic or hang.
 - A village stays the same. Every clue of each level's first puzzle is pinned, and so is a fingerprint of 33 puzzles at each level, and the form that marks are saved in.
 - There's always another hint until the grid is right, so you never have to guess. The voters and numbers in its explanation are the true ones.
+- A hint's words, read back, give the marks that following it makes, in the grid's order and with a sentence for each set of marks. The rings are compared with the words all through one village.
 - On a grid that isn't full, a rumor or a number is ticked or flagged as soon as the marks settle it. The order of the losers may be flagged later, once a loser can't have fewer votes than some one rival.
 - Each kind of clue, as `clue.stet` defines it, means what its English sentence says. The proofs take those definitions as given.
 - Every clue is shown, and a wrong full grid has one flagged. The numbers are read back from 15 villages, which have every order of losers, and the gossip from 24, which have every kind of rumor.
@@ -82,7 +84,7 @@ And these are the rules that go with them.
 - Numbers that you pencil into the sheet are notes, and aren't needed to win. A key that wouldn't leave a number from 0 to 12 is refused.
 - If a new mark contradicts older ones in its row, the older ones are rubbed out. If the new one comes from a hint, it's the row's wrong marks that go.
 - Clear's question is about the marks as they stand. If another tab changes them meanwhile, the question goes and nothing is cleared. A tab that slept through the change shows the new marks in place of clearing them.
-- A hint stays up while you work through it. It's put away if you take back or overwrite a mark that it rests on, or if your marks come to deny gossip that it quotes. Undo, Redo, Clear and a change from another tab always put it away.
+- A hint stays up while you work through it. Its words don't change, and a ring shows for as long as its face is still open. It's put away if you take back or overwrite a mark that it rests on, or if your marks come to deny gossip that it quotes. Undo, Redo, Clear and a change from another tab always put it away.
 
 ## The code
 

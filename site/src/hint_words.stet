@@ -1,12 +1,12 @@
 // A hint in two strengths: a nudge that says where to look, and then the reasoning.
 import ./rules/ballot { Candidate }
 import ./rules/clue { Clue, Habit }
-import ./rules/hint { Advice, Deduction, Hint }
-import ./rules/marks { Tool }
+import ./rules/hint { Deduction, Hint, SharedAdvice }
+import ./rules/marks { Mark, Tool }
 import ./rules/options { answer_for }
 import ./rules/runoff { Round }
 import ./rules/sheet { Sheet }
-import ./rules/village { Group, Voter, lane_of, name_of }
+import ./rules/village { Group, lane_of, name_of }
 import ./words { deed, listed, names, the }
 
 pub fn nudge(hint: Hint, sheet: Sheet) -> Text {
@@ -26,7 +26,7 @@ pub fn nudge(hint: Hint, sheet: Sheet) -> Text {
 pub fn explanation(hint: Hint, sheet: Sheet) -> Text {
   match hint {
     :mistake(voter) => "{name_of(voter)}'s row has a mark that isn't true."
-    :deduction(found) => "{reason(found, sheet)} {conclusion(hint.voters(), found.advice)}"
+    :deduction(found) => "{reason(found, sheet)} {conclusion(found)}"
   }
 }
 
@@ -66,20 +66,18 @@ fn mending(sheet: Sheet, round: Round, candidate: Candidate) -> Text {
   "The sheet only works if {the(candidate)} had {votes} in round {round + 1}. "
 }
 
-fn conclusion(voters: [Voter], advice: [Advice]) -> Text {
-  if voters.size > 1 {
-    return "For {names(voters)}, place each face in a solid ring and cross out each in a dotted one."
-  }
+fn conclusion(found: Deduction) -> Text {
+  "So " + found.shared_advice().map(marks_in_words).join(" ")
+}
 
-  (placed, crossed) = (spots(advice, :place), spots(advice, :cross))
+fn marks_in_words(shared: SharedAdvice) -> Text {
+  (placed, crossed) = (spots(shared.marks, :place), spots(shared.marks, :cross))
   var deeds = List<Text>()
   if not placed.is_empty() { deeds.push("put {listed(placed)}") }
   if not crossed.is_empty() { deeds.push("didn't put {listed(crossed, by: "or")}") }
-  "So {names(voters)} {deeds.join(", and ")}."
+  "{names(shared.voters)} {deeds.join(", and ")}."
 }
 
-fn spots(advice: [Advice], tool: Tool) -> List<Text> {
-  advice
-    .filter(one => one.mark.tool == tool)
-    .map(one => "{the(one.mark.candidate)} {one.mark.rank.name}")
+fn spots(marks: [Mark], tool: Tool) -> List<Text> {
+  marks.filter(mark => mark.tool == tool).map(mark => "{the(mark.candidate)} {mark.rank.name}")
 }

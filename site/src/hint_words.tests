@@ -1,8 +1,10 @@
+import ./rules/ballot { Rank }
 import ./rules/level { Level }
 import ./rules/marks { Grid }
 import ./rules/puzzle { Puzzle }
 import ./rules/runoff { votes }
 import ./rules/setter
+import ./rules/village { Voter }
 
 // What each hint says, for someone who follows them all.
 fn walkthrough(level: Level, number: Int) -> List<Text> {
@@ -58,9 +60,57 @@ test "a step from gossip says whose, and what to place and to cross out" {
   expect said[8]
     == "Compare Kit's ballot with Lena's. / Out of spite, Kit voted the exact reverse of Lena. Use the"
       + " marks and the gossip in both rows. So Lena put the Baker first, the Vicar second and the Goat third."
+}
+
+test "a step about several voters gives each one's marks, and those with the same share a sentence" {
+  said = walkthrough(:easy, 1)
   expect said[11].ends_with(
-    "For Cora, Hugo and Iris, place each face in a solid ring and cross out each in a dotted one."
+    ". So Cora and Iris didn't put the Baker first. Hugo didn't put the Baker first or the Squire second."
   )
+  expect said[14].ends_with(
+    ". So Cora didn't put the Goat first or the Squire last. Hugo put the Squire first and the Baker second."
+  )
+  expect said[16].ends_with(". So Finn and Iris put the Goat first.")
+}
+
+// Reads an explanation's last sentences as a player would, each as its voters and their marks.
+pub fn read_marks(said: Str) -> List<(List<Voter>, List<Mark>)> {
+  ending = said.cut_text(". So ").1 else panic("the hint has no conclusion")
+  ending.split_text(". ").list().map(sentence => {
+    (affirmed, denied) = sentence.cut_text("didn't put ")
+    voters = Group.village.voters().filter(voter => sentence.contains(name_of(voter)))
+    (voters, read_spots(affirmed, :place) + read_spots(denied else "", :cross))
+  })
+}
+
+fn read_spots(text: Str, tool: Tool) -> List<Mark> {
+  Rank.all.flat_map(
+    rank => Candidate.all
+      .filter(candidate => text.contains("the {candidate.title} {rank.name}"))
+      .map(candidate => Mark { tool, rank, candidate })
+  )
+}
+
+test "a hint's words give just the marks that following it makes" (level: Level, number: u16) {
+  set_time_limit(120s)
+  made = setter.make(level, number)
+  var grid = Grid.blank()
+  while hint.next(made, grid) is some(next) {
+    sentences = read_marks(explanation(next, made.evidence.sheet))
+    var by_hand = copy grid
+    for (voters, marks) in sentences {
+      expect not marks.is_empty() and sentences.count(other => other.1 == marks) == 1
+      for voter in voters {
+        expect sentences.count(other => other.0.has(voter)) == 1
+        for mark in marks { by_hand.rows[voter].add(mark) }
+      }
+    }
+
+    leaders = sentences.map(sentence => sentence.0[0])
+    expect leaders == leaders.sorted()
+    next.follow(edit grid, made)
+    expect grid == by_hand
+  }
 }
 
 test "a nudge names the right lane" {

@@ -1,6 +1,9 @@
 import test_tabs { BrowserTab, css, open_tab }
 import ./playing { blank_row, fill_row, first_answer, read_row, store_grid }
+import ./rules/ballot { Candidate, Rank }
+import ./rules/marks { Tool }
 import ./rules/samples
+import ./rules/village { Group, name_of }
 
 with test_tabs
 
@@ -90,6 +93,50 @@ fn explain_twelfth_hint() -> BrowserTab {
   explain_after(tab, 11)
   expect tab.has_text(css(".hint p"), "By your marks and the gossip, Edie, Gwen, Joe and Lena did")
   tab
+}
+
+// The faces that have a ring of this kind, by their labels.
+fn ringed(tab: BrowserTab, ring: Str) -> List<Text> {
+  Group.village.voters().flat_map(voter => {
+    if tab.count(css("#voter-{voter} .{ring}")) == 0 { return List<Text>() }
+    Rank.all
+      .flat_map(rank => Candidate.all.map(it => "{name_of(voter)}: {it.title} {rank.name}"))
+      .filter(label => tab.count(css(".{ring}[aria-label='{label}']")) == 1)
+  })
+}
+
+// The faces that the note's words give for this tool, by their labels.
+fn worded(tab: BrowserTab, tool: Tool) -> List<Text> {
+  hint_words.read_marks(tab.texts(css(".hint p"))[0]).flat_map(
+    ((voters, marks)) => voters.flat_map(
+      voter => marks
+        .filter(mark => mark.tool == tool)
+        .map(mark => "{name_of(voter)}: {mark.candidate.title} {mark.rank.name}")
+    )
+  )
+}
+
+test "a hint about several voters says its marks, and rings those faces and no others" {
+  set_time_limit(120s)
+  tab = explain_twelfth_hint()
+  expect tab.has_text(
+    css(".hint p"),
+    "So Cora and Iris didn't put the Baker first. Hugo didn't put the Baker first or the Squire second.",
+  )
+  expect ringed(tab, "to-place").is_empty()
+  expect ringed(tab, "to-cross")
+    == ["Cora: Baker first", "Hugo: Baker first", "Hugo: Squire second", "Iris: Baker first"]
+}
+
+test "all through a village, a hint's words and its rings give the same marks" {
+  set_time_limit(120s)
+  tab = open_tab("/?level=stubborn&village=2")
+  while tab.is_enabled("Hint") {
+    explain_after(tab, 0)
+    expect worded(tab, :place).sorted() == ringed(tab, "to-place").sorted()
+    expect worded(tab, :cross).sorted() == ringed(tab, "to-cross").sorted()
+    tab.click("Mark it for me")
+  }
 }
 
 test "a hint is put away when a row that it rests on is typed over, crossed out or taken back" {

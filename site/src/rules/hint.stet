@@ -18,6 +18,49 @@ pub fn Deduction.rests_on(self) -> List<Voter> {
   if @clue is some(used) { used.voters() } else { @advice.map(one => one.voter) }
 }
 
+// Voters who are all told to make just these marks.
+pub data SharedAdvice { voters: List<Voter>, marks: List<Mark> }
+
+fn Deduction.marks_for(self, voter: Voter) -> List<Mark> {
+  claim every mark: Mark { result.has(mark) == @advice.has(Advice { voter, mark }) }
+
+  all_marks.filter(mark => @advice.has(Advice { voter, mark }))
+}
+
+// The advice as it's put into words, in the grid's order.
+pub fn Deduction.shared_advice(self) -> List<SharedAdvice> {
+  // No mark is left out, and none is given to a voter that it isn't for.
+  claim every one in @advice {
+    any shared in result { shared.voters.has(one.voter) and shared.marks.has(one.mark) }
+  }
+
+  claim every shared in result {
+    every voter in shared.voters {
+      every mark in shared.marks { @advice.has(Advice { voter, mark }) }
+    }
+  }
+
+  voters = village.Group.village.voters()
+  var all = List<SharedAdvice>()
+  for voter in 0..voter_count {
+    invariant every shared in all {
+      every other: Voter {
+        shared.voters.has(other) == (@marks_for(other) == shared.marks)
+      }
+    }
+
+    invariant every done in 0..voter {
+      @marks_for(done).is_empty() or any shared in all { shared.marks == @marks_for(done) }
+    }
+
+    marks = @marks_for(voter)
+    if marks.is_empty() or all.any(shared => shared.marks == marks) { continue }
+    all.push(SharedAdvice { voters: voters.filter(other => @marks_for(other) == marks), marks })
+  }
+
+  all
+}
+
 pub type Hint = mistake(Voter) | deduction(Deduction)
 
 spec fn is_sound(advice: [Advice], answer: Ballots) -> Bool {
@@ -157,6 +200,15 @@ pub fn Hint.follow(self, edit grid: Grid, puzzle: Puzzle) {
   // And all of its advice ends up on the grid.
   claim if is_true and self is :deduction(step) {
     every one in step.advice { grid.rows[one.voter].marks.has(one.mark) }
+  }
+
+  // It makes no mark that it didn't advise.
+  claim if self is :deduction(step) {
+    every voter: Voter {
+      every mark in grid.rows[voter].marks {
+        (old grid).rows[voter].marks.has(mark) or step.advice.has(Advice { voter, mark })
+      }
+    }
   }
 
   match self {
