@@ -44,6 +44,17 @@
   .count { width: 100% }
   .dock :global(.note) { gap: 0.25rem; padding-right: 0.25rem }
   .dock :global(.note p) { flex: 1; font-size: 0.85rem }
-  .dock :global(.hint) { flex-wrap: wrap; justify-content: end }
-  .dock :global(.hint p) { flex-basis: 100% }
+
+  /* A long hint's words scroll, and its buttons stay put under them. */
+  .dock :global(.hint) { display: grid; grid-template: minmax(0, 1fr) auto / 1fr auto; justify-items: end; max-height: 33dvh }
+
+  /* A phone hides its scroll bars, so a shadow shows that there's more. The last line covers it. */
+  .dock :global(.hint p) {
+    grid-column: 1 / -1;
+    place-self: stretch;
+    overflow-y: auto;
+    background:
+      linear-gradient(var(--glow) 0 0) bottom / 100% 0.625rem no-repeat local,
+      linear-gradient(#0000, var(--gold)) bottom / 100% 0.5rem no-repeat;
+  }
 }

@@ -96,4 +96,7 @@ header .ranks {
   .gossip:has(:global(li)) { margin-top: 0.375rem }
   .who { flex-direction: column; gap: 0; font-size: 0.85rem }
   .answer { position: static }
+
+  /* A hint's note may take a third of the height, on top of two rows of tools. */
+  .voter { scroll-margin-bottom: calc(33dvh + 7.5rem) }
 }

@@ -15,7 +15,8 @@ pub view HintNote(game: game, hint: Hint) {
   live sheet = game.puzzle.evidence.sheet
 
   <div class="note hint">
-    <p>
+    // The words may have to be scrolled, so the keyboard can reach them.
+    <p tabindex={if game.is_hint_explained { 0 }}>
       <Prose
         text={
           if game.is_hint_explained {

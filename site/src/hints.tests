@@ -1,4 +1,4 @@
-import test_tabs { BrowserTab, css, open_tab }
+import test_tabs { BrowserTab, becomes_true, css, open_blank_tab, open_tab, wait }
 import ./playing { blank_row, fill_row, first_answer, read_row, store_grid }
 import ./rules/ballot { Candidate, Rank }
 import ./rules/marks { Tool }
@@ -137,6 +137,68 @@ test "all through a village, a hint's words and its rings give the same marks" {
     expect worded(tab, :cross).sorted() == ringed(tab, "to-cross").sorted()
     tab.click("Mark it for me")
   }
+}
+
+fn explain_on_phone(stubborn_village: Int, followed: Int, has_touch_screen: Bool) -> BrowserTab {
+  tab = open_blank_tab()
+  if has_touch_screen { tab.add_touch_screen() }
+  tab.resize(375, 667)
+  tab.visit("/?level=stubborn&village={stubborn_village}")
+  explain_after(tab, followed)
+  wait(1s)
+  tab
+}
+
+fn expect_note_fits(tab: BrowserTab) {
+  (note, words) = (tab.bounding_box(css(".hint")), tab.bounding_box(css(".hint p")))
+  expect note.height <= 222.0 and 0.0 <= note.y <= words.y and note.y + note.height <= 667.0
+  for button in ["Mark it for me", "Hide the hint"].map(label => tab.bounding_box(label)) {
+    expect words.y + words.height <= button.y and button.y + button.height <= note.y + note.height
+    expect 0.0 <= button.x and button.x + button.width <= 375.0
+  }
+}
+
+test "on a phone, a hint of 22 marks takes a third of the height, with its buttons in sight" {
+  set_time_limit(120s)
+  tab = explain_on_phone(2, 11, each(false, true))
+  expect tab.texts(css(".hint p"))[0].ends_with(
+    "So Bert didn't put the Vicar first, the Baker second, the Vicar second, the Goat third or the Squire last."
+      + " Dev, Edie, Finn and Joe didn't put the Vicar first or the Goat last."
+      + " Gwen didn't put the Vicar first, the Goat second, the Vicar third or the Goat last."
+      + " Hugo didn't put the Vicar first, the Squire second, the Baker third, the Goat third or the Goat last."
+  )
+  expect tab.count(css(".to-place, .to-cross")) == 22
+  expect_note_fits(tab)
+
+  // The first row that it's about has been scrolled clear of the note.
+  row = tab.bounding_box(css("#voter-1"))
+  expect 0.0 <= row.y and row.y + row.height <= tab.bounding_box(css(".hint")).y
+}
+
+fn shows_last_words(tab: BrowserTab) -> Bool {
+  words = tab.bounding_box(css(".hint p"))
+  last = tab.bounding_box(css(".hint p b:last-of-type"))
+  last.y + last.height <= words.y + words.height
+}
+
+// This is the longest hint in the first 150 villages of each level.
+test "a long hint's words scroll, by touch and by keyboard" {
+  set_time_limit(120s)
+  tab = explain_on_phone(52, 15, true)
+  expect_note_fits(tab)
+  expect not shows_last_words(tab)
+  if each(false, true) {
+    tab.finger_down(css(".hint p"), 100.0, 140.0)
+    tab.finger_move(css(".hint p"), 100.0, 5.0)
+    tab.finger_up()
+  } else {
+    tab.press_in("Mark it for me", "shift+tab")
+    expect tab.is_focused(css(".hint p"))
+    tab.press("end")
+  }
+
+  expect becomes_true(5s, () => shows_last_words(tab))
+  expect_note_fits(tab)
 }
 
 test "a hint is put away when a row that it rests on is typed over, crossed out or taken back" {
