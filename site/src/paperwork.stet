@@ -90,6 +90,7 @@ view SheetCell(game: game, round: Round, candidate: Candidate) {
 // A number that's been eaten. What the player writes in it is only a note.
 view Hole(game: game, round: Round, candidate: Candidate, label: Str) {
   live guess = game.guess(round, candidate)
+  live habit = Habit.counts_for(round, candidate)
 
   // Text that can't be a number of votes is refused, and the box goes back to what it had.
   fn pencil(text: Str) {
@@ -104,32 +105,52 @@ view Hole(game: game, round: Round, candidate: Candidate, label: Str) {
       placeholder="?"
       autocomplete="off"
       aria-label="Your number for {label}"
+      aria-description={check(game, @habit, @guess).read_out()}
       value={@guess.map(votes => "{votes}") else ""}
       on.input={pencil(value)}
     />
   </span>
-  <Figure game={game} habit={:counts_for(round, candidate)} total={@guess} label={label} is_eaten/>
+  <Figure game={game} habit={@habit} total={@guess} label={label} is_eaten/>
 }
 
 fn read_votes(text: Str) -> Votes? { Votes.of(try text.trim().parse_digits(10)) }
 
+// How a number stands against the marks so far.
+data Standing { found: Int, verdict: Answer }
+
+fn check(game: game, habit: Habit, total: Votes?) -> Standing {
+  Standing {
+    found: options.count_sure(game.open_ballots, habit, game.losers),
+    verdict: total.map(votes => game.verdict(:total(:village, habit, votes))) else Answer.maybe,
+  }
+}
+
+// A screen reader skips what's inside a labeled button, so it's told this.
+fn Standing.read_out(self) -> Text {
+  match @verdict {
+    :yes => "Fits, {@found} found"
+    :no => "Broken, {@found} found"
+    :maybe => "{@found} found"
+  }
+}
+
 // A total, with how many of its voters the marks have found. Pressing it points them out.
 view Figure(game: game, habit: Habit, total: Votes?, label: Str, is_eaten: Bool = false) {
-  live found = options.count_sure(game.open_ballots, habit, game.losers)
-  live verdict = total.map(votes => game.verdict(:total(:village, habit, votes))) else Answer.maybe
+  live standing = check(game, habit, total)
+  live verdict = @standing.verdict
   live shown = if is_eaten { "eaten" } else { "{total else 0}" }
 
   <button
     class="plain figure verdict-{@verdict.name}"
     aria-label="{label}: {@shown}"
-    aria-description="{@found} found"
+    aria-description={@standing.read_out()}
     aria-pressed={game.spotlight == habit}
     on.click={game.toggle_spotlight(habit)}
   >
     if not is_eaten { <strong>{@shown}</strong> }
     <small>
       if @verdict != :maybe { <Verdict verdict={@verdict}/> }
-      "{@found} found"
+      "{@standing.found} found"
     </small>
   </button>
 }

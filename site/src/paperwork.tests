@@ -100,6 +100,32 @@ test "a pile with too many ballots is flagged" {
     and tab.count(css(".figure.verdict-no")) == 1
 }
 
+fn read_out(tab: BrowserTab, label: Str) -> Text? { tab.attribute(label, "aria-description") }
+
+test "a number is read out with how many are found, and whether it fits or is broken" {
+  tab = open_tab("/")
+  (tally, pair) = ("Squire in round 1: 2", "Squire above Goat: 5")
+  expect read_out(tab, tally) == "0 found" and read_out(tab, pair) == "0 found"
+  for name in ["Ada", "Bert", "Cora"] { tab.click("{name}: Squire first") }
+  expect read_out(tab, tally) == "Broken, 3 found" and read_out(tab, pair) == "3 found"
+  for name in ["Dev", "Edie", "Finn"] { tab.click("{name}: Squire first") }
+  expect read_out(tab, pair) == "Broken, 6 found"
+  expect read_out(tab, "Goat above Squire: 7") == "Broken, 0 found"
+  store_grid(tab, samples.election(first_answer))
+  expect read_out(tab, tally) == "Fits, 2 found" and read_out(tab, pair) == "Fits, 5 found"
+  expect tab.count(css(".figure[aria-description^='Fits']")) == 11
+}
+
+test "a pencilled number is read out in the same way, in its box and on its button" {
+  tab = open_tab("/")
+  store_grid(tab, samples.election(first_answer))
+  hole = "Your number for Goat in round 3"
+  for (typed, said) in [("7", "Fits, 7 found"), ("6", "Broken, 7 found"), ("", "7 found")] {
+    tab.type(hole, typed)
+    expect read_out(tab, hole) == said and read_out(tab, "Goat in round 3: eaten") == said
+  }
+}
+
 // Hugo voted SGBV. With SBGV every rumor and number still fits, but the Goat goes out in round 2.
 test "ballots that put the losers out in the wrong order are flagged" {
   tab = open_tab("/?level=stubborn&village=4")
