@@ -26,7 +26,7 @@ These are proved, by claims in site/src/rules and one in `app.stet`. A proof is 
 - **Whoever drops out has strictly the fewest votes.** The count stops early if two share the fewest, and only then.
 - **The scenes that you watch keep those rules, for any full grid.** The rounds come in order, each names its true loser or a real tie, and the winner has more than half of the last round's votes. The words and numbers that go with a scene are only tested.
 - **The goat takes office for the right ballots, and for no others,** and only after winning the count.
-- **Each card has a place of its own in its holder's pile, and no pile is taller than the room that's allowed for it.** Turning those into pixels is only tested.
+- **Each card has a place of its own in its holder's pile, and no pile is taller than the room that's allowed for it.** On a phone the room is fixed, and a pile is only made smaller if it wouldn't fit. Turning those into pixels is only tested.
 
 **Puzzles**
 
@@ -56,7 +56,7 @@ These are only tested.
 - Each kind of clue, as `clue.stet` defines it, means what its English sentence says. The proofs take those definitions as given.
 - Every clue is shown, and a wrong full grid has one flagged. The numbers are read back from 15 villages, which have every order of losers, and the gossip from 24, which have every kind of rumor.
 - Numbers carry "Fits", "Broken" and how many are found in their `aria-description`, which the tests read back.
-- The count's words, totals and stamps are those of a plain model, in `clerk.tests`. In a landslide, every card is in sight in a 1280×720 window. In one as short as a phone on its side, the count has to be scrolled.
+- The count's words, totals and stamps are those of a plain model, in `clerk.tests`. In a landslide, every card is in sight in a 1280×720 window. In a 375×667 window, the sizes and what's in sight are measured in every round of four counts, and so is the note of two long hints. In one as short as a phone on its side, the count has to be scrolled.
 - A hint that's up still applies, and a count that's up is of the grid's ballots. Page tests check both after every event.
 - All else that the page draws and does, including undo, saving and the shortcuts, which work anywhere outside a field or a dialog.
 

@@ -1,4 +1,4 @@
-import test_tabs { BrowserTab, css, open_tab, role, wait }
+import test_tabs { BoundingBox, BrowserTab, css, open_blank_tab, open_tab, role, wait }
 import ./clerk
 import ./playing { blank_row, fill_grid, fill_row, first_answer, read_row, store_grid }
 import ./rules/samples
@@ -140,6 +140,81 @@ test "in a landslide, every card is in sight, above the table and clear of the o
   }
 
   expect tab.texts(css(".total")).join(" ") == totals
+}
+
+fn is_inside(inner: BoundingBox, outer: BoundingBox) -> Bool {
+  outer.x <= inner.x
+    and inner.x + inner.width <= outer.x + outer.width
+    and outer.y <= inner.y
+    and inner.y + inner.height <= outer.y + outer.height
+}
+
+// Nothing has to be scrolled to, no card covers another, and those in a pile of up to seven are
+// legible.
+fn expect_readable_on_phone(tab: BrowserTab) {
+  (frame, picture) = (tab.bounding_box(role(:dialog)), tab.bounding_box(css(".stage")))
+  expect is_inside(frame, BoundingBox { x: 0.0, y: 0.0, width: 375.0, height: 667.0 })
+  expect tab.bounding_boxes(css("dialog :is(h2, .stage, .total, p, button)"))
+    .all(part => is_inside(part, frame))
+
+  cards = tab.bounding_boxes(css(".stage .paper > rect"))
+  names = tab.bounding_boxes(css(".stage .paper text"))
+  faces = tab.bounding_boxes(css(".stage .pick use"))
+  expect cards.size == 12 and names.size == 12 and faces.size == 48
+  for voter, card in cards {
+    expect is_inside(card, picture) and cards.count(other => other.overlaps(card)) == 1
+    expect is_inside(names[voter], card)
+    if cards.count(other => other.x == card.x) > 7 { continue }
+
+    // A line of this type is less than 1.2 times as high as the size that it's set at.
+    expect names[voter].height >= 11.0 * 1.2
+    picks = faces[4 * voter..4 * voter + 4]
+    for face in picks {
+      expect face.width >= 14.0 and card.x <= face.x and face.x + face.width <= card.x + card.width
+      expect picks.count(other => other.overlaps(face)) == 1 and not face.overlaps(names[voter])
+    }
+  }
+}
+
+test "on a phone, every scene can be read without scrolling" {
+  set_time_limit(300s)
+  (village, ballots) = each(
+    (1, first_answer),
+    // A pile of seven ends as one of nine, and the first round mustn't shrink to make room for it.
+    (1, "BSVG BSVG BSVG BSVG BSVG BSVG BSVG GSVB GSVB GSVB SBGV SBGV"),
+    (1, "BSVG BSVG BSVG BSVG BSVG BSVG BSVG BSVG BSVG BSVG BSVG BSVG"),
+    // This has the longest name of a village, and the longest announcement.
+    (51, "BSVG BSVG BSVG SBVG SBVG SBVG GBVS GBVS GBVS VBGS VBGS VBSG"),
+  )
+
+  tab = open_blank_tab()
+  if each(false, true) { tab.add_touch_screen() }
+  tab.resize(375, 667)
+  tab.set_reduced_motion(true)
+  tab.visit("/?level=easy&village={village}")
+  store_grid(tab, samples.election(ballots), village: "easy/{village}")
+  tab.click("Count the ballots")
+  while tab.is_enabled("Step on") {
+    tab.click("Step on")
+    expect_readable_on_phone(tab)
+  }
+}
+
+test "the count follows the window, and keeps its one-line cards in a wide one" {
+  set_time_limit(120s)
+  tab = open_tab("/")
+  tab.resize(1280, 720)
+  tab.set_reduced_motion(true)
+  store_grid(tab, samples.election(first_answer))
+  tab.click("Count the ballots")
+  for _ in 0..5 { tab.click("Step on") }
+  wide = tab.bounding_boxes(css(".stage, #card-0 > rect"))
+  expect wide.map(box => "{box.width.to_fixed(0)} by {box.height.to_fixed(0)}")
+    == ["752 by 456", "178 by 40"]
+  tab.resize(375, 667)
+  expect_readable_on_phone(tab)
+  tab.resize(1280, 720)
+  expect tab.bounding_boxes(css(".stage, #card-0 > rect")) == wide
 }
 
 test "a card shows its voter's ballot, with the choice that counts and those that are out" {

@@ -25,6 +25,13 @@
 .pick.counted { scale: 0.5; opacity: 1 }
 .pick.struck { scale: 0.32; opacity: 0.3; filter: grayscale(1) }
 
+/* In a 375 px window, a unit of the picture is 0.54 px. */
+.upright .title { font-size: 21px }
+.upright .paper text { font-size: 23px; translate: 3px 3px }
+.upright .pick { scale: 0.64 }
+.upright .pick.counted { scale: 0.78 }
+.upright .pick.struck { scale: 0.58; opacity: 0.45 }
+
 .ballot-box { opacity: 0 }
 .ballot-box text { fill: #4a3114; font-size: 21px; text-anchor: middle }
 .sealed .ballot-box { opacity: 1 }

@@ -11,17 +11,40 @@ import ./rules/village { Ballots, Group, Voter, name_of }
 
 const column_width = 160
 const stage_width = 4 * column_width
-const card_pitch = 37
 const podium_height = 78
 
+// On a phone that's held upright, a card has its name on one line and its faces on another.
+table Layout | card_pitch: Size | first_face_x: Int | face_pitch: Int | face_y: Int {
+  wide       | 37               | 81                | 21              | 17
+  upright    | 76               | 26                | 36              | 51
+}
+
+fn layout_for_window() -> Layout {
+  if Window.matches_media("(width < 42rem) and (orientation: portrait)") { :upright } else { :wide }
+}
+
 pub view Stage(ballots: Ballots, scene: Scene) {
+  var layout = layout_for_window()
+
+  task follow_window {
+    loop {
+      await Window.wait_for(["resize"])
+      @layout = layout_for_window()
+    }
+  }
+
   live losers = dropouts(ballots)
   live gone = @losers[..scene.round()].list()
   live out = @losers[..scene.out_count()].list()
-  live table_top = piles.room(ballots) * card_pitch + 14
+
+  // A phone has no height to spare for a landslide, so there it's the tall pile that shrinks.
+  live room = if @layout == :upright { piles.usual_pile } else { piles.room(ballots) }
+  live headroom = Size(@room * @layout.card_pitch)
+  live table_top = @headroom + 14
 
   <svg
     class="stage"
+    class.upright={@layout == :upright}
     class.sealed={scene == :sealed}
     viewBox="0 0 {stage_width} {@table_top + podium_height}"
     role="img"
@@ -52,13 +75,23 @@ pub view Stage(ballots: Ballots, scene: Scene) {
         voter={voter}
         gone={@gone}
         out={@out}
+        layout={@layout}
+        headroom={@headroom}
         table_top={@table_top}
         is_sealed={scene == :sealed}
       />
     }
     <BallotBox table_top={@table_top}/>
     if scene == :in_office {
-      <Inauguration width={stage_width} height={@table_top + podium_height}/>
+      // It's drawn for a wide picture, so a tall one shows it from closer up.
+      zoom = if @layout == :upright { 160 } else { 100 }
+
+      <g transform="scale({F64(zoom) / 100.0})">
+        <Inauguration
+          width={stage_width * 100 / zoom}
+          height={(@table_top + podium_height) * 100 / zoom}
+        />
+      </g>
     }
   </svg>
 }
@@ -81,32 +114,38 @@ view Card(
   voter: Voter,
   gone: [Candidate],
   out: [Candidate],
+  layout: Layout,
+  headroom: Size,
   table_top: Int,
   is_sealed: Bool,
 ) {
   live paper = ballots[voter]
   live place = piles.place_of(ballots, gone, voter)
+  live pitch =
+    piles.pitch(piles.pile(ballots, gone, @place.holder).size, headroom, layout.card_pitch)
+  live scale = F64(@pitch) / F64(layout.card_pitch)
+  live inset = (layout.card_pitch - @pitch) * column_width / layout.card_pitch / 2
   live x = if is_sealed {
     (stage_width - column_width) / 2
   } else {
-    Int(@place.holder) * column_width
+    Int(@place.holder) * column_width + @inset
   }
 
-  live y = if is_sealed { table_top - 90 } else { table_top - (@place.height + 1) * card_pitch }
+  live y = if is_sealed { table_top - 90 } else { table_top - (@place.height + 1) * @pitch }
 
   <g
     class="paper {@paper.first.name}"
     id="card-{voter}"
-    style.transform="translate({@x}px, {@y}px)"
+    style.transform="translate({@x}px, {@y}px) scale({@scale})"
     style.transition-delay="{@place.height * 140 + Int(@place.holder) * 35}ms"
   >
-    <rect x="4" width={column_width - 8} height={card_pitch - 3} rx="5"/>
+    <rect x="4" width={column_width - 8} height={layout.card_pitch - 3} rx="5"/>
     <g transform="translate(5 4) scale(.61)"><Bust voter={voter}/></g>
     <text x="33" y="22">{name_of(voter)}</text>
     for rank in Rank.all {
       candidate = @paper.at(rank)
 
-      <g transform="translate({81 + Int(rank) * 21} 17)">
+      <g transform="translate({layout.first_face_x + Int(rank) * layout.face_pitch} {layout.face_y})">
         <g
           class="pick"
           class.counted={candidate == @place.holder}

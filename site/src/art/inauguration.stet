@@ -18,7 +18,7 @@ pub view Inauguration(width: Int, height: Int) {
       <g class="mayor"><Goat is_mayor/></g>
     </g>
     for voter in Group.village.voters() {
-      <g transform="translate({voter * width / 12 - 5} {height - 58}) scale(1.35)">
+      <g transform="translate({voter * width / 12 + width / 24 - 31} {height - 58}) scale(1.35)">
         <g class="cheering" style.animation-delay="{voter * 170 % 500}ms"><Bust voter={voter}/></g>
       </g>
     }

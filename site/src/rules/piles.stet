@@ -46,7 +46,7 @@ pub fn place_of(ballots: Ballots, gone: [Candidate], voter: Voter) -> Place {
 }
 
 // There's always room for this many cards in a pile, and the picture grows for a landslide.
-const usual_pile = 8
+pub const usual_pile = 8
 
 // How many cards high the picture is. That's the same all through a count, so nothing jumps.
 pub fn room(ballots: Ballots) -> Int {
@@ -68,6 +68,16 @@ pub fn room(ballots: Ballots) -> Int {
   }
 
   tallest
+}
+
+// How much of the `headroom` each card of a pile gets, if a card at its full size takes `full`.
+pub fn pitch(cards: Size, headroom: Size, full: Size) -> Size {
+  claim cards * result <= headroom and result <= full
+
+  // Only a pile that wouldn't fit is made smaller, and by no more than it takes.
+  claim result == full or cards * (result + 1) > headroom
+
+  if cards == 0 { full } else { min(full, headroom / cards) }
 }
 
 // In every round that's counted, no card is above the top of the picture or hidden by another.

@@ -12,3 +12,7 @@ test "the picture has room for eight cards, or for the tallest pile of any round
   expect room(election("BSVG BSVG BSVG BSVG BSVG BSVG BSVG BSVG BSVG BSVG BSVG BSVG")) == 12
   expect room(election("BSVG BSVG BSVG BSVG BSVG BSVG GSVB GSVB GSVB SBGV SBGV VBSG")) == 9
 }
+
+test "a pile's cards keep their size until they wouldn't fit" {
+  expect [0, 7, 8, 9, 12].map(cards => pitch(cards, 608, 76)) == [76, 76, 76, 67, 50]
+}
