@@ -51,12 +51,12 @@ These are only tested.
 - The setter finds a puzzle for any level and number, and the goat comes from behind in it. The tests draw a sample. All 2,999,997 villages were also made once, in a native build, with no panic or hang.
 - A village stays the same. Every clue of each level's first puzzle is pinned, and so is a fingerprint of 33 puzzles at each level, and the form that marks are saved in.
 - There's always another hint until the grid is right, so you never have to guess. The voters and numbers in its explanation are the true ones.
-- A hint's words, read back, give the marks that following it makes, in the grid's order and with a sentence for each set of marks. The rings are compared with the words all through one village.
+- A hint's words, read back, give the marks that following it makes, in the grid's order and with a sentence for each set of marks. The rings are compared with the words all through one village, and two long hints are measured in a 375×667 window.
 - On a grid that isn't full, a rumor or a number is ticked or flagged as soon as the marks settle it. The order of the losers may be flagged later, once a loser can't have fewer votes than some one rival.
 - Each kind of clue, as `clue.stet` defines it, means what its English sentence says. The proofs take those definitions as given.
 - Every clue is shown, and a wrong full grid has one flagged. The numbers are read back from 15 villages, which have every order of losers, and the gossip from 24, which have every kind of rumor.
 - Numbers carry "Fits", "Broken" and how many are found in their `aria-description`, which the tests read back.
-- The count's words, totals and stamps are those of a plain model, in `clerk.tests`. In a landslide, every card is in sight in a 1280×720 window. In a 375×667 window, the sizes and what's in sight are measured in every round of four counts, and so is the note of two long hints. In one as short as a phone on its side, the count has to be scrolled.
+- The count's words, totals and stamps are those of a plain model, in `clerk.tests`. In a landslide, every card is in sight in a 1280×720 window. In a 375×667 window, the sizes and what's in sight are measured in every round of four counts. In one as short as a phone on its side, the count has to be scrolled.
 - A hint that's up still applies, and a count that's up is of the grid's ballots. Page tests check both after every event.
 - All else that the page draws and does, including undo, saving and the shortcuts, which work anywhere outside a field or a dialog.
 
@@ -85,7 +85,7 @@ And these are the rules that go with them.
 - Numbers that you pencil into the sheet are notes, and aren't needed to win. A key that wouldn't leave a number from 0 to 12 is refused.
 - If a new mark contradicts older ones in its row, the older ones are rubbed out. If the new one comes from a hint, it's the row's wrong marks that go.
 - Clear's question is about the marks as they stand. If another tab changes them meanwhile, the question goes and nothing is cleared. A tab that slept through the change shows the new marks in place of clearing them.
-- A hint stays up while you work through it. Its words don't change, and a ring shows for as long as its face is still open. It's put away if you take back or overwrite a mark that it rests on, or if your marks come to deny gossip that it quotes. Undo, Redo, Clear and a change from another tab always put it away.
+- A hint stays up while you work through it. Its words don't change, but a face loses its ring once it's placed or ruled out, even by a slip. It's put away if you take back or overwrite a mark that it rests on, or if your marks come to deny gossip that it quotes. Undo, Redo, Clear and a change from another tab always put it away.
 
 ## The code
 
