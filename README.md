@@ -6,7 +6,8 @@ A logic puzzle. Twelve villagers each ranked four candidates for mayor, and the 
 - Each clue is ticked once your marks fit it, and turns red if they break it. Press a number to see which voters count toward it.
 - **Hint** says where to look, then explains the step, and then offers to mark it.
 - Any full grid can be counted, so a wrong one may tie or elect the Baker.
-- There are three levels of numbered villages. The address names the puzzle, and your marks are saved in your browser.
+- There are four levels of numbered villages. The address names the puzzle, and your marks are saved in your browser.
+- At **Ravenous**, the goat has eaten the losers' names too. The sheet's rows are First out, Second out, Runner-up and the Goat, and you mark who's who there as you would a ballot.
 
 It's written in Stet, whose pages are experimental. It has only been tried in Chromium, and needs Node 22.15 or later to build.
 
@@ -67,6 +68,8 @@ These must always hold.
 - The grid is only cleared after a yes, and only the grid that was asked about.
 - A hint's words, its rings and **Mark it for me** all give the same marks.
 - Every village, link and saved mark means what it did before.
+- Only a hint gives away an eaten name. All else that's shown, ticked, counted or read out follows from the clues and your marks alone.
+- Every Ravenous village has exactly one answer, ballots and names together, across all six orders.
 
 And these are the rules that go with them.
 
@@ -76,11 +79,21 @@ And these are the rules that go with them.
 - **The count can be read in a 375×667 window.** Names are 11 px or more, and the faces on a card at least 14 px across. While no pile has more than seven cards, the cards, totals, announcement and buttons are all in sight. A taller pile may be smaller.
 - **Marks are kept in the browser's ordinary storage.** Its limit is that a browser that's killed may lose the last minute's marks. It also holds only about 5 MB. If it's full the page says so, and unsaved marks go when you leave the village.
 - **A friend's link moves your place in a level.** Each level reopens at the village that was last seen, however it was reached. No marks are lost.
+- **In a 375 px window** the four levels are on one line, and Hint is on the first row of tools, even on a touch screen.
+
+### Ravenous
+
+- **The sheet** has lost the three losers' names and two of its nine numbers. Each piece of gossip means just what its English says, whoever went out when.
+- **Names are marks.** They're placed, crossed out and taken back as in a ballot, and saved, undone, cleared and shared between tabs with the grid. Two names settle the third. A pencilled number stays with its row. On a phone they can be marked in the numbers that come up over the grid.
+- **Your names leave some of the six orders open.** A clue is ticked only if it fits under all of those, and flagged only if it's broken under all. A voter is found only if they count toward the number under all. The line under the sheet judges whether your ballots put the losers out as you've named them, with no ties.
+- **The count needs the names** as well as the ballots, and the page says what's missing. The goat takes office only if both are right. An objection speaks of your names and the clues that you break, and never of the true order.
+- **Hints cover names.** A wrong name is blamed as a wrong row is. No hint relies on a name that you haven't marked, and one is put away if you take back a name that it rests on.
+- **The goat needn't trail,** but it wins with no tie, and the first out has a ballot to pass on. Nos. 1 to 100 have at least 18 sets of nine numbers, none more than 15 times, and all six orders. In at least 40 the goat isn't the sole leader of round 1. In at least 90, hints mark ballots before and after the last name, and use the sheet's numbers after it. Each opens within three seconds.
 
 ## Where the brief was silent
 
 - The count always runs three rounds, even if someone has a majority sooner. A 6–6 final is a tie for elimination, so the setter rejects it.
-- The order in which the losers dropped out is always shown, and is ticked or flagged like any other clue. Only numbers are eaten.
+- Below Ravenous, the order in which the losers dropped out is shown, and is ticked or flagged like any other clue.
 - "Neighbors" are the four voters of one lane.
 - Numbers that you pencil into the sheet are notes, and aren't needed to win. A key that wouldn't leave a number from 0 to 12 is refused.
 - If a new mark contradicts older ones in its row, the older ones are rubbed out. If the new one comes from a hint, it's the row's wrong marks that go.
