@@ -1,3 +1,5 @@
+import codec
+import sha256
 import ./rules/ballot { Rank }
 import ./rules/level { Level }
 import ./rules/marks { Grid }
@@ -16,6 +18,17 @@ fn walkthrough(level: Level, number: Int) -> List<Text> {
   }
 
   said
+}
+
+test "the first three levels' hints stay the same, word for word" {
+  set_time_limit(120s)
+  (level, pinned) = each(
+    (Level.easy, "12e048d7caef9ac9"),
+    (Level.tricky, "3b74685d98f6e2ab"),
+    (Level.stubborn, "7e37d699f8ae59c5"),
+  )
+  said = List.filled_by(20, index => walkthrough(level, index + 1).join("\n")).join("\n")
+  expect codec.hex(sha256.sha256(said)[..8]) == pinned
 }
 
 test "every hint can be put into words" (level: Level, number: u16) {
