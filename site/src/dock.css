@@ -40,7 +40,11 @@
 /* A phone has room for one row of tools, so the count only appears once it's ready. */
 @media (width < 42rem) {
   .tools { gap: 0.375rem 0.125rem; padding-inline: 0.25rem }
-  .segmented :global(svg), .count:disabled { display: none }
+  .segmented :global(svg), .tools :global(.hint-button svg), .count:disabled { display: none }
+  .segmented button, .tools :global(.hint-button) { padding-inline: 0.375rem }
+
+  /* The icons give way a little before the row would wrap. */
+  .tools > .icon { flex: 1; min-width: 2.25rem; max-width: 2.75rem }
   .count { width: 100% }
   .dock :global(.note) { gap: 0.25rem; padding-right: 0.25rem }
   .dock :global(.note p) { flex: 1; font-size: 0.85rem }

@@ -1,5 +1,6 @@
-import test_tabs { css, open_tab }
-import ./playing { blank_row, fill_row, read_row }
+import test_tabs { css, open_tab, role }
+import ./playing { blank_row, fill_row, open_on_phone, read_row }
+import ./rules/level { Level }
 
 with test_tabs
 
@@ -111,6 +112,21 @@ test "on a phone the numbers come up over the grid, and go when one is pressed" 
   expect tab.texts(css("dialog .tally-1-goat")) == ["3 1 found"]
   tab.tap(css("dialog .tally-1-goat button"))
   expect tab.count(css("dialog")) == 0 and tab.texts(css("#voter-11 .answer")) == ["yes"]
+}
+
+test "on a touch screen 375 px wide, the tools are on one row, and the levels on one line" {
+  set_time_limit(120s)
+  tab = open_on_phone("/?level={each(Level.all).name}&village=1")
+  place = tab.bounding_box("Place")
+  for label in ["Undo", "Redo", "Clear the grid", "Show the numbers", "Hint"] {
+    tool = tab.bounding_box(label)
+    expect tool.y <= place.y and place.y + place.height <= tool.y + tool.height
+    expect tool.width >= 40.0 and tool.x + tool.width <= 375.0
+  }
+
+  levels = Level.all.map(level => tab.bounding_box(role(:tab, level.title)))
+  expect levels.all(box => box.y == levels[0].y and 0.0 <= box.x and box.x + box.width <= 375.0)
+  expect not tab.overflows_horizontally(css("html, .dock, [role='tablist']"))
 }
 
 test "a tab that missed another's marks doesn't write over them" {

@@ -6,7 +6,7 @@ import ./prose { Prose }
 import ./rules/hint { Hint }
 
 pub view HintButton(game: game) {
-  <button class="ghost" disabled={game.is_solved} on.click={game.ask_for_hint()}>
+  <button class="ghost hint-button" disabled={game.is_solved} on.click={game.ask_for_hint()}>
     <Icon name={icons.lightbulb}/>"Hint"
   </button>
 }

@@ -1,6 +1,6 @@
 // Steps and questions that the page tests share.
 import json
-import test_tabs { BrowserTab, css }
+import test_tabs { BrowserTab, css, open_blank_tab }
 import ./rules/ballot { Rank }
 import ./rules/marks { Grid, Mark }
 import ./rules/samples
@@ -13,6 +13,14 @@ import ./rules/village { Ballots, Voter, name_of }
 // Round 2    5      -       3     4
 // Round 3    5      -       -     7
 pub const first_answer = "VGSB VGSB VSGB GVBS BSVG GSVB BSVG SBGV GVSB BGSV SGVB BVGS"
+
+pub fn open_on_phone(address: Str) -> BrowserTab {
+  tab = open_blank_tab()
+  tab.add_touch_screen()
+  tab.resize(375, 667)
+  tab.visit(address)
+  tab
+}
 
 // Fills a blank row from initials such as "VGSB". The last place fills itself.
 pub fn fill_row(tab: BrowserTab, voter: Voter, initials: Str) {
