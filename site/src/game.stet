@@ -4,17 +4,21 @@ import storage
 import extra/undo
 import ./rules/ballot { Candidate, Rank }
 import ./rules/clue { Clue, Habit }
+import ./rules/fate { Fate }
 import ./rules/hint { Advice, Hint }
 import ./rules/marks { Grid, Mark, Tool }
 import ./rules/options { Answer }
 import ./rules/runoff { Round }
 import ./rules/setter
-import ./rules/sheet { Sheet, Tally, Votes }
+import ./rules/sheet { Votes }
 import ./rules/village { Ballots, Voter }
 import ./villages { Village }
 
+// A number that the player has pencilled into a hole in the tally sheet.
+data Guess { round: Round, candidate: Candidate, votes: Votes }
+
 // The puzzle itself isn't saved, since the setter makes it again from its level and number.
-data Progress { grid: Grid = Grid.blank(), guesses: List<Tally> = [] }
+data Progress { grid: Grid = Grid.blank(), guesses: List<Guess> = [] }
 
 Progress is Json
 
@@ -103,14 +107,19 @@ pub helper game(village: Village) {
     if @history.redo(edit next) { save(next) }
   }
 
-  pub fn guess(round: Round, candidate: Candidate) -> Votes? {
-    Sheet { losers: @losers, tallies: @saved.value.guesses }.number(round, candidate)
+  // A row's guesses are saved under its candidate.
+  fn filed_under(fate: Fate) -> Candidate { fate.holder(@losers) }
+
+  pub fn guess(round: Round, fate: Fate) -> Votes? {
+    candidate = filed_under(fate)
+    @saved.value.guesses.first_where(it => it.round == round and it.candidate == candidate)?.votes
   }
 
-  pub fn set_guess(round: Round, candidate: Candidate, guessed: Votes?) {
+  pub fn set_guess(round: Round, fate: Fate, guessed: Votes?) {
+    candidate = filed_under(fate)
     @saved.change(it => {
       it.guesses.retain(other => other.round != round or other.candidate != candidate)
-      if guessed is some(votes) { it.guesses.push(Tally { round, candidate, votes }) }
+      if guessed is some(votes) { it.guesses.push(Guess { round, candidate, votes }) }
     })
   }
 

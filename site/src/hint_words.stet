@@ -1,6 +1,6 @@
 // A hint in two strengths: a nudge that says where to look, and then the reasoning.
-import ./rules/ballot { Candidate }
 import ./rules/clue { Clue, Habit }
+import ./rules/fate { Fate }
 import ./rules/hint { Deduction, Hint, SharedAdvice }
 import ./rules/marks { Mark, Tool }
 import ./rules/options { answer_for }
@@ -51,19 +51,18 @@ fn reason(found: Deduction, sheet: Sheet) -> Text {
 // Says where a total comes from, if it isn't written on the page.
 fn source(habit: Habit, group: Group, sheet: Sheet) -> Text {
   match (group, habit) {
-    (:village, :counts_for(round, candidate)) => mending(sheet, round, candidate)
-    (:village, :moves_to(round, candidate)) => mending(sheet, round, candidate)
-      + mending(sheet, round + 1, candidate)
-      + "Compare {the(candidate)}'s votes in rounds {round + 1} and {round + 2}. "
+    (:village, :counts_for_row(round, fate)) => mending(sheet, round, fate)
+    (:village, :moves_to_row(round, fate)) => mending(sheet, round, fate)
+      + mending(sheet, round + 1, fate)
+      + "Compare {the(fate.holder(sheet.losers))}'s votes in rounds {round + 1} and {round + 2}. "
     else => ""
   }
 }
 
-fn mending(sheet: Sheet, round: Round, candidate: Candidate) -> Text {
-  if sheet.number(round, candidate) is not none { return "" }
-  votes =
-    sheet.mended().number(round, candidate) else panic("a hint used a number that isn't known")
-  "The sheet only works if {the(candidate)} had {votes} in round {round + 1}. "
+fn mending(sheet: Sheet, round: Round, fate: Fate) -> Text {
+  if sheet.number(round, fate) is not none { return "" }
+  votes = sheet.mended().number(round, fate) else panic("a hint used a number that isn't known")
+  "The sheet only works if {the(fate.holder(sheet.losers))} had {votes} in round {round + 1}. "
 }
 
 fn conclusion(found: Deduction) -> Text {

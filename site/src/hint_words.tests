@@ -1,6 +1,6 @@
 import codec
 import sha256
-import ./rules/ballot { Rank }
+import ./rules/ballot { Candidate, Rank }
 import ./rules/level { Level }
 import ./rules/marks { Grid }
 import ./rules/puzzle { Puzzle }
@@ -151,9 +151,9 @@ test "a total is explained by who has met it, or by who's left to" {
 
 test "a number that isn't on the sheet is accounted for" {
   nibbled = setter.make(:easy, 1).evidence.sheet
-  expect source(:counts_for(1, :baker), :village, nibbled) == ""
-  expect source(:counts_for(1, :vicar), :village, nibbled)
+  expect source(:counts_for_row(1, :runner_up), :village, nibbled) == ""
+  expect source(:counts_for_row(1, :second_out), :village, nibbled)
     == "The sheet only works if the Vicar had 3 in round 2. "
-  expect source(:moves_to(1, :goat), :village, nibbled)
+  expect source(:moves_to_row(1, :goat), :village, nibbled)
     == "The sheet only works if the Goat had 7 in round 3. Compare the Goat's votes in rounds 2 and 3. "
 }

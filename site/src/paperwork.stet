@@ -8,13 +8,14 @@ import ./prose { Prose }
 import ./rules/ballot { Candidate }
 import ./rules/clue { Habit }
 import ./rules/evidence { HeadToHead }
+import ./rules/fate { Fate, out_in }
 import ./rules/options { Answer }
 import ./rules/runoff { Round }
 import ./rules/sheet { Votes }
 import ./rules/village { voter_count }
 import ./words
 
-data SheetRow { candidate: Candidate }
+data SheetRow { fate: Fate }
 
 SheetRow is fields.Fields
 
@@ -26,8 +27,8 @@ pub view Paperwork(game: game) {
 }
 
 view TallySheet(game: game) {
-  live rows = Candidate.all.map(candidate => SheetRow { candidate })
-  live columns = [data_table.column("candidate", "Candidate", sortable: false)] + List.filled_by(
+  live rows = game.puzzle.evidence.sheet.rows().map(fate => SheetRow { fate })
+  live columns = [data_table.column("fate", "Candidate", sortable: false)] + List.filled_by(
     round_fields.size,
     round => data_table.column(
       round_fields[round],
@@ -36,7 +37,7 @@ view TallySheet(game: game) {
       has_data: false,
     ),
   )
-  live table = data_table.table(@rows, row => row.candidate.name, @columns)
+  live table = data_table.table(@rows, row => row.fate.name, @columns)
 
   <section class="paper tally-sheet" aria-label="The tally sheet">
     <h2>"The tally sheet"</h2>
@@ -44,9 +45,9 @@ view TallySheet(game: game) {
     <data_table.Table table={@table} label="Votes in each round" cards={false}>
       view cell(row, field) {
         if round_fields.find(field) is some(round) {
-          <SheetCell game={game} round={round} candidate={row.candidate}/>
+          <SheetCell game={game} round={round} fate={row.fate}/>
         } else {
-          <Badge candidate={row.candidate}/>
+          <Badge candidate={row.fate.holder(game.losers)}/>
         }
       }
     </data_table.Table>
@@ -70,32 +71,33 @@ view Badge(candidate: Candidate) {
   </span>
 }
 
-view SheetCell(game: game, round: Round, candidate: Candidate) {
+view SheetCell(game: game, round: Round, fate: Fate) {
   live written = game.puzzle.evidence.sheet
-  live label = "{candidate.title} in round {round + 1}"
+  live candidate = fate.holder(game.losers)
+  live label = "{@candidate.title} in round {round + 1}"
 
-  if @written.is_standing(round, candidate) {
-    <div class="entry tally-{round + 1}-{candidate.name}">
-      if @written.number(round, candidate) is some(votes) {
-        <Figure game={game} habit={:counts_for(round, candidate)} total={votes} label={@label}/>
+  if fate.is_standing(round) {
+    <div class="entry tally-{round + 1}-{@candidate.name}">
+      if @written.number(round, fate) is some(votes) {
+        <Figure game={game} habit={:counts_for_row(round, fate)} total={votes} label={@label}/>
       } else {
-        <Hole game={game} round={round} candidate={candidate} label={@label}/>
+        <Hole game={game} round={round} fate={fate} label={@label}/>
       }
-      if game.losers[round] == candidate { <span class="stamp">"out"</span> }
-      if round == 2 and candidate == :goat { <span class="stamp elected">"mayor"</span> }
+      if fate == out_in(round) { <span class="stamp">"out"</span> }
+      if round == 2 and fate == :goat { <span class="stamp elected">"mayor"</span> }
     </div>
   }
 }
 
 // A number that's been eaten. What the player writes in it is only a note.
-view Hole(game: game, round: Round, candidate: Candidate, label: Str) {
-  live guess = game.guess(round, candidate)
-  live habit = Habit.counts_for(round, candidate)
+view Hole(game: game, round: Round, fate: Fate, label: Str) {
+  live guess = game.guess(round, fate)
+  live habit = Habit.counts_for_row(round, fate)
 
   // Text that can't be a number of votes is refused, and the box goes back to what it had.
   fn pencil(text: Str) {
     votes = read_votes(text)
-    if votes is not none or text.is_blank() { game.set_guess(round, candidate, votes) }
+    if votes is not none or text.is_blank() { game.set_guess(round, fate, votes) }
   }
 
   <span class="bite">

@@ -35,8 +35,9 @@ fn expected_boxes(made: Puzzle) -> List<Text> {
   losers = made.losers()
   Candidate.all.flat_map(candidate => [0, 1, 2].map(round => {
     if losers[..round].has(candidate) { return Text("") }
-    tally =
-      made.evidence.sheet.tallies.first_where(it => it.round == round and it.candidate == candidate)
+    tally = made.evidence.sheet.tallies.first_where(
+      it => it.round == round and it.fate.holder(losers) == candidate
+    )
     stamp = if losers[round] == candidate { " out" } else if round == 2 { " mayor" } else { "" }
     "{tally.map(it => "{it.votes} ") else ""}0 found{stamp}"
   }))

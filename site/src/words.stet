@@ -36,6 +36,8 @@ pub fn deed(habit: Habit, losers: Losers) -> Text {
     :at_an_end(candidate) => "put {the(candidate)} either first or last"
     :counts_for(round, candidate) => "counted for {the(candidate)} in round {round + 1}"
     :moves_to(round, candidate) => "moved to {the(candidate)} when {the(losers[round])} dropped out"
+    :counts_for_row(round, fate) => deed(:counts_for(round, fate.holder(losers)), losers)
+    :moves_to_row(round, fate) => deed(:moves_to(round, fate.holder(losers)), losers)
   }
 }
 

@@ -47,7 +47,7 @@ test "a total says how many, and where" {
     == "Nobody on Pond Row put the Goat last."
   expect said(:total(:lane(:mill), :puts(:goat, :last), 1))
     == "Exactly 1 person on Mill Lane put the Goat last."
-  expect said(clue.tally(0, :vicar, 2))
+  expect said(clue.tally(0, :first_out, 2))
     == "Exactly 2 people in the village counted for the Vicar in round 1."
 }
 

@@ -1,5 +1,6 @@
 // What a clue can say, and when it's true.
 import ./ballot { Ballot, Candidate, Rank }
+import ./fate { Fate }
 import ./runoff { Losers, Round, elects_goat, pile_of }
 import ./village { Ballots, Group, Voter }
 
@@ -15,6 +16,9 @@ pub type Habit =
   | counts_for(Round, Candidate)
   // The ballot moves to this candidate when the round's loser drops out.
   | moves_to(Round, Candidate)
+  // These say the same of whoever has this row of the tally sheet.
+  | counts_for_row(Round, Fate)
+  | moves_to_row(Round, Fate)
 
 pub fn Habit.fits(self, ballot: Ballot, losers: Losers) -> Bool {
   match self {
@@ -26,9 +30,15 @@ pub fn Habit.fits(self, ballot: Ballot, losers: Losers) -> Bool {
     :top_two(one, other) => ballot.depth(one) < 2 and ballot.depth(other) < 2
     :at_an_end(candidate) => ballot.first == candidate or ballot.last == candidate
     :counts_for(round, candidate) => pile_of(ballot, losers[..round]) == candidate
-    :moves_to(round, candidate) => pile_of(ballot, losers[..round]) == losers[round]
-      and pile_of(ballot, losers[..round + 1]) == candidate
+    :moves_to(round, candidate) => moves(ballot, losers, round, candidate)
+    :counts_for_row(round, fate) => pile_of(ballot, losers[..round]) == fate.holder(losers)
+    :moves_to_row(round, fate) => moves(ballot, losers, round, fate.holder(losers))
   }
+}
+
+fn moves(ballot: Ballot, losers: Losers, round: Round, candidate: Candidate) -> Bool {
+  pile_of(ballot, losers[..round]) == losers[round]
+    and pile_of(ballot, losers[..round + 1]) == candidate
 }
 
 // Something that's true or false of two neighbors' ballots.
@@ -63,8 +73,8 @@ pub type Clue =
   // The losers drop out in the sheet's order, with no tie.
   | order_of_losers
 
-pub fn tally(round: Round, candidate: Candidate, votes: Int) -> Clue {
-  :total(:village, :counts_for(round, candidate), votes)
+pub fn tally(round: Round, fate: Fate, votes: Int) -> Clue {
+  :total(:village, :counts_for_row(round, fate), votes)
 }
 
 pub fn head_to_head(upper: Candidate, lower: Candidate, votes: Int) -> Clue {

@@ -24,6 +24,19 @@ test "habits that mention the count follow the Vicar out first, and then the Squ
   expect fitting(:moves_to(1, :goat)) == "SGBV SGVB SVGB VSGB"
 }
 
+test "a habit about a row of the sheet is about whoever met that fate" {
+  (fate, candidate) = each(
+    (Fate.first_out, Candidate.vicar),
+    (Fate.second_out, Candidate.squire),
+    (Fate.runner_up, Candidate.baker),
+    (Fate.goat, Candidate.goat),
+  )
+
+  round = each(0, 1, 2)
+  expect fitting(:counts_for_row(round, fate)) == fitting(:counts_for(round, candidate))
+  expect fitting(:moves_to_row(round, fate)) == fitting(:moves_to(round, candidate))
+}
+
 fn linked(link: Link) -> Text {
   spell(all_ballots.filter(other => link.fits(samples.ballot("BSVG"), other)))
 }

@@ -1,8 +1,8 @@
 // All that the player is told about an election.
 import ./ballot { Ballot, Candidate }
 import ./clue { Clue }
-import ./runoff { Losers, votes }
-import ./sheet { Sheet, Votes }
+import ./runoff { Losers }
+import ./sheet { Sheet, Votes, row_votes }
 import ./village { Ballots, Lane, Voter, voter_count }
 
 // `votes` villagers ranked `upper` somewhere above `lower`.
@@ -52,7 +52,7 @@ pub fn Evidence.written(self) -> List<Clue> {
   prove every ballots: Ballots {
     every tally in @sheet.tallies {
       tally.clue().holds(ballots, @sheet.losers)
-        == (votes(ballots, @sheet.losers[..tally.round], tally.candidate) == tally.votes)
+        == (row_votes(ballots, @sheet.losers, tally.round, tally.fate) == tally.votes)
     }
   } by {
     prove ballots[0..voter_count] == ballots

@@ -2,7 +2,9 @@
 import ./ballot { Ballot, Candidate }
 import ./clue { Clue }
 import ./evidence { Evidence, Spot, spot_of }
-import ./runoff { Losers, Round, dropouts, elects_goat, votes }
+import ./fate { Fate }
+import ./runoff { Losers, Round, dropouts, elects_goat }
+import ./sheet { row_votes }
 import ./solver
 import ./village { Ballots, voter_count }
 
@@ -43,9 +45,9 @@ pub fn Puzzle.broken_by(self, ballots: Ballots) -> List<Clue> {
 spec fn fits_page(given: Evidence, ballots: Ballots) -> Bool {
   (sheet, losers) = (given.sheet, given.sheet.losers)
   fits_sheet = every round: Round {
-    every candidate: Candidate {
-      if sheet.is_standing(round, candidate) and sheet.number(round, candidate) is some(number) {
-        votes(ballots, losers[..round], candidate) == number
+    every fate in sheet.rows() {
+      if fate.is_standing(round) and sheet.number(round, fate) is some(number) {
+        row_votes(ballots, losers, round, fate) == number
       }
     }
   }
@@ -81,10 +83,10 @@ pub proof fn page_has_one_answer(puzzle: Puzzle, ballots: Ballots) {
 
     // A tally that has no box of its own is a repeat, or a loser's zero, so it adds nothing.
     prove every tally in given.sheet.tallies {
-      votes(ballots, losers[..tally.round], tally.candidate) == tally.votes
+      row_votes(ballots, losers, tally.round, tally.fate) == tally.votes
     } by {
       runoff.every_ballot_counts_once(puzzle.answer, losers[..tally.round])
-      prove given.sheet.number(tally.round, tally.candidate) == tally.votes
+      prove given.sheet.number(tally.round, tally.fate) == tally.votes
     }
 
     prove every pair in given.head_to_heads { pair.clue().holds(ballots, losers) }

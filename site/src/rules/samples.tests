@@ -40,8 +40,8 @@ pub fn spell(ballots: [Ballot]) -> Text { ballots.map(paper => initials(paper)).
 // Writes the rounds as in "5 3 1 3 / 5 3 4 / 5 7", with a "?" for each hole.
 pub fn spell_sheet(sheet: Sheet) -> Text {
   rounds = [0, 1, 2].map(round => {
-    standing = Candidate.all.filter(candidate => sheet.is_standing(round, candidate))
-    standing.map(candidate => sheet.number(round, candidate).map(n => "{n}") else "?").join(" ")
+    standing = sheet.rows().filter(fate => fate.is_standing(round))
+    standing.map(fate => sheet.number(round, fate).map(n => "{n}") else "?").join(" ")
   })
 
   rounds.join(" / ")

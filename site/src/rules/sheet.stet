@@ -1,74 +1,79 @@
 // The clerk's tally sheet, after the goat has eaten some of it, and what can be worked out from it.
 import ./ballot { Ballot, Candidate }
 import ./clue { Clue, count_fitting }
+import ./fate { Fate, out_in }
 import ./runoff { Losers, Round, elects_goat, round_count, votes }
 import ./village { Ballots, voter_count }
 
 pub type Votes = Int where 0 <= it <= voter_count
 
-pub data Tally { round: Round, candidate: Candidate, votes: Votes }
+pub data Tally { round: Round, fate: Fate, votes: Votes }
 
-pub fn Tally.clue(self) -> Clue { clue.tally(@round, @candidate, @votes) }
+pub fn Tally.clue(self) -> Clue { clue.tally(@round, @fate, @votes) }
 
 // The order of the losers can always be read, but only some of the numbers can.
 pub data Sheet { losers: Losers, tallies: List<Tally> }
 
+pub fn row_votes(ballots: [Ballot], losers: Losers, round: Round, fate: Fate) -> Int {
+  votes(ballots, losers[..round], fate.holder(losers))
+}
+
 pub fn Sheet.describes(self, ballots: Ballots) -> Bool {
   elects_goat(ballots, @losers)
-    and @tallies.all(
-      tally => votes(ballots, @losers[..tally.round], tally.candidate) == tally.votes
-    )
+    and @tallies.all(tally => row_votes(ballots, @losers, tally.round, tally.fate) == tally.votes)
 }
 
-pub fn Sheet.is_standing(self, round: Round, candidate: Candidate) -> Bool {
-  not @losers[..round].has(candidate)
+// The rows from top to bottom, which is the candidates' own order.
+pub fn Sheet.rows(self) -> List<Fate> { Fate.all.sorted_by(row => Int(row.holder(@losers))) }
+
+pub fn Sheet.number(self, round: Round, fate: Fate) -> Votes? {
+  claim if result is some(found) { @tallies.has(Tally { round, fate, votes: found }) }
+  claim (result is none) == every tally in @tallies { tally.round != round or tally.fate != fate }
+
+  @tallies.first_where(tally => tally.round == round and tally.fate == fate)?.votes
 }
 
-pub fn Sheet.number(self, round: Round, candidate: Candidate) -> Votes? {
-  claim if result is some(found) { @tallies.has(Tally { round, candidate, votes: found }) }
-  claim (result is none)
-    == every tally in @tallies { tally.round != round or tally.candidate != candidate }
+// Each round's rows add up to twelve, and a row has nothing once it's out.
+proof fn rows_hold_every_vote(ballots: Ballots, losers: Losers, round: Round) {
+  require elects_goat(ballots, losers)
+  claim row_votes(ballots, losers, round, :first_out)
+      + row_votes(ballots, losers, round, :second_out)
+      + row_votes(ballots, losers, round, :runner_up)
+      + row_votes(ballots, losers, round, :goat)
+    == voter_count
+  claim every fate: Fate {
+    fate.is_standing(round) or row_votes(ballots, losers, round, fate) == 0
+  }
 
-  @tallies.first_where(tally => tally.round == round and tally.candidate == candidate)?.votes
-}
-
-spec fn Sheet.true_number(self, ballots: Ballots, round: Round, candidate: Candidate) -> Int {
-  votes(ballots, @losers[..round], candidate)
-}
-
-spec fn Sheet.true_total(self, ballots: Ballots, round: Round) -> Int {
-  @true_number(ballots, round, :baker)
-    + @true_number(ballots, round, :squire)
-    + @true_number(ballots, round, :vicar)
-    + @true_number(ballots, round, :goat)
+  runoff.every_ballot_counts_once(ballots, losers[..round])
 }
 
 // A survivor has more than the round's loser, and no fewer than in the round before.
-fn Sheet.at_least(self, round: Round, candidate: Candidate) -> Int {
+fn Sheet.at_least(self, round: Round, fate: Fate) -> Int {
   claim every ballots: Ballots {
-    if @describes(ballots) { result <= @true_number(ballots, round, candidate) }
+    if @describes(ballots) { result <= row_votes(ballots, @losers, round, fate) }
   }
 
-  if not @is_standing(round, candidate) { return 0 }
-  if @number(round, candidate) is some(known) { return known }
-  loser = @losers[round]
-  to_survive = if candidate == loser { 0 } else { (@number(round, loser) else 0) + 1 }
-  before = if round == 0 { 0 } else { @number(round - 1, candidate) else 0 }
+  if not fate.is_standing(round) { return 0 }
+  if @number(round, fate) is some(known) { return known }
+  loser = out_in(round)
+  to_survive = if fate == loser { 0 } else { (@number(round, loser) else 0) + 1 }
+  before = if round == 0 { 0 } else { @number(round - 1, fate) else 0 }
   max(to_survive, before)
 }
 
 // A survivor has no more than in the round after, and a loser has under an even share.
-fn Sheet.at_most(self, round: Round, candidate: Candidate) -> Int {
+fn Sheet.at_most(self, round: Round, fate: Fate) -> Int {
   claim every ballots: Ballots {
-    if @describes(ballots) { result >= @true_number(ballots, round, candidate) }
+    if @describes(ballots) { result >= row_votes(ballots, @losers, round, fate) }
   }
 
-  if not @is_standing(round, candidate) { return 0 }
-  if @number(round, candidate) is some(known) { return known }
-  if candidate == @losers[round] {
+  if not fate.is_standing(round) { return 0 }
+  if @number(round, fate) is some(known) { return known }
+  if fate == out_in(round) {
     prove every ballots: Ballots {
       if @describes(ballots) {
-        (Candidate.all.size - round) * @true_number(ballots, round, candidate) < voter_count
+        (Candidate.all.size - round) * row_votes(ballots, @losers, round, fate) < voter_count
       }
     } by {
       loser_has_under_a_share(ballots, @losers, round)
@@ -78,7 +83,7 @@ fn Sheet.at_most(self, round: Round, candidate: Candidate) -> Int {
   }
 
   if round + 1 == round_count { return voter_count }
-  @number(round + 1, candidate) else voter_count
+  @number(round + 1, fate) else voter_count
 }
 
 proof fn loser_has_under_a_share(ballots: Ballots, losers: Losers, round: Round) {
@@ -91,22 +96,18 @@ proof fn loser_has_under_a_share(ballots: Ballots, losers: Losers, round: Round)
 }
 
 // The only number that can go in a hole, if the limits on the round's numbers leave just one.
-fn Sheet.only_fit(self, round: Round, candidate: Candidate) -> Votes? {
+fn Sheet.only_fit(self, round: Round, fate: Fate) -> Votes? {
   claim every ballots: Ballots {
     if @describes(ballots) and result is some(fit) {
-      fit == @true_number(ballots, round, candidate)
+      fit == row_votes(ballots, @losers, round, fate)
     }
-  }
-
-  prove every ballots: Ballots {
-    if @describes(ballots) { @true_total(ballots, round) == voter_count }
   } by {
-    runoff.every_ballot_counts_once(ballots, @losers[..round])
+    rows_hold_every_vote(ballots, @losers, round)
   }
 
-  (least, most) = (@at_least(round, candidate), @at_most(round, candidate))
-  rivals_least = Candidate.all.sum(anyone => @at_least(round, anyone)) - least
-  rivals_most = Candidate.all.sum(anyone => @at_most(round, anyone)) - most
+  (least, most) = (@at_least(round, fate), @at_most(round, fate))
+  rivals_least = Fate.all.sum(anyone => @at_least(round, anyone)) - least
+  rivals_most = Fate.all.sum(anyone => @at_most(round, anyone)) - most
   low = max(least, voter_count - rivals_most)
   high = min(most, voter_count - rivals_least)
   if low == high { Votes.of(low) } else { none }
@@ -115,14 +116,14 @@ fn Sheet.only_fit(self, round: Round, candidate: Candidate) -> Votes? {
 fn Sheet.next_mend(self) -> Tally? {
   claim every ballots: Ballots {
     if @describes(ballots) and result is some(tally) {
-      tally.votes == @true_number(ballots, tally.round, tally.candidate)
+      tally.votes == row_votes(ballots, @losers, tally.round, tally.fate)
     }
   }
 
   for round in 0..round_count {
-    for candidate in Candidate.all {
-      if not @is_standing(round, candidate) or @number(round, candidate) is not none { continue }
-      if @only_fit(round, candidate) is some(fit) { return Tally { round, candidate, votes: fit } }
+    for fate in @rows() {
+      if not fate.is_standing(round) or @number(round, fate) is not none { continue }
+      if @only_fit(round, fate) is some(fit) { return Tally { round, fate, votes: fit } }
     }
   }
 
@@ -141,30 +142,35 @@ pub fn Sheet.mended(self) -> Sheet {
   sheet
 }
 
-// How many ballots moved to a candidate after a round, if both of their numbers are known.
-fn Sheet.transfer(self, round: Round, candidate: Candidate) -> Clue? {
+// How many ballots moved to a row after a round, if both of its numbers are known.
+fn Sheet.transfer(self, round: Round, fate: Fate) -> Clue? {
   claim every ballots: Ballots {
     if @describes(ballots) and result is some(moved) { moved.holds(ballots, @losers) }
   }
 
-  if round + 1 == round_count or not @is_standing(round + 1, candidate) { return none }
-  gain = (try @number(round + 1, candidate)) - (try @number(round, candidate))
+  if round + 1 == round_count or not fate.is_standing(round + 1) { return none }
+  gain = (try @number(round + 1, fate)) - (try @number(round, fate))
   prove every ballots: Ballots {
-    @true_number(ballots, round + 1, candidate) - @true_number(ballots, round, candidate)
-      == count_fitting(ballots, :moves_to(round, candidate), @losers)
+    if @describes(ballots) {
+      row_votes(ballots, @losers, round + 1, fate) - row_votes(ballots, @losers, round, fate)
+        == count_fitting(ballots, :moves_to_row(round, fate), @losers)
+    }
   } by {
-    gain_is_what_moved(ballots, @losers, round, candidate)
+    gain_is_what_moved(ballots, @losers, round, fate)
   }
 
-  some(:total(:village, :moves_to(round, candidate), gain))
+  some(:total(:village, :moves_to_row(round, fate), gain))
 }
 
-proof fn gain_is_what_moved(ballots: [Ballot], losers: Losers, round: Round, survivor: Candidate) {
-  require not losers[..round + 1].has(survivor)
-  claim votes(ballots, losers[..round + 1], survivor) - votes(ballots, losers[..round], survivor)
-    == count_fitting(ballots, :moves_to(round, survivor), losers)
+proof fn gain_is_what_moved(ballots: [Ballot], losers: Losers, round: Round, fate: Fate) {
+  spec survivor = fate.holder(losers)
 
-  if ballots.size > 0 { gain_is_what_moved(ballots[1..], losers, round, survivor) }
+  require not losers[..round + 1].has(survivor)
+
+  claim votes(ballots, losers[..round + 1], survivor) - votes(ballots, losers[..round], survivor)
+    == count_fitting(ballots, :moves_to_row(round, fate), losers)
+
+  if ballots.size > 0 { gain_is_what_moved(ballots[1..], losers, round, fate) }
 }
 
 // Each number as a clue, and then what the numbers say about the ballots that moved.
@@ -174,20 +180,16 @@ pub fn Sheet.clues(self) -> List<Clue> {
   }
 
   @tallies.map(tally => tally.clue())
-    + @tallies.filter_map(tally => @transfer(tally.round, tally.candidate))
+    + @tallies.filter_map(tally => @transfer(tally.round, tally.fate))
 }
 
 // The whole sheet, as the clerk wrote it.
 pub fn written_for(ballots: Ballots, losers: Losers) -> Sheet {
   var sheet = Sheet { losers, tallies: [] }
   for round in 0..round_count {
-    for candidate in Candidate.all {
-      if not sheet.is_standing(round, candidate) { continue }
-      sheet.tallies.push(Tally {
-        round,
-        candidate,
-        votes: votes(ballots, losers[..round], candidate),
-      })
+    for fate in sheet.rows() {
+      if not fate.is_standing(round) { continue }
+      sheet.tallies.push(Tally { round, fate, votes: row_votes(ballots, losers, round, fate) })
     }
   }
 

@@ -33,8 +33,8 @@ test "holes that could be filled in two ways are left" {
 
 test "a pile's growth is how many ballots moved to it" {
   clues = whole().clues()
-  expect clues.has(:total(:village, :moves_to(0, :goat), 1))
-  expect clues.has(:total(:village, :moves_to(1, :goat), 3))
-  expect clues.has(:total(:village, :moves_to(1, :baker), 0))
+  expect clues.has(:total(:village, :moves_to_row(0, :goat), 1))
+  expect clues.has(:total(:village, :moves_to_row(1, :goat), 3))
+  expect clues.has(:total(:village, :moves_to_row(1, :runner_up), 0))
   expect clues.size == 9 + 5
 }
