@@ -1,6 +1,7 @@
 // What the player has written on the grid.
 import json { Json }
 import ./ballot { Ballot, Candidate, Rank, all_ballots }
+import ./names { Names }
 import ./options { Options }
 import ./village { Ballots, Voter, voter_count }
 
@@ -130,7 +131,8 @@ pub fn Row.reopen(edit self, rank: Rank) {
   self = kept
 }
 
-pub data Grid { rows: List<Row> } where rows.size == voter_count
+// The names stay blank where the tally sheet gives them.
+pub data Grid { rows: List<Row>, names: Names = Names.blank() } where rows.size == voter_count
 
 pub Grid is Json
 

@@ -78,12 +78,23 @@ pub fn dropouts(ballots: [Ballot]) -> List<Candidate> {
 // The three who lose, in the order that they drop out.
 pub type Losers = List<Candidate> where it.size == round_count
 
+pub const all_orders: List<Losers> = [
+  [:baker, :squire, :vicar], [:baker, :vicar, :squire],
+  [:squire, :baker, :vicar], [:squire, :vicar, :baker],
+  [:vicar, :baker, :squire], [:vicar, :squire, :baker],
+]
+
 // Whether the count has no tie, and puts out these three and so elects the goat.
 pub fn elects_goat(ballots: [Ballot], losers: Losers) -> Bool {
   not losers.has(:goat)
     and is_weakest(ballots, losers[..0], losers[0])
     and is_weakest(ballots, losers[..1], losers[1])
     and is_weakest(ballots, losers[..2], losers[2])
+}
+
+// There's no seventh way for the goat to win.
+pub proof fn order_is_listed(ballots: [Ballot], losers: Losers) {
+  claim if elects_goat(ballots, losers) { all_orders.has(losers) }
 }
 
 // The setter's test of an election agrees with the count that the player watches.
