@@ -44,12 +44,12 @@ fn weakest(ballots: Ballots, gone: [Candidate]) -> List<Candidate> {
 // Why ballots that aren't the answer can't be. The puzzle has one answer, so there's always a
 // reason.
 pub fn objection(puzzle: Puzzle, ballots: Ballots) -> Text {
-  losers = puzzle.losers()
+  losers = puzzle.losers
   if dropouts(ballots) != losers {
     return "That isn't how it went. On the night, {listed(losers.map(the))} dropped out in that order, with no ties."
   }
 
-  broken = puzzle.broken_by(ballots).size
+  broken = puzzle.broken_by(ballots, losers).size
   "The right winner, but not the right ballots. They break {broken.with_noun("clue", "clues")}, marked in red."
 }
 

@@ -129,12 +129,12 @@ view CountButton(game: game) {
 }
 
 view SpotlightNote(game: game, habit: Habit) {
-  live sure = count_sure(game.open_ballots, habit, game.losers)
-  live unsure = count_possible(game.open_ballots, habit, game.losers) - @sure
+  live sure = count_sure(game.open_ballots, habit, game.orders)
+  live unsure = count_possible(game.open_ballots, habit, game.orders) - @sure
 
   <div class="note">
     <p>
-      <Prose text="Who {words.deed(habit, game.losers)}? "/>
+      <Prose text="Who {words.deed(habit, game.orders)}? "/>
       "By your marks, {@sure} did and {@unsure} more may have."
     </p>
     <button

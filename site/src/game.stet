@@ -45,7 +45,7 @@ pub helper game(village: Village) {
   )
 
   pub live puzzle = setter.make(village.level, village.number)
-  pub live losers = @puzzle.losers()
+  pub live orders = @puzzle.evidence.sheet.orders()
   pub live grid = @saved.value.grid
   pub live open_ballots = @grid.options()
   pub live is_blank = @grid == Grid.blank()
@@ -54,7 +54,7 @@ pub helper game(village: Village) {
   pub live can_redo = @history.can_redo()
 
   // Whether the marks so far keep the clue, break it or leave it open.
-  pub fn verdict(clue: Clue) -> Answer { options.judge(@open_ballots, clue, @losers) }
+  pub fn verdict(clue: Clue) -> Answer { options.judge(@open_ballots, clue, @orders) }
 
   // Once another tab has changed the grid, an Undo here would erase its work.
   fn yield_to_other_tab() {
@@ -108,7 +108,7 @@ pub helper game(village: Village) {
   }
 
   // A row's guesses are saved under its candidate.
-  fn filed_under(fate: Fate) -> Candidate { fate.holder(@losers) }
+  fn filed_under(fate: Fate) -> Candidate { fate.holder(@orders[0]) }
 
   pub fn guess(round: Round, fate: Fate) -> Votes? {
     candidate = filed_under(fate)

@@ -35,7 +35,7 @@ view LaneRows(game: game, cursor: cursor, lane: Lane) {
 
 view VoterRow(game: game, cursor: cursor, voter: Voter) {
   live answer =
-    game.spotlight.map(habit => answer_for(game.open_ballots[voter], habit, game.losers))
+    game.spotlight.map(habit => answer_for(game.open_ballots[voter], habit, game.orders))
   live is_hinted =
     game.is_hint_explained and game.shown_hint is some(hint) and hint.voters().has(voter)
 

@@ -80,7 +80,9 @@ test "every piece of gossip that the answer rests on is shown, once" {
   made = setter.make(level, number)
   tab = open_tab("/?level={level.name}&village={number}")
   expect tab.texts(css(".rumor")).sorted()
-    == made.evidence.gossip.map(rumor => words.sentence(rumor, made.losers())).sorted()
+    == made.evidence.gossip
+      .map(rumor => words.sentence(rumor, made.evidence.sheet.orders()))
+      .sorted()
 }
 
 // Between them, these villages have every kind of rumor.
@@ -92,7 +94,8 @@ test "each rumor is shown at its own spot" {
   expected = Lane.all.flat_map(lane => {
     spots = [Spot.over(lane)] + Group.lane(lane).voters().map(voter => Spot.beside(voter))
     spots.map(
-      spot => made.evidence.gossip_at(spot).map(rumor => words.sentence(rumor, made.losers()))
+      spot => made.evidence.gossip_at(spot)
+        .map(rumor => words.sentence(rumor, made.evidence.sheet.orders()))
     )
   })
 

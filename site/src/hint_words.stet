@@ -7,7 +7,7 @@ import ./rules/options { answer_for }
 import ./rules/runoff { Round }
 import ./rules/sheet { Sheet }
 import ./rules/village { Group, lane_of, name_of }
-import ./words { deed, listed, names, the }
+import ./words { deed, listed, names, the, the_row }
 
 pub fn nudge(hint: Hint, sheet: Sheet) -> Text {
   found = match hint {
@@ -17,8 +17,8 @@ pub fn nudge(hint: Hint, sheet: Sheet) -> Text {
 
   match found.clue {
     some(:between(one, _, other)) => "Compare {name_of(one)}'s ballot with {name_of(other)}'s."
-    some(:total(:lane(lane), habit, _)) => "Who on {lane.title} {deed(habit, sheet.losers)}?"
-    some(:total(:village, habit, _)) => "Who {deed(habit, sheet.losers)}?"
+    some(:total(:lane(lane), habit, _)) => "Who on {lane.title} {deed(habit, sheet.orders())}?"
+    some(:total(:village, habit, _)) => "Who {deed(habit, sheet.orders())}?"
     else => "There's more to be had from the gossip about {names(hint.voters())}."
   }
 }
@@ -34,11 +34,11 @@ fn reason(found: Deduction, sheet: Sheet) -> Text {
   clue = found.clue
     else return "The gossip about {name_of(found.advice[0].voter)} is enough, with what you've marked."
   :total(group, habit, total) = clue
-    else return "{words.sentence(clue, sheet.losers)} Use the marks and the gossip in both rows."
-  premise = "{source(habit, group, sheet)}{words.sentence(clue, sheet.losers)}"
+    else return "{words.sentence(clue, sheet.orders())} Use the marks and the gossip in both rows."
+  premise = "{source(habit, group, sheet)}{words.sentence(clue, sheet.orders())}"
   if total == 0 { return premise }
 
-  answers = found.known.map(choices => answer_for(choices, habit, sheet.losers))
+  answers = found.known.map(choices => answer_for(choices, habit, sheet.orders()))
   sure = group.voters().filter(voter => answers[voter] == :yes)
   possible = group.voters().filter(voter => answers[voter] != :no)
   if sure.size == total {
@@ -54,7 +54,7 @@ fn source(habit: Habit, group: Group, sheet: Sheet) -> Text {
     (:village, :counts_for_row(round, fate)) => mending(sheet, round, fate)
     (:village, :moves_to_row(round, fate)) => mending(sheet, round, fate)
       + mending(sheet, round + 1, fate)
-      + "Compare {the(fate.holder(sheet.losers))}'s votes in rounds {round + 1} and {round + 2}. "
+      + "Compare {the_row(fate, sheet.orders())}'s votes in rounds {round + 1} and {round + 2}. "
     else => ""
   }
 }
@@ -62,7 +62,7 @@ fn source(habit: Habit, group: Group, sheet: Sheet) -> Text {
 fn mending(sheet: Sheet, round: Round, fate: Fate) -> Text {
   if sheet.number(round, fate) is not none { return "" }
   votes = sheet.mended().number(round, fate) else panic("a hint used a number that isn't known")
-  "The sheet only works if {the(fate.holder(sheet.losers))} had {votes} in round {round + 1}. "
+  "The sheet only works if {the_row(fate, sheet.orders())} had {votes} in round {round + 1}. "
 }
 
 fn conclusion(found: Deduction) -> Text {

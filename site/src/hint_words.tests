@@ -39,13 +39,13 @@ test "every hint can be put into words" (level: Level, number: u16) {
 // The explanation names just the voters who really have the habit, and only true eaten numbers.
 fn expect_true(said: Str, clue: Clue, made: Puzzle) {
   :total(group, habit, total) = clue else return
-  doers = names(group.voters().filter(voter => habit.fits(made.answer[voter], made.losers())))
+  doers = names(group.voters().filter(voter => habit.fits(made.answer[voter], made.losers)))
   expect total == 0
     or said.contains("the gossip, {doers} did, so nobody else did.")
     or said.contains("it can only have been {doers}.")
   for sentence in said.split_text("The sheet only works if ").list()[1..] {
     expect Candidate.all.any(candidate => [0, 1, 2].any(round => {
-      number = votes(made.answer, made.losers()[..round], candidate)
+      number = votes(made.answer, made.losers[..round], candidate)
       sentence.starts_with("{the(candidate)} had {number} in round {round + 1}.")
     }))
   }

@@ -47,7 +47,7 @@ view TallySheet(game: game) {
         if round_fields.find(field) is some(round) {
           <SheetCell game={game} round={round} fate={row.fate}/>
         } else {
-          <Badge candidate={row.fate.holder(game.losers)}/>
+          <Badge candidate={row.fate.holder(game.orders[0])}/>
         }
       }
     </data_table.Table>
@@ -61,7 +61,7 @@ view OrderOfLosers(game: game) {
 
   <p class="order verdict-{@verdict.name}">
     <Verdict verdict={@verdict}/>
-    <span><Prose text={words.sentence(:order_of_losers, game.losers)}/></span>
+    <span><Prose text={words.sentence(:order_of_losers, game.orders)}/></span>
   </p>
 }
 
@@ -73,7 +73,7 @@ view Badge(candidate: Candidate) {
 
 view SheetCell(game: game, round: Round, fate: Fate) {
   live written = game.puzzle.evidence.sheet
-  live candidate = fate.holder(game.losers)
+  live candidate = fate.holder(game.orders[0])
   live label = "{@candidate.title} in round {round + 1}"
 
   if fate.is_standing(round) {
@@ -122,7 +122,7 @@ data Standing { found: Int, verdict: Answer }
 
 fn check(game: game, habit: Habit, total: Votes?) -> Standing {
   Standing {
-    found: options.count_sure(game.open_ballots, habit, game.losers),
+    found: options.count_sure(game.open_ballots, habit, game.orders),
     verdict: total.map(votes => game.verdict(:total(:village, habit, votes))) else Answer.maybe,
   }
 }

@@ -32,7 +32,7 @@ test "each head-to-head shows both sides" {
 
 // What each box of the sheet should read on a blank grid, a candidate at a time.
 fn expected_boxes(made: Puzzle) -> List<Text> {
-  losers = made.losers()
+  losers = made.losers
   Candidate.all.flat_map(candidate => [0, 1, 2].map(round => {
     if losers[..round].has(candidate) { return Text("") }
     tally = made.evidence.sheet.tallies.first_where(
@@ -50,7 +50,7 @@ fn expect_numbers(tab: BrowserTab, within: Str, made: Puzzle) {
   expect tab.texts(css("{within} .tally-sheet tbody tr > :not(:first-child)"))
       .map(box => box.lower_ascii())
     == expected_boxes(made)
-  expect tab.texts(css("{within} .order b")) == made.losers().map(loser => Text(loser.title))
+  expect tab.texts(css("{within} .order b")) == made.losers.map(loser => Text(loser.title))
   expect tab.texts(css("{within} .side :is(.name-tag, strong)"))
     == made.evidence.head_to_heads.flat_map(pair => {
       against = made.answer.count(paper => paper.prefers(pair.lower, pair.upper))
@@ -144,7 +144,7 @@ fn near_misses(made: Puzzle) -> List<Ballots> {
     for paper in all_ballots {
       var ballots: Ballots = copy made.answer
       ballots[voter] = paper
-      if paper != cast and made.evidence.gossip.all(rumor => rumor.holds(ballots, made.losers())) {
+      if paper != cast and made.evidence.gossip.all(rumor => rumor.holds(ballots, made.losers)) {
         found.push(ballots)
       }
     }

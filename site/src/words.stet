@@ -1,19 +1,30 @@
 // Puts clues into English. Each sentence says just what its clue does, with a little color.
 import ./rules/ballot { Candidate, Rank }
 import ./rules/clue { Clue, Habit, Link }
-import ./rules/runoff { Losers }
+import ./rules/fate { Fate, out_in }
+import ./rules/runoff { Losers, Round }
 import ./rules/village { Group, Voter, name_of }
 
 pub fn the(candidate: Candidate) -> Text { "the {candidate.title}" }
 
-pub fn sentence(clue: Clue, losers: Losers) -> Text {
+// A row of the sheet goes by its candidate only if that's the same in all of the orders.
+pub fn the_row(fate: Fate, orders: [Losers]) -> Text {
+  fate.settled(orders).map(the) else "the {fate.title.lower_ascii()}"
+}
+
+// `orders` are those that the reader knows to be open. Nothing is said that would narrow them.
+pub fn sentence(clue: Clue, orders: [Losers]) -> Text {
   match clue {
-    :about(voter, habit) => about(name_of(voter), habit, losers)
+    :about(voter, habit) => about(name_of(voter), habit, orders)
     :between(voter, link, neighbor) => between(name_of(voter), link, name_of(neighbor))
-    :total(group, habit, 0) => "Nobody {place_of(group)} {deed(habit, losers)}."
+    :total(group, habit, 0) => "Nobody {place_of(group)} {deed(habit, orders)}."
     :total(group, habit, total) =>
-      "Exactly {total.with_noun("person", "people")} {place_of(group)} {deed(habit, losers)}."
-    :order_of_losers => "Out went {losers.map(the).join(", then ")}, with no ties."
+      "Exactly {total.with_noun("person", "people")} {place_of(group)} {deed(habit, orders)}."
+    :order_of_losers => if orders is [losers] {
+      "Out went {losers.map(the).join(", then ")}, with no ties."
+    } else {
+      "The losers went out as you name them, with no ties."
+    }
   }
 }
 
@@ -25,7 +36,7 @@ fn place_of(group: Group) -> Text {
 }
 
 // What someone with the habit did, in words that can follow any subject.
-pub fn deed(habit: Habit, losers: Losers) -> Text {
+pub fn deed(habit: Habit, orders: [Losers]) -> Text {
   match habit {
     :exactly(ballot) => "voted " + Rank.all.map(rank => Text(ballot.at(rank).title)).join(", ")
     :puts(candidate, rank) => "put {the(candidate)} {rank.name}"
@@ -35,14 +46,19 @@ pub fn deed(habit: Habit, losers: Losers) -> Text {
     :top_two(one, other) => "had {the(one)} and {the(other)} as top two, in some order"
     :at_an_end(candidate) => "put {the(candidate)} either first or last"
     :counts_for(round, candidate) => "counted for {the(candidate)} in round {round + 1}"
-    :moves_to(round, candidate) => "moved to {the(candidate)} when {the(losers[round])} dropped out"
-    :counts_for_row(round, fate) => deed(:counts_for(round, fate.holder(losers)), losers)
-    :moves_to_row(round, fate) => deed(:moves_to(round, fate.holder(losers)), losers)
+    :moves_to(round, candidate) => "moved to {the(candidate)} {after(round, orders)}"
+    :counts_for_row(round, fate) => "counted for {the_row(fate, orders)} in round {round + 1}"
+    :moves_to_row(round, fate) => "moved to {the_row(fate, orders)} {after(round, orders)}"
   }
 }
 
-fn about(name: Str, habit: Habit, losers: Losers) -> Text {
-  did = deed(habit, losers)
+fn after(round: Round, orders: [Losers]) -> Text {
+  loser = out_in(round).settled(orders) else return "between rounds {round + 1} and {round + 2}"
+  "when {the(loser)} dropped out"
+}
+
+fn about(name: Str, habit: Habit, orders: [Losers]) -> Text {
+  did = deed(habit, orders)
   match habit {
     :exactly(_) => "{name} {did}, out loud."
     :puts(candidate, rank) => "{name} {did}, {motive(candidate, rank)}."

@@ -1,6 +1,7 @@
+import ./rules/runoff
 import ./rules/samples { comeback_losers }
 
-fn said(clue: Clue) -> Text { sentence(clue, comeback_losers()) }
+fn said(clue: Clue) -> Text { sentence(clue, [comeback_losers()]) }
 
 fn of_ada(habit: Habit) -> Text { said(:about(0, habit)) }
 
@@ -49,6 +50,23 @@ test "a total says how many, and where" {
     == "Exactly 1 person on Mill Lane put the Goat last."
   expect said(clue.tally(0, :first_out, 2))
     == "Exactly 2 people in the village counted for the Vicar in round 1."
+}
+
+test "while the names are missing, no sentence has one that its clue doesn't" {
+  clues: List<Clue> = [
+    :about(0, :moves_to(0, :goat)),
+    :about(0, :moves_to(1, :baker)),
+    clue.tally(1, :second_out, 3),
+    :total(:village, :moves_to_row(0, :runner_up), 1),
+    :order_of_losers,
+  ]
+  expect clues.map(one => sentence(one, runoff.all_orders)) == [
+    "Ada's ballot moved to the Goat between rounds 1 and 2.",
+    "Ada's ballot moved to the Baker between rounds 2 and 3.",
+    "Exactly 3 people in the village counted for the second out in round 2.",
+    "Exactly 1 person in the village moved to the runner-up between rounds 1 and 2.",
+    "The losers went out as you name them, with no ties.",
+  ]
 }
 
 expect pieces("Goat, the Baker's Goat.")

@@ -12,10 +12,10 @@ pub fn HeadToHead.clue(self) -> Clue { clue.head_to_head(@upper, @lower, @votes)
 
 pub data Evidence { sheet: Sheet, head_to_heads: List<HeadToHead>, gossip: List<Clue> }
 
-pub fn Evidence.describes(self, ballots: Ballots) -> Bool {
-  @sheet.describes(ballots)
-    and @head_to_heads.all(pair => pair.clue().holds(ballots, @sheet.losers))
-    and @gossip.all(rumor => rumor.holds(ballots, @sheet.losers))
+pub fn Evidence.describes(self, ballots: Ballots, losers: Losers) -> Bool {
+  @sheet.describes(ballots, losers)
+    and @head_to_heads.all(pair => pair.clue().holds(ballots, losers))
+    and @gossip.all(rumor => rumor.holds(ballots, losers))
 }
 
 // Where on the grid a rumor is printed.
@@ -36,8 +36,10 @@ pub fn Evidence.gossip_at(self, spot: Spot) -> List<Clue> {
 
 // Each rumor and number as a clue, and the order of the losers, with nothing worked out from them.
 pub fn Evidence.written(self) -> List<Clue> {
-  claim every ballots: Ballots {
-    @describes(ballots) == result.all(one => one.holds(ballots, @sheet.losers))
+  claim every ballots: Ballots, losers: Losers {
+    if @sheet.orders().has(losers) {
+      @describes(ballots, losers) == result.all(one => one.holds(ballots, losers))
+    }
   }
 
   tallies = @sheet.tallies.map(tally => tally.clue())
@@ -49,10 +51,10 @@ pub fn Evidence.written(self) -> List<Clue> {
   prove every rumor in @gossip { all.has(rumor) }
   prove every tally in @sheet.tallies { all.has(tally.clue()) }
   prove every pair in @head_to_heads { all.has(pair.clue()) }
-  prove every ballots: Ballots {
+  prove every ballots: Ballots, losers: Losers {
     every tally in @sheet.tallies {
-      tally.clue().holds(ballots, @sheet.losers)
-        == (row_votes(ballots, @sheet.losers, tally.round, tally.fate) == tally.votes)
+      tally.clue().holds(ballots, losers)
+        == (row_votes(ballots, losers, tally.round, tally.fate) == tally.votes)
     }
   } by {
     prove ballots[0..voter_count] == ballots
@@ -63,8 +65,8 @@ pub fn Evidence.written(self) -> List<Clue> {
 
 // Every clue that there is to reason from, including those that follow from the tally sheet.
 pub fn Evidence.clues(self) -> List<Clue> {
-  claim every ballots: Ballots {
-    if @describes(ballots) { result.all(found => found.holds(ballots, @sheet.losers)) }
+  claim every ballots: Ballots, losers: Losers {
+    if @describes(ballots, losers) { result.all(found => found.holds(ballots, losers)) }
   }
 
   @gossip + @sheet.mended().clues() + @head_to_heads.map(pair => pair.clue())

@@ -18,6 +18,14 @@ pub fn Fate.holder(self, losers: Losers) -> Candidate {
   }
 }
 
+// Who met this fate, if all of the orders agree.
+pub fn Fate.settled(self, orders: [Losers]) -> Candidate? {
+  claim every losers in orders { result is none or result == @holder(losers) }
+
+  candidate = @holder(try orders.first())
+  if orders.all(losers => @holder(losers) == candidate) { some(candidate) } else { none }
+}
+
 pub fn Fate.is_standing(self, round: Round) -> Bool { round <= Int(self) }
 
 pub fn out_in(round: Round) -> Fate { Fate.all[round] }

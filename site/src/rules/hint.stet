@@ -74,8 +74,8 @@ spec fn is_news(mark: Mark, open: [Ballot]) -> Bool {
 // Whether the ballots fit all that the step names: its rows' marks, their own gossip and its clue.
 spec fn fits_reasons(found: Deduction, puzzle: Puzzle, ballots: Ballots) -> Bool {
   (every voter in found.rests_on() { found.marked[voter].has(ballots[voter]) })
-    and solver.keeps_own_gossip(ballots, puzzle.evidence.clues(), puzzle.losers())
-    and (if found.clue is some(used) { used.holds(ballots, puzzle.losers()) })
+    and solver.keeps_own_gossip(ballots, puzzle.evidence.clues(), puzzle.losers)
+    and (if found.clue is some(used) { used.holds(ballots, puzzle.losers) })
 }
 
 // The step's clue is one of the puzzle's, and any ballots that fit its reasons fit its advice too.
@@ -122,8 +122,8 @@ fn deduce(puzzle: Puzzle, marked: Options) -> Deduction? {
       and every one in found.advice { is_news(one.mark, marked[one.voter]) }
   }
 
-  (clues, losers) = (puzzle.evidence.clues(), puzzle.losers())
-  known: Options = solver.with_own_gossip(marked, clues, losers)
+  (clues, orders) = (puzzle.evidence.clues(), puzzle.evidence.sheet.orders())
+  known: Options = solver.with_own_gossip(marked, clues, orders)
   for voter in 0..voter_count {
     advice = advise(voter, marked[voter], known[voter])
     if not advice.is_empty() { return Deduction { clue: none, marked, known, advice } }
@@ -132,7 +132,7 @@ fn deduce(puzzle: Puzzle, marked: Options) -> Deduction? {
   for clue in clues {
     var advice = List<Advice>()
     for voter in clue.voters() {
-      left = solver.step(known, voter, clue, losers) else continue
+      left = solver.step(known, voter, clue, orders) else continue
       advice.append(advise(voter, marked[voter], left))
     }
 

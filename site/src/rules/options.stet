@@ -11,7 +11,14 @@ pub spec fn allows(options: [List<Ballot>], ballots: [Ballot]) -> Bool {
     and every voter in 0..options.size { options[voter].has(ballots[voter]) }
 }
 
-// The same, for just this voter and those that the clue is about.
+// The same, for just the voters that the clue is about.
+pub spec fn allows_voters(options: Options, clue: Clue, ballots: Ballots) -> Bool {
+  every one: Voter {
+    if clue.voters().has(one) { options[one].has(ballots[one]) }
+  }
+}
+
+// The same, for those and one more.
 pub spec fn allows_for(options: Options, voter: Voter, clue: Clue, ballots: Ballots) -> Bool {
   every one: Voter {
     if one == voter or clue.voters().has(one) { options[one].has(ballots[one]) }
@@ -21,28 +28,51 @@ pub spec fn allows_for(options: Options, voter: Voter, clue: Clue, ballots: Ball
 // Whether something is true, as far as the options can tell.
 pub type Answer = yes | no | maybe
 
-pub fn answer_for(choices: [Ballot], habit: Habit, losers: Losers) -> Answer {
+// Whether the ballot has the habit in at least one of the orders, or lacks it in at least one.
+fn may_fit(ballot: Ballot, habit: Habit, orders: [Losers]) -> Bool {
+  orders.any(losers => habit.fits(ballot, losers))
+}
+
+fn may_miss(ballot: Ballot, habit: Habit, orders: [Losers]) -> Bool {
+  orders.any(losers => not habit.fits(ballot, losers))
+}
+
+// `orders` are those in which the losers may have gone out. A yes or a no holds for them all.
+pub fn answer_for(choices: [Ballot], habit: Habit, orders: [Losers]) -> Answer {
   claim every ballot in choices {
-    if habit.fits(ballot, losers) { result != :no } else { result != :yes }
+    every losers in orders {
+      if habit.fits(ballot, losers) { result != :no } else { result != :yes }
+    }
   }
 
   claim if result == :maybe {
-    (any ballot in choices { habit.fits(ballot, losers) })
-      and any ballot in choices { not habit.fits(ballot, losers) }
+    (any ballot in choices {
+      any losers in orders { habit.fits(ballot, losers) }
+    })
+      and any ballot in choices {
+        any losers in orders { not habit.fits(ballot, losers) }
+      }
   }
 
-  if not choices.any(ballot => habit.fits(ballot, losers)) { return :no }
-  if choices.all(ballot => habit.fits(ballot, losers)) { :yes } else { :maybe }
+  var has_fit = false, has_miss = false
+  for losers in orders {
+    for ballot in choices {
+      if habit.fits(ballot, losers) { has_fit = true } else { has_miss = true }
+      if has_fit and has_miss { return :maybe }
+    }
+  }
+
+  if has_fit { :yes } else { :no }
 }
 
 // How many of these voters are sure to have the habit.
-pub fn count_sure(options: [List<Ballot>], habit: Habit, losers: Losers) -> Int {
-  options.count(choices => answer_for(choices, habit, losers) == :yes)
+pub fn count_sure(options: [List<Ballot>], habit: Habit, orders: [Losers]) -> Int {
+  options.count(choices => answer_for(choices, habit, orders) == :yes)
 }
 
 // How many of them could have it, including those who are sure to.
-pub fn count_possible(options: [List<Ballot>], habit: Habit, losers: Losers) -> Int {
-  options.count(choices => answer_for(choices, habit, losers) != :no)
+pub fn count_possible(options: [List<Ballot>], habit: Habit, orders: [Losers]) -> Int {
+  options.count(choices => answer_for(choices, habit, orders) != :no)
 }
 
 // The true total is between the two counts. If it equals one of them, that settles every maybe.
@@ -50,44 +80,50 @@ proof fn total_is_bounded(
   options: [List<Ballot>],
   ballots: [Ballot],
   habit: Habit,
+  orders: [Losers],
   losers: Losers,
 ) {
-  require allows(options, ballots)
+  require allows(options, ballots) and orders.has(losers)
 
   spec total = count_fitting(ballots, habit, losers)
-  claim count_sure(options, habit, losers) <= total <= count_possible(options, habit, losers)
+  claim count_sure(options, habit, orders) <= total <= count_possible(options, habit, orders)
   claim every voter in 0..options.size {
-    if answer_for(options[voter], habit, losers) == :maybe {
+    if answer_for(options[voter], habit, orders) == :maybe {
       if habit.fits(ballots[voter], losers) {
-        count_sure(options, habit, losers) < total
+        count_sure(options, habit, orders) < total
       } else {
-        total < count_possible(options, habit, losers)
+        total < count_possible(options, habit, orders)
       }
     }
   }
 
-  if options.size > 0 { total_is_bounded(options[1..], ballots[1..], habit, losers) }
+  if options.size > 0 {
+    total_is_bounded(options[1..], ballots[1..], habit, orders, losers)
+  }
 }
 
 // The voter's options that are left once the clue has been applied.
-pub fn narrow(options: Options, voter: Voter, clue: Clue, losers: Losers) -> List<Ballot> {
+pub fn narrow(options: Options, voter: Voter, clue: Clue, orders: [Losers]) -> List<Ballot> {
   // The ballot that was really cast is never ruled out, whatever is in the other voters' rows.
   claim every ballots: Ballots {
-    if allows_for(options, voter, clue, ballots) and clue.holds(ballots, losers) {
-      result.has(ballots[voter])
+    every losers in orders {
+      if allows_for(options, voter, clue, ballots) and clue.holds(ballots, losers) {
+        result.has(ballots[voter])
+      }
     }
   }
 
   own = options[voter]
   match clue {
-    :about(subject, habit) if subject == voter => own.filter(ballot => habit.fits(ballot, losers))
+    :about(subject, habit) if subject == voter =>
+      own.filter(ballot => may_fit(ballot, habit, orders))
     :between(one, link, other) if one == voter =>
       own.filter(ballot => options[other].any(theirs => link.fits(ballot, theirs)))
     :between(one, link, other) if other == voter =>
       own.filter(ballot => options[one].any(theirs => link.fits(theirs, ballot)))
     :total(group, habit, total) if group.start() <= voter < group.end() => {
       members = options[group.start()..group.end()]
-      narrow_by_total(members, voter - group.start(), habit, total, losers)
+      narrow_by_total(members, voter - group.start(), habit, total, orders)
     }
     else => own
   }
@@ -98,47 +134,82 @@ fn narrow_by_total(
   house: Size,
   habit: Habit,
   total: Int,
-  losers: Losers,
+  orders: [Losers],
 ) -> List<Ballot> {
   require house < group.size
-  claim every ballots: List<Ballot> {
-    if allows(group, ballots) and count_fitting(ballots, habit, losers) == total {
+  claim every ballots: List<Ballot>, losers: Losers {
+    if allows(group, ballots)
+        and orders.has(losers)
+        and count_fitting(ballots, habit, losers) == total {
       result.has(ballots[house])
     }
   } by {
     // A total that equals either bound settles everyone who's still in doubt.
-    total_is_bounded(group, ballots, habit, losers)
+    total_is_bounded(group, ballots, habit, orders, losers)
   }
 
   own = group[house]
-  if answer_for(own, habit, losers) != :maybe { return own }
-  if count_sure(group, habit, losers) == total {
-    return own.filter(ballot => not habit.fits(ballot, losers))
+  if answer_for(own, habit, orders) != :maybe { return own }
+  if count_sure(group, habit, orders) == total {
+    return own.filter(ballot => may_miss(ballot, habit, orders))
   }
 
-  if count_possible(group, habit, losers) == total {
-    return own.filter(ballot => habit.fits(ballot, losers))
+  if count_possible(group, habit, orders) == total {
+    return own.filter(ballot => may_fit(ballot, habit, orders))
   }
 
   own
 }
 
-// Whether the clue is true. The answer is only yes or no if it would be for every way of finishing.
-pub fn judge(options: Options, clue: Clue, losers: Losers) -> Answer {
+// Whether the clue rules out all of these orders, and for one reason, which a hint can give.
+pub fn refutes(options: Options, clue: Clue, orders: [Losers]) -> Bool {
+  claim every ballots: Ballots {
+    every losers in orders {
+      if result and allows_voters(options, clue, ballots) { not clue.holds(ballots, losers) }
+    }
+  }
+
+  match clue {
+    :about(voter, habit) => answer_for(options[voter], habit, orders) == :no
+    :total(group, habit, total) =>
+      judge_total(options[group.start()..group.end()], habit, total, orders) == :no
+    :between(_, _, _) | :order_of_losers => false
+  }
+}
+
+// Whether the clue is true. The answer is only yes or no if it would be for every way of finishing
+// the ballots, in every one of the orders.
+pub fn judge(options: Options, clue: Clue, orders: [Losers]) -> Answer {
+  claim every ballots: Ballots {
+    every losers in orders {
+      if allows(options, ballots) {
+        if clue.holds(ballots, losers) { result != :no } else { result != :yes }
+      }
+    }
+  }
+
+  // On a full grid with the names settled, every clue is either ticked or flagged.
+  claim if orders.size == 1 and every choices in options { choices.size == 1 } { result != :maybe }
+
+  verdicts = orders.map(losers => judge_in_order(options, clue, losers))
+  if verdicts.all(verdict => verdict == :no) { return :no }
+  if verdicts.all(verdict => verdict == :yes) { :yes } else { :maybe }
+}
+
+fn judge_in_order(options: Options, clue: Clue, losers: Losers) -> Answer {
   claim every ballots: Ballots {
     if allows(options, ballots) {
       if clue.holds(ballots, losers) { result != :no } else { result != :yes }
     }
   }
 
-  // On a full grid, every clue is either ticked or flagged.
   claim if every choices in options { choices.size == 1 } { result != :maybe }
 
   match clue {
-    :about(voter, habit) => answer_for(options[voter], habit, losers)
+    :about(voter, habit) => answer_for(options[voter], habit, [losers])
     :between(one, link, other) => judge_link(options[one], link, options[other])
     :total(group, habit, total) =>
-      judge_total(options[group.start()..group.end()], habit, total, losers)
+      judge_total(options[group.start()..group.end()], habit, total, [losers])
     :order_of_losers => judge_order(options, losers)
   }
 }
@@ -148,16 +219,16 @@ fn judge_link(ones: [Ballot], link: Link, others: [Ballot]) -> Answer {
   if ones.all(one => others.all(other => link.fits(one, other))) { :yes } else { :maybe }
 }
 
-fn judge_total(group: [List<Ballot>], habit: Habit, total: Int, losers: Losers) -> Answer {
-  claim every ballots: List<Ballot> {
-    if allows(group, ballots) {
+fn judge_total(group: [List<Ballot>], habit: Habit, total: Int, orders: [Losers]) -> Answer {
+  claim every ballots: List<Ballot>, losers: Losers {
+    if allows(group, ballots) and orders.has(losers) {
       if count_fitting(ballots, habit, losers) == total { result != :no } else { result != :yes }
     }
   } by {
-    total_is_bounded(group, ballots, habit, losers)
+    total_is_bounded(group, ballots, habit, orders, losers)
   }
 
-  (sure, possible) = (count_sure(group, habit, losers), count_possible(group, habit, losers))
+  (sure, possible) = (count_sure(group, habit, orders), count_possible(group, habit, orders))
   if total < sure or total > possible { return :no }
   if sure == possible { :yes } else { :maybe }
 }
@@ -201,9 +272,9 @@ fn vote_range(options: Options, round: Round, candidate: Candidate, losers: Lose
       result.0 <= votes(ballots, losers[..round], candidate) <= result.1
     }
   } by {
-    total_is_bounded(options, ballots, :counts_for(round, candidate), losers)
+    total_is_bounded(options, ballots, :counts_for(round, candidate), [losers], losers)
   }
 
   habit = Habit.counts_for(round, candidate)
-  (count_sure(options, habit, losers), count_possible(options, habit, losers))
+  (count_sure(options, habit, [losers]), count_possible(options, habit, [losers]))
 }

@@ -1,4 +1,5 @@
 import ./ballot { all_ballots }
+import ./runoff { all_orders }
 import ./samples { comeback, comeback_losers, spell }
 
 // Every ballot of the sample election is known, apart from these voters'.
@@ -9,7 +10,7 @@ fn unsure_of(voters: [Voter]) -> Options {
 }
 
 fn left_for(voter: Voter, unsure: [Voter], given: Clue) -> Text {
-  spell(narrow(unsure_of(unsure), voter, given, comeback_losers()))
+  spell(narrow(unsure_of(unsure), voter, given, [comeback_losers()]))
 }
 
 test "a link narrows either voter from the other" {
@@ -22,7 +23,7 @@ test "a total that needs everyone who's left takes them all" {
 }
 
 test "a total that has been met shuts out everyone else" {
-  left = narrow(unsure_of([0, 1]), 0, clue.tally(0, :goat, 3), comeback_losers())
+  left = narrow(unsure_of([0, 1]), 0, clue.tally(0, :goat, 3), [comeback_losers()])
   expect left.size == 18 and left.all(ballot => ballot.first != :goat)
 }
 
@@ -35,7 +36,7 @@ test "a lane's total says nothing about another lane" {
 }
 
 fn verdict(unsure: [Voter], given: Clue) -> Answer {
-  judge(unsure_of(unsure), given, comeback_losers())
+  judge(unsure_of(unsure), given, [comeback_losers()])
 }
 
 test "a clue is judged as soon as the options settle it" {
@@ -52,7 +53,7 @@ test "the order of the losers is judged once no ballot in doubt could change a r
   // The Vicar has 1 vote in round 1, and the Squire has 3 to the Goat's 4 in round 2.
   expect verdict([], :order_of_losers) == :yes
   expect verdict([0], :order_of_losers) == :maybe
-  expect judge(unsure_of([0]), :order_of_losers, [:squire, :vicar, :baker]) == :no
+  expect judge(unsure_of([0]), :order_of_losers, [[:squire, :vicar, :baker]]) == :no
 }
 
 type Doubt = (Voter, ballot.Ballot)
@@ -88,6 +89,40 @@ test "a clue is left open only if it could still go either way" (
   for given in clues {
     kept = ways.count(ballots => given.holds(ballots, losers))
     expected: Answer = if kept == 0 { :no } else if kept == ways.size { :yes } else { :maybe }
-    expect judge(options, given, losers) == expected
+    expect judge(options, given, [losers]) == expected
   }
+}
+
+test "with several orders open, a clue is only settled if it goes the same way in them all" (
+  doubts: Doubts,
+  habit: Habit,
+  is_open: [Bool; 6],
+) {
+  var options = unsure_of([])
+  for (voter, paper) in doubts[..min(doubts.size, 3)] { options[voter].push(paper) }
+  var orders: List<Losers> = [comeback_losers()]
+  for index, losers in all_orders {
+    if is_open[index] { orders.push(losers) }
+  }
+
+  ways = endings(options)
+  var clues: List<Clue> = [:about(0, habit)]
+  for total in 0..=voter_count { clues.push(:total(:village, habit, total)) }
+  for given in clues {
+    kept = orders.sum(losers => ways.count(ballots => given.holds(ballots, losers)))
+    all = orders.size * ways.size
+    expected: Answer = if kept == 0 { :no } else if kept == all { :yes } else { :maybe }
+    expect judge(options, given, orders) == expected
+  }
+
+  found = village.Group.village.voters()
+    .count(voter => orders.all(losers => ways.all(ballots => habit.fits(ballots[voter], losers))))
+  expect count_sure(options, habit, orders) == found
+}
+
+// The Goat has Cora, Hugo and Joe in round 1, and Edie's ballot is VGSB.
+test "a total that has been met only shuts out ballots that would count in every order" {
+  left = narrow(unsure_of([4]), 4, clue.tally(1, :goat, 3), all_orders)
+  expect left.size == 18 and left.has(samples.ballot("VGSB"))
+  expect narrow(unsure_of([4]), 4, clue.tally(1, :goat, 3), [comeback_losers()]).size == 16
 }

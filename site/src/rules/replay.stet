@@ -89,7 +89,7 @@ pub fn scenes(puzzle: Puzzle, ballots: Ballots) -> List<Scene> {
   claim if result.has(:in_office) {
     result.last() == Scene.in_office
       and result[result.size - 2] == :won(:goat)
-      and puzzle.evidence.describes(ballots)
+      and puzzle.evidence.describes(ballots, puzzle.losers)
   }
 
   // No scene is from a round that the count doesn't reach.

@@ -11,7 +11,7 @@ fn comeback_puzzle() -> Puzzle {
     gossip: List.filled_by(12, voter => Clue.about(voter, :exactly(comeback()[voter]))),
   }
 
-  Puzzle.of(evidence, comeback()) else panic("the sample isn't a puzzle")
+  Puzzle.of(evidence, comeback(), comeback_losers()) else panic("the sample isn't a puzzle")
 }
 
 test "the right ballots play through three rounds, and put the goat in office" {

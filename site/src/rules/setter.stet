@@ -4,12 +4,11 @@ import ./ballot { Ballot, Candidate, all_ballots }
 import ./clue { Clue, count_fitting }
 import ./evidence { Evidence, HeadToHead }
 import ./level { Level, Topic }
-import ./options { Options }
 import ./puzzle { Puzzle }
 import ./rumors
 import ./runoff { Losers, round_count, votes }
 import ./sheet { Sheet }
-import ./solver
+import ./solver { Doubts }
 import ./village { Ballots, Group, houses_per_lane, voter_count }
 
 // The same level and number always give the same puzzle, so a link can name one.
@@ -22,9 +21,9 @@ pub fn make(level: Level, number: Int) -> Puzzle {
     gossip: [],
   }
 
-  gather_gossip(edit rng, edit evidence, level, ballots)
-  drop_spare_gossip(edit evidence, ballots)
-  Puzzle.of(evidence, ballots) else panic("the setter's clues don't lead to its ballots")
+  gather_gossip(edit rng, edit evidence, level, ballots, losers)
+  drop_spare_gossip(edit evidence, ballots, losers)
+  Puzzle.of(evidence, ballots, losers) else panic("the setter's clues don't lead to its ballots")
 }
 
 // Holds elections until the goat comes from behind to win one. Any with a tie is thrown away.
@@ -91,26 +90,32 @@ fn pick_head_to_heads(
 
 // Adds gossip about voters who are still in doubt until nobody is. A rumor is only kept if it
 // helps.
-fn gather_gossip(edit rng: Rng, edit evidence: Evidence, level: Level, ballots: Ballots) {
+fn gather_gossip(
+  edit rng: Rng,
+  edit evidence: Evidence,
+  level: Level,
+  ballots: Ballots,
+  losers: Losers,
+) {
   weights = Topic.all.map(topic => topic.weight(level))
-  var options: Options = solver.deduce(evidence)
+  var left = solver.deduce(evidence)
   loop {
-    in_doubt = Group.village.voters().filter(voter => options[voter].size > 1)
+    in_doubt = Group.village.voters().filter(voter => left.options[voter].size > 1)
     voter = rng.choice(in_doubt) else return
     topic = Topic.all[rng.weighted(weights) else panic("a level has no topics")]
-    rumor = rng.choice(rumors.about(voter, topic, ballots, evidence.sheet.losers)) else continue
+    rumor = rng.choice(rumors.about(voter, topic, ballots, losers)) else continue
     evidence.gossip.push(rumor)
     narrowed = solver.deduce(evidence)
-    if doubt(narrowed) < doubt(options) { options = narrowed } else { _ = evidence.gossip.pop() }
+    if doubt(narrowed) < doubt(left) { left = narrowed } else { _ = evidence.gossip.pop() }
   }
 }
 
-fn doubt(options: Options) -> Int { options.sum(choices => choices.size) }
+fn doubt(left: Doubts) -> Int { left.options.sum(choices => choices.size) + left.orders.size }
 
 // Takes out each rumor that the puzzle can do without, which leaves more for the tallies to do.
-fn drop_spare_gossip(edit evidence: Evidence, ballots: Ballots) {
+fn drop_spare_gossip(edit evidence: Evidence, ballots: Ballots, losers: Losers) {
   for index in reverse 0..evidence.gossip.size {
     rumor = evidence.gossip.remove(index)
-    if not solver.leads_to(evidence, ballots) { evidence.gossip.insert(index, rumor) }
+    if not solver.leads_to(evidence, ballots, losers) { evidence.gossip.insert(index, rumor) }
   }
 }

@@ -9,7 +9,7 @@ test "there's a puzzle for any level and number, and the goat comes from behind 
 ) {
   set_time_limit(120s)
   made = make(level, number)
-  losers = made.losers()
+  losers = made.losers
   expect runoff.dropouts(made.answer) == losers and not losers.has(:goat)
   expect votes(made.answer, losers[..1], :goat) < votes(made.answer, losers[..1], losers[2])
   expect made.evidence.sheet.tallies.size == 9 - level.holes
@@ -21,16 +21,17 @@ test "the solver needs every piece of gossip" {
   for index in 0..made.evidence.gossip.size {
     var fewer = copy made.evidence
     _ = fewer.gossip.remove(index)
-    expect not solver.leads_to(fewer, made.answer)
+    expect not solver.leads_to(fewer, made.answer, made.losers)
   }
 }
 
 test "the gossip isn't enough without the numbers" {
   made = make(each(Level.all), each(1..=10))
-  blank = Sheet { losers: made.losers(), tallies: [] }
+  blank = Sheet { ..made.evidence.sheet, tallies: [] }
   expect not solver.leads_to(
     Evidence { sheet: blank, head_to_heads: [], gossip: made.evidence.gossip },
     made.answer,
+    made.losers,
   )
 }
 
@@ -57,7 +58,7 @@ fn transcript(level: Level, number: Int) -> List<Text> {
   made = make(level, number)
   lines: List<Text> = [
     made.answer.map(samples.initials).join(" "),
-    made.losers().map(loser => Text(loser.name)).join(" "),
+    made.losers.map(loser => Text(loser.name)).join(" "),
     samples.spell_sheet(made.evidence.sheet),
     made.evidence.head_to_heads.map(it => "{it.upper.name} {it.votes} {it.lower.name}").join(", "),
   ]

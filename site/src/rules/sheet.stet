@@ -2,7 +2,7 @@
 import ./ballot { Ballot, Candidate }
 import ./clue { Clue, count_fitting }
 import ./fate { Fate, out_in }
-import ./runoff { Losers, Round, elects_goat, round_count, votes }
+import ./runoff { Losers, Round, all_orders, elects_goat, round_count, votes }
 import ./village { Ballots, voter_count }
 
 pub type Votes = Int where 0 <= it <= voter_count
@@ -11,20 +11,33 @@ pub data Tally { round: Round, fate: Fate, votes: Votes }
 
 pub fn Tally.clue(self) -> Clue { clue.tally(@round, @fate, @votes) }
 
-// The order of the losers can always be read, but only some of the numbers can.
-pub data Sheet { losers: Losers, tallies: List<Tally> }
+// Only some of the numbers can be read. If the names have been eaten too, nothing here tells them.
+pub data Sheet { names: Losers?, tallies: List<Tally> }
+
+// The orders in which the losers may have gone out, for all that the sheet says.
+pub fn Sheet.orders(self) -> List<Losers> {
+  if @names is some(given) { [given] } else { all_orders }
+}
 
 pub fn row_votes(ballots: [Ballot], losers: Losers, round: Round, fate: Fate) -> Int {
   votes(ballots, losers[..round], fate.holder(losers))
 }
 
-pub fn Sheet.describes(self, ballots: Ballots) -> Bool {
-  elects_goat(ballots, @losers)
-    and @tallies.all(tally => row_votes(ballots, @losers, tally.round, tally.fate) == tally.votes)
+pub fn Sheet.describes(self, ballots: Ballots, losers: Losers) -> Bool {
+  claim if result { @orders().has(losers) } by { runoff.order_is_listed(ballots, losers) }
+
+  (@names is none or @names == losers)
+    and elects_goat(ballots, losers)
+    and @tallies.all(tally => row_votes(ballots, losers, tally.round, tally.fate) == tally.votes)
 }
 
-// The rows from top to bottom, which is the candidates' own order.
-pub fn Sheet.rows(self) -> List<Fate> { Fate.all.sorted_by(row => Int(row.holder(@losers))) }
+// The rows from top to bottom. That's the candidates' own order, if there are names to go by.
+pub fn Sheet.rows(self) -> List<Fate> {
+  claim every fate: Fate { result.has(fate) }
+
+  given = @names else return Fate.all.list()
+  Fate.all.sorted_by(row => Int(row.holder(given)))
+}
 
 pub fn Sheet.number(self, round: Round, fate: Fate) -> Votes? {
   claim if result is some(found) { @tallies.has(Tally { round, fate, votes: found }) }
@@ -34,7 +47,7 @@ pub fn Sheet.number(self, round: Round, fate: Fate) -> Votes? {
 }
 
 // Each round's rows add up to twelve, and a row has nothing once it's out.
-proof fn rows_hold_every_vote(ballots: Ballots, losers: Losers, round: Round) {
+pub proof fn rows_hold_every_vote(ballots: Ballots, losers: Losers, round: Round) {
   require elects_goat(ballots, losers)
   claim row_votes(ballots, losers, round, :first_out)
       + row_votes(ballots, losers, round, :second_out)
@@ -50,8 +63,8 @@ proof fn rows_hold_every_vote(ballots: Ballots, losers: Losers, round: Round) {
 
 // A survivor has more than the round's loser, and no fewer than in the round before.
 fn Sheet.at_least(self, round: Round, fate: Fate) -> Int {
-  claim every ballots: Ballots {
-    if @describes(ballots) { result <= row_votes(ballots, @losers, round, fate) }
+  claim every ballots: Ballots, losers: Losers {
+    if @describes(ballots, losers) { result <= row_votes(ballots, losers, round, fate) }
   }
 
   if not fate.is_standing(round) { return 0 }
@@ -64,19 +77,19 @@ fn Sheet.at_least(self, round: Round, fate: Fate) -> Int {
 
 // A survivor has no more than in the round after, and a loser has under an even share.
 fn Sheet.at_most(self, round: Round, fate: Fate) -> Int {
-  claim every ballots: Ballots {
-    if @describes(ballots) { result >= row_votes(ballots, @losers, round, fate) }
+  claim every ballots: Ballots, losers: Losers {
+    if @describes(ballots, losers) { result >= row_votes(ballots, losers, round, fate) }
   }
 
   if not fate.is_standing(round) { return 0 }
   if @number(round, fate) is some(known) { return known }
   if fate == out_in(round) {
-    prove every ballots: Ballots {
-      if @describes(ballots) {
-        (Candidate.all.size - round) * row_votes(ballots, @losers, round, fate) < voter_count
+    prove every ballots: Ballots, losers: Losers {
+      if @describes(ballots, losers) {
+        (Candidate.all.size - round) * row_votes(ballots, losers, round, fate) < voter_count
       }
     } by {
-      loser_has_under_a_share(ballots, @losers, round)
+      loser_has_under_a_share(ballots, losers, round)
     }
 
     return voter_count / (Candidate.all.size - round) - 1
@@ -97,12 +110,12 @@ proof fn loser_has_under_a_share(ballots: Ballots, losers: Losers, round: Round)
 
 // The only number that can go in a hole, if the limits on the round's numbers leave just one.
 fn Sheet.only_fit(self, round: Round, fate: Fate) -> Votes? {
-  claim every ballots: Ballots {
-    if @describes(ballots) and result is some(fit) {
-      fit == row_votes(ballots, @losers, round, fate)
+  claim every ballots: Ballots, losers: Losers {
+    if @describes(ballots, losers) and result is some(fit) {
+      fit == row_votes(ballots, losers, round, fate)
     }
   } by {
-    rows_hold_every_vote(ballots, @losers, round)
+    rows_hold_every_vote(ballots, losers, round)
   }
 
   (least, most) = (@at_least(round, fate), @at_most(round, fate))
@@ -114,9 +127,9 @@ fn Sheet.only_fit(self, round: Round, fate: Fate) -> Votes? {
 }
 
 fn Sheet.next_mend(self) -> Tally? {
-  claim every ballots: Ballots {
-    if @describes(ballots) and result is some(tally) {
-      tally.votes == row_votes(ballots, @losers, tally.round, tally.fate)
+  claim every ballots: Ballots, losers: Losers {
+    if @describes(ballots, losers) and result is some(tally) {
+      tally.votes == row_votes(ballots, losers, tally.round, tally.fate)
     }
   }
 
@@ -132,9 +145,9 @@ fn Sheet.next_mend(self) -> Tally? {
 
 // The sheet with each hole filled that can be, without looking at any ballot.
 pub fn Sheet.mended(self) -> Sheet {
-  claim result.losers == @losers
-  claim every ballots: Ballots {
-    if @describes(ballots) { result.describes(ballots) }
+  claim result.names == @names
+  claim every ballots: Ballots, losers: Losers {
+    if @describes(ballots, losers) { result.describes(ballots, losers) }
   }
 
   var sheet = self
@@ -144,19 +157,19 @@ pub fn Sheet.mended(self) -> Sheet {
 
 // How many ballots moved to a row after a round, if both of its numbers are known.
 fn Sheet.transfer(self, round: Round, fate: Fate) -> Clue? {
-  claim every ballots: Ballots {
-    if @describes(ballots) and result is some(moved) { moved.holds(ballots, @losers) }
+  claim every ballots: Ballots, losers: Losers {
+    if @describes(ballots, losers) and result is some(moved) { moved.holds(ballots, losers) }
   }
 
   if round + 1 == round_count or not fate.is_standing(round + 1) { return none }
   gain = (try @number(round + 1, fate)) - (try @number(round, fate))
-  prove every ballots: Ballots {
-    if @describes(ballots) {
-      row_votes(ballots, @losers, round + 1, fate) - row_votes(ballots, @losers, round, fate)
-        == count_fitting(ballots, :moves_to_row(round, fate), @losers)
+  prove every ballots: Ballots, losers: Losers {
+    if @describes(ballots, losers) {
+      row_votes(ballots, losers, round + 1, fate) - row_votes(ballots, losers, round, fate)
+        == count_fitting(ballots, :moves_to_row(round, fate), losers)
     }
   } by {
-    gain_is_what_moved(ballots, @losers, round, fate)
+    gain_is_what_moved(ballots, losers, round, fate)
   }
 
   some(:total(:village, :moves_to_row(round, fate), gain))
@@ -175,8 +188,8 @@ proof fn gain_is_what_moved(ballots: [Ballot], losers: Losers, round: Round, fat
 
 // Each number as a clue, and then what the numbers say about the ballots that moved.
 pub fn Sheet.clues(self) -> List<Clue> {
-  claim every ballots: Ballots {
-    if @describes(ballots) { result.all(found => found.holds(ballots, @losers)) }
+  claim every ballots: Ballots, losers: Losers {
+    if @describes(ballots, losers) { result.all(found => found.holds(ballots, losers)) }
   }
 
   @tallies.map(tally => tally.clue())
@@ -185,7 +198,7 @@ pub fn Sheet.clues(self) -> List<Clue> {
 
 // The whole sheet, as the clerk wrote it.
 pub fn written_for(ballots: Ballots, losers: Losers) -> Sheet {
-  var sheet = Sheet { losers, tallies: [] }
+  var sheet = Sheet { names: losers, tallies: [] }
   for round in 0..round_count {
     for fate in sheet.rows() {
       if not fate.is_standing(round) { continue }

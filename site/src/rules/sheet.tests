@@ -9,7 +9,7 @@ fn bitten(holes: [Int]) -> Sheet {
 }
 
 expect spell_sheet(whole()) == "5 3 1 3 / 5 3 4 / 5 7"
-expect whole().describes(comeback())
+expect whole().describes(comeback(), comeback_losers())
 
 test "a round's only hole is whatever makes twelve" {
   sheet = bitten([3, 4, 8])
