@@ -1,46 +1,79 @@
 // A hint in two strengths: a nudge that says where to look, and then the reasoning.
+import ./rules/ballot { all_ballots }
 import ./rules/clue { Clue, Habit }
-import ./rules/fate { Fate }
+import ./rules/fate { Fate, out_in }
 import ./rules/hint { Deduction, Hint, SharedAdvice }
 import ./rules/marks { Mark, Tool }
-import ./rules/options { answer_for }
-import ./rules/runoff { Round }
+import ./rules/names as name_marks { NameMark, loser_faces, losers_in }
+import ./rules/options { Options, answer_for }
+import ./rules/runoff { Losers, Round, round_count }
 import ./rules/sheet { Sheet }
-import ./rules/village { Group, lane_of, name_of }
+import ./rules/solver { supposing }
+import ./rules/village { Group, Voter, lane_of, name_of }
 import ./words { deed, listed, names, the, the_row }
 
-pub fn nudge(hint: Hint, sheet: Sheet) -> Text {
+pub fn nudge(hint: Hint) -> Text {
   found = match hint {
     :mistake(voter) => return "There's a wrong mark somewhere on {lane_of(voter).title}."
+    :wrong_name => return "There's a wrong mark somewhere on the tally sheet."
     :deduction(found) => found
   }
 
-  match found.clue {
+  lead = if hint.is_about_names() { "A name can be ruled out. " } else { "" }
+  lead + match found.clue {
+    some(:about(voter, _)) => "Look at the gossip about {name_of(voter)}."
     some(:between(one, _, other)) => "Compare {name_of(one)}'s ballot with {name_of(other)}'s."
-    some(:total(:lane(lane), habit, _)) => "Who on {lane.title} {deed(habit, sheet.orders())}?"
-    some(:total(:village, habit, _)) => "Who {deed(habit, sheet.orders())}?"
+    some(:total(:lane(lane), habit, _)) => "Who on {lane.title} {deed(habit, found.orders)}?"
+    some(:total(:village, habit, _)) => "Who {deed(habit, found.orders)}?"
     else => "There's more to be had from the gossip about {names(hint.voters())}."
   }
 }
 
 pub fn explanation(hint: Hint, sheet: Sheet) -> Text {
-  match hint {
-    :mistake(voter) => "{name_of(voter)}'s row has a mark that isn't true."
-    :deduction(found) => "{reason(found, sheet)} {conclusion(found)}"
+  found = match hint {
+    :mistake(voter) => return "{name_of(voter)}'s row has a mark that isn't true."
+    :wrong_name => return "The losers' names have a mark that isn't true."
+    :deduction(found) => found
+  }
+
+  names_used(found.orders, sheet)
+    + if found.name_advice is some(cross) {
+      "{reason_against(cross, found, sheet)} So {row_of(cross.round)} wasn't {the(cross.candidate)}."
+    } else {
+      "{reason(found, sheet)} {conclusion(found)}"
+    }
+}
+
+fn row_of(round: Round) -> Text { "the {out_in(round).title.lower_ascii()}" }
+
+// Says what the step takes from the player's marks on the names, if anything.
+fn names_used(orders: [Losers], sheet: Sheet) -> Text {
+  if orders.size == sheet.orders().size { return "" }
+  var named = List<Text>(), crossed = List<Text>()
+  for round in 0..round_count {
+    left = losers_in(orders, round)
+    if left is [only] { named.push("{the(only)} as {row_of(round)}") }
+    for face in loser_faces {
+      if not left.has(face) { crossed.push("{the(face)} as {row_of(round)}") }
+    }
+  }
+
+  if named.is_empty() {
+    "You've ruled out {listed(crossed)}. "
+  } else {
+    "You've named {listed(named)}. "
   }
 }
 
 fn reason(found: Deduction, sheet: Sheet) -> Text {
   clue = found.clue
     else return "The gossip about {name_of(found.advice[0].voter)} is enough, with what you've marked."
-  :total(group, habit, total) = clue
-    else return "{words.sentence(clue, sheet.orders())} Use the marks and the gossip in both rows."
-  premise = "{source(habit, group, sheet)}{words.sentence(clue, sheet.orders())}"
+  premise = quote(clue, found.orders, sheet)
+  :total(group, habit, total) =
+    clue else return "{premise} Use the marks and the gossip in both rows."
   if total == 0 { return premise }
 
-  answers = found.known.map(choices => answer_for(choices, habit, sheet.orders()))
-  sure = group.voters().filter(voter => answers[voter] == :yes)
-  possible = group.voters().filter(voter => answers[voter] != :no)
+  (sure, possible) = doers(found.known, group, habit, found.orders)
   if sure.size == total {
     "{premise} By your marks and the gossip, {names(sure)} did, so nobody else did."
   } else {
@@ -48,21 +81,65 @@ fn reason(found: Deduction, sheet: Sheet) -> Text {
   }
 }
 
+// Says what would go wrong if the name were right.
+fn reason_against(cross: NameMark, found: Deduction, sheet: Sheet) -> Text {
+  clue = found.clue else panic("a name was ruled out by no clue")
+  supposed = supposing(found.orders, cross.round, cross.candidate)
+  trouble: Text = match clue {
+    :about(_, habit) if answer_for(all_ballots, habit, supposed) == :no => "no ballot could have"
+    :about(voter, _) => "by your marks and the gossip, {name_of(voter)}'s can't have"
+    :total(group, habit, total) => {
+      (sure, possible) = doers(found.known, group, habit, supposed)
+      "by your marks and the gossip, "
+        + if sure.size > total {
+          "{names(sure)} did, which is too many"
+        } else if possible.is_empty() {
+          "nobody could have"
+        } else {
+          "only {names(possible)} could have, which is too few"
+        }
+    }
+    :between(_, _, _) | :order_of_losers => panic("a name was ruled out by a clue that can't do so")
+  }
+
+  "{quote(clue, found.orders, sheet)} If {row_of(cross.round)} was {the(cross.candidate)}, then {trouble}."
+}
+
+// Those who are sure to have the habit, and those who may have it.
+fn doers(
+  known: Options,
+  group: Group,
+  habit: Habit,
+  orders: [Losers],
+) -> (List<Voter>, List<Voter>) {
+  answers = known.map(choices => answer_for(choices, habit, orders))
+  (
+    group.voters().filter(voter => answers[voter] == :yes),
+    group.voters().filter(voter => answers[voter] != :no),
+  )
+}
+
+// Gossip is quoted as it's printed, but a row of the sheet goes by its name, if that's been marked.
+fn quote(clue: Clue, orders: [Losers], sheet: Sheet) -> Text {
+  :total(:village, habit, _) = clue else return words.sentence(clue, sheet.orders())
+  source(habit, orders, sheet) + words.sentence(clue, orders)
+}
+
 // Says where a total comes from, if it isn't written on the page.
-fn source(habit: Habit, group: Group, sheet: Sheet) -> Text {
-  match (group, habit) {
-    (:village, :counts_for_row(round, fate)) => mending(sheet, round, fate)
-    (:village, :moves_to_row(round, fate)) => mending(sheet, round, fate)
-      + mending(sheet, round + 1, fate)
-      + "Compare {the_row(fate, sheet.orders())}'s votes in rounds {round + 1} and {round + 2}. "
+fn source(habit: Habit, orders: [Losers], sheet: Sheet) -> Text {
+  match habit {
+    :counts_for_row(round, fate) => mending(sheet, round, fate, orders)
+    :moves_to_row(round, fate) => mending(sheet, round, fate, orders)
+      + mending(sheet, round + 1, fate, orders)
+      + "Compare {the_row(fate, orders)}'s votes in rounds {round + 1} and {round + 2}. "
     else => ""
   }
 }
 
-fn mending(sheet: Sheet, round: Round, fate: Fate) -> Text {
+fn mending(sheet: Sheet, round: Round, fate: Fate, orders: [Losers]) -> Text {
   if sheet.number(round, fate) is not none { return "" }
   votes = sheet.mended().number(round, fate) else panic("a hint used a number that isn't known")
-  "The sheet only works if {the_row(fate, sheet.orders())} had {votes} in round {round + 1}. "
+  "The sheet only works if {the_row(fate, orders)} had {votes} in round {round + 1}. "
 }
 
 fn conclusion(found: Deduction) -> Text {

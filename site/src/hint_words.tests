@@ -5,15 +5,16 @@ import ./rules/level { Level }
 import ./rules/marks { Grid }
 import ./rules/puzzle { Puzzle }
 import ./rules/runoff { votes }
+import ./rules/samples
 import ./rules/setter
-import ./rules/village { Voter }
 
 // What each hint says, for someone who follows them all.
-fn walkthrough(level: Level, number: Int) -> List<Text> {
-  puzzle = setter.make(level, number)
+fn walkthrough(level: Level, number: Int) -> List<Text> { all_said(setter.make(level, number)) }
+
+fn all_said(puzzle: Puzzle) -> List<Text> {
   var grid = Grid.blank(), said = List<Text>()
   while hint.next(puzzle, grid) is some(next) {
-    said.push("{nudge(next, puzzle.evidence.sheet)} / {explanation(next, puzzle.evidence.sheet)}")
+    said.push("{nudge(next)} / {explanation(next, puzzle.evidence.sheet)}")
     next.follow(edit grid, puzzle)
   }
 
@@ -127,8 +128,7 @@ test "a hint's words give just the marks that following it makes" (level: Level,
 }
 
 test "a nudge names the right lane" {
-  nibbled = setter.make(:easy, 1).evidence.sheet
-  expect [3, 4, 8].map(voter => nudge(:mistake(voter), nibbled))
+  expect [3, 4, 8].map(voter => nudge(:mistake(voter)))
     == ["Mill Lane", "Pond Row", "Orchard End"].map(
       lane => "There's a wrong mark somewhere on {lane}."
     )
@@ -151,9 +151,25 @@ test "a total is explained by who has met it, or by who's left to" {
 
 test "a number that isn't on the sheet is accounted for" {
   nibbled = setter.make(:easy, 1).evidence.sheet
-  expect source(:counts_for_row(1, :runner_up), :village, nibbled) == ""
-  expect source(:counts_for_row(1, :second_out), :village, nibbled)
+  expect source(:counts_for_row(1, :runner_up), nibbled.orders(), nibbled) == ""
+  expect source(:counts_for_row(1, :second_out), nibbled.orders(), nibbled)
     == "The sheet only works if the Vicar had 3 in round 2. "
-  expect source(:moves_to_row(1, :goat), :village, nibbled)
+  expect source(:moves_to_row(1, :goat), nibbled.orders(), nibbled)
     == "The sheet only works if the Goat had 7 in round 3. Compare the Goat's votes in rounds 2 and 3. "
+}
+
+test "a step about a name says what would go wrong if it were right" {
+  expect all_said(samples.nameless_comeback())[12]
+    == "A name can be ruled out. Who counted for the runner-up in round 1? / Exactly 5 people in the village"
+      + " counted for the runner-up in round 1. If the first out was the Baker, then by your marks and the"
+      + " gossip, only Dev, Edie, Gwen and Kit could have, which is too few. So the first out wasn't the Baker."
+}
+
+test "a step says which of the player's names it uses, and no others" {
+  said = all_said(samples.nameless_comeback())
+  expect said[14].contains(" / You've ruled out the Baker as the second out. Exactly 3 people")
+  expect said[16]
+    == "Who counted for the Vicar in round 1? / You've named the Vicar as the first out. Exactly 1 person in"
+      + " the village counted for the Vicar in round 1. By your marks and the gossip, it can only have been"
+      + " Edie. So Edie put the Vicar first."
 }

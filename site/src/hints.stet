@@ -22,7 +22,7 @@ pub view HintNote(game: game, hint: Hint) {
           if game.is_hint_explained {
             hint_words.explanation(hint, @sheet)
           } else {
-            hint_words.nudge(hint, @sheet)
+            hint_words.nudge(hint)
           }
         }
       />
@@ -31,7 +31,7 @@ pub view HintNote(game: game, hint: Hint) {
       <button class="small" on.click={game.ask_for_hint()}>"Tell me more"</button>
     } else {
       <button class="small" on.click={game.follow_hint()}>
-        if hint is :mistake(_) { "Rub it out" } else { "Mark it for me" }
+        if hint is :mistake(_) | :wrong_name { "Rub it out" } else { "Mark it for me" }
       </button>
     }
     <button class="ghost icon small" aria-label="Hide the hint" on.click={game.hide_notes()}>

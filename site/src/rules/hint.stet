@@ -2,8 +2,10 @@
 import ./ballot { Ballot, Candidate, Rank }
 import ./clue { Clue }
 import ./marks { Grid, Mark, Tool }
-import ./options { Options, allows }
+import ./names { NameMark, Names }
+import ./options { Options, allows_voters, refutes }
 import ./puzzle { Puzzle }
+import ./runoff { Losers }
 import ./solver
 import ./village { Ballots, Voter, voter_count }
 
@@ -11,7 +13,15 @@ pub data Advice { voter: Voter, mark: Mark }
 
 // `clue` is none if the gossip about one voter is enough. `marked` is what the grid left open when
 // the step was found, and `known` is what's left of that after the gossip about single voters.
-pub data Deduction { clue: Clue?, marked: Options, known: Options, advice: List<Advice> }
+// `orders` are those left open by the names that the step uses. It advises on ballots or on a name.
+pub data Deduction {
+  clue: Clue?,
+  marked: Options,
+  known: Options,
+  orders: List<Losers>,
+  advice: List<Advice>,
+  name_advice: NameMark?,
+}
 
 // The voters whose rows the step reasons from.
 pub fn Deduction.rests_on(self) -> List<Voter> {
@@ -61,44 +71,57 @@ pub fn Deduction.shared_advice(self) -> List<SharedAdvice> {
   all
 }
 
-pub type Hint = mistake(Voter) | deduction(Deduction)
+pub type Hint = mistake(Voter) | wrong_name | deduction(Deduction)
 
 spec fn is_sound(advice: [Advice], answer: Ballots) -> Bool {
   every one in advice { one.mark.fits(answer[one.voter]) }
+}
+
+spec fn Deduction.is_true_of(self, ballots: Ballots, losers: Losers) -> Bool {
+  is_sound(@advice, ballots) and if @name_advice is some(mark) { mark.fits(losers) }
 }
 
 spec fn is_news(mark: Mark, open: [Ballot]) -> Bool {
   any paper in open { not mark.fits(paper) }
 }
 
-// Whether the ballots fit all that the step names: its rows' marks, their own gossip and its clue.
-spec fn fits_reasons(found: Deduction, puzzle: Puzzle, ballots: Ballots) -> Bool {
+// Whether the ballots and order fit all that the step names: its rows' marks, their own gossip, the
+// names that it uses and its clue.
+spec fn fits_reasons(found: Deduction, clues: [Clue], ballots: Ballots, losers: Losers) -> Bool {
   (every voter in found.rests_on() { found.marked[voter].has(ballots[voter]) })
-    and solver.keeps_own_gossip(ballots, puzzle.evidence.clues(), puzzle.losers)
-    and (if found.clue is some(used) { used.holds(ballots, puzzle.losers) })
+    and solver.keeps_own_gossip(ballots, clues, losers)
+    and found.orders.has(losers)
+    and (if found.clue is some(used) { used.holds(ballots, losers) })
 }
 
-// The step's clue is one of the puzzle's, and any ballots that fit its reasons fit its advice too.
-spec fn follows(found: Deduction, puzzle: Puzzle) -> Bool {
-  (if found.clue is some(used) { puzzle.evidence.clues().has(used) }) and every ballots: Ballots {
-    if fits_reasons(found, puzzle, ballots) { is_sound(found.advice, ballots) }
+// The step's clue is one of the puzzle's, and whatever fits its reasons fits its advice too.
+spec fn follows(found: Deduction, clues: [Clue]) -> Bool {
+  (if found.clue is some(used) { clues.has(used) }) and every ballots: Ballots, losers: Losers {
+    if fits_reasons(found, clues, ballots, losers) { found.is_true_of(ballots, losers) }
   }
 }
 
 pub fn next(puzzle: Puzzle, grid: Grid) -> Hint? {
-  // A row is blamed only if it's wrong, and a wrong row comes before any other hint.
+  // A row or a name is blamed only if it's wrong, and a wrong one comes before any other hint.
+  spec open = grid.orders(puzzle.evidence.sheet)
   claim if result is some(:mistake(voter)) {
     not grid.rows[voter].allows(puzzle.answer[voter])
   } else {
     every voter, row in grid.rows { row.allows(puzzle.answer[voter]) }
+      and (result is some(:wrong_name)) == not open.has(puzzle.losers)
   }
 
   // Whatever it says to mark is true.
-  claim if result is some(:deduction(found)) { is_sound(found.advice, puzzle.answer) }
+  claim if result is some(:deduction(found)) { found.is_true_of(puzzle.answer, puzzle.losers) }
 
   // It follows from the reasons that are given, so it's never a peek at the answer.
   claim if result is some(:deduction(found)) {
-    found.marked == grid.options() and follows(found, puzzle)
+    found.marked == grid.options() and follows(found, puzzle.evidence.clues())
+  }
+
+  // Those reasons rule out no order that the player hasn't.
+  claim if result is some(:deduction(found)) {
+    every losers in open { found.orders.has(losers) }
   }
 
   // It applies when it's given, so it has something new to say.
@@ -108,38 +131,86 @@ pub fn next(puzzle: Puzzle, grid: Grid) -> Hint? {
     if not row.allows(puzzle.answer[voter]) { return :mistake(voter) }
   }
 
-  :deduction(try deduce(puzzle, grid.options()))
+  (clues, orders) = (puzzle.evidence.clues(), grid.orders(puzzle.evidence.sheet))
+  if not orders.has(puzzle.losers) { return :wrong_name }
+  found = try deduce(clues, grid.options(), orders)
+  if puzzle.evidence.sheet.names is not none { return :deduction(found) }
+  :deduction(on_fewest_names(found, clues, grid.names))
 }
 
-// This reasons from the clues and the marks alone, and never looks at the answer.
-fn deduce(puzzle: Puzzle, marked: Options) -> Deduction? {
-  proved require allows(marked, puzzle.answer)
-  claim if result is some(found) { is_sound(found.advice, puzzle.answer) }
-  claim if result is some(found) { found.marked == marked and follows(found, puzzle) }
+// This reasons from the clues and the marks alone, and isn't given the answer.
+fn deduce(clues: [Clue], marked: Options, orders: [Losers]) -> Deduction? {
   claim if result is some(found) {
-    allows(found.known, puzzle.answer)
-      and not found.advice.is_empty()
-      and every one in found.advice { is_news(one.mark, marked[one.voter]) }
+    found.marked == marked and found.orders == orders and follows(found, clues)
   }
 
-  (clues, orders) = (puzzle.evidence.clues(), puzzle.evidence.sheet.orders())
+  claim if result is some(found) {
+    (not found.advice.is_empty() or found.name_advice is not none)
+      and (every one in found.advice { is_news(one.mark, marked[one.voter]) })
+      and if found.name_advice is some(mark) {
+        any losers in orders { not mark.fits(losers) }
+      }
+  }
+
   known: Options = solver.with_own_gossip(marked, clues, orders)
+  step = Deduction { clue: none, marked, known, orders, advice: [], name_advice: none }
   for voter in 0..voter_count {
     advice = advise(voter, marked[voter], known[voter])
-    if not advice.is_empty() { return Deduction { clue: none, marked, known, advice } }
+    if not advice.is_empty() { return Deduction { ..step, advice } }
   }
 
   for clue in clues {
-    var advice = List<Advice>()
-    for voter in clue.voters() {
-      left = solver.step(known, voter, clue, orders) else continue
-      advice.append(advise(voter, marked[voter], left))
-    }
-
-    if not advice.is_empty() { return Deduction { clue, marked, known, advice } }
+    name_advice = solver.name_step(known, clue, orders)
+    if name_advice is not none { return Deduction { ..step, clue, name_advice } }
+    advice = advise_from(clue, marked, known, orders)
+    if not advice.is_empty() { return Deduction { ..step, clue, advice } }
   }
 
   none
+}
+
+fn advise_from(clue: Clue, marked: Options, known: Options, orders: [Losers]) -> List<Advice> {
+  claim every one in result { is_news(one.mark, marked[one.voter]) }
+  claim every ballots: Ballots, losers: Losers {
+    if allows_voters(known, clue, ballots) and orders.has(losers) and clue.holds(ballots, losers) {
+      is_sound(result, ballots)
+    }
+  }
+
+  var advice = List<Advice>()
+  for voter in clue.voters() {
+    left = solver.step(known, voter, clue, orders) else continue
+    advice.append(advise(voter, marked[voter], left))
+  }
+
+  advice
+}
+
+// The same step, without each name mark that it can do without. It then neither quotes those, nor
+// is put away when they're taken back.
+fn on_fewest_names(take found: Deduction, clues: [Clue], marked: Names) -> Deduction {
+  var needed = copy marked
+  for mark in marked.marks {
+    var fewer = copy needed
+    fewer.rub_out(mark)
+    if found.widen(clues, fewer.orders()) { needed = fewer }
+  }
+
+  found
+}
+
+// Has the step allow for these orders, if its advice still follows. Returns whether it does.
+fn Deduction.widen(edit self, clues: [Clue], orders: [Losers]) -> Bool {
+  known: Options = solver.with_own_gossip(copy @marked, clues, orders)
+  is_same = match (@clue, @name_advice) {
+    (some(used), some(cross)) =>
+      refutes(known, used, solver.supposing(orders, cross.round, cross.candidate))
+    (some(used), none) => advise_from(used, @marked, known, orders) == @advice
+    (none, _) => @advice.all(one => known[one.voter].all(paper => one.mark.fits(paper)))
+  }
+
+  if is_same { (@known, @orders) = (known, orders.list()) }
+  is_same
 }
 
 // Places come before crosses, since one place saves several crosses.
@@ -170,9 +241,14 @@ fn advise(voter: Voter, marked: [Ballot], left: [Ballot]) -> List<Advice> {
 pub fn Hint.voters(self) -> List<Voter> {
   match self {
     :mistake(voter) => [voter]
+    :wrong_name => []
     :deduction(found) =>
       village.Group.village.voters().filter(voter => found.advice.any(one => one.voter == voter))
   }
+}
+
+pub fn Hint.is_about_names(self) -> Bool {
+  self is :wrong_name or (self is :deduction(found) and found.name_advice is not none)
 }
 
 spec fn keeps_true_marks(before: Grid, after: Grid, answer: Ballots) -> Bool {
@@ -211,8 +287,23 @@ pub fn Hint.follow(self, edit grid: Grid, puzzle: Puzzle) {
     }
   }
 
+  // The same goes for the names, and mending them touches no ballot.
+  claim if self is :wrong_name {
+    grid.names.allows(puzzle.losers) and grid.rows == (old grid).rows
+  }
+
+  spec name_advice = if self is :deduction(step) { step.name_advice } else { none }
+  claim if name_advice is some(mark) { grid.names.marks.has(mark) }
+  claim every mark in grid.names.marks { (old grid).names.marks.has(mark) or name_advice == mark }
+  claim if (if name_advice is some(mark) { mark.fits(puzzle.losers) }) {
+    every mark in (old grid).names.marks {
+      if mark.fits(puzzle.losers) { grid.names.marks.has(mark) }
+    }
+  }
+
   match self {
     :mistake(voter) => grid.rows[voter].correct(puzzle.answer[voter])
+    :wrong_name => grid.names.correct(puzzle.losers)
     :deduction(found) => {
       for index, one in found.advice {
         // Each piece of advice is a true mark too, so the later ones leave it alone.
@@ -223,16 +314,22 @@ pub fn Hint.follow(self, edit grid: Grid, puzzle: Puzzle) {
 
         grid.rows[one.voter].add_advised(one.mark, puzzle.answer[one.voter])
       }
+
+      proof runoff.order_is_listed(puzzle.answer, puzzle.losers)
+      if found.name_advice is some(mark) { grid.names.add_advised(mark, puzzle.losers) }
     }
   }
 }
 
 // Whether the grid already has all that the hint would give it.
 pub fn Hint.is_done(self, grid: Grid, puzzle: Puzzle) -> Bool {
+  open = grid.orders(puzzle.evidence.sheet)
   match self {
     :mistake(voter) => grid.rows[voter].allows(puzzle.answer[voter])
-    :deduction(found) =>
-      found.advice.all(one => grid.rows[one.voter].ballots().all(paper => one.mark.fits(paper)))
+    :wrong_name => open.has(puzzle.losers)
+    :deduction(found) => found.advice.all(
+      one => grid.rows[one.voter].ballots().all(paper => one.mark.fits(paper))
+    ) and (found.name_advice.map(mark => open.all(losers => mark.fits(losers))) else true)
   }
 }
 
@@ -250,9 +347,17 @@ pub fn Hint.applies(self, grid: Grid, puzzle: Puzzle) -> Bool {
     }
   }
 
+  // The same goes for the names.
+  spec open = grid.orders(puzzle.evidence.sheet)
+  claim if self is :wrong_name { result == not open.has(puzzle.losers) }
+  claim if result and self is :deduction(step) {
+    every losers in open { step.orders.has(losers) }
+  }
+
   if @is_done(grid, puzzle) { return false }
   :deduction(found) = self else return true
   found.rests_on().all(voter => found.stands_on(voter, grid.rows[voter].ballots()))
+    and grid.orders(puzzle.evidence.sheet).all(losers => found.orders.has(losers))
 }
 
 // The row has to rule out all that it did. And since a clue's step quotes what the marks and the

@@ -31,3 +31,43 @@ test "a hint gives no mark that its others imply" {
     == ["place vicar first", "place goat second", "place squire third"]
   expect advise(0, open, open).is_empty()
 }
+
+fn named(round: Int, candidate: Candidate) -> NameMark {
+  NameMark { tool: :place, round, candidate }
+}
+
+test "hints settle eaten names too, from any marks on them" (scribbles: List<NameMark>) {
+  puzzle = samples.nameless_comeback()
+  var grid = Grid.blank()
+  for mark in scribbles { grid.names.add(mark) }
+  follow_all(edit grid, puzzle)
+  expect grid.finished() == puzzle.answer and grid.names.orders() == [puzzle.losers]
+}
+
+test "a wrong name is blamed before any step, and only it is rubbed out" {
+  puzzle = samples.nameless_comeback()
+  var grid = Grid.blank()
+  grid.names.add(named(0, :vicar))
+  grid.names.add(named(1, :baker))
+  expect next(puzzle, grid) == Hint.wrong_name
+  Hint.wrong_name.follow(edit grid, puzzle)
+  expect grid.names.marks == [named(0, :vicar)]
+}
+
+test "a step stops applying without a name that it uses, and not without one that it doesn't" {
+  puzzle = samples.nameless_comeback()
+  var grid = Grid.blank()
+  grid.names.add(named(0, :vicar))
+  grid.names.add(named(1, :squire))
+  var outlasted = List<(Bool, Bool)>()
+  while next(puzzle, grid) is some(hint) {
+    var without_first = copy grid, without_second = copy grid
+    without_first.names.rub_out(named(0, :vicar))
+    without_second.names.rub_out(named(1, :squire))
+    outlasted.push((hint.applies(without_first, puzzle), hint.applies(without_second, puzzle)))
+    hint.follow(edit grid, puzzle)
+  }
+
+  // The twelve rumors, and then the Squire's, the Vicar's and the Squire's numbers.
+  expect outlasted == List.filled(12, (true, true)) + [(true, false), (false, true), (false, false)]
+}

@@ -3,6 +3,8 @@ import json { Json }
 import ./ballot { Ballot, Candidate, Rank, all_ballots }
 import ./names { Names }
 import ./options { Options }
+import ./runoff { Losers }
+import ./sheet { Sheet }
 import ./village { Ballots, Voter, voter_count }
 
 pub type Tool = place | cross
@@ -144,6 +146,17 @@ pub fn Grid.options(self) -> Options {
   }
 
   @rows.map(row => row.ballots())
+}
+
+// The orders of the losers that the sheet and the marks leave open.
+pub fn Grid.orders(self, sheet: Sheet) -> List<Losers> {
+  claim not result.is_empty()
+  claim every losers: Losers {
+    result.has(losers)
+      == (sheet.orders().has(losers) and (sheet.names is not none or @names.allows(losers)))
+  }
+
+  if sheet.names is none { @names.orders() } else { sheet.orders() }
 }
 
 pub spec fn Grid.allows(self, ballots: Ballots) -> Bool {

@@ -80,9 +80,11 @@ pub fn Names.add(edit self, mark: NameMark) {
   @marks = kept
 }
 
+pub fn Names.rub_out(edit self, mark: NameMark) { @marks.retain(other => other != mark) }
+
 // Makes the mark, or rubs it out if it's already there.
 pub fn Names.toggle(edit self, mark: NameMark) {
-  if @marks.has(mark) { @marks.retain(other => other != mark) } else { @add(mark) }
+  if @marks.has(mark) { @rub_out(mark) } else { @add(mark) }
 }
 
 // Rubs out each mark that this order goes against.

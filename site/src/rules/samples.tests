@@ -1,5 +1,8 @@
 // Elections that are written by hand, for the tests of every rule.
 import ./ballot { Ballot, Candidate, Rank }
+import ./clue { Clue }
+import ./evidence { Evidence }
+import ./puzzle { Puzzle }
 import ./runoff { Losers }
 import ./sheet { Sheet }
 import ./village { Ballots }
@@ -29,6 +32,19 @@ pub fn comeback() -> Ballots {
 }
 
 pub fn comeback_losers() -> Losers { [:vicar, :squire, :baker] }
+
+// That election with its names eaten. Every ballot is read aloud, apart from Edie's first choice.
+pub fn nameless_comeback() -> Puzzle {
+  told =
+    [0, 1, 2, 3, 5, 6, 7, 8, 9, 10, 11].map(voter => Clue.about(voter, :exactly(comeback()[voter])))
+  given = Evidence {
+    sheet: Sheet { ..sheet.written_for(comeback(), comeback_losers()), names: none },
+    head_to_heads: [],
+    gossip: told + [Clue.about(4, :puts(:baker, :last))],
+  }
+
+  Puzzle.of(given, comeback(), comeback_losers()) else panic("the sample isn't a puzzle")
+}
 
 pub fn initials(paper: Ballot) -> Text {
   Rank.all.map(rank => Text(paper.at(rank).title.first_bytes(1))).join("")
