@@ -45,9 +45,10 @@ pub helper game(village: Village) {
   )
 
   pub live puzzle = setter.make(village.level, village.number)
-  pub live orders = @puzzle.evidence.sheet.orders()
+  pub live sheet = @puzzle.evidence.sheet
   pub live grid = @saved.value.grid
   pub live open_ballots = @grid.options()
+  pub live orders = @grid.orders(@sheet)
   pub live is_blank = @grid == Grid.blank()
   pub live is_solved = @grid.finished() == @puzzle.answer
   pub live can_undo = @history.can_undo()
@@ -107,8 +108,9 @@ pub helper game(village: Village) {
     if @history.redo(edit next) { save(next) }
   }
 
-  // A row's guesses are saved under its candidate.
-  fn filed_under(fate: Fate) -> Candidate { fate.holder(@orders[0]) }
+  // A row's guesses are saved under its candidate. If the names are eaten, the first order stands
+  // in for them, so that a guess stays with its row and doesn't tell whose that is.
+  fn filed_under(fate: Fate) -> Candidate { fate.holder(@sheet.orders()[0]) }
 
   pub fn guess(round: Round, fate: Fate) -> Votes? {
     candidate = filed_under(fate)

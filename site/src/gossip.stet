@@ -12,7 +12,7 @@ pub view Rumor(game: game, rumor: Clue) {
 
   <li class="rumor verdict-{@verdict.name}">
     <Verdict verdict={@verdict}/>
-    <span><Prose text={words.sentence(rumor, game.orders)}/></span>
+    <span><Prose text={words.sentence(rumor, game.sheet.orders())}/></span>
   </li>
 }
 

@@ -37,30 +37,79 @@ test "every hint can be put into words" (level: Level, number: u16) {
   expect walkthrough(level, number).all(line => line.ends_with(".") and not line.contains("  "))
 }
 
-// The explanation names just the voters who really have the habit, and only true eaten numbers.
-fn expect_true(said: Str, clue: Clue, made: Puzzle) {
+// The explanation names just the voters who really have the habit.
+fn expect_true_voters(said: Str, clue: Clue, made: Puzzle) {
   :total(group, habit, total) = clue else return
   doers = names(group.voters().filter(voter => habit.fits(made.answer[voter], made.losers)))
   expect total == 0
     or said.contains("the gossip, {doers} did, so nobody else did.")
     or said.contains("it can only have been {doers}.")
+}
+
+fn expect_true_numbers(said: Str, made: Puzzle) {
   for sentence in said.split_text("The sheet only works if ").list()[1..] {
-    expect Candidate.all.any(candidate => [0, 1, 2].any(round => {
-      number = votes(made.answer, made.losers[..round], candidate)
-      sentence.starts_with("{the(candidate)} had {number} in round {round + 1}.")
+    expect Fate.all.any(fate => [0, 1, 2].any(round => {
+      number = votes(made.answer, made.losers[..round], fate.holder(made.losers))
+      [Text(fate.holder(made.losers).title), fate.title.lower_ascii()].any(
+        row => sentence.starts_with("the {row} had {number} in round {round + 1}.")
+      )
     }))
   }
 }
 
-test "the voters and numbers in an explanation are the true ones" (level: Level, number: u16) {
+// In each open order that has the name, the true ballots would go wrong in just the way that's
+// said.
+fn expect_true_trouble(said: Str, clue: Clue, cross: NameMark, open: [Losers], made: Puzzle) {
+  trouble = said.cut_text(", then ").1 else panic("the hint supposes nothing")
+  for losers in open.filter(order => not cross.fits(order)) {
+    expect not clue.holds(made.answer, losers)
+    :total(group, habit, total) = clue else continue
+    cited = group.voters().filter(voter => trouble.contains(name_of(voter)))
+    doers = group.voters().filter(voter => habit.fits(made.answer[voter], losers))
+    if trouble.contains("too many") {
+      expect cited.size > total and cited.all(voter => doers.has(voter))
+    } else {
+      expect cited.size < total and doers.all(voter => cited.has(voter))
+    }
+  }
+}
+
+// Reads "the Baker as the first out" and "the first out wasn't the Baker" as marks.
+fn read_names(text: Str, tool: Tool) -> List<NameMark> {
+  [0, 1, 2].flat_map(round => {
+    row = ["the first out", "the second out", "the runner-up"][round]
+    loser_faces
+      .filter(
+        it => text.contains("the {it.title} as {row}")
+          or text.contains("So {row} wasn't the {it.title}.")
+      )
+      .map(candidate => NameMark { tool, round, candidate })
+  })
+}
+
+test "the voters, numbers and names in an explanation are the true ones" (
+  level: Level,
+  number: u16,
+) {
   set_time_limit(120s)
   made = setter.make(level, number)
   var grid = Grid.blank()
   while hint.next(made, grid) is some(next) {
-    if next is :deduction(found) and found.clue is some(used) {
-      expect_true(explanation(next, made.evidence.sheet), used, made)
+    (said, open) = (explanation(next, made.evidence.sheet), grid.orders(made.evidence.sheet))
+    :deduction(found) = next else panic("a hint blamed its own marks")
+    expect_true_numbers(said, made)
+    if found.clue is some(used) {
+      match found.name_advice {
+        some(cross) => expect_true_trouble(said, used, cross, open, made)
+        none => expect_true_voters(said, used, made)
+      }
     }
 
+    // The names that it quotes are marked, and are all that it takes for granted.
+    tool: Tool = if said.starts_with("You've named") { :place } else { :cross }
+    quoted = read_names(said.cut_text(". ").0, tool)
+    granted = made.evidence.sheet.orders().filter(losers => quoted.all(mark => mark.fits(losers)))
+    expect granted == found.orders and open.all(losers => granted.has(losers))
     next.follow(edit grid, made)
   }
 }
@@ -110,8 +159,11 @@ test "a hint's words give just the marks that following it makes" (level: Level,
   made = setter.make(level, number)
   var grid = Grid.blank()
   while hint.next(made, grid) is some(next) {
-    sentences = read_marks(explanation(next, made.evidence.sheet))
+    said = explanation(next, made.evidence.sheet)
+    crosses = read_names(said.split_text(". ").list().last() else "", :cross)
+    sentences = if crosses.is_empty() { read_marks(said) } else { [] }
     var by_hand = copy grid
+    for cross in crosses { by_hand.names.add(cross) }
     for (voters, marks) in sentences {
       expect not marks.is_empty() and sentences.count(other => other.1 == marks) == 1
       for voter in voters {
@@ -160,15 +212,25 @@ test "a number that isn't on the sheet is accounted for" {
 
 test "a step about a name says what would go wrong if it were right" {
   expect all_said(samples.nameless_comeback())[12]
-    == "A name can be ruled out. Who counted for the runner-up in round 1? / Exactly 5 people in the village"
-      + " counted for the runner-up in round 1. If the first out was the Baker, then by your marks and the"
-      + " gossip, only Dev, Edie, Gwen and Kit could have, which is too few. So the first out wasn't the Baker."
+    == "A name can be ruled out. Who counted for the first out in round 1? / Exactly 1 person in the village"
+      + " counted for the first out in round 1. If the first out was the Baker, then by your marks and the"
+      + " gossip, Ada, Bert, Finn, Iris and Lena did, which is too many. So the first out wasn't the Baker."
+  expect walkthrough(:ravenous, 3).any(
+    line => line.ends_with(
+      "If the runner-up was the Vicar, then by your marks and the gossip, only Finn and Gwen could have,"
+        + " which is too few. So the runner-up wasn't the Vicar."
+    )
+  )
+  expect walkthrough(:ravenous, 4).has(
+    "A name can be ruled out. Look at the gossip about Ada. / Ada's ballot counted for the Vicar in round 2."
+      + " If the first out was the Vicar, then no ballot could have. So the first out wasn't the Vicar."
+  )
 }
 
 test "a step says which of the player's names it uses, and no others" {
-  said = all_said(samples.nameless_comeback())
-  expect said[14].contains(" / You've ruled out the Baker as the second out. Exactly 3 people")
-  expect said[16]
+  expect walkthrough(:ravenous, 3)
+    .any(line => line.contains(" / You've ruled out the Vicar as the runner-up. The sheet only"))
+  expect all_said(samples.nameless_comeback())[14]
     == "Who counted for the Vicar in round 1? / You've named the Vicar as the first out. Exactly 1 person in"
       + " the village counted for the Vicar in round 1. By your marks and the gossip, it can only have been"
       + " Edie. So Edie put the Vicar first."

@@ -12,15 +12,13 @@ pub view HintButton(game: game) {
 }
 
 pub view HintNote(game: game, hint: Hint) {
-  live sheet = game.puzzle.evidence.sheet
-
   <div class="note hint">
     // The words may have to be scrolled, so the keyboard can reach them.
     <p tabindex={if game.is_hint_explained { 0 }}>
       <Prose
         text={
           if game.is_hint_explained {
-            hint_words.explanation(hint, @sheet)
+            hint_words.explanation(hint, game.sheet)
           } else {
             hint_words.nudge(hint)
           }

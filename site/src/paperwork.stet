@@ -27,7 +27,7 @@ pub view Paperwork(game: game) {
 }
 
 view TallySheet(game: game) {
-  live rows = game.puzzle.evidence.sheet.rows().map(fate => SheetRow { fate })
+  live rows = game.sheet.rows().map(fate => SheetRow { fate })
   live columns = [data_table.column("fate", "Candidate", sortable: false)] + List.filled_by(
     round_fields.size,
     round => data_table.column(
@@ -41,13 +41,19 @@ view TallySheet(game: game) {
 
   <section class="paper tally-sheet" aria-label="The tally sheet">
     <h2>"The tally sheet"</h2>
-    <p>"The goat has eaten some of it. Pencil in what you can work out."</p>
+    if game.sheet.names is none {
+      <p>"The goat has eaten two numbers, and the losers' names. Pick a face for each row."</p>
+    } else {
+      <p>"The goat has eaten some of it. Pencil in what you can work out."</p>
+    }
     <data_table.Table table={@table} label="Votes in each round" cards={false}>
       view cell(row, field) {
         if round_fields.find(field) is some(round) {
           <SheetCell game={game} round={round} fate={row.fate}/>
+        } else if row.fate.settled(game.sheet.orders()) is some(candidate) {
+          <Badge candidate={candidate}/>
         } else {
-          <Badge candidate={row.fate.holder(game.orders[0])}/>
+          <span class="fate">{row.fate.title}</span>
         }
       }
     </data_table.Table>
@@ -72,13 +78,12 @@ view Badge(candidate: Candidate) {
 }
 
 view SheetCell(game: game, round: Round, fate: Fate) {
-  live written = game.puzzle.evidence.sheet
-  live candidate = fate.holder(game.orders[0])
-  live label = "{@candidate.title} in round {round + 1}"
+  live printed = fate.settled(game.sheet.orders())
+  live label = "{@printed?.title else fate.title} in round {round + 1}"
 
   if fate.is_standing(round) {
-    <div class="entry tally-{round + 1}-{@candidate.name}">
-      if @written.number(round, fate) is some(votes) {
+    <div class="entry tally-{round + 1}-{@printed?.name else fate.name}">
+      if game.sheet.number(round, fate) is some(votes) {
         <Figure game={game} habit={:counts_for_row(round, fate)} total={votes} label={@label}/>
       } else {
         <Hole game={game} round={round} fate={fate} label={@label}/>

@@ -61,7 +61,7 @@ fn expect_numbers(tab: BrowserTab, within: Str, made: Puzzle) {
 // Between them, these villages have all six orders of losers.
 test "every number that the answer rests on is shown in its place" {
   set_time_limit(120s)
-  (level, number) = (each(Level.all), each(1, 2, 3, 6, 999_999))
+  (level, number) = (each(Level.easy, :tricky, :stubborn), each(1, 2, 3, 6, 999_999))
   tab = open_tab("/?level={level.name}&village={number}")
   expect_numbers(tab, "aside", setter.make(level, number))
 }

@@ -68,6 +68,6 @@ test "a step stops applying without a name that it uses, and not without one tha
     hint.follow(edit grid, puzzle)
   }
 
-  // The twelve rumors, and then the Squire's, the Vicar's and the Squire's numbers.
-  expect outlasted == List.filled(12, (true, true)) + [(true, false), (false, true), (false, false)]
+  // The twelve rumors, then the Vicar's number in round 1, and the Squire's in round 2.
+  expect outlasted == List.filled(12, (true, true)) + [(false, true), (false, false)]
 }

@@ -38,7 +38,7 @@ pub fn nameless_comeback() -> Puzzle {
   told =
     [0, 1, 2, 3, 5, 6, 7, 8, 9, 10, 11].map(voter => Clue.about(voter, :exactly(comeback()[voter])))
   given = Evidence {
-    sheet: Sheet { ..sheet.written_for(comeback(), comeback_losers()), names: none },
+    sheet: sheet.written_for(comeback(), comeback_losers(), has_names: false),
     head_to_heads: [],
     gossip: told + [Clue.about(4, :puts(:baker, :last))],
   }

@@ -4,6 +4,7 @@ import ./ballot { Ballot, Candidate, all_ballots }
 import ./clue { Clue, count_fitting }
 import ./evidence { Evidence, HeadToHead }
 import ./level { Level, Topic }
+import ./names { loser_faces }
 import ./puzzle { Puzzle }
 import ./rumors
 import ./runoff { Losers, round_count, votes }
@@ -14,33 +15,49 @@ import ./village { Ballots, Group, houses_per_lane, voter_count }
 // The same level and number always give the same puzzle, so a link can name one.
 pub fn make(level: Level, number: Int) -> Puzzle {
   var rng = random.stream(number, Int(level))
-  (ballots, losers) = hold_election(edit rng)
-  var evidence = Evidence {
-    sheet: nibbled_sheet(edit rng, level, ballots, losers),
-    head_to_heads: pick_head_to_heads(edit rng, level, ballots, losers),
-    gossip: [],
-  }
+  loop {
+    (ballots, losers) = hold_election(edit rng, level)
+    var evidence = Evidence {
+      sheet: nibbled_sheet(edit rng, level, ballots, losers),
+      head_to_heads: pick_head_to_heads(edit rng, level, ballots, losers),
+      gossip: [],
+    }
 
-  gather_gossip(edit rng, edit evidence, level, ballots, losers)
-  drop_spare_gossip(edit evidence, ballots, losers)
-  Puzzle.of(evidence, ballots, losers) else panic("the setter's clues don't lead to its ballots")
+    // Gossip is gathered to settle the ballots, and that might leave an eaten name open.
+    if gather_gossip(edit rng, edit evidence, level, ballots, losers).orders.size > 1 { continue }
+    drop_spare_gossip(edit evidence, ballots, losers)
+    return Puzzle.of(evidence, ballots, losers)
+      else panic("the setter's clues don't lead to its ballots")
+  }
 }
 
-// Holds elections until the goat comes from behind to win one. Any with a tie is thrown away.
-fn hold_election(edit rng: Rng) -> (Ballots, Losers) {
+// Holds elections until the goat wins one that suits the level. Any with a tie is thrown away.
+fn hold_election(edit rng: Rng, level: Level) -> (Ballots, Losers) {
   loop {
     ballots = cast_ballots(edit rng)
     losers = Losers.of(runoff.dropouts(ballots)) else continue
-    if not losers.has(:goat) and is_upset(ballots, losers) { return (ballots, losers) }
+    if losers.has(:goat) or votes(ballots, [], losers[0]) == 0 { continue }
+
+    // Left to chance, the goat would lead two ravenous counts in three from the start.
+    suits = if level.eats_names {
+      not goat_leads(ballots) or rng.chance(0.5)
+    } else {
+      is_upset(ballots, losers)
+    }
+
+    if suits { return (ballots, losers) }
   }
 }
 
-// The runner-up leads the goat until the last round, and there are ballots to move in every round.
+fn goat_leads(ballots: Ballots) -> Bool {
+  loser_faces.all(rival => votes(ballots, [], rival) < votes(ballots, [], :goat))
+}
+
+// The runner-up leads the goat until the last round.
 fn is_upset(ballots: Ballots, losers: Losers) -> Bool {
-  votes(ballots, [], losers[0]) > 0
-    and [0, 1].all(
-      round => votes(ballots, losers[..round], :goat) < votes(ballots, losers[..round], losers[2])
-    )
+  [0, 1].all(
+    round => votes(ballots, losers[..round], :goat) < votes(ballots, losers[..round], losers[2])
+  )
 }
 
 // Some villagers take their lead from a neighbor, which gives the gossips more to talk about.
@@ -61,12 +78,13 @@ fn cast_ballots(edit rng: Rng) -> Ballots {
 }
 
 fn nibbled_sheet(edit rng: Rng, level: Level, ballots: Ballots, losers: Losers) -> Sheet {
-  var eaten = sheet.written_for(ballots, losers)
+  var eaten = sheet.written_for(ballots, losers, has_names: not level.eats_names)
   for _ in 0..level.holes { _ = eaten.tallies.remove(rng.below(eaten.tallies.size)) }
   eaten
 }
 
-// The finalists are never paired, since that would only repeat the last round.
+// Named finalists are never paired, since that would only repeat the last round. Where the names
+// are eaten they may be, or the pairs that are chosen would tell who wasn't the runner-up.
 fn pick_head_to_heads(
   edit rng: Rng,
   level: Level,
@@ -76,7 +94,7 @@ fn pick_head_to_heads(
   var pairs = List<HeadToHead>()
   for upper in Candidate.all {
     for lower in Candidate.all[Int(upper) + 1..] {
-      if upper == losers[2] and lower == :goat { continue }
+      if not level.eats_names and upper == losers[2] and lower == :goat { continue }
       pairs.push(HeadToHead {
         upper,
         lower,
@@ -89,19 +107,19 @@ fn pick_head_to_heads(
 }
 
 // Adds gossip about voters who are still in doubt until nobody is. A rumor is only kept if it
-// helps.
+// helps. Returns what's left open.
 fn gather_gossip(
   edit rng: Rng,
   edit evidence: Evidence,
   level: Level,
   ballots: Ballots,
   losers: Losers,
-) {
+) -> Doubts {
   weights = Topic.all.map(topic => topic.weight(level))
   var left = solver.deduce(evidence)
   loop {
     in_doubt = Group.village.voters().filter(voter => left.options[voter].size > 1)
-    voter = rng.choice(in_doubt) else return
+    voter = rng.choice(in_doubt) else return left
     topic = Topic.all[rng.weighted(weights) else panic("a level has no topics")]
     rumor = rng.choice(rumors.about(voter, topic, ballots, losers)) else continue
     evidence.gossip.push(rumor)

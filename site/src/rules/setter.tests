@@ -3,7 +3,7 @@ import sha256
 import ./clue { Habit }
 import ./samples
 
-test "there's a puzzle for any level and number, and the goat comes from behind in it" (
+test "there's a puzzle for any level and number, and the goat comes from behind unless it's ravenous" (
   level: Level,
   number: u32,
 ) {
@@ -11,7 +11,10 @@ test "there's a puzzle for any level and number, and the goat comes from behind 
   made = make(level, number)
   losers = made.losers
   expect runoff.dropouts(made.answer) == losers and not losers.has(:goat)
-  expect votes(made.answer, losers[..1], :goat) < votes(made.answer, losers[..1], losers[2])
+  expect level == :ravenous
+    or votes(made.answer, losers[..1], :goat) < votes(made.answer, losers[..1], losers[2])
+  expect votes(made.answer, [], losers[0]) > 0
+  expect (made.evidence.sheet.names is none) == (level == :ravenous)
   expect made.evidence.sheet.tallies.size == 9 - level.holes
   expect made.evidence.head_to_heads.size == level.head_to_heads
 }
@@ -134,6 +137,28 @@ test "each level's first puzzle stays the same" {
     "Finn copies Gwen",
     "Hugo agrees_on(third) Edie",
   ]
+
+  expect transcript(:ravenous, 1) == [
+    "BSGV SVBG GBVS SVBG GSVB GSVB GBVS BGVS BSGV VGSB GVSB GVSB",
+    "vicar squire baker",
+    "1 2 3 6 / 2 3 ? / 5 ?",
+    "baker 5 squire, baker 5 vicar, vicar 3 goat",
+    "Ada just_above(baker, squire)",
+    "lane(orchard) puts(baker, second) 0",
+    "Cora just_above(vicar, squire)",
+    "Lena swaps_top_two Joe",
+    "lane(orchard) puts(vicar, third) 0",
+    "Gwen puts(baker, second)",
+    "Dev puts(squire, first)",
+    "Dev copies Bert",
+    "Cora puts(vicar, third)",
+    "Gwen swaps_top_two Hugo",
+    "Iris reverses Joe",
+    "Gwen puts(squire, last)",
+    "Cora favorite_is_last Bert",
+    "Finn agrees_on(third) Gwen",
+    "Edie agrees_on(third) Gwen",
+  ]
 }
 
 // The first puzzles have few of the kinds of gossip, and a small change may leave them as they are.
@@ -143,6 +168,7 @@ test "the next puzzles stay the same, and so do some far ones" {
     (Level.easy, "95a47159160ac6df"),
     (Level.tricky, "f4b95f86730f9e91"),
     (Level.stubborn, "598114659dce8711"),
+    (Level.ravenous, "e702a792b385b5b2"),
   )
 
   expect fingerprint(level) == pinned

@@ -196,9 +196,9 @@ pub fn Sheet.clues(self) -> List<Clue> {
     + @tallies.filter_map(tally => @transfer(tally.round, tally.fate))
 }
 
-// The whole sheet, as the clerk wrote it.
-pub fn written_for(ballots: Ballots, losers: Losers) -> Sheet {
-  var sheet = Sheet { names: losers, tallies: [] }
+// The whole sheet, as the clerk wrote it, with or without the names.
+pub fn written_for(ballots: Ballots, losers: Losers, has_names: Bool = true) -> Sheet {
+  var sheet = Sheet { names: if has_names { some(losers) } else { none }, tallies: [] }
   for round in 0..round_count {
     for fate in sheet.rows() {
       if not fate.is_standing(round) { continue }
