@@ -65,7 +65,7 @@ test "the link that's copied names this village" {
 
 test "the page fits the window" {
   set_time_limit(120s)
-  tab = open_tab("/?level=stubborn&village=3")
+  tab = open_tab(each("/?level=stubborn&village=3", "/?level=ravenous&village=3"))
   for width in [340, 390, 680, 970, 1250] {
     tab.resize(width, 800)
     expect not tab.overflows_horizontally(css("html, .voter, .paper, .dock"))
@@ -74,5 +74,5 @@ test "the page fits the window" {
 
 test "clicking at random breaks nothing" {
   set_time_limit(120s)
-  open_tab("/").run_random_steps(60)
+  open_tab(each("/", "/?level=ravenous&village=1")).run_random_steps(60)
 }

@@ -14,6 +14,8 @@ aside { display: grid; gap: 0.75rem }
 
 /* The numbers stay in view beside the grid, and scroll by themselves if the window is short. */
 @media (width >= 60rem) {
+  .board:has(:global(.nameless)) { grid-template-columns: 20.5rem minmax(0, 1fr) }
+
   aside {
     position: sticky;
     top: 0.75rem;

@@ -14,7 +14,7 @@ pub view Board(village: Village) {
 
   <div class="table" tabindex="-1">
     <div class="board">
-      <aside aria-label="The numbers"><Paperwork game={@playing}/></aside>
+      <aside aria-label="The numbers"><Paperwork game={@playing} sheet_copy={:page}/></aside>
       <BallotGrid game={@playing}/>
     </div>
     <Dock game={@playing}/>

@@ -75,3 +75,9 @@ button {
   .settled { flex-direction: column; justify-content: center; gap: 0; padding: 0; font-size: 0.8rem }
   .settled :global(.face) { width: 2.5rem }
 }
+
+/* A name's three faces stay on one line, however wide the window is. */
+.name { grid-template: 1fr / repeat(3, 1fr); height: 2.375rem; padding-block: 0 }
+.name .choice :global(.face) { width: 1.75rem }
+.name .settled { flex-direction: row; justify-content: start; gap: 0.4rem; padding-inline: 0.4rem; font-size: 0.95rem }
+.name .settled :global(.face) { width: 2rem }

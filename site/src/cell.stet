@@ -1,12 +1,17 @@
-// One voter's choice at one rank. It offers all four faces until just one is left.
+// A place for one candidate, in a ballot or on the tally sheet. It offers faces until just one is
+// left.
 import ./art/faces { Face }
 import ./game { game }
-import ./keys { cursor }
+import ./keys { cursor, name_cursor }
 import ./rules/ballot { Candidate, Rank }
+import ./rules/fate { out_in }
 import ./rules/marks { Mark, Tool, candidates_at }
+import ./rules/names { NameMark, loser_faces, losers_in }
+import ./rules/runoff { Round }
 import ./rules/village { Voter, name_of }
 import ./words
 
+// One voter's choice at one rank.
 pub view Cell(game: game, cursor: cursor, voter: Voter, rank: Rank) {
   live left = candidates_at(game.open_ballots[voter], rank)
   live label = "{name_of(voter)}'s {rank.name} choice"
@@ -22,46 +27,89 @@ pub view Cell(game: game, cursor: cursor, voter: Voter, rank: Rank) {
     on.contextmenu.prevent={}
   >
     if @left is [only] {
-      <button
-        class="plain settled {only.name}"
-        tabindex="-1"
-        aria-label="{@label} is the {only.title}"
-        on.click={game.reopen(voter, rank)}
-      >
-        <Face candidate={only}/>
-        <span>{only.title}</span>
-      </button>
+      <Settled label={@label} candidate={only} on.reopen={game.reopen(voter, rank)}/>
     } else {
       for candidate in Candidate.all {
         <Choice
-          game={game}
-          voter={voter}
-          rank={rank}
+          label="{name_of(voter)}: {candidate.title} {rank.name}"
           candidate={candidate}
           is_left={@left.has(candidate)}
+          is_crossed={game.grid.rows[voter].marks.has(Mark { tool: :cross, rank, candidate })}
+          advised={game.advised(voter, rank, candidate)}
+          tool={game.tool}
+          on.mark={game.toggle(voter, Mark { tool: value, rank, candidate })}
         />
       }
     }
   </div>
 }
 
-view Choice(game: game, voter: Voter, rank: Rank, candidate: Candidate, is_left: Bool) {
-  live is_crossed = game.grid.rows[voter].marks.has(Mark { tool: :cross, rank, candidate })
-  live advised = game.advised(voter, rank, candidate)
+// The eaten name of whoever went out in one round.
+pub view NameCell(game: game, cursor: name_cursor, round: Round) {
+  live left = losers_in(game.orders, round)
+  live label = out_in(round).title
 
-  fn apply(tool: Tool) { game.toggle(voter, Mark { tool, rank, candidate }) }
+  <div
+    class="cell name"
+    id={cursor.id_of(round)}
+    role="group"
+    aria-label={@label}
+    aria-description={words.listed(@left.map(words.the), by: "or")}
+    tabindex={if cursor.round == round { 0 } else { -1 }}
+    on.focusin={cursor.rest_at(round)}
+    on.keydown={cursor.press(event)}
+    on.contextmenu.prevent={}
+  >
+    if @left is [only] {
+      <Settled label={@label} candidate={only} on.reopen={game.reopen_name(round)}/>
+    } else {
+      for candidate in loser_faces {
+        <Choice
+          label="{@label}: {candidate.title}"
+          candidate={candidate}
+          is_left={@left.has(candidate)}
+          is_crossed={game.grid.names.marks.has(NameMark { tool: :cross, round, candidate })}
+          advised={none}
+          tool={game.tool}
+          on.mark={game.toggle_name(NameMark { tool: value, round, candidate })}
+        />
+      }
+    }
+  </div>
+}
 
+view Settled(label: Str, candidate: Candidate, on.reopen) {
+  <button
+    class="plain settled {candidate.name}"
+    tabindex="-1"
+    aria-label="{label} is the {candidate.title}"
+    on.click={on.reopen()}
+  >
+    <Face candidate={candidate}/>
+    <span>{candidate.title}</span>
+  </button>
+}
+
+view Choice(
+  label: Str,
+  candidate: Candidate,
+  is_left: Bool,
+  is_crossed: Bool,
+  advised: Tool?,
+  tool: Tool,
+  on.mark: Tool,
+) {
   <button
     class="plain choice"
     tabindex="-1"
     class.ruled-out={not is_left}
-    class.crossed={@is_crossed}
-    class.to-place={@advised == :place}
-    class.to-cross={@advised == :cross and is_left}
-    aria-label="{name_of(voter)}: {candidate.title} {rank.name}"
+    class.crossed={is_crossed}
+    class.to-place={advised == :place}
+    class.to-cross={advised == :cross and is_left}
+    aria-label={label}
     aria-description={if not is_left { "Ruled out" }}
-    on.click={apply(game.tool)}
-    on.contextmenu={apply(:cross)}
+    on.click={on.mark(tool)}
+    on.contextmenu={on.mark(:cross)}
   >
     <Face candidate={candidate}/>
   </button>

@@ -32,6 +32,8 @@
 
 .drawer { display: grid; gap: 0.5rem; max-height: 94dvh; padding: 0.5rem; background: var(--ground); color: var(--ink) }
 .drawer > :global(*) { margin: 0 }
+.drawer-tools { display: flex; gap: 0.5rem }
+.drawer-tools > button { flex: 1 }
 
 @media (width >= 60rem) {
   .numbers { display: none }

@@ -17,18 +17,7 @@ pub view Dock(game: game) {
       if game.spotlight is some(habit) { <SpotlightNote game={game} habit={habit}/> }
     </div>
     <div class="tools">
-      <div class="segmented" role="group" aria-label="What a click does">
-        <button aria-pressed={game.tool == :place} on.click={game.pick_tool(:place)}>
-          <Icon name={icons.stamp}/>"Place"
-        </button>
-        <button
-          aria-pressed={game.tool == :cross}
-          data-tip="Or right-click a face"
-          on.click={game.pick_tool(:cross)}
-        >
-          <Icon name={icons.slash}/>"Cross out"
-        </button>
-      </div>
+      <ToolSwitch game={game}/>
       <button
         class="ghost icon"
         aria-label="Undo"
@@ -52,6 +41,21 @@ pub view Dock(game: game) {
       <HintButton game={game}/>
       <CountButton game={game}/>
     </div>
+  </div>
+}
+
+view ToolSwitch(game: game) {
+  <div class="segmented" role="group" aria-label="What a click does">
+    <button aria-pressed={game.tool == :place} on.click={game.pick_tool(:place)}>
+      <Icon name={icons.stamp}/>"Place"
+    </button>
+    <button
+      aria-pressed={game.tool == :cross}
+      data-tip="Or right-click a face"
+      on.click={game.pick_tool(:cross)}
+    >
+      <Icon name={icons.slash}/>"Cross out"
+    </button>
   </div>
 }
 
@@ -110,8 +114,12 @@ view NumbersButton(game: game) {
       aria-label="The numbers"
       on.close={@is_open = false}
     >
-      <Paperwork game={game}/>
-      <button autofocus on.click={@is_open = false}>"Back to the grid"</button>
+      <Paperwork game={game} sheet_copy={:drawer}/>
+      <div class="drawer-tools">
+        // The dock can't be reached from here, and names may need crossing out.
+        if game.sheet.names is none { <ToolSwitch game={game}/> }
+        <button autofocus on.click={@is_open = false}>"Back to the grid"</button>
+      </div>
     </dialog.Sheet>
   }
 }

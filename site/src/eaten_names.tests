@@ -1,5 +1,6 @@
 // The tally sheet of a ravenous village, whose names are for the player to mark.
 import test_tabs { BrowserTab, css, open_tab, role }
+import ./playing { blank_names, open_on_phone, read_names }
 import ./rules/fate { Fate }
 import ./rules/puzzle { Puzzle }
 import ./rules/runoff { votes }
@@ -29,6 +30,7 @@ test "a blank sheet has a row for each fate, two holes, and nothing that's ticke
     == ["First out", "Second out", "Runner-up", "Goat"]
   expect tab.texts(css(".tally-sheet tbody tr > :not(:first-child)")).map(box => box.lower_ascii())
     == expected_boxes(made)
+  expect read_names(tab) == blank_names and tab.count(css(".tally-sheet .choice")) == 9
   expect tab.count(css(".entry")) == 9 and tab.count(css(".bite")) == 2
   expect tab.count(css(".verdict-yes, .verdict-no")) == 0
   expect tab.count(css(".figure[aria-description='0 found']")) == tab.count(css(".figure")) == 15
@@ -43,4 +45,142 @@ test "Ravenous comes after Stubborn, and remembers its own village" {
   tab.click(role(:tab, "Easy"))
   tab.click(role(:tab, "Ravenous"))
   expect tab.address() == "/?level=ravenous&village=7"
+}
+
+fn read_out(tab: BrowserTab, box: Str) -> Text? {
+  tab.attribute(css("{box} .figure"), "aria-description")
+}
+
+// Between them, these villages have each loser out first, and First out's number both eaten and
+// not.
+test "a number is judged by the names that are marked, whoever really went out" {
+  set_time_limit(120s)
+  (tab, box) = (open_village(each(1..=8)), ".tally-1-first_out")
+  for name in ["Ada", "Bert", "Cora"] { tab.click("{name}: Squire first") }
+  if tab.count(css("{box} input")) == 1 { tab.type("Your number for First out in round 1", "2") }
+  expect read_out(tab, box) == "0 found"
+  tab.click("First out: Squire")
+  expect read_out(tab, box) == "Broken, 3 found" and tab.count(css("{box} .verdict-no")) == 1
+  tab.click("Undo")
+  tab.click("First out: Baker")
+  expect read_out(tab, box) == "0 found" and tab.count(css("{box} .verdict-maybe")) == 1
+}
+
+fn goat_found(tab: BrowserTab) -> List<Text> {
+  tab.texts(css(":is(.tally-1-goat, .tally-2-goat, .tally-3-goat) small"))
+    .map(it => it.replace(" found", ""))
+}
+
+test "a voter is found only if they count toward the number in every open order" {
+  set_time_limit(120s)
+  tab = open_village(each(1..=8))
+  for face in ["Ada: Goat first", "Bert: Baker first", "Bert: Goat second"] { tab.click(face) }
+  expect goat_found(tab) == ["1", "1", "1"]
+  tab.right_click("Runner-up: Baker")
+  expect goat_found(tab) == ["1", "1", "2"]
+  tab.click(css(".tally-2-goat .figure"))
+  expect tab.texts(css(".answer"))[..3] == ["yes", "maybe", "maybe"]
+  tab.click("First out: Baker")
+  expect goat_found(tab) == ["1", "2", "2"]
+  expect tab.texts(css(".answer"))[..3] == ["yes", "yes", "maybe"]
+  expect tab.texts(css(".note p"))
+    == ["Who counted for the Goat in round 2? By your marks, 2 did and 10 more may have."]
+}
+
+test "names rub each other out, outlast a reload, and are cleared and brought back with the grid" {
+  tab = open_village(1)
+  tab.click("First out: Squire")
+  tab.click("Second out: Squire")
+  expect read_names(tab) == "BV S BV"
+  tab.click("First out: Vicar")
+  expect read_names(tab) == "V S B" and tab.is_visible("Runner-up is the Baker")
+  expect tab.texts(css(".order"))
+    == ["Out went the Vicar, then the Squire, then the Baker, with no ties."]
+  tab.reload()
+  expect read_names(tab) == "V S B"
+  tab.click("Clear the grid")
+  expect tab.is_visible("Clear this village's grid?") and read_names(tab) == "V S B"
+  tab.click("Clear it")
+  expect read_names(tab) == blank_names
+  tab.click("Undo")
+  expect read_names(tab) == "V S B"
+  tab.click("Redo")
+  expect read_names(tab) == blank_names
+}
+
+test "a name can be crossed out with either tool, and taken back" {
+  tab = open_village(1)
+  tab.right_click("First out: Baker")
+  tab.click("Cross out")
+  tab.click("First out: Vicar")
+  expect read_names(tab) == "S BV BV"
+  tab.click("First out is the Squire")
+  expect read_names(tab) == "SV BSV BSV" and tab.count(css(".crossed")) == 1
+  tab.click("First out: Baker")
+  expect read_names(tab) == blank_names
+}
+
+test "names can be typed, crossed out and taken back from the keyboard" {
+  tab = open_village(1)
+  tab.focus("First out")
+  for key in ["g", "shift+g", "up", "shift+b"] { tab.press(key) }
+  expect read_names(tab) == "SV BSV BSV" and tab.is_focused("First out")
+  for key in ["v", "b", "down"] { tab.press(key) }
+  expect read_names(tab) == "V B S" and tab.is_focused("Runner-up")
+  for key in ["up", "backspace"] { tab.press(key) }
+  expect read_names(tab) == "V BS BS" and tab.count(css(".name[tabindex='0']")) == 1
+  tab.press("ctrl+z")
+  expect read_names(tab) == "V B S" and tab.count(css(".voter .settled")) == 0
+}
+
+test "two tabs share the names, and one that slept doesn't write over them" {
+  (one, other) = (open_village(1), open_village(1))
+  one.click("First out: Vicar")
+  with_vicar = one.stored(:local, "village/ravenous/1")
+  other.right_click("Second out: Baker")
+  expect read_names(one) == "V S B" and one.is_disabled("Undo")
+  other.close()
+  one.store(:local, "village/ravenous/1", with_vicar, is_heard: false)
+  one.click("Ada: Goat first")
+  expect read_names(one) == "V BS BS"
+}
+
+test "a pencilled number stays with its row, whoever is named there" {
+  (tab, hole) = (open_village(3), "Your number for Second out in round 1")
+  tab.click("Second out: Baker")
+  tab.type(hole, "2")
+  tab.click("First out: Baker")
+  tab.click("Second out: Vicar")
+  tab.reload()
+  expect tab.value(hole) == "2" and read_names(tab) == "B V S"
+}
+
+test "names and pencilled numbers that were saved by this build are still found" {
+  tab = open_village(3)
+  rows = `{"marks":[]},`.repeat(11) + `{"marks":[]}`
+  names = `{"marks":[{"tool":"cross","round":2,"candidate":"vicar"}]}`
+  guess = `{"round":0,"candidate":"squire","votes":2}`
+  tab.store(
+    :local,
+    "village/ravenous/3",
+    `{"grid":{"rows":[` + rows + `],"names":` + names + `},"guesses":[` + guess + `]}`,
+  )
+  expect read_names(tab) == "BSV BSV BS"
+    and tab.value("Your number for Second out in round 1") == "2"
+}
+
+test "on a phone, names can be marked in the numbers that come up over the grid" {
+  set_time_limit(120s)
+  tab = open_on_phone("/?level=ravenous&village=1")
+  tab.tap("Show the numbers")
+  tab.tap(css("dialog [aria-label='First out: Vicar']"))
+  tab.tap(css("dialog button", text: "Cross out"))
+  tab.tap(css("dialog [aria-label='Second out: Baker']"))
+  expect read_names(tab, sheet_copy: "drawer") == "V S B"
+  expect not tab.overflows_horizontally(css("dialog, .paper"))
+  tab.press_in(css("#name-drawer-1"), "backspace")
+  tab.press("down")
+  expect tab.is_focused(css("#name-drawer-2"))
+  tab.tap("Back to the grid")
+  expect read_names(tab) == "V BS BS"
 }

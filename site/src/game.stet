@@ -7,6 +7,7 @@ import ./rules/clue { Clue, Habit }
 import ./rules/fate { Fate }
 import ./rules/hint { Advice, Hint }
 import ./rules/marks { Grid, Mark, Tool }
+import ./rules/names { NameMark }
 import ./rules/options { Answer }
 import ./rules/runoff { Round }
 import ./rules/setter
@@ -85,6 +86,12 @@ pub helper game(village: Village) {
   pub fn toggle(voter: Voter, mark: Mark) { change(it => it.rows[voter].toggle(mark)) }
 
   pub fn reopen(voter: Voter, rank: Rank) { change(it => it.rows[voter].reopen(rank)) }
+
+  pub fn add_name(mark: NameMark) { change(it => it.names.add(mark)) }
+
+  pub fn toggle_name(mark: NameMark) { change(it => it.names.toggle(mark)) }
+
+  pub fn reopen_name(round: Round) { change(it => it.names.reopen(round)) }
 
   // These three change marks that the player may not be looking at, so they put any hint away.
   pub fn clear(asked_about: Grid) {

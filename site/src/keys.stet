@@ -1,8 +1,10 @@
-// The keyboard: shortcuts for the tools, and a cursor that moves over the grid's cells.
+// The keyboard: shortcuts for the tools, and cursors that move over the ballots and the names.
 import widgets/shortcuts { Command }
 import ./game { game }
 import ./rules/ballot { Candidate, Rank }
 import ./rules/marks { Mark, Tool }
+import ./rules/names { NameMark }
+import ./rules/runoff { Round }
 import ./rules/village { Voter }
 
 pub type Shortcut = undo | redo | hint | switch_tool | hide_notes
@@ -93,5 +95,39 @@ pub helper cursor(game: game) {
   fn go_to(row: Int, column: Int) {
     rest_at(Voter.of(row) else return, Rank.all.get(column) else return)
     Window.focus("cell-{@voter}-{@rank.name}")
+  }
+}
+
+// A phone draws the tally sheet a second time, over the grid.
+pub type SheetCopy = page | drawer
+
+pub fn name_id(sheet_copy: SheetCopy, round: Round) -> HtmlName { "name-{sheet_copy.name}-{round}" }
+
+// The same keys mark the eaten names, which are a column of three cells.
+pub helper name_cursor(game: game, sheet_copy: SheetCopy) {
+  pub var round: Round = 0
+  var listener = shortcuts.Listener()
+
+  pub fn id_of(row: Round) -> HtmlName { name_id(sheet_copy, row) }
+
+  pub fn rest_at(row: Round) { @round = row }
+
+  pub fn press(event: KeyEvent) {
+    match @listener.press(event, cell_keys) else return {
+      :move(down, _) => go_to(@round + down)
+      :reopen => game.reopen_name(@round)
+      :mark(_, :goat) => {}
+      :mark(:cross, candidate) =>
+        game.toggle_name(NameMark { tool: :cross, round: @round, candidate })
+      :mark(:place, candidate) => {
+        game.add_name(NameMark { tool: :place, round: @round, candidate })
+        go_to(@round + 1)
+      }
+    }
+  }
+
+  fn go_to(row: Int) {
+    rest_at(Round.of(row) else return)
+    Window.focus(id_of(@round))
   }
 }

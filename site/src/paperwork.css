@@ -33,6 +33,11 @@ p { margin: 0.125rem 0 0.375rem; color: var(--ink-faint); font-size: 0.8rem; lin
 .tally-sheet :global(th) { color: var(--ink-faint); font-size: 0.75rem }
 .tally-sheet :global(th:first-child) { text-align: start }
 
+/* Eaten names need room for three faces. */
+.nameless :global(th:first-child) { width: 6.75rem }
+.nameless .figure { width: min(4.125rem, 100%) }
+.fate { display: block; color: var(--ink-faint); font: 700 0.75rem/1.3 var(--font-heading); text-align: start }
+
 .name-tag {
   display: flex;
   flex-direction: column;

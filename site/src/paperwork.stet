@@ -2,8 +2,10 @@
 import fields
 import extra/data_table
 import ./art/faces { Face }
+import ./cell { NameCell }
 import ./game { game }
 import ./gossip { Verdict }
+import ./keys { SheetCopy, name_cursor }
 import ./prose { Prose }
 import ./rules/ballot { Candidate }
 import ./rules/clue { Habit }
@@ -21,12 +23,13 @@ SheetRow is fields.Fields
 
 const round_fields: List<Text> = ["round_1", "round_2", "round_3"]
 
-pub view Paperwork(game: game) {
-  <TallySheet game={game}/>
+pub view Paperwork(game: game, sheet_copy: SheetCopy) {
+  <TallySheet game={game} sheet_copy={sheet_copy}/>
   <HeadToHeads game={game}/>
 }
 
-view TallySheet(game: game) {
+view TallySheet(game: game, sheet_copy: SheetCopy) {
+  live keyboard = name_cursor(game, sheet_copy)
   live rows = game.sheet.rows().map(fate => SheetRow { fate })
   live columns = [data_table.column("fate", "Candidate", sortable: false)] + List.filled_by(
     round_fields.size,
@@ -39,7 +42,11 @@ view TallySheet(game: game) {
   )
   live table = data_table.table(@rows, row => row.fate.name, @columns)
 
-  <section class="paper tally-sheet" aria-label="The tally sheet">
+  <section
+    class="paper tally-sheet"
+    class.nameless={game.sheet.names is none}
+    aria-label="The tally sheet"
+  >
     <h2>"The tally sheet"</h2>
     if game.sheet.names is none {
       <p>"The goat has eaten two numbers, and the losers' names. Pick a face for each row."</p>
@@ -53,7 +60,8 @@ view TallySheet(game: game) {
         } else if row.fate.settled(game.sheet.orders()) is some(candidate) {
           <Badge candidate={candidate}/>
         } else {
-          <span class="fate">{row.fate.title}</span>
+          <span class="fate" aria-hidden="true">{row.fate.title}</span>
+          <NameCell game={game} cursor={@keyboard} round={Int(row.fate)}/>
         }
       }
     </data_table.Table>

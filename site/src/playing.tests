@@ -46,17 +46,24 @@ pub fn store_grid(tab: BrowserTab, ballots: Ballots, village: Str = "easy/1") {
   tab.store(:local, "village/{village}", "\{\"grid\":{json.encode(grid)}\}")
 }
 
+fn read_cell(tab: BrowserTab, cell: Str) -> Text {
+  shown = ["baker", "squire", "vicar", "goat"].filter(
+    name => tab.count(css("{cell} button:not(.ruled-out) use[href='#face-{name}']")) == 1
+  )
+
+  shown.map(name => name.first_bytes(1).upper_ascii()).join("")
+}
+
 // Reads a row back as the initials that each cell has left, as in "G BSV BSV SV".
 pub fn read_row(tab: BrowserTab, voter: Voter) -> Text {
-  cells = Rank.all.map(rank => {
-    cell = "#cell-{voter}-{rank.name}"
-    shown = ["baker", "squire", "vicar", "goat"].filter(
-      name => tab.count(css("{cell} button:not(.ruled-out) use[href='#face-{name}']")) == 1
-    )
-    shown.map(name => name.first_bytes(1).upper_ascii()).join("")
-  })
-
-  cells.join(" ")
+  Rank.all.map(rank => read_cell(tab, "#cell-{voter}-{rank.name}")).join(" ")
 }
 
 pub const blank_row = "BSVG BSVG BSVG BSVG"
+
+// Reads the three eaten names back in the same way, as in "V BS BS".
+pub fn read_names(tab: BrowserTab, sheet_copy: Str = "page") -> Text {
+  [0, 1, 2].map(round => read_cell(tab, "#name-{sheet_copy}-{round}")).join(" ")
+}
+
+pub const blank_names = "BSV BSV BSV"
