@@ -19,7 +19,7 @@ pub view Board(village: Village) {
     </div>
     <Dock game={@playing}/>
   </div>
-  if @playing.counting is some(ballots) {
-    <CountNight game={@playing} village={village} ballots={ballots}/>
+  if @playing.counting is some(entry) {
+    <CountNight game={@playing} village={village} entry={entry}/>
   }
 }

@@ -1,6 +1,7 @@
 // What the returning officer says during the count.
 import ./rules/ballot { Candidate }
-import ./rules/puzzle { Puzzle }
+import ./rules/evidence { Evidence }
+import ./rules/marks { Entry }
 import ./rules/replay { Scene }
 import ./rules/runoff { Round, dropouts, votes }
 import ./rules/village { Ballots, voter_count }
@@ -41,16 +42,25 @@ fn weakest(ballots: Ballots, gone: [Candidate]) -> List<Candidate> {
   standing.filter(candidate => votes(ballots, gone, candidate) == fewest)
 }
 
-// Why ballots that aren't the answer can't be. The puzzle has one answer, so there's always a
-// reason.
-pub fn objection(puzzle: Puzzle, ballots: Ballots) -> Text {
-  losers = puzzle.losers
-  if dropouts(ballots) != losers {
-    return "That isn't how it went. On the night, {listed(losers.map(the))} dropped out in that order, with no ties."
+// Why an entry that isn't the answer can't be. The puzzle has one answer, so there's always a
+// reason. This isn't given that answer, so it can't tell an eaten name.
+pub fn objection(given: Evidence, entry: Entry) -> Text {
+  in_order = "{listed(entry.named.map(the))} dropped out in that order, with no ties"
+  broken =
+    "{given.broken_by(entry.ballots, entry.named).size.with_noun("clue", "clues")}, marked in red"
+  if dropouts(entry.ballots) == entry.named {
+    return if given.sheet.names is none {
+      "The losers went out as you named them, but your ballots and names break {broken}."
+    } else {
+      "The right winner, but not the right ballots. They break {broken}."
+    }
   }
 
-  broken = puzzle.broken_by(ballots, losers).size
-  "The right winner, but not the right ballots. They break {broken.with_noun("clue", "clues")}, marked in red."
+  if given.sheet.names is none {
+    "That isn't how you named them. By your names, {in_order}. Your ballots and names break {broken}."
+  } else {
+    "That isn't how it went. On the night, {in_order}."
+  }
 }
 
 const first_acts: List<Text> = [

@@ -5,16 +5,16 @@ import widgets/dialog
 import ./commentary
 import ./game { game }
 import ./prose { Prose }
+import ./rules/marks { Entry }
 import ./rules/replay
-import ./rules/village { Ballots }
 import ./stage { Stage }
 import ./villages { Village }
 
-pub view CountNight(game: game, village: Village, ballots: Ballots) {
+pub view CountNight(game: game, village: Village, entry: Entry) {
   var position = 0
   var is_playing = true
 
-  live scenes = replay.scenes(game.puzzle, ballots)
+  live scenes = replay.scenes(game.puzzle, entry.ballots, entry.named)
   live scene = @scenes[@position]
   live is_over = @position == @scenes.size - 1
 
@@ -46,13 +46,13 @@ pub view CountNight(game: game, village: Village, ballots: Ballots) {
         <Icon name={icons.x}/>
       </button>
     </div>
-    <Stage ballots={ballots} scene={@scene}/>
+    <Stage ballots={entry.ballots} scene={@scene}/>
     <div class="commentary" role="status">
-      <p class="announcement"><Prose text={commentary.announcement(@scene, ballots)}/></p>
+      <p class="announcement"><Prose text={commentary.announcement(@scene, entry.ballots)}/></p>
       if @scene == :in_office {
         <p class="epilogue">{commentary.epilogue(village.number)}</p>
       } else if @is_over {
-        <p class="objection">{commentary.objection(game.puzzle, ballots)}</p>
+        <p class="objection">{commentary.objection(game.puzzle.evidence, entry)}</p>
       }
     </div>
     <div class="controls">

@@ -48,6 +48,9 @@
   /* The icons give way a little before the row would wrap. */
   .tools > .icon { flex: 1; min-width: 2.25rem; max-width: 2.75rem }
   .count { width: 100% }
+
+  /* A full grid may still lack its names, so a slim line says what's missing. */
+  .count.nameless:disabled { display: block; height: auto; min-height: 0; margin: -0.25rem 0; padding: 0; border: 0; background: none; box-shadow: none; color: var(--ink-faint); font-size: 0.75rem; line-height: 1rem; opacity: 1 }
   .dock :global(.note) { gap: 0.25rem; padding-right: 0.25rem }
   .dock :global(.note p) { flex: 1; font-size: 0.85rem }
 

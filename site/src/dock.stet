@@ -126,13 +126,17 @@ view NumbersButton(game: game) {
 
 view CountButton(game: game) {
   live filled = game.open_ballots.count(choices => choices.size == 1)
+  live lacks_names = game.orders.size > 1
 
-  if @filled == voter_count {
+  if @filled == voter_count and not @lacks_names {
     <button class="primary count" on.click={game.start_count()}>
       <Icon name={icons.vote}/>"Count the ballots"
     </button>
   } else {
-    <button class="count" disabled>"{@filled} of {voter_count} ballots"</button>
+    <button class="count" class.nameless={game.sheet.names is none} disabled>
+      "{@filled} of {voter_count} ballots"
+      if @lacks_names { ", and names are missing" }
+    </button>
   }
 }
 

@@ -1,9 +1,10 @@
 // The tally sheet of a ravenous village, whose names are for the player to mark.
 import test_tabs { BrowserTab, css, open_tab, role }
-import ./playing { blank_names, open_on_phone, read_names }
+import ./playing { blank_names, open_on_phone, read_names, read_row, store_grid }
 import ./rules/fate { Fate }
 import ./rules/puzzle { Puzzle }
-import ./rules/runoff { votes }
+import ./rules/runoff { Losers, all_orders, votes }
+import ./rules/samples
 import ./rules/setter
 
 with test_tabs
@@ -183,4 +184,89 @@ test "on a phone, names can be marked in the numbers that come up over the grid"
   expect tab.is_focused(css("#name-drawer-2"))
   tab.tap("Back to the grid")
   expect read_names(tab) == "V BS BS"
+}
+
+// Ravenous No. 1's answer. Its losers are the Vicar, the Squire and the Baker.
+const first_ballots = "BSGV SVBG GBVS SVBG GSVB GSVB GBVS BGVS BSGV VGSB GVSB GVSB"
+
+fn open_with_ballots(ballots: Str) -> BrowserTab {
+  tab = open_village(1)
+  store_grid(tab, samples.election(ballots), village: "ravenous/1")
+  tab
+}
+
+fn name_losers(tab: BrowserTab, losers: Losers) {
+  tab.click("First out: {losers[0].title}")
+  tab.click("Second out: {losers[1].title}")
+}
+
+fn count_to_the_end(tab: BrowserTab) {
+  tab.click("Count the ballots")
+  while tab.is_enabled("Step on") { tab.click("Step on") }
+}
+
+test "the count needs the ballots and the names, and says what's missing" {
+  set_time_limit(120s)
+  tab = open_village(1)
+  expect tab.is_disabled("0 of 12 ballots, and names are missing")
+  name_losers(tab, [:vicar, :squire, :baker])
+  expect tab.is_disabled("0 of 12 ballots")
+  store_grid(tab, samples.election(first_ballots), village: "ravenous/1")
+  tab.click("First out: Vicar")
+  expect tab.is_disabled("12 of 12 ballots, and names are missing") and tab.is_enabled("Hint")
+  expect tab.count(css(".order.verdict-maybe")) == 1
+  tab.click("Second out: Squire")
+  expect tab.is_disabled("Hint") and tab.count(css(".order.verdict-yes")) == 1
+  count_to_the_end(tab)
+  expect tab.is_visible("The Goat is duly elected mayor.")
+}
+
+test "a phone says what's missing too" {
+  set_time_limit(120s)
+  tab = open_on_phone("/?level=ravenous&village=1")
+  store_grid(tab, samples.election(first_ballots), village: "ravenous/1")
+  line = tab.bounding_box("12 of 12 ballots, and names are missing")
+  expect line.height > 0.0 and line.y + line.height <= 667.0
+}
+
+test "right ballots under swapped names are flagged and objected to, and a hint blames the names" {
+  set_time_limit(120s)
+  tab = open_with_ballots(first_ballots)
+  name_losers(tab, [:vicar, :squire, :baker])
+  tab.focus("First out")
+  for key in ["s", "v"] { tab.press(key) }
+  expect read_names(tab) == "S V B" and tab.count(css(".order.verdict-no")) == 1
+  count_to_the_end(tab)
+  expect tab.has_text(
+    css(".objection"),
+    "By your names, the Squire, the Vicar and the Baker dropped",
+  )
+  expect tab.texts(css(".announcement")) == ["The Goat beats the Baker by 7 votes to 5."]
+  tab.click("Back to the grid")
+  rows = List.filled_by(12, voter => read_row(tab, voter))
+  tab.click("Hint")
+  expect tab.texts(css(".hint p")) == ["There's a wrong mark somewhere on the tally sheet."]
+  tab.click("Tell me more")
+  expect tab.texts(css(".hint p")) == ["The losers' names have a mark that isn't true."]
+  tab.click("Rub it out")
+  expect read_names(tab) == blank_names
+    and List.filled_by(12, voter => read_row(tab, voter)) == rows
+  expect tab.is_disabled("12 of 12 ballots, and names are missing")
+}
+
+test "a count that stalls gets the same objection in each order, but for the names and the clues" {
+  set_time_limit(120s)
+  (tab, named) = (open_with_ballots("BSVG ".repeat(12).trim()), each(all_orders))
+  name_losers(tab, named)
+
+  // A head-to-head is one clue, though both of its sides are flagged.
+  broken = tab.count(css(".verdict-no")) - tab.count(css(".side:first-child .verdict-no"))
+  count_to_the_end(tab)
+  expect tab.texts(css(".announcement"))
+    == ["There's a tie between the Squire, the Vicar and the Goat, and the count can't go on."]
+  expect tab.texts(css(".objection")) == [
+    "That isn't how you named them. By your names, the {named[0].title}, the {named[1].title} and the"
+      + " {named[2].title} dropped out in that order, with no ties. Your ballots and names break {broken}"
+      + " clues, marked in red.",
+  ]
 }

@@ -6,13 +6,13 @@ import ./rules/ballot { Candidate, Rank }
 import ./rules/clue { Clue, Habit }
 import ./rules/fate { Fate }
 import ./rules/hint { Advice, Hint }
-import ./rules/marks { Grid, Mark, Tool }
+import ./rules/marks { Entry, Grid, Mark, Tool }
 import ./rules/names { NameMark }
 import ./rules/options { Answer }
 import ./rules/runoff { Round }
 import ./rules/setter
 import ./rules/sheet { Votes }
-import ./rules/village { Ballots, Voter }
+import ./rules/village { Voter }
 import ./villages { Village }
 
 // A number that the player has pencilled into a hole in the tally sheet.
@@ -35,9 +35,9 @@ pub helper game(village: Village) {
   pub var is_hint_explained = false
   tested claim if @shown_hint is some(shown) { shown.applies(@grid, @puzzle) }
 
-  // The ballots whose count is being shown.
-  pub var counting: Ballots? = none
-  tested claim if @counting is some(ballots) { @grid.finished() == ballots }
+  // The ballots and names whose count is being shown.
+  pub var counting: Entry? = none
+  tested claim if @counting is some(entry) { @grid.entry(@sheet) == entry }
 
   live saved = storage.slot(
     "village/{village.level.name}/{village.number}",
@@ -51,7 +51,7 @@ pub helper game(village: Village) {
   pub live open_ballots = @grid.options()
   pub live orders = @grid.orders(@sheet)
   pub live is_blank = @grid == Grid.blank()
-  pub live is_solved = @grid.finished() == @puzzle.answer
+  pub live is_solved = @grid.entry(@sheet) == Entry { ballots: @puzzle.answer, named: @puzzle.losers }
   pub live can_undo = @history.can_undo()
   pub live can_redo = @history.can_redo()
 
@@ -132,7 +132,7 @@ pub helper game(village: Village) {
     })
   }
 
-  pub fn start_count() { @counting = @grid.finished() }
+  pub fn start_count() { @counting = @grid.entry(@sheet) }
 
   pub fn end_count() { @counting = none }
 
@@ -152,7 +152,7 @@ pub helper game(village: Village) {
   pub fn ask_for_hint() {
     @spotlight = none
     if @shown_hint is some(shown) {
-      Window.scroll_into_view("voter-{shown.voters()[0]}")
+      if shown.voters().first() is some(voter) { Window.scroll_into_view("voter-{voter}") }
       @is_hint_explained = true
     } else {
       @shown_hint = hint.next(@puzzle, @grid)

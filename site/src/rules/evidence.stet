@@ -63,6 +63,13 @@ pub fn Evidence.written(self) -> List<Clue> {
   all
 }
 
+// The clues that these ballots go against, if the losers went out in this order.
+pub fn Evidence.broken_by(self, ballots: Ballots, losers: Losers) -> List<Clue> {
+  claim if @sheet.orders().has(losers) { result.is_empty() == @describes(ballots, losers) }
+
+  @written().filter(one => not one.holds(ballots, losers))
+}
+
 // Every clue that there is to reason from, including those that follow from the tally sheet.
 pub fn Evidence.clues(self) -> List<Clue> {
   claim every ballots: Ballots, losers: Losers {

@@ -1,6 +1,5 @@
 // A puzzle that's fit to be played. There's no other way to make one than `Puzzle.of`.
 import ./ballot { Ballot, Candidate }
-import ./clue { Clue }
 import ./evidence { Evidence, Spot, spot_of }
 import ./fate { Fate }
 import ./runoff { Losers, Round, dropouts, elects_goat }
@@ -37,14 +36,11 @@ pub fn Puzzle.of(evidence: Evidence, answer: Ballots, losers: Losers) -> Puzzle?
   Puzzle { evidence, answer, losers }
 }
 
-// The clues that these ballots go against, if the losers went out in this order.
-pub fn Puzzle.broken_by(self, ballots: Ballots, named: Losers) -> List<Clue> {
-  // Wrong ballots or names always break something.
-  claim if @evidence.sheet.orders().has(named) {
-    result.is_empty() == (ballots == @answer and named == @losers)
+// Wrong ballots or names always break something.
+pub proof fn wrong_answer_breaks_a_clue(puzzle: Puzzle, ballots: Ballots, named: Losers) {
+  claim if puzzle.evidence.sheet.orders().has(named) {
+    puzzle.evidence.broken_by(ballots, named).is_empty() == (ballots == puzzle.answer and named == puzzle.losers)
   }
-
-  @evidence.written().filter(one => not one.holds(ballots, named))
 }
 
 // Whether the ballots and order fit the clues as the page lays them out: any names, a number in

@@ -1,7 +1,7 @@
 // The count as something to watch, which is a list of scenes.
 import ./ballot { Candidate }
 import ./puzzle { Puzzle }
-import ./runoff { Round, dropouts, is_tied, is_weakest, pile_of, round_count, votes }
+import ./runoff { Losers, Round, dropouts, is_tied, is_weakest, pile_of, round_count, votes }
 import ./village { Ballots, voter_count }
 
 pub type Scene =
@@ -77,26 +77,26 @@ pub fn count(ballots: Ballots) -> List<Scene> {
   list
 }
 
-// All that the player watches, once they've filled in these ballots.
-pub fn scenes(puzzle: Puzzle, ballots: Ballots) -> List<Scene> {
+// All that the player watches, once they've filled in these ballots and the losers are named.
+pub fn scenes(puzzle: Puzzle, ballots: Ballots, named: Losers) -> List<Scene> {
   claim result.starts_with(count(ballots))
     and result.size == count(ballots).size + Int(result.has(:in_office))
 
-  // The goat takes office for the right ballots, and for no others.
-  claim result.has(:in_office) == (ballots == puzzle.answer)
+  // The goat takes office for the right ballots and names, and for no others.
+  claim result.has(:in_office) == (ballots == puzzle.answer and named == puzzle.losers)
 
   // She only does so at the very end, having just won a count whose ballots fit every clue.
   claim if result.has(:in_office) {
     result.last() == Scene.in_office
       and result[result.size - 2] == :won(:goat)
-      and puzzle.evidence.describes(ballots, puzzle.losers)
+      and puzzle.evidence.describes(ballots, named)
   }
 
   // No scene is from a round that the count doesn't reach.
   claim every scene in result { scene.round() <= scene.out_count() <= dropouts(ballots).size }
 
   var list = count(ballots)
-  if ballots == puzzle.answer { list.push(:in_office) }
+  if ballots == puzzle.answer and named == puzzle.losers { list.push(:in_office) }
   list
 }
 
