@@ -81,3 +81,7 @@ button {
 .name .choice :global(.face) { width: 1.75rem }
 .name .settled { flex-direction: row; justify-content: start; gap: 0.4rem; padding-inline: 0.4rem; font-size: 0.95rem }
 .name .settled :global(.face) { width: 2rem }
+.name.lit { background: var(--glow); box-shadow: 0 0 0 2px var(--gold) }
+
+/* When a hint scrolls to one name, the other two come too, clear of its note and the tools. */
+.name { scroll-margin-block: 9rem calc(33dvh + 9rem) }

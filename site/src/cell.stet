@@ -48,9 +48,11 @@ pub view Cell(game: game, cursor: cursor, voter: Voter, rank: Rank) {
 pub view NameCell(game: game, cursor: name_cursor, round: Round) {
   live left = losers_in(game.orders, round)
   live label = out_in(round).title
+  live is_hinted = game.is_hint_explained and game.shown_hint is some(hint) and hint.is_about_names()
 
   <div
     class="cell name"
+    class.lit={@is_hinted}
     id={cursor.id_of(round)}
     role="group"
     aria-label={@label}
@@ -69,7 +71,7 @@ pub view NameCell(game: game, cursor: name_cursor, round: Round) {
           candidate={candidate}
           is_left={@left.has(candidate)}
           is_crossed={game.grid.names.marks.has(NameMark { tool: :cross, round, candidate })}
-          advised={none}
+          advised={game.advised_name(round, candidate)}
           tool={game.tool}
           on.mark={game.toggle_name(NameMark { tool: value, round, candidate })}
         />

@@ -16,7 +16,9 @@
   padding: 0.5rem;
 }
 
+/* Its width is kept as its words change, so that the tools don't move under the pointer. */
 .count { min-width: 10.5rem }
+.nameless .count { min-width: 18rem }
 
 .dock :global(.note) {
   display: flex;
@@ -50,7 +52,20 @@
   .count { width: 100% }
 
   /* A full grid may still lack its names, so a slim line says what's missing. */
-  .count.nameless:disabled { display: block; height: auto; min-height: 0; margin: -0.25rem 0; padding: 0; border: 0; background: none; box-shadow: none; color: var(--ink-faint); font-size: 0.75rem; line-height: 1rem; opacity: 1 }
+  .nameless .count:disabled {
+    display: block;
+    height: auto;
+    min-height: 0;
+    margin: -0.25rem 0;
+    padding: 0;
+    border: 0;
+    background: none;
+    box-shadow: none;
+    color: var(--ink-faint);
+    font-size: 0.75rem;
+    line-height: 1rem;
+    opacity: 1;
+  }
   .dock :global(.note) { gap: 0.25rem; padding-right: 0.25rem }
   .dock :global(.note p) { flex: 1; font-size: 0.85rem }
 

@@ -16,7 +16,7 @@ pub view Dock(game: game) {
       if game.shown_hint is some(hint) { <HintNote game={game} hint={hint}/> }
       if game.spotlight is some(habit) { <SpotlightNote game={game} habit={habit}/> }
     </div>
-    <div class="tools">
+    <div class="tools" class.nameless={game.sheet.names is none}>
       <ToolSwitch game={game}/>
       <button
         class="ghost icon"
@@ -133,7 +133,7 @@ view CountButton(game: game) {
       <Icon name={icons.vote}/>"Count the ballots"
     </button>
   } else {
-    <button class="count" class.nameless={game.sheet.names is none} disabled>
+    <button class="count" disabled>
       "{@filled} of {voter_count} ballots"
       if @lacks_names { ", and names are missing" }
     </button>

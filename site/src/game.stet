@@ -2,6 +2,7 @@
 import json { Json }
 import storage
 import extra/undo
+import ./keys { name_id }
 import ./rules/ballot { Candidate, Rank }
 import ./rules/clue { Clue, Habit }
 import ./rules/fate { Fate }
@@ -22,6 +23,13 @@ data Guess { round: Round, candidate: Candidate, votes: Votes }
 data Progress { grid: Grid = Grid.blank(), guesses: List<Guess> = [] }
 
 Progress is Json
+
+// The id of the first thing that a hint would change. For a wrong name, that's the middle one.
+fn place_of(given: Hint) -> HtmlName {
+  if given.voters().first() is some(voter) { return "voter-{voter}" }
+  round = if given is :deduction(found) { found.name_advice?.round } else { none }
+  name_id(:page, round else 1)
+}
 
 pub helper game(village: Village) {
   var history = undo.History<Grid>.new()
@@ -152,7 +160,7 @@ pub helper game(village: Village) {
   pub fn ask_for_hint() {
     @spotlight = none
     if @shown_hint is some(shown) {
-      if shown.voters().first() is some(voter) { Window.scroll_into_view("voter-{voter}") }
+      Window.scroll_into_view(place_of(shown))
       @is_hint_explained = true
     } else {
       @shown_hint = hint.next(@puzzle, @grid)
@@ -173,5 +181,13 @@ pub helper game(village: Village) {
       voter,
       mark: Mark { tool: it, rank, candidate },
     }))
+  }
+
+  // The same, for a face on the tally sheet.
+  pub fn advised_name(round: Round, candidate: Candidate) -> Tool? {
+    if not @is_hint_explained { return none }
+    some(:deduction(found)) = @shown_hint else return none
+    mark = try found.name_advice
+    if mark.round == round and mark.candidate == candidate { some(mark.tool) } else { none }
   }
 }

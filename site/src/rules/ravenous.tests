@@ -4,7 +4,9 @@ import ./clue { Clue }
 import ./evidence { Evidence }
 import ./hint { Hint }
 import ./marks { Grid }
+import ./options { judge }
 import ./puzzle { Puzzle }
+import ./replay
 import ./runoff { Losers, all_orders, dropouts, votes }
 import ./setter
 import ./village { Ballots, Voter, voter_count }
@@ -33,7 +35,11 @@ fn names_come_midway(made: Puzzle) -> Bool {
     given.follow(edit grid, made)
   }
 
-  expect grid.finished() == made.answer and grid.names.orders() == [made.losers]
+  // Every clue is then ticked, and the count goes as the sheet and the names say.
+  entry = grid.entry(made.evidence.sheet) else panic("the hints ran out")
+  expect made.evidence.written().all(given => judge(grid.options(), given, [entry.named]) == :yes)
+  expect dropouts(entry.ballots) == entry.named
+  expect replay.scenes(made, entry.ballots, entry.named).last() == replay.Scene.in_office
   before.any(marks_ballots) and after.any(marks_ballots) and after.any(uses_the_sheet)
 }
 

@@ -1,0 +1,99 @@
+// Hints in a ravenous village, as the page shows them.
+import json
+import test_tabs { BrowserTab, css, open_tab, wait }
+import ./playing { blank_names, open_on_phone, read_names }
+import ./rules/hint
+import ./rules/marks { Grid }
+import ./rules/setter
+import ./hint_words
+
+with test_tabs
+
+// Saves what following hints would mark in No. 1, up to the first that has these words, and
+// explains it.
+fn explain_first_with(tab: BrowserTab, said: Str) {
+  made = setter.make(:ravenous, 1)
+  var grid = Grid.blank()
+  loop {
+    given = hint.next(made, grid) else panic("no hint says that")
+    if hint_words.explanation(given, made.evidence.sheet).contains(said) { break }
+    given.follow(edit grid, made)
+  }
+
+  tab.store(:local, "village/ravenous/1", "\{\"grid\":{json.encode(grid)}\}")
+  tab.click("Hint")
+  expect tab.count(css(".to-place, .to-cross, .lit")) == 0
+  tab.click("Tell me more")
+  expect tab.has_text(css(".hint p"), said)
+}
+
+fn open_at_hint(said: Str) -> BrowserTab {
+  tab = open_tab("/?level=ravenous&village=1")
+  explain_first_with(tab, said)
+  tab
+}
+
+test "a hint about a name rings just the face that it says, and marks it as one step" {
+  tab = open_at_hint("So the first out wasn't the Baker.")
+  expect tab.name_of(css(".to-place, .to-cross")) == "First out: Baker"
+  expect tab.count(css(".to-cross")) == 1 and read_names(tab) == blank_names
+  tab.click("Mark it for me")
+  expect read_names(tab) == "SV BSV BSV" and tab.count(css(".hint, .lit")) == 0
+  tab.click("Undo")
+  expect read_names(tab) == blank_names
+}
+
+test "a hint about a name goes once that's marked by hand, or a ballot that it rests on is taken back" {
+  tab = open_at_hint("Hugo and Iris did, which is too many.")
+  tab.right_click("Runner-up: Vicar")
+  expect tab.count(css(".hint")) == 1
+  if each(true, false) {
+    tab.right_click("First out: Baker")
+  } else {
+    tab.click("Hugo's first choice is the Baker")
+  }
+
+  expect tab.count(css(".hint")) == 0
+}
+
+test "a hint is put away when a name that it rests on is taken back or overwritten, and only then" {
+  tab = open_at_hint("You've named the Vicar as the first out. Exactly 1 person")
+  tab.click("Second out: Squire")
+  tab.click("Second out is the Squire")
+  expect tab.count(css(".hint")) == 1
+  tab.click(each("First out is the Vicar", "Second out: Vicar"))
+  expect tab.count(css(".hint, .lit, .to-place, .to-cross")) == 0
+}
+
+test "marking a hint after a slip in the names rubs out the slip" {
+  tab = open_at_hint("So the first out wasn't the Squire.")
+  tab.right_click("First out: Vicar")
+  expect read_names(tab) == "S BV BV"
+  tab.click("Mark it for me")
+  expect read_names(tab) == "V BS BS"
+}
+
+test "on a phone, a hint about a name brings the names into sight above its note" {
+  set_time_limit(120s)
+  tab = open_on_phone("/?level=ravenous&village=1")
+  if each(false, true) { tab.tap("Lena: Goat first") }
+  explain_first_with(tab, "So the second out wasn't the Baker.")
+  wait(1s)
+  (top, bottom) = (tab.bounding_box("First out"), tab.bounding_box("Runner-up"))
+  expect 0.0 <= top.y and bottom.y + bottom.height <= tab.bounding_box(css(".hint")).y
+}
+
+test "hints alone finish a ravenous village, with every clue ticked and the goat in office" {
+  set_time_limit(300s)
+  tab = open_tab("/?level=ravenous&village={each(1, 4)}")
+  while tab.is_enabled("Hint") {
+    for step in ["Hint", "Tell me more", "Mark it for me"] { tab.click(step) }
+  }
+
+  // All that's left unticked is the two holes, where nothing has been pencilled.
+  expect tab.count(css(".name .settled")) == 3 and tab.count(css(".verdict-no")) == 0
+  expect tab.count(css(".verdict-maybe")) == tab.count(css(".bite + .verdict-maybe")) == 2
+  tab.click("Count the ballots")
+  while tab.is_enabled("Step on") { tab.click("Step on") }
+  expect tab.is_visible("The Goat is duly elected mayor.")
+}
