@@ -52,6 +52,7 @@ test "the instructions open and close" {
   tab = open_tab("/")
   tab.click("How to play")
   expect tab.has_text(role(:dialog), "There's exactly one answer")
+  expect tab.has_text(role(:dialog), "Here the goat has eaten the losers' names too")
   tab.press("escape")
   expect tab.count(role(:dialog)) == 0
 }

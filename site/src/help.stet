@@ -41,9 +41,19 @@ pub view HowToPlay(on.close) {
       "Click a face to place it, and click it again to take it back. To rule a face out, right-click it"
       " or switch to Cross out. When all twelve ballots are filled in, count them."
     </p>
+    <h3>"Ravenous"</h3>
+    <p>
+      "Here the goat has eaten the losers' names too, so the sheet's rows only say who went out first,"
+      " who went second and who was the runner-up. Mark a face in each row, just as you would in a ballot."
+      " Two names settle the third, and the count needs all three."
+    </p>
+    <p>
+      "Until you've settled them, a clue is only ticked or turned red, and a voter only found, if that"
+      " would be so in every order that your marks leave open."
+    </p>
     <h3>"The keyboard"</h3>
     <p>
-      "In the grid, the arrows move, and "
+      "In the grid or among the names, the arrows move, and "
       <KeyCaps keys="b"/> " "
       <KeyCaps keys="s"/> " "
       <KeyCaps keys="v"/> " "
