@@ -270,3 +270,11 @@ test "a count that stalls gets the same objection in each order, but for the nam
       + " clues, marked in red.",
   ]
 }
+
+test "gossip about a ballot that moved names no loser, whichever names are marked" {
+  (tab, said) = (open_village(6), "Edie's ballot moved to the Goat between rounds 1 and 2.")
+  expect tab.texts(css(".rumor")).has(said)
+  before = tab.texts(css(".rumor"))
+  name_losers(tab, each([:squire, :vicar, :baker], [:baker, :vicar, :squire]))
+  expect tab.texts(css(".rumor")) == before
+}

@@ -37,6 +37,23 @@ test "a habit about a row of the sheet is about whoever met that fate" {
   expect fitting(:moves_to_row(round, fate)) == fitting(:moves_to(round, candidate))
 }
 
+// "Counted for the Baker in round 2" and "moved to the Baker between rounds 1 and 2", read plainly.
+test "gossip about the count means the same, whoever went out when" {
+  (losers, candidate) = (each(runoff.all_orders), each(Candidate.all))
+  for paper in all_ballots {
+    ranked = Rank.all.map(rank => paper.at(rank))
+    piles = [0, 1, 2].map(round => ranked.first_where(it => not losers[..round].has(it)))
+    for round in 0..3 {
+      expect Habit.counts_for(round, candidate).fits(paper, losers) == (piles[round] == candidate)
+    }
+
+    for round in 0..2 {
+      expect Habit.moves_to(round, candidate).fits(paper, losers)
+        == (piles[round] != candidate and piles[round + 1] == candidate)
+    }
+  }
+}
+
 fn linked(link: Link) -> Text {
   spell(all_ballots.filter(other => link.fits(samples.ballot("BSVG"), other)))
 }
