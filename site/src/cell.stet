@@ -48,7 +48,8 @@ pub view Cell(game: game, cursor: cursor, voter: Voter, rank: Rank) {
 pub view NameCell(game: game, cursor: name_cursor, round: Round) {
   live left = losers_in(game.orders, round)
   live label = out_in(round).title
-  live is_hinted = game.is_hint_explained and game.shown_hint is some(hint) and hint.is_about_names()
+  live is_hinted =
+    game.is_hint_explained and game.shown_hint is some(hint) and hint.is_about_names()
 
   <div
     class="cell name"

@@ -59,7 +59,10 @@ pub helper game(village: Village) {
   pub live open_ballots = @grid.options()
   pub live orders = @grid.orders(@sheet)
   pub live is_blank = @grid == Grid.blank()
-  pub live is_solved = @grid.entry(@sheet) == Entry { ballots: @puzzle.answer, named: @puzzle.losers }
+
+  pub live is_solved = @grid.entry(@sheet)
+    == Entry { ballots: @puzzle.answer, named: @puzzle.losers }
+
   pub live can_undo = @history.can_undo()
   pub live can_redo = @history.can_redo()
 

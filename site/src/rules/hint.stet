@@ -3,7 +3,7 @@ import ./ballot { Ballot, Candidate, Rank }
 import ./clue { Clue }
 import ./marks { Grid, Mark, Tool }
 import ./names { NameMark, Names }
-import ./options { Options, allows_voters, refutes }
+import ./options { Options, allows, allows_voters, refutes }
 import ./puzzle { Puzzle }
 import ./runoff { Losers }
 import ./solver
@@ -101,6 +101,41 @@ spec fn follows(found: Deduction, clues: [Clue]) -> Bool {
   }
 }
 
+// The step's `known` has every ballot that its marks, its names and the gossip leave open.
+spec fn knows_no_more(found: Deduction, clues: [Clue]) -> Bool {
+  every ballots: Ballots, losers: Losers {
+    if allows(found.marked, ballots)
+        and found.orders.has(losers)
+        and clues.all(clue => clue.holds(ballots, losers)) {
+      allows(found.known, ballots)
+    }
+  }
+}
+
+spec fn is_fair(found: Deduction, clues: [Clue]) -> Bool {
+  follows(found, clues)
+    and knows_no_more(found, clues)
+    and if found.name_advice is some(mark) {
+      mark.tool == :cross and found.clue is not none and found.advice.is_empty()
+    }
+}
+
+// The step advises something, and all of it is new when these orders are open.
+spec fn has_news(found: Deduction, open: [Losers]) -> Bool {
+  (not found.advice.is_empty() or found.name_advice is not none)
+    and (every one in found.advice { is_news(one.mark, found.marked[one.voter]) })
+    and if found.name_advice is some(mark) {
+      any losers in open { not mark.fits(losers) }
+    }
+}
+
+spec fn gives_same_advice(one: Deduction, other: Deduction) -> Bool {
+  one.clue == other.clue
+    and one.marked == other.marked
+    and one.advice == other.advice
+    and one.name_advice == other.name_advice
+}
+
 pub fn next(puzzle: Puzzle, grid: Grid) -> Hint? {
   // A row or a name is blamed only if it's wrong, and a wrong one comes before any other hint.
   spec open = grid.orders(puzzle.evidence.sheet)
@@ -133,24 +168,38 @@ pub fn next(puzzle: Puzzle, grid: Grid) -> Hint? {
 
   (clues, orders) = (puzzle.evidence.clues(), grid.orders(puzzle.evidence.sheet))
   if not orders.has(puzzle.losers) { return :wrong_name }
-  found = try deduce(clues, grid.options(), orders)
-  if puzzle.evidence.sheet.names is not none { return :deduction(found) }
-  :deduction(on_fewest_names(found, clues, grid.names))
+  var found = try deduce(clues, grid.options(), orders)
+  if puzzle.evidence.sheet.names is none { found = on_fewest_names(found, clues, grid.names) }
+  proof is_worth_giving(found, grid, puzzle)
+  :deduction(found)
+}
+
+// A fair step that has news for a right grid is true, and applies to it.
+proof fn is_worth_giving(found: Deduction, grid: Grid, puzzle: Puzzle) {
+  spec open = grid.orders(puzzle.evidence.sheet)
+
+  require is_fair(found, puzzle.evidence.clues()) and has_news(found, open)
+  require found.marked == grid.options() and every losers in open { found.orders.has(losers) }
+  require grid.allows(puzzle.answer) and open.has(puzzle.losers)
+
+  claim found.is_true_of(puzzle.answer, puzzle.losers)
+  claim Hint.deduction(found).applies(grid, puzzle)
+
+  // The true ballots fit the step's reasons, so no row goes against its gossip.
+  prove allows(found.marked, puzzle.answer) and found.orders.has(puzzle.losers)
+  prove fits_reasons(found, puzzle.evidence.clues(), puzzle.answer, puzzle.losers)
+  prove allows(found.known, puzzle.answer)
+  prove every voter: Voter { found.stands_on(voter, grid.rows[voter].ballots()) }
+  prove not Hint.deduction(found).is_done(grid, puzzle)
 }
 
 // This reasons from the clues and the marks alone, and isn't given the answer.
 fn deduce(clues: [Clue], marked: Options, orders: [Losers]) -> Deduction? {
   claim if result is some(found) {
-    found.marked == marked and found.orders == orders and follows(found, clues)
+    found.marked == marked and found.orders == orders and is_fair(found, clues)
   }
 
-  claim if result is some(found) {
-    (not found.advice.is_empty() or found.name_advice is not none)
-      and (every one in found.advice { is_news(one.mark, marked[one.voter]) })
-      and if found.name_advice is some(mark) {
-        any losers in orders { not mark.fits(losers) }
-      }
-  }
+  claim if result is some(found) { has_news(found, orders) }
 
   known: Options = solver.with_own_gossip(marked, clues, orders)
   step = Deduction { clue: none, marked, known, orders, advice: [], name_advice: none }
@@ -189,8 +238,16 @@ fn advise_from(clue: Clue, marked: Options, known: Options, orders: [Losers]) ->
 // The same step, without each name mark that it can do without. It then neither quotes those, nor
 // is put away when they're taken back.
 fn on_fewest_names(take found: Deduction, clues: [Clue], marked: Names) -> Deduction {
+  proved require is_fair(found, clues) and found.orders == marked.orders()
+  claim is_fair(result, clues) and gives_same_advice(result, old found)
+  claim every losers in marked.orders() { result.orders.has(losers) }
+
   var needed = copy marked
   for mark in marked.marks {
+    invariant is_fair(found, clues) and gives_same_advice(found, old found)
+    invariant found.orders == needed.orders()
+      and every kept in needed.marks { marked.marks.has(kept) }
+
     var fewer = copy needed
     fewer.rub_out(mark)
     if found.widen(clues, fewer.orders()) { needed = fewer }
@@ -201,6 +258,10 @@ fn on_fewest_names(take found: Deduction, clues: [Clue], marked: Names) -> Deduc
 
 // Has the step allow for these orders, if its advice still follows. Returns whether it does.
 fn Deduction.widen(edit self, clues: [Clue], orders: [Losers]) -> Bool {
+  proved require is_fair(self, clues)
+  claim is_fair(self, clues) and gives_same_advice(self, old self)
+  claim if result { @orders == orders } else { @orders == old @orders }
+
   known: Options = solver.with_own_gossip(copy @marked, clues, orders)
   is_same = match (@clue, @name_advice) {
     (some(used), some(cross)) =>
@@ -327,9 +388,11 @@ pub fn Hint.is_done(self, grid: Grid, puzzle: Puzzle) -> Bool {
   match self {
     :mistake(voter) => grid.rows[voter].allows(puzzle.answer[voter])
     :wrong_name => open.has(puzzle.losers)
-    :deduction(found) => found.advice.all(
-      one => grid.rows[one.voter].ballots().all(paper => one.mark.fits(paper))
-    ) and (found.name_advice.map(mark => open.all(losers => mark.fits(losers))) else true)
+    :deduction(found) => if found.name_advice is some(mark) {
+      open.all(losers => mark.fits(losers))
+    } else {
+      found.advice.all(one => grid.rows[one.voter].ballots().all(paper => one.mark.fits(paper)))
+    }
   }
 }
 

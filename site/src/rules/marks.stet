@@ -187,7 +187,9 @@ pub data Entry { ballots: Ballots, named: Losers }
 // The ballots and the losers' names, once there's no doubt about either.
 pub fn Grid.entry(self, sheet: Sheet) -> Entry? {
   claim (result is none) == (@finished() is none or @orders(sheet).size > 1)
-  claim if result is some(entry) { @finished() == entry.ballots and @orders(sheet) == [entry.named] }
+  claim if result is some(entry) {
+    @finished() == entry.ballots and @orders(sheet) == [entry.named]
+  }
 
   [named] = @orders(sheet) else return none
   Entry { ballots: try @finished(), named }

@@ -37,6 +37,21 @@ fn may_miss(ballot: Ballot, habit: Habit, orders: [Losers]) -> Bool {
   orders.any(losers => not habit.fits(ballot, losers))
 }
 
+// Whether the two flags cover what the ballots do in these orders.
+spec fn is_as_seen(
+  ballots: [Ballot],
+  habit: Habit,
+  orders: [Losers],
+  has_fit: Bool,
+  has_miss: Bool,
+) -> Bool {
+  every losers in orders {
+    every ballot in ballots {
+      if habit.fits(ballot, losers) { has_fit } else { has_miss }
+    }
+  }
+}
+
 // `orders` are those in which the losers may have gone out. A yes or a no holds for them all.
 pub fn answer_for(choices: [Ballot], habit: Habit, orders: [Losers]) -> Answer {
   claim every ballot in choices {
@@ -55,8 +70,13 @@ pub fn answer_for(choices: [Ballot], habit: Habit, orders: [Losers]) -> Answer {
   }
 
   var has_fit = false, has_miss = false
-  for losers in orders {
-    for ballot in choices {
+  for done, losers in orders {
+    invariant is_as_seen(choices, habit, orders[..done], has_fit, has_miss)
+
+    for seen, ballot in choices {
+      invariant is_as_seen(choices, habit, orders[..done], has_fit, has_miss)
+      invariant is_as_seen(choices[..seen], habit, [losers], has_fit, has_miss)
+
       if habit.fits(ballot, losers) { has_fit = true } else { has_miss = true }
       if has_fit and has_miss { return :maybe }
     }

@@ -39,7 +39,8 @@ pub fn Puzzle.of(evidence: Evidence, answer: Ballots, losers: Losers) -> Puzzle?
 // Wrong ballots or names always break something.
 pub proof fn wrong_answer_breaks_a_clue(puzzle: Puzzle, ballots: Ballots, named: Losers) {
   claim if puzzle.evidence.sheet.orders().has(named) {
-    puzzle.evidence.broken_by(ballots, named).is_empty() == (ballots == puzzle.answer and named == puzzle.losers)
+    puzzle.evidence.broken_by(ballots, named).is_empty()
+      == (ballots == puzzle.answer and named == puzzle.losers)
   }
 }
 
