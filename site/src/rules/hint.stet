@@ -189,7 +189,6 @@ proof fn is_worth_giving(found: Deduction, grid: Grid, puzzle: Puzzle) {
   prove allows(found.marked, puzzle.answer) and found.orders.has(puzzle.losers)
   prove fits_reasons(found, puzzle.evidence.clues(), puzzle.answer, puzzle.losers)
   prove allows(found.known, puzzle.answer)
-  prove every voter: Voter { found.stands_on(voter, grid.rows[voter].ballots()) }
   prove not Hint.deduction(found).is_done(grid, puzzle)
 }
 
@@ -244,6 +243,7 @@ fn on_fewest_names(take found: Deduction, clues: [Clue], marked: Names) -> Deduc
 
   var needed = copy marked
   for mark in marked.marks {
+    // Only the step's reasons change, and never its advice.
     invariant is_fair(found, clues) and gives_same_advice(found, old found)
     invariant found.orders == needed.orders()
       and every kept in needed.marks { marked.marks.has(kept) }

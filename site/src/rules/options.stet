@@ -75,6 +75,8 @@ pub fn answer_for(choices: [Ballot], habit: Habit, orders: [Losers]) -> Answer {
 
     for seen, ballot in choices {
       invariant is_as_seen(choices, habit, orders[..done], has_fit, has_miss)
+
+      // The flags also cover the ballots that have been tried in this order.
       invariant is_as_seen(choices[..seen], habit, [losers], has_fit, has_miss)
 
       if habit.fits(ballot, losers) { has_fit = true } else { has_miss = true }

@@ -24,7 +24,7 @@ pub fn row_votes(ballots: [Ballot], losers: Losers, round: Round, fate: Fate) ->
 }
 
 pub fn Sheet.describes(self, ballots: Ballots, losers: Losers) -> Bool {
-  claim if result { @orders().has(losers) } by { runoff.order_is_listed(ballots, losers) }
+  claim if result { @orders().has(losers) }
 
   (@names is none or @names == losers)
     and elects_goat(ballots, losers)

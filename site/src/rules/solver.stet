@@ -149,6 +149,11 @@ pub fn deduce(evidence: Evidence) -> Doubts {
   prove every paper: Ballot { all_ballots.has(paper) } by { ballot.is_listed(paper) }
   var options: Options = List.filled(voter_count, all_ballots), orders = evidence.sheet.orders()
   loop {
+    // No answer that fits the evidence is ever ruled out.
+    invariant every ballots: Ballots, losers: Losers {
+      if evidence.describes(ballots, losers) { allows(options, ballots) and orders.has(losers) }
+    }
+
     // Gossip about the count says more once a name has been ruled out.
     options = with_own_gossip(options, clues, orders)
     while sweep(edit options, clues, orders) {}
