@@ -66,6 +66,21 @@ test "marks that were saved by an earlier build are still found, in their own vi
   expect read_row(tab, 11) == blank_row
 }
 
+test "Easy No. 1 keeps the marks that were saved before there were names to mark" {
+  tab = open_tab("/?level=easy&village=1")
+  rows =
+    `{"marks":[{"tool":"place","rank":"first","candidate":"vicar"}]}` + `,{"marks":[]}`.repeat(11)
+  guess = `{"round":1,"candidate":"vicar","votes":3}`
+  tab.store(:local, "village/easy/1", `{"grid":{"rows":[` + rows + `]},"guesses":[` + guess + `]}`)
+  tab.reload()
+  expect read_row(tab, 0) == "V BSG BSG BSG"
+    and tab.value("Your number for Vicar in round 2") == "3"
+  expect tab.texts(css(".tally-sheet .name-tag")) == ["Baker", "Squire", "Vicar", "Goat"]
+  expect tab.count(css(".tally-1-squire .stamp")) == 1
+    and tab.count(css(".tally-sheet .choice")) == 0
+  expect tab.is_disabled("0 of 12 ballots")
+}
+
 test "two tabs share one grid, and neither can undo the other's work" {
   (one, other) = (open_tab("/"), open_tab("/"))
   one.click("Ada: Goat first")

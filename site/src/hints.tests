@@ -181,7 +181,7 @@ fn shows_last_words(tab: BrowserTab) -> Bool {
   last.y + last.height <= words.y + words.height
 }
 
-// This is the longest hint in the first 150 villages of each level.
+// This is the longest hint in the first 150 villages of each level below Ravenous.
 test "a long hint's words scroll, by touch and by keyboard" {
   set_time_limit(120s)
   tab = explain_on_phone(52, 15, true)
