@@ -23,25 +23,26 @@ These are proved, by claims in site/src/rules and one in `app.stet`. A proof is 
 **Ballots and the count**
 
 - **A ballot ranks every candidate once.** However a row is marked, it can still be finished as such a ballot. A new mark rubs nothing out unless it contradicts the row, and then only marks that can't stand beside those that stay.
+- **Each loser can still be given one row,** however the eaten names are marked. A new mark rubs out only what it has to, as in a ballot.
 - **A ballot counts for exactly one survivor in each round,** which is its highest choice who's still in. The piles add up to the number of ballots, and a ballot only moves when its candidate drops out.
 - **Whoever drops out has strictly the fewest votes.** The count stops early if two share the fewest, and only then.
 - **The scenes that you watch keep those rules, for any full grid.** The rounds come in order, each names its true loser or a real tie, and the winner has more than half of the last round's votes. The words and numbers that go with a scene are only tested.
-- **The goat takes office for the right ballots, and for no others,** and only after winning the count.
+- **The goat takes office for the right ballots and names, and for no others,** and only after winning the count. Nothing is handed in to be counted while a ballot or a name is in doubt.
 - **Each card has a place of its own in its holder's pile, and no pile is taller than the room that's allowed for it.** On a phone the room is fixed, and a pile is only made smaller if it wouldn't fit. Turning those into pixels is only tested.
 
 **Puzzles**
 
-- **In every puzzle, the answer's losers drop out in the sheet's order with no tie, the goat wins, and every clue is true.** This is checked each time that a puzzle is made, and it's proved that none gets past the check.
-- **Every puzzle has exactly one answer,** down to the lower choices that the count never reaches. A solver is run on each new puzzle, and it's proved that if the solver finishes, no other twelve ballots fit the clues.
-- **The clues that the page has a place for are enough.** Those are the order of the losers, the uneaten boxes of the sheet, the head-to-heads, and the gossip for each row and lane. That the page draws them all is only tested.
-- **A clue is never wrongly judged to fit or to be broken** by the marks so far, and on a full grid each is one or the other. Wrong ballots always break a clue, which may be the order of the losers.
+- **In every puzzle, the answer's losers drop out with no tie, and in the sheet's order if it names them, the goat wins, and every clue is true.** This is checked each time that a puzzle is made, and it's proved that none gets past the check.
+- **Every puzzle has exactly one answer,** down to the lower choices that the count never reaches. A solver is run on each new puzzle, and it's proved that if the solver finishes, no other twelve ballots fit the clues, in any order of the losers.
+- **The clues that the page has a place for are enough.** Those are the sheet's rows with any names that are left, the uneaten boxes of the sheet, the head-to-heads, and the gossip for each row and lane. That the page draws them all is only tested.
+- **A clue is never wrongly judged to fit or to be broken** by the marks so far, in any order that they leave open, and a voter is only found if they count in all of those. On a full grid with the names settled, each clue is one or the other. Wrong ballots or names always break a clue, which may be the order of the losers.
 
 **Hints**
 
-- **A hint only blames a row that's wrong, and only advises marks that are true.** Following it makes all of its marks and no others, and never rubs out a true one, even after a slip. It leaves a right grid right, and makes a blamed row right.
-- **Its advice is new, and needs no peek at the answer.** It follows from the marks in the rows that the hint rests on, the gossip about single voters, and at most one other clue, which may be worked out from the sheet.
-- **The marks that are put into words are just the advice,** with none left out and none given to the wrong voter. The English and the rings are only tested.
-- **A hint stops applying once a row that it rests on allows a ballot that it had ruled out,** or once a blamed row is right. That the page then puts it away is only tested.
+- **A hint only blames a row or names that are wrong, and only advises marks that are true.** Following it makes all of its marks and no others, and never rubs out a true one, even after a slip. It leaves a right grid right, and makes a blamed row right. It makes blamed names right too, and touches no ballot to do so.
+- **Its advice is new, and needs no peek at the answer.** It follows from the marks in the rows that the hint rests on, the gossip about single voters, the names that you've marked, and at most one other clue, which may be worked out from the sheet. It takes no name for granted that you haven't marked.
+- **The ballot marks that are put into words are just the advice,** with none left out and none given to the wrong voter. The English, the rings and the words for a name are only tested.
+- **A hint stops applying once a row that it rests on allows a ballot that it had ruled out,** or the names allow an order that it had, or once what it blamed is right. That the page then puts it away is only tested.
 
 **Clearing**
 
@@ -49,16 +50,18 @@ These are proved, by claims in site/src/rules and one in `app.stet`. A proof is 
 
 These are only tested.
 
-- The setter finds a puzzle for any level and number, and the goat comes from behind in it. The tests draw a sample. All 2,999,997 villages were also made once, in a native build, with no panic or hang.
-- A village stays the same. Every clue of each level's first puzzle is pinned, and so is a fingerprint of 33 puzzles at each level, and the form that marks are saved in.
-- There's always another hint until the grid is right, so you never have to guess. The voters and numbers in its explanation are the true ones.
+- The setter finds a puzzle for any level and number, and below Ravenous the goat comes from behind in it. The tests draw a sample. Before Ravenous was added, all 2,999,997 other villages were made once, in a native build, with no panic or hang. The first 30,000 of Ravenous have been made and finished by hints in the same way.
+- Only a hint gives away an eaten name. The clues of a Ravenous village don't hold the true order, and ticks, counts and objections are worked out from those and your marks. No claim says that the page uses nothing else. Eight villages are read back under the same marks, and one stalled count under all six orders.
+- Ravenous Nos. 1 to 100 vary as the rules below say, hints finish each one, and a search that doesn't use the solver finds just one answer to each. Their time to open was measured by hand, and was under two seconds with Chromium's own start.
+- A village stays the same. Every clue of each level's first puzzle is pinned, and so is a fingerprint of 33 puzzles at each level, the form that marks are saved in, and the hints of 20 puzzles at each level below Ravenous.
+- There's always another hint until the grid and the names are right, so you never have to guess. The voters and numbers in its explanation are the true ones, and it says which of your names it uses.
 - A hint's words, read back, give the marks that following it makes, in the grid's order and with a sentence for each set of marks. The rings are compared with the words all through one village, and two long hints are measured in a 375×667 window.
 - On a grid that isn't full, a rumor or a number is ticked or flagged as soon as the marks settle it. The order of the losers may be flagged later, once a loser can't have fewer votes than some one rival.
 - Each kind of clue, as `clue.stet` defines it, means what its English sentence says. The proofs take those definitions as given.
-- Every clue is shown, and a wrong full grid has one flagged. The numbers are read back from 15 villages, which have every order of losers, and the gossip from 24, which have every kind of rumor.
+- Every clue is shown, and a wrong full grid has one flagged. The numbers are read back from 15 villages that have every order of losers, and seven Ravenous ones, and the gossip from 32, which have every kind of rumor.
 - Numbers carry "Fits", "Broken" and how many are found in their `aria-description`, which the tests read back.
 - The count's words, totals and stamps are those of a plain model, in `clerk.tests`. In a landslide, every card is in sight in a 1280×720 window. In a 375×667 window, the sizes and what's in sight are measured in every round of four counts. In one as short as a phone on its side, the count has to be scrolled.
-- A hint that's up still applies, and a count that's up is of the grid's ballots. Page tests check both after every event.
+- A hint that's up still applies, and a count that's up is of the grid's ballots and names. Page tests check both after every event.
 - All else that the page draws and does, including undo, saving and the shortcuts, which work anywhere outside a field or a dialog.
 
 ## What the owner has settled
@@ -94,6 +97,10 @@ And these are the rules that go with them.
 
 - The count always runs three rounds, even if someone has a majority sooner. A 6–6 final is a tie for elimination, so the setter rejects it.
 - Below Ravenous, the order in which the losers dropped out is shown, and is ticked or flagged like any other clue.
+- At Ravenous, gossip says that a ballot moved "between rounds 1 and 2", since "when the Squire dropped out" would name a loser. The finalists may be paired in a head-to-head, since leaving them out would tell who wasn't the runner-up.
+- Two Ravenous sheets are different sets of numbers if any box differs.
+- A hint about the names crosses out one face at a time. A hint rests only on the name marks that it can't do without, and starts by saying what those show.
+- On a phone, the line that says what the count is missing is only shown at Ravenous, and its numbers come up with a switch between Place and Cross out.
 - "Neighbors" are the four voters of one lane.
 - Numbers that you pencil into the sheet are notes, and aren't needed to win. A key that wouldn't leave a number from 0 to 12 is refused.
 - If a new mark contradicts older ones in its row, the older ones are rubbed out. If the new one comes from a hint, it's the row's wrong marks that go.
@@ -102,7 +109,7 @@ And these are the rules that go with them.
 
 ## The code
 
-site/src/rules has no state or views. Read it in this order: `ballot`, `runoff`, `clue`, `sheet`, `evidence`, `options`, `solver`, `puzzle` and `setter`, and then `marks`, `hint`, `replay` and `piles`. Beside it, `game` holds one puzzle's state, `words`, `hint_words` and `commentary` have the English, art/ has the drawings, and the rest are views.
+site/src/rules has no state or views. Read it in this order: `ballot`, `runoff`, `fate`, `clue`, `sheet`, `evidence`, `options`, `solver`, `puzzle` and `setter`, and then `marks`, `names`, `hint`, `replay` and `piles`. Beside it, `game` holds one puzzle's state, `words`, `hint_words` and `commentary` have the English, art/ has the drawings, and the rest are views.
 
 Saved marks and links name a puzzle only by its level and number, so a change to the setter changes what they mean. The pins in `setter.tests` warn of that.
 
