@@ -99,6 +99,7 @@ And these are the rules that go with them.
 - Below Ravenous, the order in which the losers dropped out is shown, and is ticked or flagged like any other clue.
 - At Ravenous, gossip says that a ballot moved "between rounds 1 and 2", since "when the Squire dropped out" would name a loser. The finalists may be paired in a head-to-head, since leaving them out would tell who wasn't the runner-up.
 - Two Ravenous sheets are different sets of numbers if any box differs.
+- An objection at Ravenous says how many clues your marks break, and those are flagged on the page.
 - A hint about the names crosses out one face at a time. A hint rests only on the name marks that it can't do without, and starts by saying what those show.
 - On a phone, the line that says what the count is missing is only shown at Ravenous, and its numbers come up with a switch between Place and Cross out.
 - "Neighbors" are the four voters of one lane.

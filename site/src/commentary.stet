@@ -45,21 +45,13 @@ fn weakest(ballots: Ballots, gone: [Candidate]) -> List<Candidate> {
 // Why an entry that isn't the answer can't be. The puzzle has one answer, so there's always a
 // reason. This isn't given that answer, so it can't tell an eaten name.
 pub fn objection(given: Evidence, entry: Entry) -> Text {
-  in_order = "{listed(entry.named.map(the))} dropped out in that order, with no ties"
-  broken =
-    "{given.broken_by(entry.ballots, entry.named).size.with_noun("clue", "clues")}, marked in red"
-  if dropouts(entry.ballots) == entry.named {
-    return if given.sheet.names is none {
-      "The losers went out as you named them, but your ballots and names break {broken}."
-    } else {
-      "The right winner, but not the right ballots. They break {broken}."
-    }
-  }
-
-  if given.sheet.names is none {
-    "That isn't how you named them. By your names, {in_order}. Your ballots and names break {broken}."
-  } else {
-    "That isn't how it went. On the night, {in_order}."
+  losers = listed(entry.named.map(the))
+  broken = given.broken_by(entry.ballots, entry.named).size.with_noun("clue", "clues")
+  match (dropouts(entry.ballots) == entry.named, given.sheet.names) {
+    (false, some(_)) => "That isn't how it went. On the night, {losers} dropped out in that order, with no ties."
+    (true, some(_)) => "The right winner, but not the right ballots. They break {broken}, marked in red."
+    (false, none) => "You named {losers} to go out in that order, with no ties. Your marks break {broken}, shown in red."
+    (true, none) => "The losers went out as you named them, but your marks break {broken}, shown in red."
   }
 }
 

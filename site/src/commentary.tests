@@ -49,10 +49,10 @@ test "any one wrong ballot gets an objection that has a reason" {
 test "where the names are eaten, an objection speaks of the player's own" {
   given = samples.nameless_comeback().evidence
   expect objection(given, Entry { ballots: comeback(), named: [:vicar, :baker, :squire] })
-    == "That isn't how you named them. By your names, the Vicar, the Baker and the Squire dropped out in"
-      + " that order, with no ties. Your ballots and names break 7 clues, marked in red."
+    == "You named the Vicar, the Baker and the Squire to go out in that order, with no ties."
+      + " Your marks break 7 clues, shown in red."
   var ballots: Ballots = comeback()
   ballots[2] = samples.ballot("GBVS")
   expect objection(given, Entry { ballots, named: samples.comeback_losers() })
-    == "The losers went out as you named them, but your ballots and names break 1 clue, marked in red."
+    == "The losers went out as you named them, but your marks break 1 clue, shown in red."
 }

@@ -1,6 +1,8 @@
 import test_tabs { BoundingBox, BrowserTab, css, open_blank_tab, open_tab, role, wait }
 import ./clerk
-import ./playing { blank_row, fill_grid, fill_row, first_answer, read_row, store_grid }
+import ./playing {
+  blank_row, fill_grid, fill_row, first_answer, open_on_phone, read_row, store_grid,
+}
 import ./rules/samples
 import ./rules/village { name_of }
 import ./rules/ballot { Candidate }
@@ -198,6 +200,19 @@ test "on a phone, every scene can be read without scrolling" {
     tab.click("Step on")
     expect_readable_on_phone(tab)
   }
+}
+
+// No. 52 has the longest name of a village, and these ballots get the longest announcement.
+test "on a phone, an objection to the names fits too" {
+  set_time_limit(120s)
+  tab = open_on_phone("/?level=ravenous&village=52")
+  tab.set_reduced_motion(true)
+  ballots = "BSVG BSVG BSVG SBVG SBVG SBVG GBVS GBVS GBVS VBGS VBGS VBSG"
+  store_grid(tab, samples.election(ballots), village: "ravenous/52")
+  for step in ["First out: Baker", "Second out: Squire", "Count the ballots"] { tab.click(step) }
+  while tab.is_enabled("Step on") { tab.click("Step on") }
+  expect tab.has_text(css(".objection"), "You named the Baker, the Squire and the Vicar")
+  expect_readable_on_phone(tab)
 }
 
 test "the count follows the window, and keeps its one-line cards in a wide one" {

@@ -239,7 +239,7 @@ test "right ballots under swapped names are flagged and objected to, and a hint 
   count_to_the_end(tab)
   expect tab.has_text(
     css(".objection"),
-    "By your names, the Squire, the Vicar and the Baker dropped",
+    "You named the Squire, the Vicar and the Baker to go out",
   )
   expect tab.texts(css(".announcement")) == ["The Goat beats the Baker by 7 votes to 5."]
   tab.click("Back to the grid")
@@ -265,9 +265,8 @@ test "a count that stalls gets the same objection in each order, but for the nam
   expect tab.texts(css(".announcement"))
     == ["There's a tie between the Squire, the Vicar and the Goat, and the count can't go on."]
   expect tab.texts(css(".objection")) == [
-    "That isn't how you named them. By your names, the {named[0].title}, the {named[1].title} and the"
-      + " {named[2].title} dropped out in that order, with no ties. Your ballots and names break {broken}"
-      + " clues, marked in red.",
+    "You named the {named[0].title}, the {named[1].title} and the {named[2].title} to go out in that"
+      + " order, with no ties. Your marks break {broken} clues, shown in red.",
   ]
 }
 
