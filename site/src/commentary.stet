@@ -48,10 +48,13 @@ pub fn objection(given: Evidence, entry: Entry) -> Text {
   losers = listed(entry.named.map(the))
   broken = given.broken_by(entry.ballots, entry.named).size.with_noun("clue", "clues")
   match (dropouts(entry.ballots) == entry.named, given.sheet.names) {
-    (false, some(_)) => "That isn't how it went. On the night, {losers} dropped out in that order, with no ties."
-    (true, some(_)) => "The right winner, but not the right ballots. They break {broken}, marked in red."
+    (false, some(_)) =>
+      "That isn't how it went. On the night, {losers} dropped out in that order, with no ties."
+    (true, some(_)) =>
+      "The right winner, but not the right ballots. They break {broken}, marked in red."
     (false, none) => "You named {losers} to go out in that order, with no ties. Your marks break {broken}, shown in red."
-    (true, none) => "The losers went out as you named them, but your marks break {broken}, shown in red."
+    (true, none) =>
+      "The losers went out as you named them, but your marks break {broken}, shown in red."
   }
 }
 

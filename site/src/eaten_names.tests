@@ -237,10 +237,7 @@ test "right ballots under swapped names are flagged and objected to, and a hint 
   for key in ["s", "v"] { tab.press(key) }
   expect read_names(tab) == "S V B" and tab.count(css(".order.verdict-no")) == 1
   count_to_the_end(tab)
-  expect tab.has_text(
-    css(".objection"),
-    "You named the Squire, the Vicar and the Baker to go out",
-  )
+  expect tab.has_text(css(".objection"), "You named the Squire, the Vicar and the Baker to go out")
   expect tab.texts(css(".announcement")) == ["The Goat beats the Baker by 7 votes to 5."]
   tab.click("Back to the grid")
   rows = List.filled_by(12, voter => read_row(tab, voter))
