@@ -4,6 +4,7 @@ A logic puzzle. Twelve villagers each ranked four candidates for mayor, and the 
 
 - Click a face to place it, and click again to take it back. Right-click, or switch to **Cross out**, to rule one out. You can also type a ballot as its initials.
 - Each clue is ticked once your marks fit it, and turns red if they break it. Press a number to see which voters count toward it.
+- Press a voter's portrait or name to follow their ballot through the rounds, in a note and on the tally sheet.
 - **Hint** says where to look, then explains the step, and then offers to mark it.
 - Any full grid can be counted, so a wrong one may tie or elect the Baker.
 - There are four levels of numbered villages. The address names the puzzle, and your marks are saved in your browser.
@@ -73,6 +74,8 @@ These must always hold.
 - Every village, link and saved mark means what it did before.
 - Only a hint gives away an eaten name. All else that's shown, ticked, counted or read out follows from the clues and your marks alone.
 - Every Ravenous village has exactly one answer, ballots and names together, across all six orders.
+- A voter's note, the sheet's boxes and pressing a number never disagree about that voter.
+- Following a voter changes no mark, tick, "found" or village.
 
 And these are the rules that go with them.
 
@@ -83,6 +86,12 @@ And these are the rules that go with them.
 - **Marks are kept in the browser's ordinary storage.** Its limit is that a browser that's killed may lose the last minute's marks. It also holds only about 5 MB. If it's full the page says so, and unsaved marks go when you leave the village.
 - **A friend's link moves your place in a level.** Each level reopens at the village that was last seen, however it was reached. No marks are lost.
 - **In a 375 px window** the four levels are on one line, and Hint is on the first row of tools, even on a touch screen.
+
+### Following a voter
+
+- **The note** lists, for each round, everyone whose pile the ballot could be in by your marks, in the order Baker, Squire, Vicar, Goat. The losers go out as the sheet has them, whatever the other ballots would do to the count. Gossip and totals don't narrow the list. It appears and is read out as a pressed number's note is, and it fits a 375 px window.
+- **A box of the tally sheet** says "yes" if the ballot surely counts toward it and "maybe" if it may, and is otherwise dimmed. Eaten boxes take part, and head-to-heads don't. Numbers, stamps, ticks and "found" stay readable, in the numbers that come up over the grid too. The voter's row is lit.
+- **Both keep up with your marks** until you press another voter, or stop by the same voter, the note's close button, Escape or leaving the village. There's one note at a time, so a voter, a number and a hint each put the others away. Following isn't saved, and is no step for Undo.
 
 ### Ravenous
 
@@ -102,6 +111,8 @@ And these are the rules that go with them.
 - An objection at Ravenous says how many clues your marks break, and those are flagged on the page.
 - A hint about the names crosses out one face at a time. A hint rests only on the name marks that it can't do without, and starts by saying what those show.
 - On a phone, the line that says what the count is missing is only shown at Ravenous, and its numbers come up with a switch between Place and Cross out.
+- At Ravenous, a followed ballot goes by every order that your names leave open. The note names candidates and the boxes are rows, so one may be sure while the other isn't. With the Squire first and no names marked, the note says "Round 1: the Squire", and all three losers' boxes say "maybe".
+- The Tab key stops at each voter, as it does at each number. The keys that mark a ballot do nothing there.
 - "Neighbors" are the four voters of one lane.
 - Numbers that you pencil into the sheet are notes, and aren't needed to win. A key that wouldn't leave a number from 0 to 12 is refused.
 - If a new mark contradicts older ones in its row, the older ones are rubbed out. If the new one comes from a hint, it's the row's wrong marks that go.
