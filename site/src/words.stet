@@ -1,8 +1,9 @@
 // Puts clues into English. Each sentence says just what its clue does, with a little color.
-import ./rules/ballot { Candidate, Rank }
+import ./rules/ballot { Ballot, Candidate, Rank }
 import ./rules/clue { Clue, Habit, Link }
 import ./rules/fate { Fate, out_in }
-import ./rules/runoff { Losers, Round }
+import ./rules/runoff { Losers, Round, round_count }
+import ./rules/trail { piles_in }
 import ./rules/village { Group, Voter, name_of }
 
 pub fn the(candidate: Candidate) -> Text { "the {candidate.title}" }
@@ -98,6 +99,16 @@ fn between(name: Str, link: Link, neighbor: Str) -> Text {
     :agrees_nowhere => "{name} and {neighbor} disagreed at all four ranks, as usual."
     :favorite_is_last => "{name}'s first choice was {neighbor}'s last."
   }
+}
+
+// Where a voter's ballot may be in each round, if it's one of `choices`.
+pub fn whereabouts(voter: Voter, choices: [Ballot], orders: [Losers]) -> Text {
+  rounds = List.filled_by(
+    round_count,
+    round => "Round {round + 1}: {listed(piles_in(choices, round, orders).map(the), by: "or")}.",
+  )
+
+  "{name_of(voter)}'s ballot. {rounds.join(" ")}"
 }
 
 pub type Piece = plain(Text) | name(Candidate)

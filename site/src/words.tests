@@ -69,5 +69,11 @@ test "while the names are missing, no sentence has one that its clue doesn't" {
   ]
 }
 
+test "a ballot's whereabouts are given a round at a time" {
+  choices = [samples.ballot("SVBG"), samples.ballot("SVGB")]
+  expect whereabouts(0, choices, [[:squire, :vicar, :baker]])
+    == "Ada's ballot. Round 1: the Squire. Round 2: the Vicar. Round 3: the Baker or the Goat."
+}
+
 expect pieces("Goat, the Baker's Goat.")
   == [:name(:goat), :plain(", the "), :name(:baker), :plain("'s "), :name(:goat), :plain(".")]
