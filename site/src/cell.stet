@@ -24,6 +24,7 @@ pub view Cell(game: game, cursor: cursor, voter: Voter, rank: Rank) {
     aria-description={words.listed(@left.map(words.the), by: "or")}
     tabindex={if cursor.voter == voter and cursor.rank == rank { 0 } else { -1 }}
     on.focusin={cursor.rest_at(voter, rank)}
+    on.keydown={cursor.press(event)}
     on.contextmenu.prevent={}
   >
     if @left is [only] {

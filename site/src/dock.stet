@@ -7,14 +7,15 @@ import ./paperwork { Paperwork }
 import ./prose { Prose }
 import ./rules/clue { Habit }
 import ./rules/options { count_possible, count_sure }
-import ./rules/village { voter_count }
+import ./rules/village { Voter, voter_count }
 import ./words
 
 pub view Dock(game: game) {
   <div class="dock">
     <div role="status">
       if game.shown_hint is some(hint) { <HintNote game={game} hint={hint}/> }
-      if game.spotlight is some(habit) { <SpotlightNote game={game} habit={habit}/> }
+      if game.spotlight is some(:number(habit)) { <NumberNote game={game} habit={habit}/> }
+      if game.spotlight is some(:voter(voter)) { <VoterNote game={game} voter={voter}/> }
     </div>
     <div class="tools" class.nameless={game.sheet.names is none}>
       <ToolSwitch game={game}/>
@@ -140,20 +141,26 @@ view CountButton(game: game) {
   }
 }
 
-view SpotlightNote(game: game, habit: Habit) {
+view NumberNote(game: game, habit: Habit) {
   live sure = count_sure(game.open_ballots, habit, game.orders)
   live unsure = count_possible(game.open_ballots, habit, game.orders) - @sure
 
+  <Note close_label="Stop pointing them out" on.close={game.hide_notes()}>
+    <Prose text="Who {words.deed(habit, game.orders)}? "/>
+    "By your marks, {@sure} did and {@unsure} more may have."
+  </Note>
+}
+
+view VoterNote(game: game, voter: Voter) {
+  <Note close_label="Stop following this ballot" on.close={game.hide_notes()}>
+    <Prose text={words.whereabouts(voter, game.open_ballots[voter], game.orders)}/>
+  </Note>
+}
+
+view Note(close_label: Str, children: view(), on.close) {
   <div class="note">
-    <p>
-      <Prose text="Who {words.deed(habit, game.orders)}? "/>
-      "By your marks, {@sure} did and {@unsure} more may have."
-    </p>
-    <button
-      class="ghost icon small"
-      aria-label="Stop pointing them out"
-      on.click={game.hide_notes()}
-    >
+    <p>children()</p>
+    <button class="ghost icon small" aria-label={close_label} on.click={on.close()}>
       <Icon name={icons.x}/>
     </button>
   </div>

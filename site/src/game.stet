@@ -24,6 +24,9 @@ data Progress { grid: Grid = Grid.blank(), guesses: List<Guess> = [] }
 
 Progress is Json
 
+// What the player has pressed: a number, to point out its voters, or a voter, to follow their ballot.
+pub type Spotlight = number(Habit) | voter(Voter)
+
 // The id of the first thing that a hint would change. For a wrong name, that's the middle one.
 fn place_of(given: Hint) -> HtmlName {
   if given.voters().first() is some(voter) { return "voter-{voter}" }
@@ -35,8 +38,9 @@ pub helper game(village: Village) {
   var history = undo.History<Grid>.new()
   pub var tool = Tool.place
 
-  // The habit whose voters are being pointed out on the grid.
-  pub var spotlight: Habit? = none
+  // There's one note at a time.
+  pub var spotlight: Spotlight? = none
+  tested claim @spotlight is none or @shown_hint is none
 
   // A hint stays up while the player works through it, until it no longer applies or they hide it.
   pub var shown_hint: Hint? = none
@@ -149,8 +153,8 @@ pub helper game(village: Village) {
 
   pub fn pick_tool(picked: Tool) { @tool = picked }
 
-  pub fn toggle_spotlight(habit: Habit) {
-    @spotlight = if @spotlight == habit { none } else { some(habit) }
+  pub fn toggle_spotlight(pressed: Spotlight) {
+    @spotlight = if @spotlight == pressed { none } else { some(pressed) }
     @shown_hint = none
   }
 

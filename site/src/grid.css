@@ -33,15 +33,25 @@ h2 {
 /* The margin keeps a row clear of the dock when it's scrolled to. */
 .voter { border-top: 1px solid var(--rule-faint); scroll-margin-block: 2rem 13rem }
 
-.who {
-  position: relative;
+.who { position: relative; display: grid }
+
+.who button {
   display: flex;
   align-items: center;
+  justify-content: start;
   gap: 0.375rem;
+  min-height: 0;
+  padding: 0;
+  border-radius: 0.5rem;
   font: 600 1rem var(--font-heading);
+  cursor: pointer;
+  scroll-margin-block: 2rem 13rem;
+  touch-action: manipulation;
 }
 
-/* While a number is pressed, each row says whether it counts toward it. */
+.who button[aria-pressed="true"] { background: none; box-shadow: 0 0 0 2px var(--gold) }
+
+/* While a number is pressed, each row says whether it counts toward it. A followed row is lit too. */
 .lit { background: var(--glow) }
 .unlit .who :global(.portrait) { opacity: 0.35 }
 
@@ -55,6 +65,7 @@ h2 {
   color: var(--ink-faint);
   font: 700 0.65rem/1.35 var(--font-sans);
   text-align: center;
+  pointer-events: none;
 }
 
 .answer-yes { background: var(--right); color: var(--paper) }
@@ -94,7 +105,7 @@ header .ranks {
   h2, .gossip { grid-column: 1 / -1 }
   header .ranks { grid-column: 2 }
   .gossip:has(:global(li)) { margin-top: 0.375rem }
-  .who { flex-direction: column; gap: 0; font-size: 0.85rem }
+  .who button { flex-direction: column; gap: 0; font-size: 0.85rem }
   .answer { position: static }
 
   /* A hint's note may take a third of the height, on top of two rows of tools. */

@@ -11,7 +11,7 @@ import ./rules/village { Group, Lane, Voter, name_of }
 pub view BallotGrid(game: game) {
   live keyboard = cursor(game)
 
-  <div class="lanes" on.keydown={@keyboard.press(event)}>
+  <div class="lanes">
     for lane in Lane.all { <LaneRows game={game} cursor={@keyboard} lane={lane}/> }
   </div>
 }
@@ -34,22 +34,34 @@ view LaneRows(game: game, cursor: cursor, lane: Lane) {
 }
 
 view VoterRow(game: game, cursor: cursor, voter: Voter) {
-  live answer =
-    game.spotlight.map(habit => answer_for(game.open_ballots[voter], habit, game.orders))
+  live answer = if game.spotlight is some(:number(habit)) {
+    some(answer_for(game.open_ballots[voter], habit, game.orders))
+  } else {
+    none
+  }
+
+  live is_followed = game.spotlight == some(:voter(voter))
   live is_hinted =
     game.is_hint_explained and game.shown_hint is some(hint) and hint.voters().has(voter)
 
   <div
     class="voter"
     id="voter-{voter}"
-    class.lit={@answer == :yes or @is_hinted}
+    class.lit={@answer == :yes or @is_followed or @is_hinted}
     class.unlit={@answer == :no}
     role="group"
     aria-label="{name_of(voter)}'s ballot"
   >
     <div class="who">
-      <Portrait voter={voter}/>
-      <span>{name_of(voter)}</span>
+      <button
+        class="plain"
+        aria-label="Follow {name_of(voter)}'s ballot"
+        aria-pressed={@is_followed}
+        on.click={game.toggle_spotlight(:voter(voter))}
+      >
+        <Portrait voter={voter}/>
+        <span>{name_of(voter)}</span>
+      </button>
       if @answer is some(known) {
         <span class="answer answer-{known.name}">{known.name}</span>
       }

@@ -14,7 +14,7 @@ pub const tool_keys: List<Command<Shortcut>> = [
   Command { id: :redo, label: "Redo", keys: "mod+shift+z" },
   Command { id: :hint, label: "Hint", keys: "h" },
   Command { id: :switch_tool, label: "Switch between Place and Cross out", keys: "x" },
-  Command { id: :hide_notes, label: "Hide a hint", keys: "escape" },
+  Command { id: :hide_notes, label: "Hide a hint or a note", keys: "escape" },
 ]
 
 // The whole page listens, and it outlasts each game, so a shortcut waits here for the game to run.

@@ -80,7 +80,7 @@ test "every shortcut works wherever the focus is, outside a field or a dialog" {
   tab.click(css("h1"))
 
   // That's more than once round all that the Tab key stops at.
-  for _ in 0..32 {
+  for _ in 0..44 {
     if tab.count(css("input:focus")) == 0 {
       for key in ["ctrl+z", "x", "h"] { tab.press(key) }
       expect tab.count(css(".settled")) == 0 and tab.count(css(".hint")) == 1

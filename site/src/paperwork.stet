@@ -159,8 +159,8 @@ view Figure(game: game, habit: Habit, total: Votes?, label: Str, is_eaten: Bool 
     class="plain figure verdict-{@verdict.name}"
     aria-label="{label}: {@shown}"
     aria-description={@standing.read_out()}
-    aria-pressed={game.spotlight == habit}
-    on.click={game.toggle_spotlight(habit)}
+    aria-pressed={game.spotlight == some(:number(habit))}
+    on.click={game.toggle_spotlight(:number(habit))}
   >
     if not is_eaten { <strong>{@shown}</strong> }
     <small>

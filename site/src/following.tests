@@ -1,0 +1,126 @@
+// Pressing a voter to follow their ballot. Easy No. 1 puts out the Squire, the Vicar and the Baker.
+import test_tabs { BrowserTab, css, open_tab, role }
+import ./playing { blank_row, first_answer, read_row, store_grid }
+import ./rules/samples
+
+with test_tabs
+
+fn follow(tab: BrowserTab, name: Str) { tab.click("Follow {name}'s ballot") }
+
+// Whichever notes are up, from the part of the dock that's read out.
+fn note(tab: BrowserTab) -> Text { tab.texts(css(".dock [role='status'] .note p")).join(" | ") }
+
+fn blank_note(name: Str) -> Text {
+  "{name}'s ballot. Round 1: the Baker, the Squire, the Vicar or the Goat."
+    + " Round 2: the Baker, the Vicar or the Goat. Round 3: the Baker or the Goat."
+}
+
+fn expect_nobody_followed(tab: BrowserTab) {
+  expect tab.count(css(".note:not(.hint), .lit, .who [aria-pressed='true']")) == 0
+}
+
+test "on a blank grid a ballot could be anywhere, and following it isn't a mark" {
+  tab = open_tab("/")
+  tab.click(css(each("#voter-0 .portrait", "#voter-0 .who span")))
+  expect note(tab) == blank_note("Ada")
+  expect tab.count(css(".lit")) == 1 and tab.count(css("#voter-0.lit [aria-pressed='true']")) == 1
+  expect tab.is_disabled("Undo") and tab.stored(:local, "village/easy/1") is none
+  tab.click(each("Follow Ada's ballot", "Stop following this ballot"))
+  expect_nobody_followed(tab)
+}
+
+test "a followed ballot keeps up with the marks, and isn't followed after a reload" {
+  tab = open_tab("/")
+  follow(tab, "Ada")
+  for face in ["Ada: Squire first", "Ada: Vicar second"] { tab.click(face) }
+  start = "Ada's ballot. Round 1: the Squire. Round 2: the Vicar."
+  expect note(tab) == "{start} Round 3: the Baker or the Goat."
+  tab.right_click("Ada: Goat last")
+  expect note(tab) == "{start} Round 3: the Goat."
+  tab.click("Undo")
+  expect note(tab) == "{start} Round 3: the Baker or the Goat."
+  tab.reload()
+  expect read_row(tab, 0) == "S V BG BG"
+  expect_nobody_followed(tab)
+}
+
+test "it keeps up with another tab's marks and with Clear, and is followed in one tab only" {
+  (tab, other) = (open_tab("/"), open_tab("/"))
+  follow(tab, "Kit")
+  other.click("Kit: Goat first")
+  expect note(tab) == "Kit's ballot. Round 1: the Goat. Round 2: the Goat. Round 3: the Goat."
+  expect_nobody_followed(other)
+  for step in ["Clear the grid", "Clear it"] { tab.click(step) }
+  expect note(tab) == blank_note("Kit")
+}
+
+test "a number, a voter and another voter each take the place of the last" {
+  tab = open_tab("/")
+  tab.click("Bert: Goat last")
+  follow(tab, "Bert")
+  expect note(tab)
+    == "Bert's ballot. Round 1: the Baker, the Squire or the Vicar. Round 2: the Baker or the Vicar."
+      + " Round 3: the Baker."
+  tab.click("Baker in round 3: 5")
+  expect note(tab)
+    == "Who counted for the Baker in round 3? By your marks, 1 did and 11 more may have."
+  expect tab.texts(css("#voter-1 .answer")) == ["yes"]
+  follow(tab, "Cora")
+  expect note(tab) == blank_note("Cora")
+  expect tab.count(css(".answer, .figure[aria-pressed='true']")) == 0
+  follow(tab, "Dev")
+  expect note(tab) == blank_note("Dev")
+  expect tab.count(css(".lit")) == 1 and tab.count(css("#voter-3.lit")) == 1
+}
+
+test "the losers go out as the sheet has them, even if the ballots would tie" {
+  tab = open_tab("/")
+  store_grid(tab, samples.election("SBVG ".repeat(12).trim()))
+  follow(tab, "Lena")
+  expect note(tab) == "Lena's ballot. Round 1: the Squire. Round 2: the Baker. Round 3: the Baker."
+}
+
+test "in a solved village, each ballot has one pile in each round" {
+  tab = open_tab("/")
+  store_grid(tab, samples.election(first_answer))
+  follow(tab, "Hugo")
+  expect note(tab) == "Hugo's ballot. Round 1: the Squire. Round 2: the Baker. Round 3: the Baker."
+  follow(tab, "Cora")
+  expect note(tab) == "Cora's ballot. Round 1: the Vicar. Round 2: the Vicar. Round 3: the Goat."
+}
+
+test "the keyboard reaches a voter, and a hint, Escape or another village puts their note away" {
+  set_time_limit(120s)
+  tab = open_tab("/?level=tricky&village=1")
+  tab.press_in("Hint", "enter")
+  expect tab.count(css(".hint")) == 1
+  for _ in 0..20 {
+    if not tab.is_focused("Follow Dev's ballot") { tab.press("shift+tab") }
+  }
+
+  tab.press("enter")
+  shown = note(tab)
+  expect shown.starts_with("Dev's ballot. Round 1: ") and tab.count(css(".note")) == 1
+  tab.press("h")
+  expect tab.count(css(".hint")) == 1
+  expect_nobody_followed(tab)
+  tab.press("space")
+  expect note(tab) == shown
+  tab.press("escape")
+  expect_nobody_followed(tab)
+  tab.press("enter")
+  expect note(tab) == shown
+  tab.click("Next village")
+  expect_nobody_followed(tab)
+  tab.back()
+  expect_nobody_followed(tab)
+}
+
+test "the keys that mark a ballot do nothing while the focus is on a voter" {
+  tab = open_tab("/")
+  tab.click("Ada: Goat first")
+  tab.press_in("Follow Dev's ballot", "enter")
+  for key in ["backspace", "b", "shift+v", "down"] { tab.press(key) }
+  expect read_row(tab, 0) == "G BSV BSV BSV" and read_row(tab, 3) == blank_row
+  expect tab.is_focused("Follow Dev's ballot")
+}
