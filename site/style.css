@@ -29,6 +29,20 @@ h1, h2, h3 { font-family: var(--font-heading) }
 .goat { --color: #4f9d5d; --color-text: light-dark(#286c36, #8bd498) }
 .candidate { color: var(--color-text); font-weight: 700 }
 
+/* Whether a ballot counts toward a number. A press goes through it, to the voter or the number. */
+.answer {
+  width: 2.75rem;
+  border-radius: 1rem;
+  background: var(--well);
+  color: var(--ink-faint);
+  font: 700 0.65rem/1.35 var(--font-sans);
+  text-align: center;
+  pointer-events: none;
+}
+
+.answer-yes { background: var(--right); color: var(--paper) }
+.answer-maybe { background: var(--gold); color: #33291f }
+
 /* Toasts go above the dock. */
 .toasts { --toasts-inset: auto 1rem 4.5rem auto }
 

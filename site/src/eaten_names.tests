@@ -1,6 +1,6 @@
 // The tally sheet of a ravenous village, whose names are for the player to mark.
 import test_tabs { BrowserTab, css, open_tab, role }
-import ./playing { blank_names, open_on_phone, read_names, read_row, store_grid }
+import ./playing { blank_names, open_on_phone, ravenous_answer, read_names, read_row, store_grid }
 import ./rules/fate { Fate }
 import ./rules/puzzle { Puzzle }
 import ./rules/runoff { Losers, all_orders, votes }
@@ -186,9 +186,6 @@ test "on a phone, names can be marked in the numbers that come up over the grid"
   expect read_names(tab) == "V BS BS"
 }
 
-// Ravenous No. 1's answer. Its losers are the Vicar, the Squire and the Baker.
-const first_ballots = "BSGV SVBG GBVS SVBG GSVB GSVB GBVS BGVS BSGV VGSB GVSB GVSB"
-
 fn open_with_ballots(ballots: Str) -> BrowserTab {
   tab = open_village(1)
   store_grid(tab, samples.election(ballots), village: "ravenous/1")
@@ -211,7 +208,7 @@ test "the count needs the ballots and the names, and says what's missing" {
   expect tab.is_disabled("0 of 12 ballots, and names are missing")
   name_losers(tab, [:vicar, :squire, :baker])
   expect tab.is_disabled("0 of 12 ballots")
-  store_grid(tab, samples.election(first_ballots), village: "ravenous/1")
+  store_grid(tab, samples.election(ravenous_answer), village: "ravenous/1")
   tab.click("First out: Vicar")
   expect tab.is_disabled("12 of 12 ballots, and names are missing") and tab.is_enabled("Hint")
   expect tab.count(css(".order.verdict-maybe")) == 1
@@ -224,14 +221,14 @@ test "the count needs the ballots and the names, and says what's missing" {
 test "a phone says what's missing too" {
   set_time_limit(120s)
   tab = open_on_phone("/?level=ravenous&village=1")
-  store_grid(tab, samples.election(first_ballots), village: "ravenous/1")
+  store_grid(tab, samples.election(ravenous_answer), village: "ravenous/1")
   line = tab.bounding_box("12 of 12 ballots, and names are missing")
   expect line.height > 0.0 and line.y + line.height <= 667.0
 }
 
 test "right ballots under swapped names are flagged and objected to, and a hint blames the names" {
   set_time_limit(120s)
-  tab = open_with_ballots(first_ballots)
+  tab = open_with_ballots(ravenous_answer)
   name_losers(tab, [:vicar, :squire, :baker])
   tab.focus("First out")
   for key in ["s", "v"] { tab.press(key) }

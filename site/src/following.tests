@@ -1,7 +1,8 @@
 // Pressing a voter to follow their ballot. Easy No. 1 puts out the Squire, the Vicar and the Baker.
 import test_tabs { BrowserTab, css, open_tab, role }
-import ./playing { blank_row, first_answer, read_row, store_grid }
+import ./playing { blank_row, first_answer, ravenous_answer, read_row, store_grid }
 import ./rules/samples
+import ./rules/village { name_of }
 
 with test_tabs
 
@@ -15,14 +16,35 @@ fn blank_note(name: Str) -> Text {
     + " Round 2: the Baker, the Vicar or the Goat. Round 3: the Baker or the Goat."
 }
 
+// What each box says, from the top row down. It's "no" for a dimmed one, which has no label.
+fn boxes(tab: BrowserTab, within: Str = "aside") -> List<Text> {
+  labels = tab.texts(css("{within} .tally-sheet :is(.answer, .dimmed)"))
+  expect tab.count(css(".dimmed .answer")) == 0 and labels.size == 9
+  labels.map(label => if label.contains("found") { "no" } else { label })
+}
+
+// The same in one line, with a slash between the sheet's rows.
+fn sheet(tab: BrowserTab) -> Text {
+  var said = boxes(tab).reversed()
+  rows = [1, 2, 3, 4].map(row => tab.count(css("aside tbody tr:nth-child({row}) .entry")))
+  var parts = List<Text>()
+  for size in rows {
+    if not parts.is_empty() { parts.push("/") }
+    for _ in 0..size { parts.push(said.pop() else panic("a box is missing")) }
+  }
+
+  parts.join(" ")
+}
+
 fn expect_nobody_followed(tab: BrowserTab) {
-  expect tab.count(css(".note:not(.hint), .lit, .who [aria-pressed='true']")) == 0
+  expect tab.count(css(".note:not(.hint), .lit, .who [aria-pressed='true'], .answer, .dimmed")) == 0
 }
 
 test "on a blank grid a ballot could be anywhere, and following it isn't a mark" {
   tab = open_tab("/")
   tab.click(css(each("#voter-0 .portrait", "#voter-0 .who span")))
   expect note(tab) == blank_note("Ada")
+  expect boxes(tab).all(box => box == "maybe") and tab.count(css(".answer")) == 9
   expect tab.count(css(".lit")) == 1 and tab.count(css("#voter-0.lit [aria-pressed='true']")) == 1
   expect tab.is_disabled("Undo") and tab.stored(:local, "village/easy/1") is none
   tab.click(each("Follow Ada's ballot", "Stop following this ballot"))
@@ -35,8 +57,10 @@ test "a followed ballot keeps up with the marks, and isn't followed after a relo
   for face in ["Ada: Squire first", "Ada: Vicar second"] { tab.click(face) }
   start = "Ada's ballot. Round 1: the Squire. Round 2: the Vicar."
   expect note(tab) == "{start} Round 3: the Baker or the Goat."
+  expect sheet(tab) == "no no maybe / yes / no yes / no no maybe"
   tab.right_click("Ada: Goat last")
   expect note(tab) == "{start} Round 3: the Goat."
+  expect sheet(tab) == "no no no / yes / no yes / no no yes"
   tab.click("Undo")
   expect note(tab) == "{start} Round 3: the Baker or the Goat."
   tab.reload()
@@ -61,13 +85,15 @@ test "a number, a voter and another voter each take the place of the last" {
   expect note(tab)
     == "Bert's ballot. Round 1: the Baker, the Squire or the Vicar. Round 2: the Baker or the Vicar."
       + " Round 3: the Baker."
+  expect sheet(tab) == "maybe maybe yes / maybe / maybe maybe / no no no"
   tab.click("Baker in round 3: 5")
+  expect tab.count(css(".tally-sheet :is(.answer, .dimmed)")) == 0
   expect note(tab)
     == "Who counted for the Baker in round 3? By your marks, 1 did and 11 more may have."
   expect tab.texts(css("#voter-1 .answer")) == ["yes"]
   follow(tab, "Cora")
   expect note(tab) == blank_note("Cora")
-  expect tab.count(css(".answer, .figure[aria-pressed='true']")) == 0
+  expect tab.count(css(".voter .answer, .figure[aria-pressed='true']")) == 0
   follow(tab, "Dev")
   expect note(tab) == blank_note("Dev")
   expect tab.count(css(".lit")) == 1 and tab.count(css("#voter-3.lit")) == 1
@@ -78,6 +104,7 @@ test "the losers go out as the sheet has them, even if the ballots would tie" {
   store_grid(tab, samples.election("SBVG ".repeat(12).trim()))
   follow(tab, "Lena")
   expect note(tab) == "Lena's ballot. Round 1: the Squire. Round 2: the Baker. Round 3: the Baker."
+  expect sheet(tab) == "no yes yes / yes / no no / no no no"
 }
 
 test "in a solved village, each ballot has one pile in each round" {
@@ -87,6 +114,32 @@ test "in a solved village, each ballot has one pile in each round" {
   expect note(tab) == "Hugo's ballot. Round 1: the Squire. Round 2: the Baker. Round 3: the Baker."
   follow(tab, "Cora")
   expect note(tab) == "Cora's ballot. Round 1: the Vicar. Round 2: the Vicar. Round 3: the Goat."
+  var totals = List.filled(9, 0)
+  for voter in 0..12 {
+    follow(tab, name_of(voter))
+    said = boxes(tab)
+    expect said.count(box => box == "yes") == 3 and not said.has("maybe")
+    for index, box in said { totals[index] += Int(box == "yes") }
+  }
+
+  expect totals == [4, 5, 5, 2, 3, 3, 3, 4, 7]
+}
+
+test "at Ravenous, a ballot is followed by the names that are marked" {
+  tab = open_tab("/?level=ravenous&village=1")
+  store_grid(tab, samples.election(ravenous_answer), village: "ravenous/1")
+  follow(tab, "Bert")
+  expect note(tab)
+    == "Bert's ballot. Round 1: the Squire. Round 2: the Squire or the Vicar."
+      + " Round 3: the Baker, the Squire or the Vicar."
+  expect sheet(tab) == "maybe / maybe maybe / maybe maybe yes / no no no"
+  for face in ["First out: Vicar", "Second out: Squire"] { tab.click(face) }
+  expect note(tab) == "Bert's ballot. Round 1: the Squire. Round 2: the Squire. Round 3: the Baker."
+  expect sheet(tab) == "no / yes yes / no no yes / no no no"
+  follow(tab, "Joe")
+  expect note(tab) == "Joe's ballot. Round 1: the Vicar. Round 2: the Goat. Round 3: the Goat."
+  expect sheet(tab) == "yes / no no / no no no / no yes yes"
+  expect tab.texts(css(".entry:has(.bite) .answer")) == ["yes", "yes"]
 }
 
 test "the keyboard reaches a voter, and a hint, Escape or another village puts their note away" {
@@ -101,6 +154,7 @@ test "the keyboard reaches a voter, and a hint, Escape or another village puts t
   tab.press("enter")
   shown = note(tab)
   expect shown.starts_with("Dev's ballot. Round 1: ") and tab.count(css(".note")) == 1
+  expect boxes(tab).all(box => box == "maybe")
   tab.press("h")
   expect tab.count(css(".hint")) == 1
   expect_nobody_followed(tab)

@@ -55,21 +55,7 @@ h2 {
 .lit { background: var(--glow) }
 .unlit .who :global(.portrait) { opacity: 0.35 }
 
-.answer {
-  position: absolute;
-  bottom: -0.125rem;
-  left: -0.25rem;
-  width: 2.75rem;
-  border-radius: 1rem;
-  background: var(--well);
-  color: var(--ink-faint);
-  font: 700 0.65rem/1.35 var(--font-sans);
-  text-align: center;
-  pointer-events: none;
-}
-
-.answer-yes { background: var(--right); color: var(--paper) }
-.answer-maybe { background: var(--gold); color: #33291f }
+.answer { position: absolute; bottom: -0.125rem; left: -0.25rem }
 
 .ranks {
   display: grid;

@@ -96,6 +96,18 @@ p { margin: 0.125rem 0 0.375rem; color: var(--ink-faint); font-size: 0.8rem; lin
   text-align: center;
 }
 
+/* While a voter is followed, a box's lines close up to make room for its label. It's no taller, so
+   on a phone the grid doesn't move under the finger. */
+.following .figure { padding-block: 0 0.8125rem }
+.following .figure strong { line-height: 1.5rem }
+.following .figure small { line-height: 0.8125rem }
+.following .bite { height: 1.75rem; margin-top: -0.25rem }
+.answer { position: absolute; bottom: 0; line-height: 0.8125rem }
+
+/* The small print can't be any fainter and still be read, and red can't fade as far as ink. */
+.dimmed :is(strong, .bite) { opacity: 0.55 }
+.dimmed .verdict-no strong { opacity: 0.7 }
+
 .stamp {
   position: absolute;
   top: 0;
@@ -112,6 +124,9 @@ p { margin: 0.125rem 0 0.375rem; color: var(--ink-faint); font-size: 0.8rem; lin
 }
 
 .stamp.elected { top: -0.25rem; right: -0.625rem; color: var(--right) }
+
+/* It's turned further to clear both its own number and the label above. */
+.following .stamp.elected { top: 0.4375rem; right: -0.9375rem; rotate: 40deg }
 
 .order { display: flex; gap: 0.375rem; margin: 0.375rem 0 0; border-radius: 0.25rem }
 .order :global(svg) { width: 0.9rem; height: 0.9rem; margin-top: 0.1rem; vertical-align: top }

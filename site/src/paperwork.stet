@@ -14,6 +14,7 @@ import ./rules/fate { Fate, out_in }
 import ./rules/options { Answer }
 import ./rules/runoff { Round }
 import ./rules/sheet { Votes }
+import ./rules/trail { counts_toward }
 import ./rules/village { voter_count }
 import ./words
 
@@ -88,13 +89,25 @@ view Badge(candidate: Candidate) {
 view SheetCell(game: game, round: Round, fate: Fate) {
   live printed = fate.settled(game.sheet.orders())
   live label = "{@printed?.title else fate.title} in round {round + 1}"
+  live answer = if game.spotlight is some(:voter(voter)) {
+    some(counts_toward(game.open_ballots[voter], round, fate, game.orders))
+  } else {
+    none
+  }
 
   if fate.is_standing(round) {
-    <div class="entry tally-{round + 1}-{@printed?.name else fate.name}">
+    <div
+      class="entry tally-{round + 1}-{@printed?.name else fate.name}"
+      class.following={@answer is not none}
+      class.dimmed={@answer == :no}
+    >
       if game.sheet.number(round, fate) is some(votes) {
         <Figure game={game} habit={:counts_for_row(round, fate)} total={votes} label={@label}/>
       } else {
         <Hole game={game} round={round} fate={fate} label={@label}/>
+      }
+      if @answer is some(known) and known != :no {
+        <span class="answer answer-{known.name}">{known.name}</span>
       }
       if fate == out_in(round) { <span class="stamp">"out"</span> }
       if round == 2 and fate == :goat { <span class="stamp elected">"mayor"</span> }

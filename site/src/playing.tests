@@ -14,6 +14,9 @@ import ./rules/village { Ballots, Voter, name_of }
 // Round 3    5      -       -     7
 pub const first_answer = "VGSB VGSB VSGB GVBS BSVG GSVB BSVG SBGV GVSB BGSV SGVB BVGS"
 
+// Ravenous No. 1's answer. Its losers are the Vicar, the Squire and the Baker.
+pub const ravenous_answer = "BSGV SVBG GBVS SVBG GSVB GSVB GBVS BGVS BSGV VGSB GVSB GVSB"
+
 pub fn open_on_phone(address: Str) -> BrowserTab {
   tab = open_blank_tab()
   tab.add_touch_screen()
