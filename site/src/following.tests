@@ -1,7 +1,9 @@
 // Pressing a voter to follow their ballot. Easy No. 1 puts out the Squire, the Vicar and the Baker.
 import test_tabs { BrowserTab, css, open_tab, role }
-import ./playing { blank_row, first_answer, ravenous_answer, read_row, store_grid }
+import ./playing { blank_row, first_answer, open_on_phone, ravenous_answer, read_row, store_grid }
+import ./rules/level { Level }
 import ./rules/samples
+import ./rules/setter
 import ./rules/village { name_of }
 
 with test_tabs
@@ -177,4 +179,70 @@ test "the keys that mark a ballot do nothing while the focus is on a voter" {
   for key in ["backspace", "b", "shift+v", "down"] { tab.press(key) }
   expect read_row(tab, 0) == "G BSV BSV BSV" and read_row(tab, 3) == blank_row
   expect tab.is_focused("Follow Dev's ballot")
+}
+
+fn expect_labels_cover_nothing(tab: BrowserTab, within: Str) {
+  covered = tab.bounding_boxes(css("{within} .entry :is(strong, input, small)"))
+  for label in tab.bounding_boxes(css("{within} .entry .answer")) {
+    expect not covered.any(box => box.overlaps(label))
+  }
+}
+
+test "on a phone the note fits, and the numbers that come up have the labels too" {
+  set_time_limit(120s)
+  tab = open_on_phone("/")
+  tab.tap("Follow Ada's ballot")
+  expect note(tab) == blank_note("Ada")
+  (words, place) = (tab.bounding_box(css(".note p")), tab.bounding_box("Place"))
+  expect 0.0 <= words.x and words.x + words.width <= 375.0
+  expect 0.0 <= words.y and words.y + words.height <= place.y and place.y + place.height <= 667.0
+  expect tab.bounding_box("Hint").y <= place.y
+  expect not tab.overflows_horizontally(css("html, .dock, .note p, .voter, .paper"))
+  tab.tap("Show the numbers")
+  expect boxes(tab, within: "dialog").all(box => box == "maybe")
+  expect_labels_cover_nothing(tab, "dialog")
+  if each(false, true) { tab.press("escape") } else { tab.tap("Back to the grid") }
+  expect tab.count(css("dialog")) == 0 and note(tab) == blank_note("Ada")
+}
+
+test "a name that's marked over the grid moves the labels, and a number there takes over" {
+  set_time_limit(120s)
+  tab = open_on_phone("/?level=ravenous&village=1")
+  for step in ["Ada: Squire first", "Follow Ada's ballot", "Show the numbers"] { tab.tap(step) }
+  expect boxes(tab, within: "dialog")[..2] == ["maybe", "maybe"]
+  tab.tap(css("dialog [aria-label='First out: Squire']"))
+  expect boxes(tab, within: "dialog")[..2] == ["yes", "no"]
+  expect not tab.overflows_horizontally(css("dialog, .paper"))
+  tab.tap(css("dialog .tally-1-first_out button"))
+  expect tab.count(css("dialog, .tally-sheet .answer")) == 0
+  expect tab.texts(css("#voter-0 .answer")) == ["yes"]
+}
+
+// If the sheet grew, a second tap on a phone would miss the voter and might mark a face.
+test "labels cover no number, tick or count, and make the sheet no taller" {
+  set_time_limit(120s)
+  level = each(Level.easy, :ravenous)
+  tab = open_on_phone("/?level={level.name}&village=1")
+  if each(false, true) {
+    store_grid(tab, setter.make(level, 1).answer, village: "{level.name}/1")
+  }
+
+  for width in [375, 1280] {
+    tab.resize(width, 667)
+    height = tab.bounding_box(css(".tally-sheet")).height
+    tab.tap("Follow Ada's ballot")
+    expect_labels_cover_nothing(tab, "aside")
+    expect tab.bounding_box(css(".tally-sheet")).height == height
+    tab.tap("Follow Ada's ballot")
+  }
+}
+
+test "a sheet that's scrolled half out of sight doesn't have its headings over its boxes" {
+  set_time_limit(120s)
+  tab = open_on_phone("/")
+  tab.tap("Follow Ada's ballot")
+  expect tab.bounding_box(css(".tally-1-baker")).y < 0.0
+  for heading in tab.bounding_boxes(css(".tally-sheet thead th")) {
+    expect not tab.bounding_boxes(css(".entry")).any(box => box.overlaps(heading))
+  }
 }

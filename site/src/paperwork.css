@@ -33,6 +33,9 @@ p { margin: 0.125rem 0 0.375rem; color: var(--ink-faint); font-size: 0.8rem; lin
 .tally-sheet :global(th) { color: var(--ink-faint); font-size: 0.75rem }
 .tally-sheet :global(th:first-child) { text-align: start }
 
+/* The headings have no background, so they mustn't stick over the boxes as the page scrolls. */
+.tally-sheet :global(:is(thead, th)) { position: static }
+
 /* Eaten names need room for three faces. */
 .nameless :global(th:first-child) { width: 6.75rem }
 .nameless .figure { width: min(4.125rem, 100%) }
@@ -100,7 +103,7 @@ p { margin: 0.125rem 0 0.375rem; color: var(--ink-faint); font-size: 0.8rem; lin
    on a phone the grid doesn't move under the finger. */
 .following .figure { padding-block: 0 0.8125rem }
 .following .figure strong { line-height: 1.5rem }
-.following .figure small { line-height: 0.8125rem }
+.following .figure small { height: 0.8125rem; line-height: 0.8125rem }
 .following .bite { height: 1.75rem; margin-top: -0.25rem }
 .answer { position: absolute; bottom: 0; line-height: 0.8125rem }
 
@@ -126,7 +129,7 @@ p { margin: 0.125rem 0 0.375rem; color: var(--ink-faint); font-size: 0.8rem; lin
 .stamp.elected { top: -0.25rem; right: -0.625rem; color: var(--right) }
 
 /* It's turned further to clear both its own number and the label above. */
-.following .stamp.elected { top: 0.4375rem; right: -0.9375rem; rotate: 40deg }
+.following .stamp.elected { top: 0.4375rem; right: -0.875rem; rotate: 42deg }
 
 .order { display: flex; gap: 0.375rem; margin: 0.375rem 0 0; border-radius: 0.25rem }
 .order :global(svg) { width: 0.9rem; height: 0.9rem; margin-top: 0.1rem; vertical-align: top }
