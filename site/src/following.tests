@@ -1,10 +1,13 @@
 // Pressing a voter to follow their ballot. Easy No. 1 puts out the Squire, the Vicar and the Baker.
 import test_tabs { BrowserTab, css, open_tab, role }
 import ./playing { blank_row, first_answer, open_on_phone, ravenous_answer, read_row, store_grid }
+import ./rules/ballot { Candidate, Rank, all_ballots }
 import ./rules/level { Level }
+import ./rules/runoff { Losers, all_orders }
 import ./rules/samples
 import ./rules/setter
 import ./rules/village { name_of }
+import ./words
 
 with test_tabs
 
@@ -181,6 +184,94 @@ test "the keys that mark a ballot do nothing while the focus is on a voter" {
   expect tab.is_focused("Follow Dev's ballot")
 }
 
+// A plain model of Finn's ballot, with the Baker first and the Goat anywhere but second. Each way
+// that it could go is the candidate whose pile it's in, and that pile's row by when they went out.
+fn ways_to_go(orders: [Losers], round: Int) -> List<(Candidate, Int)> {
+  open = all_ballots.filter(paper => paper.first == :baker and paper.second != :goat)
+  orders.flat_map(losers => open.map(paper => {
+    ranked = Rank.all.map(rank => paper.at(rank))
+    pile = ranked.filter(candidate => not losers[..round].has(candidate))[0]
+    (pile, losers.find(pile) else 3)
+  }))
+}
+
+fn expected_note(orders: [Losers]) -> Text {
+  rounds = [0, 1, 2].map(round => {
+    piles = Candidate.all.filter(one => ways_to_go(orders, round).any(way => way.0 == one))
+    " Round {round + 1}: {words.listed(piles.map(words.the), by: "or")}."
+  })
+
+  "Finn's ballot." + rounds.join("")
+}
+
+fn expected_boxes(orders: [Losers], rows: [Int]) -> List<Text> {
+  rows.flat_map(row => [0, 1, 2].filter(round => round <= row).map(round => {
+    ways = ways_to_go(orders, round)
+    hits = ways.count(way => way.1 == row)
+    Text(if hits == 0 { "no" } else if hits == ways.size { "yes" } else { "maybe" })
+  }))
+}
+
+// Checks the note and the boxes against the model, and then each box against pressing its number.
+fn expect_agreement(tab: BrowserTab, orders: [Losers], rows: [Int]) {
+  for face in ["Finn: Baker first", "Follow Finn's ballot"] { tab.click(face) }
+  tab.right_click("Finn: Goat second")
+  expect note(tab) == expected_note(orders) and boxes(tab) == expected_boxes(orders, rows)
+  var pointed_out = List<Text>()
+  for index, row in rows {
+    for round in 0..=min(row, 2) {
+      tab.click(css("tbody tr:nth-child({index + 1}) > :nth-child({round + 2}) .figure"))
+      pointed_out.extend(tab.texts(css("#voter-5 .answer")))
+    }
+  }
+
+  expect pointed_out == expected_boxes(orders, rows)
+}
+
+// Between them, these villages have all six orders of losers.
+test "the note, the boxes and pressing a number agree, whoever went out when" {
+  set_time_limit(120s)
+  (level, number) = (each(Level.easy, :tricky, :stubborn), each(1, 2, 3, 6, 999_999))
+  losers = setter.make(level, number).losers
+  tab = open_tab("/?level={level.name}&village={number}")
+  expect_agreement(tab, [losers], Candidate.all.map(candidate => losers.find(candidate) else 3))
+}
+
+// The model knows only the marks, so a village whose true order showed through would fail.
+test "they agree while names are missing too, and give none away" {
+  set_time_limit(120s)
+  tab = open_tab("/?level=ravenous&village={each(1..=8)}")
+  is_crossed = each(false, true)
+  if is_crossed { tab.right_click("Runner-up: Baker") }
+  orders = all_orders.filter(losers => not is_crossed or losers[2] != :baker)
+  expect_agreement(tab, orders, [0, 1, 2, 3])
+}
+
+// All that's saved, marked, ticked or found, and which village it's of.
+fn progress(tab: BrowserTab) -> List<Text> {
+  tab.stored_keys(:local).map(key => tab.stored(:local, key) else "")
+    + tab.texts(css(".figure, .rumor.verdict-yes, .verdict-no, .settled"))
+    + ["{tab.count(css(".verdict-yes"))} {tab.count(css(".ruled-out"))}", tab.address()]
+}
+
+test "following changes no mark, tick or count, and leaves Undo and Redo their steps" {
+  set_time_limit(120s)
+  tab = open_tab("/?level={each(Level.all).name}&village=1")
+  for name in ["Ada", "Bert", "Cora", "Dev", "Edie"] { tab.click("{name}: Squire first") }
+  for step in ["Undo", "Cross out"] { tab.click(step) }
+  before = progress(tab)
+  for name in ["Ada", "Edie", "Lena", "Lena"] {
+    follow(tab, name)
+    expect progress(tab) == before
+  }
+
+  tab.click("Redo")
+  expect read_row(tab, 4) == "S BVG BVG BVG"
+  follow(tab, "Edie")
+  tab.click("Undo")
+  expect progress(tab) == before
+}
+
 fn expect_labels_cover_nothing(tab: BrowserTab, within: Str) {
   covered = tab.bounding_boxes(css("{within} .entry :is(strong, input, small)"))
   for label in tab.bounding_boxes(css("{within} .entry .answer")) {
@@ -193,9 +284,9 @@ test "on a phone the note fits, and the numbers that come up have the labels too
   tab = open_on_phone("/")
   tab.tap("Follow Ada's ballot")
   expect note(tab) == blank_note("Ada")
-  (words, place) = (tab.bounding_box(css(".note p")), tab.bounding_box("Place"))
-  expect 0.0 <= words.x and words.x + words.width <= 375.0
-  expect 0.0 <= words.y and words.y + words.height <= place.y and place.y + place.height <= 667.0
+  (shown, place) = (tab.bounding_box(css(".note p")), tab.bounding_box("Place"))
+  expect 0.0 <= shown.x and shown.x + shown.width <= 375.0
+  expect 0.0 <= shown.y and shown.y + shown.height <= place.y and place.y + place.height <= 667.0
   expect tab.bounding_box("Hint").y <= place.y
   expect not tab.overflows_horizontally(css("html, .dock, .note p, .voter, .paper"))
   tab.tap("Show the numbers")
