@@ -24,7 +24,7 @@ data Progress { grid: Grid = Grid.blank(), guesses: List<Guess> = [] }
 
 Progress is Json
 
-// What the player has pressed: a number, to point out its voters, or a voter, to follow their ballot.
+// A number that's pressed points out its voters, and a voter who's pressed is followed.
 pub type Spotlight = number(Habit) | voter(Voter)
 
 // The id of the first thing that a hint would change. For a wrong name, that's the middle one.
@@ -154,6 +154,8 @@ pub helper game(village: Village) {
   pub fn pick_tool(picked: Tool) { @tool = picked }
 
   pub fn toggle_spotlight(pressed: Spotlight) {
+    claim never uses Storage
+
     @spotlight = if @spotlight == pressed { none } else { some(pressed) }
     @shown_hint = none
   }
