@@ -53,6 +53,7 @@ test "the instructions open and close" {
   tab.click("How to play")
   expect tab.has_text(role(:dialog), "There's exactly one answer")
   expect tab.has_text(role(:dialog), "Here the goat has eaten the losers' names too")
+  expect tab.has_text(role(:dialog), "Press a voter's portrait or name to follow their ballot.")
   tab.press("escape")
   expect tab.count(role(:dialog)) == 0
 }

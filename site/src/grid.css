@@ -49,6 +49,7 @@ h2 {
   touch-action: manipulation;
 }
 
+.who button:hover { background: var(--well) }
 .who button[aria-pressed="true"] { background: none; box-shadow: 0 0 0 2px var(--gold) }
 
 /* While a number is pressed, each row says whether it counts toward it. A followed row is lit too. */

@@ -41,6 +41,11 @@ pub view HowToPlay(on.close) {
       "Click a face to place it, and click it again to take it back. To rule a face out, right-click it"
       " or switch to Cross out. When all twelve ballots are filled in, count them."
     </p>
+    <p>
+      "Press a voter's portrait or name to follow their ballot. A note says whose pile it could be in each"
+      " round, by your marks, and the tally sheet says “yes” where it surely counts and “maybe” where it"
+      " may. Press them again to stop."
+    </p>
     <h3>"Ravenous"</h3>
     <p>
       "Here the goat has eaten the losers' names too, so the sheet's rows only say who went out first,"
