@@ -19,7 +19,7 @@ It's written in Stet, whose pages are experimental. It has only been tried in Ch
 
 ## The rules that it keeps
 
-These are proved, by claims in site/src/rules and one in `app.stet`. A proof is about calls that return, so it doesn't rule out a panic or a hang. None says what a view draws.
+These are proved, by claims in site/src/rules and a few in `app.stet` and `game.stet`. A proof is about calls that return, so it doesn't rule out a panic or a hang. None says what a view draws.
 
 **Ballots and the count**
 
@@ -45,6 +45,13 @@ These are proved, by claims in site/src/rules and one in `app.stet`. A proof is 
 - **The ballot marks that are put into words are just the advice,** with none left out and none given to the wrong voter. The English, the rings and the words for a name are only tested.
 - **A hint stops applying once a row that it rests on allows a ballot that it had ruled out,** or the names allow an order that it had, or once what it blamed is right. That the page then puts it away is only tested.
 
+**Following a voter**
+
+- **A round's list has just those whose pile the ballot could be in,** by its row's marks and in any order that's still open, and has them in the candidates' own order. Putting the list into words is only tested.
+- **A box's answer is yes just when the ballot must count toward it, and no just when it can't.** However the row and the names are finished, the ballot's pile is in the list, and has a box that isn't ruled out.
+- **The list and the boxes agree.** Where a row's name is known, its box is ruled out just when the list lacks that name, and is a yes just when the list has no other. That the page labels and dims the right boxes, and that pressing a number says the same, is only tested.
+- **Starting or stopping following never touches what's saved.** That a press does nothing else, and so changes no tick, "found" or step of Undo, is only tested.
+
 **Clearing**
 
 - **Nothing on the page runs Clear without a yes to a question.** The question's words, and that the yes clears only the marks that it was about, are only tested.
@@ -62,7 +69,8 @@ These are only tested.
 - Every clue is shown, and a wrong full grid has one flagged. The numbers are read back from 15 villages that have every order of losers, and seven Ravenous ones, and the gossip from 32, which have every kind of rumor.
 - Numbers carry "Fits", "Broken" and how many are found in their `aria-description`, which the tests read back.
 - The count's words, totals and stamps are those of a plain model, in `clerk.tests`. In a landslide, every card is in sight in a 1280×720 window. In a 375×667 window, the sizes and what's in sight are measured in every round of four counts. In one as short as a phone on its side, the count has to be scrolled.
-- A hint that's up still applies, and a count that's up is of the grid's ballots and names. Page tests check both after every event.
+- A followed voter's note, the boxes and pressing each number are read back against a plain model in 15 villages that have every order of losers, and in eight Ravenous ones with names missing. In a 375×667 window the note is in sight, and the labels cover no number and make the sheet no taller.
+- A hint that's up still applies and has no other note beside it, and a count that's up is of the grid's ballots and names. Page tests check these after every event.
 - All else that the page draws and does, including undo, saving and the shortcuts, which work anywhere outside a field or a dialog.
 
 ## What the owner has settled
@@ -121,7 +129,7 @@ And these are the rules that go with them.
 
 ## The code
 
-site/src/rules has no state or views. Read it in this order: `ballot`, `runoff`, `fate`, `clue`, `sheet`, `evidence`, `options`, `solver`, `puzzle` and `setter`, and then `marks`, `names`, `hint`, `replay` and `piles`. Beside it, `game` holds one puzzle's state, `words`, `hint_words` and `commentary` have the English, art/ has the drawings, and the rest are views.
+site/src/rules has no state or views. Read it in this order: `ballot`, `runoff`, `fate`, `clue`, `sheet`, `evidence`, `options`, `solver`, `puzzle` and `setter`, and then `marks`, `names`, `trail`, `hint`, `replay` and `piles`. Beside it, `game` holds one puzzle's state, `words`, `hint_words` and `commentary` have the English, art/ has the drawings, and the rest are views.
 
 Saved marks and links name a puzzle only by its level and number, so a change to the setter changes what they mean. The pins in `setter.tests` warn of that.
 

@@ -161,6 +161,8 @@ pub helper game(village: Village) {
   }
 
   pub fn hide_notes() {
+    claim never uses Storage
+
     @spotlight = none
     @shown_hint = none
   }
