@@ -19,42 +19,51 @@ It's written in Stet, whose pages are experimental. It has only been tried in Ch
 
 ## The rules that it keeps
 
-These are proved, by claims in site/src/rules and a few in `app.stet` and `game.stet`. A proof is about calls that return, so it doesn't rule out a panic or a hang. None says what a view draws.
+The rules in bold are proved, by claims in site/src/rules and a few in `app.stet` and `game.stet`. All of the proofs stop at the same places.
+
+- They're about the rules, and not the page around them. That a click or a key uses the right rule, and that the answer is drawn and put into English rightly, is only tested.
+- They take each clue to mean what `clue.stet` says. That its sentence on the page means the same is only tested.
+- They don't rule out a panic or a hang.
 
 **Ballots and the count**
 
-- **A ballot ranks every candidate once.** However a row is marked, it can still be finished as such a ballot. A new mark rubs nothing out unless it contradicts the row, and then only marks that can't stand beside those that stay.
-- **Each loser can still be given one row,** however the eaten names are marked. A new mark rubs out only what it has to, as in a ballot.
+- **A ballot ranks every candidate once.** However a row is marked, it can still be finished as such a ballot.
+- **Each loser can still be given one row of the sheet,** however the eaten names are marked.
+- **A mark that you add rubs out only marks that can't stand with it and the rest,** in a ballot or among the names. What goes when you take a mark back is only tested.
 - **A ballot counts for exactly one survivor in each round,** which is its highest choice who's still in. The piles add up to the number of ballots, and a ballot only moves when its candidate drops out.
 - **Whoever drops out has strictly the fewest votes.** The count stops early if two share the fewest, and only then.
-- **The scenes that you watch keep those rules, for any full grid.** The rounds come in order, each names its true loser or a real tie, and the winner has more than half of the last round's votes. The words and numbers that go with a scene are only tested.
-- **The goat takes office for the right ballots and names, and for no others,** and only after winning the count. Nothing is handed in to be counted while a ballot or a name is in doubt.
-- **Each card has a place of its own in its holder's pile, and no pile is taller than the room that's allowed for it.** On a phone the room is fixed, and a pile is only made smaller if it wouldn't fit. Turning those into pixels is only tested.
+- **The count that you watch keeps those rules, for any full grid.** The rounds come in order, each has its true loser or a real tie, and the winner has more than half of the last round's votes. The totals that are shown and announced are only tested.
+- **The goat takes office for the right ballots and names, and for no others,** and only after winning the count. There's nothing to count while a ballot or a name is in doubt.
+- **Each card has a place of its own in the right pile, and every pile fits the room that it's given.** On a phone, a pile is only made smaller if it wouldn't fit.
 
 **Puzzles**
 
-- **In every puzzle, the answer's losers drop out with no tie, and in the sheet's order if it names them, the goat wins, and every clue is true.** This is checked each time that a puzzle is made, and it's proved that none gets past the check.
-- **Every puzzle has exactly one answer,** down to the lower choices that the count never reaches. A solver is run on each new puzzle, and it's proved that if the solver finishes, no other twelve ballots fit the clues, in any order of the losers.
-- **The clues that the page has a place for are enough.** Those are the sheet's rows with any names that are left, the uneaten boxes of the sheet, the head-to-heads, and the gossip for each row and lane. That the page draws them all is only tested.
-- **A clue is never wrongly judged to fit or to be broken** by the marks so far, in any order that they leave open, and a voter is only found if they count in all of those. On a full grid with the names settled, each clue is one or the other. Wrong ballots or names always break a clue, which may be the order of the losers.
+Each puzzle is checked as it's made. It's proved that one which passes keeps the first three rules here, and one that failed wouldn't open.
+
+- **In the answer, the goat wins with no tie, and every clue is true.** If the sheet names the losers, they drop out in its order.
+- **There's exactly one answer,** down to the lower choices that the count never reaches. No other twelve ballots fit the clues, in any order of the losers that the sheet allows.
+- **The answer needs no clue that the page has no place for.** The sheet's uneaten names and numbers, the head-to-heads, and the gossip for each row and lane are enough.
+- **A clue is never wrongly judged to fit or to be broken, and a voter is never wrongly found.** Each verdict holds however your ballots and names are finished.
+- **Once the ballots and names are all filled in, every clue either fits or is broken.** A wrong answer always breaks one, which may be the order of the losers.
 
 **Hints**
 
-- **A hint only blames a row or names that are wrong, and only advises marks that are true.** Following it makes all of its marks and no others, and never rubs out a true one, even after a slip. It leaves a right grid right, and makes a blamed row right. It makes blamed names right too, and touches no ballot to do so.
-- **Its advice is new, and needs no peek at the answer.** It follows from the marks in the rows that the hint rests on, the gossip about single voters, the names that you've marked, and at most one other clue, which may be worked out from the sheet. It takes no name for granted that you haven't marked.
-- **The ballot marks that are put into words are just the advice,** with none left out and none given to the wrong voter. The English, the rings and the words for a name are only tested.
-- **A hint stops applying once a row that it rests on allows a ballot that it had ruled out,** or the names allow an order that it had, or once what it blamed is right. That the page then puts it away is only tested.
+- **A hint only blames a row or names that are wrong, and only advises marks that are true.**
+- **Following a hint never rubs out a true mark,** even after a slip. "Mark it for me" makes all of the hint's marks and no others. "Rub it out" leaves no wrong mark in what was blamed, and touches no ballot if that was the names. That it adds no mark to a ballot is only tested.
+- **Its advice is new, and needs no peek at the answer.** It follows from your marks, the gossip about single voters, and at most one other clue, which may be worked out from the sheet. It takes no name for granted that your marks leave open.
+- **When its ballot marks are grouped by voter to be put into words,** none is left out or given to the wrong voter.
+- **A hint stops applying once you reopen a ballot or an order of losers that it took to be ruled out,** or once what it blamed is right.
 
 **Following a voter**
 
-- **A round's list has just those whose pile the ballot could be in,** by its row's marks and in any order that's still open, and has them in the candidates' own order. Putting the list into words is only tested.
-- **A box's answer is yes just when the ballot must count toward it, and no just when it can't.** However the row and the names are finished, the ballot's pile is in the list, and has a box that isn't ruled out.
-- **The list and the boxes agree.** Where a row's name is known, its box is ruled out just when the list lacks that name, and is a yes just when the list has no other. That the page labels and dims the right boxes, and that pressing a number says the same, is only tested.
-- **Starting or stopping following never touches what's saved.** That a press does nothing else, and so changes no tick, "found" or step of Undo, is only tested.
+- **A round's list has just those whose pile the ballot could be in,** by its row's marks and the names that are still open. They're in the order Baker, Squire, Vicar, Goat.
+- **A box's answer is yes just when the ballot must count toward it, and no just when it can't.** However the row and the names are finished, the ballot's pile is in the list, and its box isn't a no.
+- **The list and the boxes agree.** Where a row's name is known, its box is a no just when the list lacks that name, and a yes just when the list has that name alone. That pressing a number says the same is only tested.
+- **Pressing a voter, or closing their note, doesn't touch what's saved.** That it changes no tick, "found" or step of Undo is only tested.
 
 **Clearing**
 
-- **Nothing on the page runs Clear without a yes to a question.** The question's words, and that the yes clears only the marks that it was about, are only tested.
+- **Clear never runs without a yes to a question.** That the yes clears only the marks that it was about is only tested.
 
 These are only tested.
 
@@ -65,7 +74,6 @@ These are only tested.
 - There's always another hint until the grid and the names are right, so you never have to guess. The voters and numbers in its explanation are the true ones, and it says which of your names it uses.
 - A hint's words, read back, give the marks that following it makes, in the grid's order and with a sentence for each set of marks. The rings are compared with the words all through one village, and two long hints are measured in a 375×667 window.
 - On a grid that isn't full, a rumor or a number is ticked or flagged as soon as the marks settle it. The order of the losers may be flagged later, once a loser can't have fewer votes than some one rival.
-- Each kind of clue, as `clue.stet` defines it, means what its English sentence says. The proofs take those definitions as given.
 - Every clue is shown, and a wrong full grid has one flagged. The numbers are read back from 15 villages that have every order of losers, and seven Ravenous ones, and the gossip from 32, which have every kind of rumor.
 - Numbers carry "Fits", "Broken" and how many are found in their `aria-description`, which the tests read back.
 - The count's words, totals and stamps are those of a plain model, in `clerk.tests`. In a landslide, every card is in sight in a 1280×720 window. In a 375×667 window, the sizes and what's in sight are measured in every round of four counts. In one as short as a phone on its side, the count has to be scrolled.
