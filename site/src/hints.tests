@@ -1,5 +1,5 @@
 import test_tabs { BrowserTab, becomes_true, css, open_blank_tab, open_tab, wait }
-import ./playing { blank_row, fill_row, first_answer, read_row, store_grid }
+import ./playing { blank_row, explain_after, fill_row, first_answer, read_row, shows_last_words, store_grid }
 import ./rules/ballot { Candidate, Rank }
 import ./rules/marks { Tool }
 import ./rules/samples
@@ -77,15 +77,6 @@ test "a hint is put away when the marks that it rests on may have gone" {
   }
 
   expect tab.count(css(".hint")) == 0
-}
-
-fn explain_after(tab: BrowserTab, followed: Int) {
-  for _ in 0..followed {
-    for step in ["Hint", "Tell me more", "Mark it for me"] { tab.click(step) }
-  }
-
-  tab.click("Hint")
-  tab.click("Tell me more")
 }
 
 fn explain_twelfth_hint() -> BrowserTab {
@@ -173,12 +164,6 @@ test "on a phone, a hint of 22 marks takes a third of the height, with its butto
   // The first row that it's about has been scrolled clear of the note.
   row = tab.bounding_box(css("#voter-1"))
   expect 0.0 <= row.y and row.y + row.height <= tab.bounding_box(css(".hint")).y
-}
-
-fn shows_last_words(tab: BrowserTab) -> Bool {
-  words = tab.bounding_box(css(".hint p"))
-  last = tab.bounding_box(css(".hint p b:last-of-type"))
-  last.y + last.height <= words.y + words.height
 }
 
 // This is the longest hint in the first 150 villages of each level below Ravenous.

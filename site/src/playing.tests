@@ -17,10 +17,10 @@ pub const first_answer = "VGSB VGSB VSGB GVBS BSVG GSVB BSVG SBGV GVSB BGSV SGVB
 // Ravenous No. 1's answer. Its losers are the Vicar, the Squire and the Baker.
 pub const ravenous_answer = "BSGV SVBG GBVS SVBG GSVB GSVB GBVS BGVS BSGV VGSB GVSB GVSB"
 
-pub fn open_on_phone(address: Str) -> BrowserTab {
+pub fn open_on_phone(address: Str, width: Int = 375, height: Int = 667) -> BrowserTab {
   tab = open_blank_tab()
   tab.add_touch_screen()
-  tab.resize(375, 667)
+  tab.resize(width, height)
   tab.visit(address)
   tab
 }
@@ -47,6 +47,22 @@ pub fn store_grid(tab: BrowserTab, ballots: Ballots, village: Str = "easy/1") {
   }
 
   tab.store(:local, "village/{village}", "\{\"grid\":{json.encode(grid)}\}")
+}
+
+// Follows this many hints, and has the next one explained.
+pub fn explain_after(tab: BrowserTab, followed: Int) {
+  for _ in 0..followed {
+    for step in ["Hint", "Tell me more", "Mark it for me"] { tab.click(step) }
+  }
+
+  tab.click("Hint")
+  tab.click("Tell me more")
+}
+
+pub fn shows_last_words(tab: BrowserTab) -> Bool {
+  words = tab.bounding_box(css(".hint p"))
+  last = tab.bounding_box(css(".hint p b:last-of-type"))
+  last.y + last.height <= words.y + words.height
 }
 
 fn read_cell(tab: BrowserTab, cell: Str) -> Text {
