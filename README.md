@@ -72,7 +72,8 @@ These are only tested.
 - Ravenous Nos. 1 to 100 vary as the rules below say, hints finish each one, and a search that doesn't use the solver finds just one answer to each. Their time to open was measured by hand, and was under two seconds with Chromium's own start.
 - A village stays the same. Every clue of each level's first puzzle is pinned, and so is a fingerprint of 33 puzzles at each level, the form that marks are saved in, and the hints of 20 puzzles at each level below Ravenous.
 - There's always another hint until the grid and the names are right, so you never have to guess. The voters and numbers in its explanation are the true ones, and it says which of your names it uses.
-- A hint's words, read back, give the marks that following it makes, in the grid's order and with a sentence for each set of marks. The rings are compared with the words all through one village, and two long hints are measured in a 375×667 window.
+- A hint's words, read back, give the marks that following it makes, in the grid's order and with a sentence for each set of marks. The rings are compared with the words all through one village.
+- Each kind of note, and the longest hint that's known, is measured in 23 windows from 320 to 1248 px wide and 320 to 667 px high. On a phone either way up, a hint's words are scrolled to their end, and its first row or its name comes into sight above it.
 - On a grid that isn't full, a rumor or a number is ticked or flagged as soon as the marks settle it. The order of the losers may be flagged later, once a loser can't have fewer votes than some one rival.
 - Every clue is shown, and a wrong full grid has one flagged. The numbers are read back from 15 villages that have every order of losers, and seven Ravenous ones, and the gossip from 32, which have every kind of rumor.
 - Numbers carry "Fits", "Broken" and how many are found in their `aria-description`, which the tests read back.
@@ -96,7 +97,8 @@ These must always hold.
 And these are the rules that go with them.
 
 - **Clear asks first,** with the focus on "Keep my marks". "Clear it" is one step for Undo, and pencilled numbers stay. Any other way out leaves the marks, Undo, Redo and a hint as they were. If the village changes, the question goes and nothing is cleared.
-- **An explained hint says every mark in words,** in the grid's order, and rings it too. Voters with just the same marks share a sentence. On a phone the note takes a third of the height at most. Its words scroll by touch or keyboard, and its buttons stay in sight.
+- **An explained hint says every mark in words,** in the grid's order, and rings it too. Voters with just the same marks share a sentence.
+- **A note takes a third of the height at most,** whichever way a phone is held. Its words scroll by touch or keyboard, and its buttons stay in sight.
 - **A screen reader is told "Fits" or "Broken" for a number,** pencilled or not, along with how many are found. A number that's neither ticked nor flagged says neither. Nothing more is promised, and the page hasn't been tried with a screen reader.
 - **The count can be read in a 375×667 window.** Names are 11 px or more, and the faces on a card at least 14 px across. While no pile has more than seven cards, the cards, totals, announcement and buttons are all in sight. A taller pile may be smaller.
 - **Marks are kept in the browser's ordinary storage.** Its limit is that a browser that's killed may lose the last minute's marks. It also holds only about 5 MB. If it's full the page says so, and unsaved marks go when you leave the village.

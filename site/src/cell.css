@@ -85,3 +85,8 @@ button {
 
 /* When a hint scrolls to one name, the other two come too, clear of its note and the tools. */
 .name { scroll-margin-block: 9rem calc(33dvh + 9rem) }
+
+/* A phone on its side only has room for the one. */
+@media (height < 30rem) {
+  .name { scroll-margin-block: 1.5rem calc(33dvh + 7.5rem) }
+}

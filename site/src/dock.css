@@ -20,17 +20,32 @@
 .count { min-width: 10.5rem }
 .nameless .count { min-width: 18rem }
 
+/* In any window, a note takes a third of the height at most. */
 .dock :global(.note) {
   display: flex;
   align-items: center;
   justify-content: center;
   gap: 0.75rem;
+  max-height: 33dvh;
   padding: 0.375rem 0.75rem;
   background: var(--glow);
 }
 
 .dock :global(.note button) { flex: none }
-.dock :global(.note p) { max-width: 50rem; margin: 0; font-size: 0.9rem; line-height: 1.35 }
+
+/* Long words scroll. A phone hides its scroll bars, so a shadow shows that there's more. The last
+   line covers it. */
+.dock :global(.note p) {
+  max-width: 50rem;
+  max-height: calc(33dvh - 0.75rem);
+  margin: 0;
+  overflow-y: auto;
+  background:
+    linear-gradient(var(--glow) 0 0) bottom / 100% 0.625rem no-repeat local,
+    linear-gradient(#0000, var(--gold)) bottom / 100% 0.5rem no-repeat;
+  font-size: 0.9rem;
+  line-height: 1.35;
+}
 
 .drawer { display: grid; gap: 0.5rem; max-height: 94dvh; padding: 0.5rem; background: var(--ground); color: var(--ink) }
 .drawer > :global(*) { margin: 0 }
@@ -69,16 +84,7 @@
   .dock :global(.note) { gap: 0.25rem; padding-right: 0.25rem }
   .dock :global(.note p) { flex: 1; font-size: 0.85rem }
 
-  /* A long hint's words scroll, and its buttons stay put under them. */
-  .dock :global(.hint) { display: grid; grid-template: minmax(0, 1fr) auto / 1fr auto; justify-items: end; max-height: 33dvh }
-
-  /* A phone hides its scroll bars, so a shadow shows that there's more. The last line covers it. */
-  .dock :global(.hint p) {
-    grid-column: 1 / -1;
-    place-self: stretch;
-    overflow-y: auto;
-    background:
-      linear-gradient(var(--glow) 0 0) bottom / 100% 0.625rem no-repeat local,
-      linear-gradient(#0000, var(--gold)) bottom / 100% 0.5rem no-repeat;
-  }
+  /* A hint's buttons stay put under its words. */
+  .dock :global(.hint) { display: grid; grid-template: minmax(0, 1fr) auto / 1fr auto; justify-items: end }
+  .dock :global(.hint p) { grid-column: 1 / -1; place-self: stretch }
 }

@@ -98,3 +98,12 @@ header .ranks {
   /* A hint's note may take a third of the height, on top of two rows of tools. */
   .voter { scroll-margin-bottom: calc(33dvh + 7.5rem) }
 }
+
+/* A phone on its side has no height to spare, so the margin is just the note and the tools. */
+@media (height < 30rem) {
+  .voter { scroll-margin-block: 0.5rem calc(33dvh + 7rem) }
+}
+
+@media (height < 30rem) and (width < 42rem) {
+  .voter { scroll-margin-bottom: calc(33dvh + 5rem) }
+}
