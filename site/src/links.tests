@@ -1,6 +1,7 @@
 // Which village an address opens, and what the page says if it names none.
 import test_tabs { BrowserTab, css, open_tab, role }
 import ./playing { open_on_phone, read_row }
+import ./rules/level { Level }
 
 with test_tabs
 
@@ -56,5 +57,49 @@ test "what a link leaves out is taken from where the player was, with no notice"
   ] {
     tab.visit(address)
     expect tab.address() == opened and not shows_a_notice(tab)
+  }
+}
+
+// One part of an address, with what a person would take it to say.
+type Part<T> = absent | unreadable(Text) | readable(Text, T)
+
+fn spell<T>(name: Str, part: Part<T>) -> Text {
+  match part {
+    :absent => ""
+    :unreadable(text) | :readable(text, _) => "&{name}={text}"
+  }
+}
+
+const levels: List<Part<Level>> = [
+  :readable("tricky", :tricky), :unreadable("Tricky"), :readable("easy", :easy), :unreadable(""),
+  :absent, :unreadable("easy."), :readable("stubborn", :stubborn),
+]
+
+const numbers: List<Part<Int>> = [
+  :unreadable("5."), :readable("3", 3), :unreadable(""), :absent, :unreadable("0"),
+  :readable("999999", 999_999), :unreadable("1000000"), :unreadable("5%"), :readable("007", 7),
+]
+
+test "whatever an address has for a level and a number, it opens that village or says it can't" {
+  set_time_limit(240s)
+  tab = open_tab("/")
+  var last = Level.easy, places = Map.of(Level.all, level => (level, 1))
+
+  // The lists' sizes share no factor, so this tries every pair, and the places keep changing.
+  for step in 0..levels.size * numbers.size {
+    (level, number) = (levels[step % levels.size], numbers[step % numbers.size])
+    saved = tab.stored(:local, "bookmarks")
+    tab.visit("/?from=mail" + spell("level", level) + spell("village", number))
+    if level is :unreadable(_) or number is :unreadable(_) {
+      expect tab.is_visible(notice("{last.title} No. {places[last]}"))
+      expect tab.stored(:local, "bookmarks") == saved
+    } else {
+      if level is :readable(_, named) { last = named }
+      if number is :readable(_, named) { places[last] = named }
+      expect not shows_a_notice(tab)
+    }
+
+    expect tab.address() == "/?level={last.name}&village={places[last]}"
+    expect tab.texts(css(".village span"))[0].starts_with("No. {places[last]} ·")
   }
 }
