@@ -19,7 +19,7 @@ It's written in Stet, whose pages are experimental. It has only been tried in Ch
 
 ## The rules that it keeps
 
-The rules in bold are proved, by claims in site/src/rules and a few in `app.stet` and `game.stet`. All of the proofs stop at the same places.
+The rules in bold are proved, by claims in site/src/rules and a few in `app.stet`, `game.stet` and `villages.stet`. All of the proofs stop at the same places.
 
 - They're about the rules, and not the page around them. That a click or a key uses the right rule, and that the answer is drawn and put into English rightly, is only tested.
 - They take each clue to mean what `clue.stet` says. That its sentence on the page means the same is only tested.
@@ -65,6 +65,10 @@ Each puzzle is checked as it's made. It's proved that one which passes keeps the
 
 - **Clear never runs without a yes to a question.** That the yes clears only the marks that it was about is only tested.
 
+**Links**
+
+- **A village's own level and number always name it, and a link is never read as a village with another level or number than it gives.** Where a missing part is taken from, and the notice for a mangled link, are only tested.
+
 These are only tested.
 
 - The setter finds a puzzle for any level and number, and below Ravenous the goat comes from behind in it. The tests draw a sample. Before Ravenous was added, all 2,999,997 other villages were made once, in a native build, with no panic or hang. The first 30,000 of Ravenous have been made and finished by hints in the same way.
@@ -79,6 +83,7 @@ These are only tested.
 - Numbers carry "Fits", "Broken" and how many are found in their `aria-description`, which the tests read back.
 - The count's words, totals and stamps are those of a plain model, in `clerk.tests`. In a landslide, every card is in sight in a 1280×720 window. In a 375×667 window, the sizes and what's in sight are measured in every round of four counts. In one as short as a phone on its side, the count has to be scrolled.
 - A followed voter's note, the boxes and pressing each number are read back against a plain model in 15 villages that have every order of losers, and in eight Ravenous ones with names missing. In a 375×667 window the note is in sight, and the labels cover no number and make the sheet no taller.
+- Links with 63 pairs of a level and a number, each missing, readable or mangled, open what a plain model says. The mangled ones give the notice, and move no level's place.
 - A hint that's up still applies and has no other note beside it, and a count that's up is of the grid's ballots and names. Page tests check these after every event.
 - All else that the page draws and does, including undo, saving and the shortcuts, which work anywhere outside a field or a dialog.
 
@@ -89,6 +94,7 @@ These must always hold.
 - The grid is only cleared after a yes, and only the grid that was asked about.
 - A hint's words, its rings and **Mark it for me** all give the same marks.
 - Every village, link and saved mark means what it did before.
+- A link opens the village that it names, or the page says that it couldn't.
 - Only a hint gives away an eaten name. All else that's shown, ticked, counted or read out follows from the clues and your marks alone.
 - Every Ravenous village has exactly one answer, ballots and names together, across all six orders.
 - A voter's note, the sheet's boxes and pressing a number never disagree about that voter.
@@ -103,6 +109,8 @@ And these are the rules that go with them.
 - **The count can be read in a 375×667 window.** Names are 11 px or more, and the faces on a card at least 14 px across. While no pile has more than seven cards, the cards, totals, announcement and buttons are all in sight. A taller pile may be smaller.
 - **Marks are kept in the browser's ordinary storage.** Its limit is that a browser that's killed may lose the last minute's marks. It also holds only about 5 MB. If it's full the page says so, and unsaved marks go when you leave the village.
 - **A friend's link moves your place in a level.** Each level reopens at the village that was last seen, however it was reached. No marks are lost.
+- **A mangled link isn't guessed at.** If the address gives a level or a number that can't be read as one, the page opens the village that was last seen, or Easy No. 1 if there's none. It shows a notice, which is also read out, such as "That link doesn't name a village, so this is Easy No. 50." No level's place moves.
+- **A link may leave a part out,** with no notice. With only a level, it reopens that level's last village, or its No. 1. With only a number, it opens that number at the level that was last seen, and with neither, the village that was last seen. Other parts of an address are ignored.
 - **In a 375 px window** the four levels are on one line, and Hint is on the first row of tools, even on a touch screen.
 
 ### Following a voter
@@ -131,6 +139,7 @@ And these are the rules that go with them.
 - On a phone, the line that says what the count is missing is only shown at Ravenous, and its numbers come up with a switch between Place and Cross out.
 - At Ravenous, a followed ballot goes by every order that your names leave open. The note names candidates and the boxes are rows, so one may be sure while the other isn't. With the Squire first and no names marked, the note says "Round 1: the Squire", and all three losers' boxes say "maybe".
 - The Tab key stops at each voter, as it does at each number. The keys that mark a ballot do nothing there.
+- A link's level or number that's there but empty counts as mangled. The notice stays until it's dismissed or the village changes, so that it isn't missed in a tab that was opened for later.
 - "Neighbors" are the four voters of one lane.
 - Numbers that you pencil into the sheet are notes, and aren't needed to win. A key that wouldn't leave a number from 0 to 12 is refused.
 - If a new mark contradicts older ones in its row, the older ones are rubbed out. If the new one comes from a hint, it's the row's wrong marks that go.

@@ -8,25 +8,35 @@ import ./board { Board }
 import ./game { game }
 import ./keys
 import ./masthead { Masthead, Signpost }
-import ./rules/level { Level }
-import ./villages { Village, VillageNumber }
+import ./villages
 
 // No button, key or task clears a grid until the player has said yes.
 claim before game.game.clear(_) { dialog.confirm returned true }
 
-// Whatever the address leaves out is taken from where the player last was.
-view Home(level: Level?, village: VillageNumber?) at "/" {
-  var last_visited = villages.latest()
-  live chosen = Village {
-    level: level else @last_visited.level,
-    number: village else @last_visited.number,
-  }
+view Home() at "/" {
+  // This doesn't follow the bookmarks, or another tab would move this one.
+  var visited = villages.bookmarks
+
+  // These aren't parameters, since one of those is none whether it's unreadable or left out.
+  live linked = @visited.read_link(router.query("level"), router.query("village"))
+  live chosen = @linked else @visited.latest()
 
   task keep_place {
     restart on @chosen
 
+    is_mangled = @linked is none
     villages.remember(@chosen)
     router.replace(@chosen.address())
+
+    // The notice stays until it's dismissed, or until another village stops this task.
+    if is_mangled {
+      _ = await toasts.show_with_button(
+        "That link doesn't name a village, so this is {@chosen.level.title} No. {@chosen.number}.",
+        "OK",
+        kind: :warning,
+        duration: 0s,
+      )
+    }
   }
 
   <main on.keydown={keys.hear(event)}>

@@ -1,5 +1,5 @@
 // Which village an address opens, and what the page says if it names none.
-import test_tabs { BrowserTab, css, open_tab, role }
+import test_tabs { BrowserTab, becomes_true, css, open_tab, role, wait }
 import ./playing { open_on_phone, read_row }
 import ./rules/level { Level }
 
@@ -40,7 +40,7 @@ test "in a new browser it opens the first village, and the notice is in sight on
   set_time_limit(120s)
   tab = open_on_phone(each(mangled))
   expect tab.address() == "/?level=easy&village=1"
-  box = tab.bounding_box(notice("Easy No. 1"))
+  box = tab.bounding_box(css(".toast", showing: notice("Easy No. 1")))
   expect 0.0 <= box.x and box.x + box.width <= 375.0
   expect 0.0 <= box.y and box.y + box.height <= tab.bounding_box(css(".dock")).y
 }
@@ -102,4 +102,40 @@ test "whatever an address has for a level and a number, it opens that village or
     expect tab.address() == "/?level={last.name}&village={places[last]}"
     expect tab.texts(css(".village span"))[0].starts_with("No. {places[last]} ·")
   }
+}
+
+test "the notice is read out, and stays until it's dismissed or the village changes" {
+  tab = open_tab("/?level=easy&village=5.")
+  wait(10m)
+  expect tab.has_text(css("[aria-live], [role='alert'], [role='status']"), notice("Easy No. 1"))
+  tab.click(each("OK", "Next village"))
+  expect becomes_true(1s, () => not shows_a_notice(tab))
+}
+
+test "Back and Forward open the villages that they name, and bring no notice back" {
+  tab = open_tab("/?level=easy&village=5.")
+  for step in ["Next village", role(:tab, "Tricky")] { tab.click(step) }
+  tab.back()
+  tab.back()
+  expect tab.address() == "/?level=easy&village=1" and not shows_a_notice(tab)
+  tab.forward()
+  expect tab.texts(css(".village span")) == ["No. 2 · Nether Bleating"]
+}
+
+test "Back to another path stays there, and moves no place" {
+  tab = visit_two_villages()
+  tab.visit("/barn?level=tricky&village=9")
+  for step in ["Go back to the village", "Next village"] { tab.click(step) }
+  tab.back()
+  saved = tab.stored(:local, "bookmarks")
+  tab.back()
+  expect tab.address() == "/barn?level=tricky&village=9"
+  expect tab.stored(:local, "bookmarks") == saved
+}
+
+test "a village that's opened in another tab doesn't move this one" {
+  tab = open_tab(each("/", "/?level=easy", "/?village=none"))
+  _ = open_tab("/?level=easy&village=50")
+  expect tab.address() == "/?level=easy&village=1"
+  expect tab.texts(css(".village span")) == ["No. 1 · Little Muddling"]
 }

@@ -35,7 +35,7 @@ pub view Signpost(village: Village) {
       aria-label="Difficulty"
       items={Level.all}
       selected={village.level}
-      on.select={router.push(villages.latest_at(value).address())}
+      on.select={router.push(villages.bookmarks.latest_at(value).address())}
     >
       view label(level) { {level.title} }
     </tabs.Tabs>

@@ -28,20 +28,39 @@ pub fn Village.after(self, count: Int) -> Village? {
 }
 
 // The latest village at each level, with the latest of all at the end.
-data Bookmarks { villages: List<Village> = [] }
+pub data Bookmarks { villages: List<Village> = [] }
 
-Bookmarks is Json
+pub Bookmarks is Json
 
-live bookmarks = storage.slot("bookmarks", Bookmarks {}, shows_notice: false)
+pub fn Bookmarks.latest(self) -> Village { @villages.last() else @latest_at(:easy) }
 
-pub fn latest() -> Village { @bookmarks.value.villages.last() else latest_at(:easy) }
-
-pub fn latest_at(level: Level) -> Village {
-  @bookmarks.value.villages.first_where(it => it.level == level) else Village { level, number: 1 }
+pub fn Bookmarks.latest_at(self, level: Level) -> Village {
+  @villages.first_where(it => it.level == level) else Village { level, number: 1 }
 }
 
+// The village that a link's level and number name, or none if either can't be read. One that the
+// link leaves out is taken from where the player was.
+pub fn Bookmarks.read_link(self, level: Str?, number: Str?) -> Village? {
+  // It never guesses, so a village that it opens has the level and the number that were given.
+  claim if result is some(opened) and level is some(name) { name == opened.level.name }
+  claim if result is some(opened) and number is some(digits) { digits.to_int() == opened.number }
+
+  // Any village's own level and number open it, wherever the player has been.
+  claim every named: Village {
+    if level == named.level.name and number == "{named.number}" { result == named }
+  }
+
+  last = if level is some(name) { @latest_at(try Level.from_name(name)) } else { @latest() }
+  digits = number else return last
+  Village { level: last.level, number: try VillageNumber.of(try digits.to_int()) }
+}
+
+live saved = storage.slot("bookmarks", Bookmarks {}, shows_notice: false)
+
+pub live bookmarks = @saved.value
+
 pub fn remember(village: Village) {
-  @bookmarks.change(it => {
+  @saved.change(it => {
     it.villages.retain(other => other.level != village.level)
     it.villages.push(village)
   })
