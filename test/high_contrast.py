@@ -22,6 +22,25 @@ NUMBERS = [
     '.pairs [aria-label$=": 7"]',
 ]
 
+# What's pressed has these colors when none are forced.
+INK, FAINT_INK, GLOW = [0x33, 0x29, 0x1F], [0x75, 0x69, 0x5A], [0xFF, 0xF1, 0xB8]
+
+# Gives a selector for one of each kind of control that can be pressed or selected, and isn't. So a
+# kind that's added later is checked too. The levels come last, since they leave the village.
+FIND_KINDS = """() => {
+  const kinds = new Map()
+  for (const state of ["aria-pressed", "aria-selected"]) {
+    for (const control of document.querySelectorAll(`[${state}="false"]`)) {
+      const parts = [control.parentElement, control, ...control.children]
+      kinds.set(parts.map(part => `${part.tagName}.${part.classList[0]}`) + control.className, control)
+    }
+  }
+  return [...kinds.values()].map((control, index) => {
+    control.dataset.kind = `${index} ${control.ariaLabel ?? control.textContent}`
+    return `[data-kind="${control.dataset.kind}"]`
+  })
+}"""
+
 # Gives the colors that fill each of a picture's boxes, commonest first, with their shares.
 COUNT_COLORS = """async (png, boxes) => {
   const bytes = Uint8Array.from(atob(png), letter => letter.charCodeAt(0))
@@ -91,6 +110,7 @@ class Tab:
             time.sleep(0.02)
 
     def open(self, address):
+        self.run("() => document.body.replaceChildren()")
         self.call("Page.navigate", url=self.origin + address)
         self.wait_for(ADA)
 
@@ -163,21 +183,47 @@ def contrast(one, other):
 
 
 def faults_when_pressed(tab, selector):
+    tab.point_at(0, 0)
     before = tab.read(selector)
     tab.press(selector)
-    for (text, ink, behind), (_, _, was_behind) in zip(tab.read(selector), before, strict=True):
+    pressed = tab.read(selector)
+    tab.hover(selector)
+    hovered = tab.read(selector)
+    for (text, ink, behind), (_, _, was_behind) in zip(pressed + hovered, before * 2, strict=True):
         if contrast(ink, behind) < 4.5:
             yield f'"{text}" of {selector} has a contrast of {contrast(ink, behind):.1f}'
         if contrast(behind, was_behind) < 3:
             yield f'"{text}" of {selector} doesn\'t stand out as pressed'
 
 
-def faults(tab):
+def faults_in_high_contrast(tab, theme):
+    tab.set_colors(theme, forced="active")
     tab.open("/?level=easy&village=1")
-    for theme in ["light", "dark"]:
-        tab.set_colors(theme, forced="active")
-        for selector in [ADA, *NUMBERS]:
-            yield from (f"{theme}: {fault}" for fault in faults_when_pressed(tab, selector))
+    for selector in [ADA, *NUMBERS]:
+        yield from faults_when_pressed(tab, selector)
+
+    # These make the Baker's 4 fit, and break the Vicar's 3, and each of those has its own color.
+    for voter in ["Ada", "Bert", "Cora", "Dev"]:
+        tab.click(f'[aria-label="{voter}: Baker first"]')
+    for voter in ["Edie", "Finn", "Gwen", "Hugo", "Iris", "Joe", "Kit", "Lena"]:
+        tab.click(f'[aria-label="{voter}: Vicar first"]')
+    tab.wait_for(".figure.verdict-yes")
+    tab.wait_for(".figure.verdict-no")
+
+    for kind in tab.run(FIND_KINDS):
+        yield from faults_when_pressed(tab, kind)
+    tab.run("() => localStorage.clear()")
+
+
+def faults_in_ordinary_colors(tab):
+    tab.set_colors("light", forced="none")
+    tab.open("/?level=easy&village=1")
+    tab.point_at(0, 0)
+    for selector in [ADA, *NUMBERS]:
+        tab.press(selector)
+        for text, ink, behind in tab.read(selector):
+            if (ink, behind) != (FAINT_INK if text.endswith("found") else INK, GLOW):
+                yield f'"{text}" of {selector} is {ink} on {behind}'
 
 
 def main():
@@ -185,9 +231,11 @@ def main():
     program = next(filter(None, map(shutil.which, filter(None, names))), None)
     assert program, "Chromium wasn't found."
     with open_tab(program) as tab:
-        found = list(faults(tab))
+        found = [f"{theme}: {fault}"
+                 for theme in ["light", "dark"] for fault in faults_in_high_contrast(tab, theme)]
+        found += [f"ordinary: {fault}" for fault in faults_in_ordinary_colors(tab)]
 
-    sys.exit("\n".join(found) or None)
+    sys.exit("\n".join(dict.fromkeys(found)) or None)
 
 
 main()
