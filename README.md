@@ -13,7 +13,7 @@ A logic puzzle. Twelve villagers each ranked four candidates for mayor, and the 
 It's written in Stet, whose pages are experimental. It has only been tried in Chromium, and needs Node 22.15 or later to build.
 
     stet run --watch    # serves it at http://127.0.0.1:8080
-    stet test           # runs the tests
+    stet test           # runs the tests, and with --scripts test/ too, which needs Python 3.10
     stet prove          # proves the claims
     stet release        # writes the site to site/dist
 
@@ -84,6 +84,7 @@ These are only tested.
 - The count's words, totals and stamps are those of a plain model, in `clerk.tests`. In a landslide, every card is in sight in a 1280×720 window. In a 375×667 window, the sizes and what's in sight are measured in every round of four counts. In one as short as a phone on its side, the count has to be scrolled.
 - A followed voter's note, the boxes and pressing each number are read back against a plain model in 15 villages that have every order of losers, and in eight Ravenous ones with names missing. In a 375×667 window the note is in sight, and the labels cover no number and make the sheet no taller.
 - Links with 63 pairs of a level and a number, each missing, readable or mangled, open what a plain model says. The mangled ones give the notice, and move no level's place.
+- High contrast is emulated in Chromium by `test/high_contrast.py`, in one light theme and one dark. It measures the pixels of each kind of control that can be pressed.
 - A hint that's up still applies and has no other note beside it, and a count that's up is of the grid's ballots and names. Page tests check these after every event.
 - All else that the page draws and does, including undo, saving and the shortcuts, which work anywhere outside a field or a dialog.
 
@@ -106,6 +107,7 @@ And these are the rules that go with them.
 - **An explained hint says every mark in words,** in the grid's order, and rings it too. Voters with just the same marks share a sentence.
 - **A note takes a third of the height at most,** whichever way a phone is held. Its words scroll by touch or keyboard, and its buttons stay in sight.
 - **A screen reader is told "Fits" or "Broken" for a number,** pencilled or not, along with how many are found. A number that's neither ticked nor flagged says neither. Nothing more is promised, and the page hasn't been tried with a screen reader.
+- **In high contrast,** light or dark, a pressed voter or number has the theme's highlight, and its words have a contrast of at least 4.5 to 1.
 - **The count can be read in a 375×667 window.** Names are 11 px or more, and the faces on a card at least 14 px across. While no pile has more than seven cards, the cards, totals, announcement and buttons are all in sight. A taller pile may be smaller.
 - **Marks are kept in the browser's ordinary storage.** Its limit is that a browser that's killed may lose the last minute's marks. It also holds only about 5 MB. If it's full the page says so, and unsaved marks go when you leave the village.
 - **A friend's link moves your place in a level.** Each level reopens at the village that was last seen, however it was reached. No marks are lost.

@@ -43,6 +43,13 @@ h1, h2, h3 { font-family: var(--font-heading) }
 .answer-yes { background: var(--right); color: var(--paper) }
 .answer-maybe { background: var(--gold); color: #33291f }
 
+/* In high contrast, the look gives what's pressed the theme's highlight, and stops forcing its colors.
+   So no view's own colors may replace one of that pair. */
+@media (forced-colors: active) {
+  [aria-pressed="true"] { background: Highlight !important }
+  [aria-pressed="true"], [aria-pressed="true"] * { color: HighlightText !important }
+}
+
 /* Toasts go above the dock. */
 .toasts { --toasts-inset: auto 1rem 4.5rem auto }
 
