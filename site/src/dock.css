@@ -34,7 +34,7 @@
 .dock :global(.note button) { flex: none }
 
 /* Long words scroll. A phone hides its scroll bars, so a shadow shows that there's more. The last
-   line covers it. */
+   line covers it, with a pixel to spare, or its edge would show when the page is zoomed. */
 .dock :global(.note p) {
   max-width: 50rem;
   max-height: calc(33dvh - 0.75rem);
@@ -42,7 +42,7 @@
   overflow-y: auto;
   background:
     linear-gradient(var(--glow) 0 0) bottom / 100% 0.625rem no-repeat local,
-    linear-gradient(#0000, var(--gold)) bottom / 100% 0.5rem no-repeat;
+    linear-gradient(#0000, var(--gold)) center bottom 1px / calc(100% - 2px) 0.5rem no-repeat;
   font-size: 0.9rem;
   line-height: 1.35;
 }
