@@ -1,5 +1,7 @@
 import test_tabs { BrowserTab, becomes_true, css, open_blank_tab, open_tab, wait }
-import ./playing { blank_row, explain_after, fill_row, first_answer, read_row, shows_last_words, store_grid }
+import ./playing {
+  blank_row, explain_after, fill_row, first_answer, read_row, shows_last_words, store_grid,
+}
 import ./rules/ballot { Candidate, Rank }
 import ./rules/marks { Tool }
 import ./rules/samples
@@ -227,6 +229,34 @@ test "a hint is put away when new marks go against the gossip that it quotes" {
   expect tab.count(css(".hint")) == 1
   tab.click("Finn: Goat second")
   expect read_row(tab, 5) == "V G S B" and tab.count(css(".hint")) == 0
+}
+
+const copied_rumor = "Ada peeked, and copied Bert's ballot exactly."
+
+test "a hint goes as soon as a ballot turns the rumor that it quotes red, explained or not" {
+  set_time_limit(120s)
+  tab = open_tab("/")
+  explain_after(tab, 9)
+  expect tab.texts(css(".hint p"))[0].starts_with(copied_rumor)
+  if each(false, true) {
+    for step in ["Hide the hint", "Hint"] { tab.click(step) }
+  }
+
+  tab.click("Ada: Baker first")
+  expect tab.texts(css(".rumor.verdict-no")) == [copied_rumor]
+  expect tab.count(css(".hint, .lit, .to-place, .to-cross")) == 0
+  explain_after(tab, 0)
+  expect tab.texts(css(".hint p")) == ["Ada's row has a mark that isn't true."]
+}
+
+test "it stays through a mark that the rumor allows, and one that turns another rumor red" {
+  set_time_limit(120s)
+  tab = open_tab("/")
+  explain_after(tab, 9)
+  tab.click("Ada: Vicar first")
+  expect ringed(tab, "to-place") == ["Ada: Goat second", "Ada: Squire third"]
+  tab.press_in("Dev's first choice", "b")
+  expect tab.count(css(".rumor.verdict-no")) > 0 and tab.has_text(css(".hint p"), copied_rumor)
 }
 
 test "a hint stays through a slip that's taken back, and a ballot that's typed again" {

@@ -1,7 +1,7 @@
 // Hints in a ravenous village, as the page shows them.
 import json
 import test_tabs { BrowserTab, css, open_tab, wait }
-import ./playing { blank_names, open_on_phone, read_names }
+import ./playing { blank_names, explain_after, open_on_phone, read_names }
 import ./rules/hint
 import ./rules/marks { Grid }
 import ./rules/setter
@@ -63,6 +63,18 @@ test "a hint is put away when a name that it rests on is taken back or overwritt
   expect tab.count(css(".hint")) == 1
   tab.click(each("First out is the Vicar", "Second out: Vicar"))
   expect tab.count(css(".hint, .lit, .to-place, .to-cross")) == 0
+}
+
+test "a hint goes as soon as a name turns the rumor that it quotes red" {
+  set_time_limit(120s)
+  rumor = "Ada's ballot counted for the Vicar in round 2."
+  tab = open_tab("/?level=ravenous&village=4")
+  explain_after(tab, 13)
+  expect tab.texts(css(".hint p"))[0].starts_with(rumor)
+  tab.click("First out: Vicar")
+  expect tab.texts(css(".rumor.verdict-no")).has(rumor) and tab.count(css(".hint, .lit")) == 0
+  explain_after(tab, 0)
+  expect tab.texts(css(".hint p")) == ["The losers' names have a mark that isn't true."]
 }
 
 test "marking a hint after a slip in the names rubs out the slip" {
