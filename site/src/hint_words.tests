@@ -235,3 +235,51 @@ test "a step says which of the player's names it uses, and no others" {
       + " the village counted for the Vicar in round 1. By your marks and the gossip, it can only have been"
       + " Edie. So Edie put the Vicar first."
 }
+
+// The grid after each one mark that could be added to the names, or to these voters' rows.
+fn after_each_mark(grid: Grid, voters: [Voter]) -> List<Grid> {
+  var grids = List<Grid>()
+  for tool in Tool.all {
+    for candidate in Candidate.all {
+      for rank in Rank.all {
+        for voter in voters {
+          var marked = copy grid
+          marked.rows[voter].add(Mark { tool, rank, candidate })
+          grids.push(marked)
+        }
+      }
+
+      if candidate == :goat { continue }
+      for round in 0..round_count {
+        var marked = copy grid
+        marked.names.add(NameMark { tool, round, candidate })
+        grids.push(marked)
+      }
+    }
+  }
+
+  grids
+}
+
+// This goes by the words, and not by the clue that the hint says it uses.
+test "whatever is marked next, a hint that still applies quotes no broken rumor" {
+  set_time_limit(120s)
+  made = setter.make(each(Level.all), each(1..=5))
+  sheet = made.evidence.sheet
+  var grid = Grid.blank(), broken = 0
+  while hint.next(made, grid) is some(given) {
+    said = explanation(given, sheet)
+    for rumor in made.evidence.gossip {
+      if not said.contains(words.sentence(rumor, sheet.orders())) { continue }
+      for marked in after_each_mark(grid, rumor.voters()) {
+        if options.judge(marked.options(), rumor, marked.orders(sheet)) != :no { continue }
+        expect not given.applies(marked, made)
+        broken += 1
+      }
+    }
+
+    given.follow(edit grid, made)
+  }
+
+  expect broken > 0
+}

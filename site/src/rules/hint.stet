@@ -417,6 +417,13 @@ pub fn Hint.applies(self, grid: Grid, puzzle: Puzzle) -> Bool {
     every losers in open { step.orders.has(losers) }
   }
 
+  // No rumor that it quotes is one that the page shows as broken.
+  claim if result and self is :deduction(step) {
+    every rumor in puzzle.evidence.gossip {
+      if step.clue == rumor { options.judge(grid.options(), rumor, open) != :no }
+    }
+  }
+
   if @is_done(grid, puzzle) { return false }
   :deduction(found) = self else return true
   found.rests_on().all(voter => found.stands_on(voter, grid.rows[voter].ballots()))
