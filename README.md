@@ -53,6 +53,7 @@ Each puzzle is checked as it's made. It's proved that one which passes keeps the
 - **Its advice is new, and needs no peek at the answer.** It follows from your marks, the gossip about single voters, and at most one other clue, which may be worked out from the sheet. It takes no name for granted that your marks leave open.
 - **When its ballot marks are grouped by voter to be put into words,** none is left out or given to the wrong voter.
 - **A hint stops applying once you reopen a ballot or an order of losers that it took to be ruled out,** or once what it blamed is right.
+- **It also stops applying once the rumor that it uses is judged to be broken,** by a ballot or by a name. That its words quote no other rumor is only tested.
 
 **Following a voter**
 
@@ -94,6 +95,7 @@ These must always hold.
 
 - The grid is only cleared after a yes, and only the grid that was asked about.
 - A hint's words, its rings and **Mark it for me** all give the same marks.
+- No hint is up while a rumor that it quotes is red.
 - Every village, link and saved mark means what it did before.
 - A link opens the village that it names, or the page says that it couldn't.
 - Only a hint gives away an eaten name. All else that's shown, ticked, counted or read out follows from the clues and your marks alone.
@@ -146,7 +148,7 @@ And these are the rules that go with them.
 - Numbers that you pencil into the sheet are notes, and aren't needed to win. A key that wouldn't leave a number from 0 to 12 is refused.
 - If a new mark contradicts older ones in its row, the older ones are rubbed out. If the new one comes from a hint, it's the row's wrong marks that go.
 - Clear's question is about the marks as they stand. If another tab changes them meanwhile, the question goes and nothing is cleared. A tab that slept through the change shows the new marks in place of clearing them.
-- A hint stays up while you work through it. Its words don't change, but a face loses its ring once it's placed or ruled out, even by a slip. It's put away if you take back or overwrite a mark that it rests on, or if your marks come to deny gossip that it quotes. Undo, Redo, Clear and a change from another tab always put it away.
+- A hint stays up while you work through it. Its words don't change, but a face loses its ring once it's placed or ruled out, even by a slip. It's put away if you take back or overwrite a mark that it rests on, or as soon as the rumor that it quotes turns red, explained yet or not. One that uses a clue also goes if a row that it rests on comes to deny that voter's own gossip. A number that turns red doesn't put it away. Undo, Redo, Clear and a change from another tab always put it away.
 
 ## The code
 

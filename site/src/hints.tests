@@ -259,6 +259,14 @@ test "it stays through a mark that the rumor allows, and one that turns another 
   expect tab.count(css(".rumor.verdict-no")) > 0 and tab.has_text(css(".hint p"), copied_rumor)
 }
 
+test "a hint stays through a slip that turns the number that it quotes red" {
+  set_time_limit(120s)
+  tab = explain_twelfth_hint()
+  tab.click("Cora: Baker first")
+  expect tab.attribute("Baker in round 1: 4", "aria-description") == "Broken, 5 found"
+  expect tab.has_text(css(".hint p"), "Exactly 4 people in the village")
+}
+
 test "a hint stays through a slip that's taken back, and a ballot that's typed again" {
   set_time_limit(120s)
   tab = explain_twelfth_hint()

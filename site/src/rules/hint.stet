@@ -426,8 +426,15 @@ pub fn Hint.applies(self, grid: Grid, puzzle: Puzzle) -> Bool {
 
   if @is_done(grid, puzzle) { return false }
   :deduction(found) = self else return true
+  orders = grid.orders(puzzle.evidence.sheet)
   found.rests_on().all(voter => found.stands_on(voter, grid.rows[voter].ballots()))
-    and grid.orders(puzzle.evidence.sheet).all(losers => found.orders.has(losers))
+    and orders.all(losers => found.orders.has(losers))
+    and not found.quotes_broken_rumor(puzzle.evidence.gossip, grid.options(), orders)
+}
+
+// A number isn't a rumor, so breaking one leaves the hint up.
+fn Deduction.quotes_broken_rumor(self, gossip: [Clue], open: Options, orders: [Losers]) -> Bool {
+  @clue is some(used) and gossip.has(used) and options.judge(open, used, orders) == :no
 }
 
 // The row has to rule out all that it did. And since a clue's step quotes what the marks and the
