@@ -132,6 +132,25 @@ test "all through a village, a hint's words and its rings give the same marks" {
   }
 }
 
+test "a face to place loses its ring while it's ruled out, and the hint stays" {
+  tab = open_tab("/")
+  explain_after(tab, 0)
+  said = tab.texts(css(".hint p"))
+  expect said[0].starts_with("The gossip about Bert is enough")
+  vicar = "Bert: Vicar first"
+  others: List<Text> = ["Bert: Goat second", "Bert: Squire third"]
+  tab.right_click(vicar)
+  expect tab.name_of(css(".ruled-out.crossed")) == vicar
+  expect ringed(tab, "to-place") == others and tab.texts(css(".hint p")) == said
+  tab.right_click(vicar)
+  expect ringed(tab, "to-place") == [Text(vicar)] + others
+  tab.click("Bert: Vicar last")
+  expect tab.attribute(vicar, "aria-description") == "Ruled out"
+  expect ringed(tab, "to-place") == others and tab.texts(css(".hint p")) == said
+  tab.click("Mark it for me")
+  expect read_row(tab, 1) == "V G S B"
+}
+
 fn explain_on_phone(stubborn_village: Int, followed: Int, has_touch_screen: Bool) -> BrowserTab {
   tab = open_blank_tab()
   if has_touch_screen { tab.add_touch_screen() }
