@@ -151,6 +151,46 @@ test "a face to place loses its ring while it's ruled out, and the hint stays" {
   expect read_row(tab, 1) == "V G S B"
 }
 
+// A ringed face is marked as the hint says or against it, or its candidate is placed elsewhere.
+test "whatever is marked under a hint, its rings are on just those of its faces that are open" {
+  set_time_limit(240s)
+  tab = open_tab("/")
+  kind = each("place", "cross", "elsewhere")
+  var checked = 0
+  while tab.is_enabled("Hint") {
+    explain_after(tab, 0)
+    (to_place, to_cross) = (worded(tab, :place), worded(tab, :cross))
+    face = (to_place + to_cross)[0]
+    elsewhere = Rank.all
+      .map(rank => "{face.cut_last(' ').0} {rank.name}")
+      .first_where(other => other != face and is_open(tab, other))
+    match kind {
+      "place" => tab.click(face)
+      "cross" => tab.right_click(face)
+      else => tab.click(elsewhere else panic("an open face has no other place"))
+    }
+
+    expect tab.count(css(".ruled-out:is(.to-place, .to-cross)")) == 0
+    if tab.count(css(".hint")) == 1 {
+      for (ring, faces) in [("to-place", to_place), ("to-cross", to_cross)] {
+        open = faces.filter(label => is_open(tab, label))
+        expect open.all(label => tab.count(css(".{ring}[aria-label='{label}']")) == 1)
+        expect tab.count(css(".{ring}")) == open.size
+      }
+
+      checked += 1
+    }
+
+    for step in ["Undo", "Hint", "Tell me more", "Mark it for me"] { tab.click(step) }
+  }
+
+  expect checked >= 5
+}
+
+fn is_open(tab: BrowserTab, face: Str) -> Bool {
+  tab.count(css(".choice[aria-label='{face}']:not(.ruled-out)")) == 1
+}
+
 fn explain_on_phone(stubborn_village: Int, followed: Int, has_touch_screen: Bool) -> BrowserTab {
   tab = open_blank_tab()
   if has_touch_screen { tab.add_touch_screen() }
