@@ -77,7 +77,7 @@ These are only tested.
 - Ravenous Nos. 1 to 100 vary as the rules below say, hints finish each one, and a search that doesn't use the solver finds just one answer to each. Their time to open was measured by hand, and was under two seconds with Chromium's own start.
 - A village stays the same. Every clue of each level's first puzzle is pinned, and so is a fingerprint of 33 puzzles at each level, the form that marks are saved in, and the hints of 20 puzzles at each level below Ravenous.
 - There's always another hint until the grid and the names are right, so you never have to guess. The voters and numbers in its explanation are the true ones, and it says which of your names it uses.
-- A hint's words, read back, give the marks that following it makes, in the grid's order and with a sentence for each set of marks. The rings are compared with the words all through one village.
+- A hint's words, read back, give the marks that following it makes, in the grid's order and with a sentence for each set of marks. The rings are compared with the words all through one village, and all through another after a mark is made under each hint.
 - Each kind of note, and the longest hint that's known, is measured in 23 windows from 320 to 1248 px wide and 320 to 667 px high. On a phone either way up, a hint's words are scrolled to their end, and its first row or its name comes into sight above it.
 - On a grid that isn't full, a rumor or a number is ticked or flagged as soon as the marks settle it. The order of the losers may be flagged later, once a loser can't have fewer votes than some one rival.
 - Every clue is shown, and a wrong full grid has one flagged. The numbers are read back from 15 villages that have every order of losers, and seven Ravenous ones, and the gossip from 32, which have every kind of rumor.

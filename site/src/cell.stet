@@ -108,7 +108,7 @@ view Choice(
     tabindex="-1"
     class.ruled-out={not is_left}
     class.crossed={is_crossed}
-    class.to-place={advised == :place}
+    class.to-place={advised == :place and is_left}
     class.to-cross={advised == :cross and is_left}
     aria-label={label}
     aria-description={if not is_left { "Ruled out" }}
