@@ -117,6 +117,13 @@ And these are the rules that go with them.
 - **A link may leave a part out,** with no notice. With only a level, it reopens that level's last village, or its No. 1. With only a number, it opens that number at the level that was last seen, and with neither, the village that was last seen. Other parts of an address are ignored.
 - **In a 375 px window** the four levels are on one line, and Hint is on the first row of tools, even on a touch screen.
 
+These limits are settled as built.
+
+- A number that's pencilled in another tab ends Undo in this one.
+- The warning that storage is full may cover the tools until it's dismissed.
+- The Tab key stays as it is. It may stop on a number that the tools hide, and after "Tell me more" it's a long way back to the note.
+- The rules for 375 px are for the browser's usual size of text.
+
 ### Following a voter
 
 - **The note** lists, for each round, everyone whose pile the ballot could be in by your marks, in the order Baker, Squire, Vicar, Goat. The losers go out as the sheet has them, whatever the other ballots would do to the count. Gossip and totals don't narrow the list. It appears and is read out as a pressed number's note is, and it fits a 375 px window.
