@@ -150,7 +150,7 @@ These limits are settled as built.
 - On a phone, the line that says what the count is missing is only shown at Ravenous, and its numbers come up with a switch between Place and Cross out.
 - At Ravenous, a followed ballot goes by every order that your names leave open. The note names candidates and the boxes are rows, so one may be sure while the other isn't. With the Squire first and no names marked, the note says "Round 1: the Squire", and all three losers' boxes say "maybe".
 - The Tab key stops at each voter, as it does at each number. The keys that mark a ballot do nothing there.
-- A link's level or number that's there but empty counts as mangled. The notice stays until it's dismissed or the village changes, so that it isn't missed in a tab that was opened for later.
+- A link's level or number that's there but empty counts as mangled. The notice stays until it's dismissed or the village changes, so that it isn't missed in a tab that was opened for later. Until then it may cover a note, or some tools on a phone on its side.
 - "Neighbors" are the four voters of one lane.
 - Numbers that you pencil into the sheet are notes, and aren't needed to win. A key that wouldn't leave a number from 0 to 12 is refused.
 - If a new mark contradicts older ones in its row, the older ones are rubbed out. If the new one comes from a hint, it's the row's wrong marks that go.
