@@ -1,6 +1,6 @@
 // The question that the eraser asks.
-import test_tabs { BrowserTab, css, open_blank_tab, open_tab, role }
-import ./playing { blank_row, read_row }
+import test_tabs { BrowserTab, css, open_tab, role }
+import ./playing { blank_row, open_on_phone, read_row }
 
 with test_tabs
 
@@ -128,10 +128,7 @@ test "a grid that couldn't be saved can still be cleared" {
 
 test "on a phone, a second stray tap can't land on the yes" {
   set_time_limit(120s)
-  tab = open_blank_tab()
-  tab.add_touch_screen()
-  tab.resize(375, 667)
-  tab.visit("/")
+  tab = open_on_phone("/")
   tab.tap("Ada: Vicar first")
   eraser = tab.bounding_box("Clear the grid")
   tab.tap("Clear the grid")

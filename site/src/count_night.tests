@@ -1,7 +1,9 @@
-import test_tabs { BoundingBox, BrowserTab, css, open_blank_tab, open_tab, role, wait }
+import test_tabs { BrowserTab, css, open_tab, role, wait }
 import ./clerk
+import ./measuring { is_inside, window }
 import ./playing {
-  blank_row, fill_grid, fill_row, first_answer, open_on_phone, read_row, store_grid,
+  blank_row, count_to_the_end, fill_grid, fill_row, first_answer, open_on_phone, read_row,
+  step_through, step_to_end, store_grid,
 }
 import ./rules/samples
 import ./rules/village { name_of }
@@ -14,10 +16,6 @@ fn start_count(ballots: Str) -> BrowserTab {
   fill_grid(tab, ballots)
   tab.click("Count the ballots")
   tab
-}
-
-fn step_to_end(tab: BrowserTab) {
-  while tab.is_enabled("Step on") { tab.click("Step on") }
 }
 
 // Reads the piles from where the cards are drawn: left to right, and each from the bottom up.
@@ -118,8 +116,7 @@ test "in a landslide, every card is in sight, above the table and clear of the o
   tab.set_reduced_motion(true)
   store_grid(tab, samples.election(ballots))
   tab.click("Count the ballots")
-  while tab.is_enabled("Step on") {
-    tab.click("Step on")
+  step_through(tab, () => {
     (picture, table) = (tab.bounding_box(css(".stage")), tab.bounding_box(css(".stage .table-top")))
     cards = tab.bounding_boxes(css(".stage .paper > rect"))
     expect cards.size == 12
@@ -139,23 +136,16 @@ test "in a landslide, every card is in sight, above the table and clear of the o
       over = cards.count(card => plinth.x < card.x + card.width / 2.0 < plinth.x + plinth.width)
       expect over == (tab.texts(css(".podium.{candidate.name} .total")).join("").to_int() else 0)
     }
-  }
+  })
 
   expect tab.texts(css(".total")).join(" ") == totals
-}
-
-fn is_inside(inner: BoundingBox, outer: BoundingBox) -> Bool {
-  outer.x <= inner.x
-    and inner.x + inner.width <= outer.x + outer.width
-    and outer.y <= inner.y
-    and inner.y + inner.height <= outer.y + outer.height
 }
 
 // Nothing has to be scrolled to, no card covers another, and those in a pile of up to seven are
 // legible.
 fn expect_readable_on_phone(tab: BrowserTab) {
   (frame, picture) = (tab.bounding_box(role(:dialog)), tab.bounding_box(css(".stage")))
-  expect is_inside(frame, BoundingBox { x: 0.0, y: 0.0, width: 375.0, height: 667.0 })
+  expect is_inside(frame, window(375, 667))
   expect tab.bounding_boxes(css("dialog :is(h2, .stage, .total, p, button)"))
     .all(part => is_inside(part, frame))
 
@@ -189,17 +179,11 @@ test "on a phone, every scene can be read without scrolling" {
     (51, "BSVG BSVG BSVG SBVG SBVG SBVG GBVS GBVS GBVS VBGS VBGS VBSG"),
   )
 
-  tab = open_blank_tab()
-  if each(false, true) { tab.add_touch_screen() }
-  tab.resize(375, 667)
+  tab = open_on_phone("/?level=easy&village={village}", has_touch_screen: each(false, true))
   tab.set_reduced_motion(true)
-  tab.visit("/?level=easy&village={village}")
   store_grid(tab, samples.election(ballots), village: "easy/{village}")
   tab.click("Count the ballots")
-  while tab.is_enabled("Step on") {
-    tab.click("Step on")
-    expect_readable_on_phone(tab)
-  }
+  step_through(tab, () => expect_readable_on_phone(tab))
 }
 
 // No. 52 has the longest name of a village, and these ballots get the longest announcement.
@@ -209,8 +193,8 @@ test "on a phone, an objection to the names fits too" {
   tab.set_reduced_motion(true)
   ballots = "BSVG BSVG BSVG SBVG SBVG SBVG GBVS GBVS GBVS VBGS VBGS VBSG"
   store_grid(tab, samples.election(ballots), village: "ravenous/52")
-  for step in ["First out: Baker", "Second out: Squire", "Count the ballots"] { tab.click(step) }
-  while tab.is_enabled("Step on") { tab.click("Step on") }
+  for step in ["First out: Baker", "Second out: Squire"] { tab.click(step) }
+  count_to_the_end(tab)
   expect tab.has_text(css(".objection"), "You named the Baker, the Squire and the Vicar")
   expect_readable_on_phone(tab)
 }
@@ -283,8 +267,7 @@ test "a wrong lower choice keeps the goat out of office, though the count never 
 test "the objection counts each broken rumor and number" {
   tab = open_tab("/")
   store_grid(tab, samples.election(first_answer.replace("GVBS", "GBVS").replace("BGSV", "BSGV")))
-  tab.click("Count the ballots")
-  step_to_end(tab)
+  count_to_the_end(tab)
   expect tab.has_text(css(".objection"), "They break 3 clues, marked in red.")
   tab.click("Back to the grid")
 

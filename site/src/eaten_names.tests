@@ -1,6 +1,9 @@
 // The tally sheet of a ravenous village, whose names are for the player to mark.
 import test_tabs { BrowserTab, css, open_tab, role }
-import ./playing { blank_names, open_on_phone, ravenous_answer, read_names, read_row, store_grid }
+import ./playing {
+  blank_names, count_to_the_end, open_on_phone, ravenous_answer, read_names, read_out, read_row,
+  store_grid,
+}
 import ./rules/fate { Fate }
 import ./rules/puzzle { Puzzle }
 import ./rules/runoff { Losers, all_orders, votes }
@@ -48,23 +51,20 @@ test "Ravenous comes after Stubborn, and remembers its own village" {
   expect tab.address() == "/?level=ravenous&village=7"
 }
 
-fn read_out(tab: BrowserTab, box: Str) -> Text? {
-  tab.attribute(css("{box} .figure"), "aria-description")
-}
-
 // Between them, these villages have each loser out first, and First out's number both eaten and
 // not.
 test "a number is judged by the names that are marked, whoever really went out" {
   set_time_limit(120s)
   (tab, box) = (open_village(each(1..=8)), ".tally-1-first_out")
+  figure = css("{box} .figure")
   for name in ["Ada", "Bert", "Cora"] { tab.click("{name}: Squire first") }
   if tab.count(css("{box} input")) == 1 { tab.type("Your number for First out in round 1", "2") }
-  expect read_out(tab, box) == "0 found"
+  expect read_out(tab, figure) == "0 found"
   tab.click("First out: Squire")
-  expect read_out(tab, box) == "Broken, 3 found" and tab.count(css("{box} .verdict-no")) == 1
+  expect read_out(tab, figure) == "Broken, 3 found" and tab.count(css("{box} .verdict-no")) == 1
   tab.click("Undo")
   tab.click("First out: Baker")
-  expect read_out(tab, box) == "0 found" and tab.count(css("{box} .verdict-maybe")) == 1
+  expect read_out(tab, figure) == "0 found" and tab.count(css("{box} .verdict-maybe")) == 1
 }
 
 fn goat_found(tab: BrowserTab) -> List<Text> {
@@ -195,11 +195,6 @@ fn open_with_ballots(ballots: Str) -> BrowserTab {
 fn name_losers(tab: BrowserTab, losers: Losers) {
   tab.click("First out: {losers[0].title}")
   tab.click("Second out: {losers[1].title}")
-}
-
-fn count_to_the_end(tab: BrowserTab) {
-  tab.click("Count the ballots")
-  while tab.is_enabled("Step on") { tab.click("Step on") }
 }
 
 test "the count needs the ballots and the names, and says what's missing" {

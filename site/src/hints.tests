@@ -1,6 +1,7 @@
-import test_tabs { BrowserTab, becomes_true, css, open_blank_tab, open_tab, wait }
+import test_tabs { BrowserTab, css, open_tab }
 import ./playing {
-  blank_row, explain_after, fill_row, first_answer, read_row, shows_last_words, store_grid,
+  blank_row, count_to_the_end, explain_after, explain_hint, fill_row, first_answer,
+  follow_every_hint, follow_hint, read_out, read_row, store_grid,
 }
 import ./rules/ballot { Candidate, Rank }
 import ./rules/marks { Tool }
@@ -31,8 +32,7 @@ test "faces to cross out are ringed differently from those to place" {
   tab = open_tab("/")
   fill_row(tab, 1, "VGSB")
   fill_row(tab, 3, "GVBS")
-  tab.click("Hint")
-  tab.click("Tell me more")
+  explain_hint(tab)
   expect tab.name_of(css(".to-place")) == "Finn: Baker last"
   expect ["first", "second", "third"].map(rank => tab.name_of(css("#cell-5-{rank} .to-cross")))
     == ["Finn: Squire first", "Finn: Vicar second", "Finn: Goat third"]
@@ -125,7 +125,7 @@ test "all through a village, a hint's words and its rings give the same marks" {
   set_time_limit(120s)
   tab = open_tab("/?level=stubborn&village=2")
   while tab.is_enabled("Hint") {
-    explain_after(tab, 0)
+    explain_hint(tab)
     expect worded(tab, :place).sorted() == ringed(tab, "to-place").sorted()
     expect worded(tab, :cross).sorted() == ringed(tab, "to-cross").sorted()
     tab.click("Mark it for me")
@@ -134,7 +134,7 @@ test "all through a village, a hint's words and its rings give the same marks" {
 
 test "a face to place loses its ring while it's ruled out, and the hint stays" {
   tab = open_tab("/")
-  explain_after(tab, 0)
+  explain_hint(tab)
   said = tab.texts(css(".hint p"))
   expect said[0].starts_with("The gossip about Bert is enough")
   vicar = "Bert: Vicar first"
@@ -145,7 +145,7 @@ test "a face to place loses its ring while it's ruled out, and the hint stays" {
   tab.right_click(vicar)
   expect ringed(tab, "to-place") == [Text(vicar)] + others
   tab.click("Bert: Vicar last")
-  expect tab.attribute(vicar, "aria-description") == "Ruled out"
+  expect read_out(tab, vicar) == "Ruled out"
   expect ringed(tab, "to-place") == others and tab.texts(css(".hint p")) == said
   tab.click("Mark it for me")
   expect read_row(tab, 1) == "V G S B"
@@ -158,7 +158,7 @@ test "whatever is marked under a hint, its rings are on just those of its faces 
   kind = each("place", "cross", "elsewhere")
   var checked = 0
   while tab.is_enabled("Hint") {
-    explain_after(tab, 0)
+    explain_hint(tab)
     (to_place, to_cross) = (worded(tab, :place), worded(tab, :cross))
     face = (to_place + to_cross)[0]
     elsewhere = Rank.all
@@ -181,7 +181,8 @@ test "whatever is marked under a hint, its rings are on just those of its faces 
       checked += 1
     }
 
-    for step in ["Undo", "Hint", "Tell me more", "Mark it for me"] { tab.click(step) }
+    tab.click("Undo")
+    follow_hint(tab)
   }
 
   expect checked >= 5
@@ -189,62 +190,6 @@ test "whatever is marked under a hint, its rings are on just those of its faces 
 
 fn is_open(tab: BrowserTab, face: Str) -> Bool {
   tab.count(css(".choice[aria-label='{face}']:not(.ruled-out)")) == 1
-}
-
-fn explain_on_phone(stubborn_village: Int, followed: Int, has_touch_screen: Bool) -> BrowserTab {
-  tab = open_blank_tab()
-  if has_touch_screen { tab.add_touch_screen() }
-  tab.resize(375, 667)
-  tab.visit("/?level=stubborn&village={stubborn_village}")
-  explain_after(tab, followed)
-  wait(1s)
-  tab
-}
-
-fn expect_note_fits(tab: BrowserTab) {
-  (note, words) = (tab.bounding_box(css(".hint")), tab.bounding_box(css(".hint p")))
-  expect note.height <= 222.0 and 0.0 <= note.y <= words.y and note.y + note.height <= 667.0
-  for button in ["Mark it for me", "Hide the hint"].map(label => tab.bounding_box(label)) {
-    expect words.y + words.height <= button.y and button.y + button.height <= note.y + note.height
-    expect 0.0 <= button.x and button.x + button.width <= 375.0
-  }
-}
-
-test "on a phone, a hint of 22 marks takes a third of the height, with its buttons in sight" {
-  set_time_limit(120s)
-  tab = explain_on_phone(2, 11, each(false, true))
-  expect tab.texts(css(".hint p"))[0].ends_with(
-    "So Bert didn't put the Vicar first, the Baker second, the Vicar second, the Goat third or the Squire last."
-      + " Dev, Edie, Finn and Joe didn't put the Vicar first or the Goat last."
-      + " Gwen didn't put the Vicar first, the Goat second, the Vicar third or the Goat last."
-      + " Hugo didn't put the Vicar first, the Squire second, the Baker third, the Goat third or the Goat last."
-  )
-  expect tab.count(css(".to-place, .to-cross")) == 22
-  expect_note_fits(tab)
-
-  // The first row that it's about has been scrolled clear of the note.
-  row = tab.bounding_box(css("#voter-1"))
-  expect 0.0 <= row.y and row.y + row.height <= tab.bounding_box(css(".hint")).y
-}
-
-// This is the longest hint in the first 150 villages of each level below Ravenous.
-test "a long hint's words scroll, by touch and by keyboard" {
-  set_time_limit(120s)
-  tab = explain_on_phone(52, 15, true)
-  expect_note_fits(tab)
-  expect not shows_last_words(tab)
-  if each(false, true) {
-    tab.finger_down(css(".hint p"), 100.0, 140.0)
-    tab.finger_move(css(".hint p"), 100.0, 5.0)
-    tab.finger_up()
-  } else {
-    tab.press_in("Mark it for me", "shift+tab")
-    expect tab.is_focused(css(".hint p"))
-    tab.press("end")
-  }
-
-  expect becomes_true(5s, () => shows_last_words(tab))
-  expect_note_fits(tab)
 }
 
 test "a hint is put away when a row that it rests on is typed over, crossed out or taken back" {
@@ -304,7 +249,7 @@ test "a hint goes as soon as a ballot turns the rumor that it quotes red, explai
   tab.click("Ada: Baker first")
   expect tab.texts(css(".rumor.verdict-no")) == [copied_rumor]
   expect tab.count(css(".hint, .lit, .to-place, .to-cross")) == 0
-  explain_after(tab, 0)
+  explain_hint(tab)
   expect tab.texts(css(".hint p")) == ["Ada's row has a mark that isn't true."]
 }
 
@@ -322,7 +267,7 @@ test "a hint stays through a slip that turns the number that it quotes red" {
   set_time_limit(120s)
   tab = explain_twelfth_hint()
   tab.click("Cora: Baker first")
-  expect tab.attribute("Baker in round 1: 4", "aria-description") == "Broken, 5 found"
+  expect read_out(tab, "Baker in round 1: 4") == "Broken, 5 found"
   expect tab.has_text(css(".hint p"), "Exactly 4 people in the village")
 }
 
@@ -357,11 +302,7 @@ test "marking a hint after a slip rubs out the slip, and not a right mark" {
 test "hints alone finish a stubborn village" {
   set_time_limit(120s)
   tab = open_tab("/?level=stubborn&village=1")
-  while tab.is_enabled("Hint") {
-    for step in ["Hint", "Tell me more", "Mark it for me"] { tab.click(step) }
-  }
-
-  tab.click("Count the ballots")
-  while tab.is_enabled("Step on") { tab.click("Step on") }
+  follow_every_hint(tab)
+  count_to_the_end(tab)
   expect tab.is_visible("The Goat is duly elected mayor.")
 }

@@ -1,5 +1,5 @@
 import test_tabs { css, open_tab, role }
-import ./playing { blank_row, first_answer, read_row, store_grid }
+import ./playing { blank_row, count_to_the_end, first_answer, read_row, store_grid }
 import ./rules/samples
 
 with test_tabs
@@ -112,8 +112,7 @@ test "no shortcut reaches the grid under the count, and Escape still closes it" 
   store_grid(tab, samples.election(first_answer))
   tab.click("Ada's first choice is the Vicar")
   tab.click("Ada: Vicar first")
-  tab.click("Count the ballots")
-  while tab.is_enabled("Step on") { tab.click("Step on") }
+  count_to_the_end(tab)
   if each(false, true) { tab.click(css(".announcement")) }
   expect tab.bounding_box(role(:dialog)).height > 0.0
   tab.press("ctrl+z")

@@ -1,7 +1,10 @@
 // Hints in a ravenous village, as the page shows them.
-import json
 import test_tabs { BrowserTab, css, open_tab, wait }
-import ./playing { blank_names, explain_after, open_on_phone, read_names }
+import ./measuring { is_above_note }
+import ./playing {
+  blank_names, count_to_the_end, explain_after, explain_hint, follow_every_hint, open_on_phone,
+  read_names, store_marks,
+}
 import ./rules/hint
 import ./rules/marks { Grid }
 import ./rules/setter
@@ -20,7 +23,7 @@ fn explain_first_with(tab: BrowserTab, said: Str) {
     given.follow(edit grid, made)
   }
 
-  tab.store(:local, "village/ravenous/1", "\{\"grid\":{json.encode(grid)}\}")
+  store_marks(tab, grid, "ravenous/1")
   tab.click("Hint")
   expect tab.count(css(".to-place, .to-cross, .lit")) == 0
   tab.click("Tell me more")
@@ -73,7 +76,7 @@ test "a hint goes as soon as a name turns the rumor that it quotes red" {
   expect tab.texts(css(".hint p"))[0].starts_with(rumor)
   tab.click("First out: Vicar")
   expect tab.texts(css(".rumor.verdict-no")).has(rumor) and tab.count(css(".hint, .lit")) == 0
-  explain_after(tab, 0)
+  explain_hint(tab)
   expect tab.texts(css(".hint p")) == ["The losers' names have a mark that isn't true."]
 }
 
@@ -91,21 +94,17 @@ test "on a phone, a hint about a name brings the names into sight above its note
   if each(false, true) { tab.tap("Lena: Goat first") }
   explain_first_with(tab, "So the second out wasn't the Baker.")
   wait(1s)
-  (top, bottom) = (tab.bounding_box("First out"), tab.bounding_box("Runner-up"))
-  expect 0.0 <= top.y and bottom.y + bottom.height <= tab.bounding_box(css(".hint")).y
+  expect is_above_note(tab, "First out") and is_above_note(tab, "Runner-up")
 }
 
 test "hints alone finish a ravenous village, with every clue ticked and the goat in office" {
   set_time_limit(300s)
   tab = open_tab("/?level=ravenous&village={each(1, 4)}")
-  while tab.is_enabled("Hint") {
-    for step in ["Hint", "Tell me more", "Mark it for me"] { tab.click(step) }
-  }
+  follow_every_hint(tab)
 
   // All that's left unticked is the two holes, where nothing has been pencilled.
   expect tab.count(css(".name .settled")) == 3 and tab.count(css(".verdict-no")) == 0
   expect tab.count(css(".verdict-maybe")) == tab.count(css(".bite + .verdict-maybe")) == 2
-  tab.click("Count the ballots")
-  while tab.is_enabled("Step on") { tab.click("Step on") }
+  count_to_the_end(tab)
   expect tab.is_visible("The Goat is duly elected mayor.")
 }

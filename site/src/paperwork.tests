@@ -1,5 +1,5 @@
 import test_tabs { BrowserTab, css, open_tab }
-import ./playing { fill_grid, fill_row, first_answer, store_grid }
+import ./playing { fill_grid, fill_row, first_answer, read_out, store_grid }
 import ./rules/ballot { all_ballots }
 import ./rules/level { Level }
 import ./rules/puzzle { Puzzle }
@@ -100,8 +100,6 @@ test "a pile with too many ballots is flagged" {
   expect tab.count(css(".tally-1-squire .verdict-no")) == 1
     and tab.count(css(".figure.verdict-no")) == 1
 }
-
-fn read_out(tab: BrowserTab, label: Str) -> Text? { tab.attribute(label, "aria-description") }
 
 test "a number is read out with how many are found, and whether it fits or is broken" {
   tab = open_tab("/")

@@ -17,9 +17,14 @@ pub const first_answer = "VGSB VGSB VSGB GVBS BSVG GSVB BSVG SBGV GVSB BGSV SGVB
 // Ravenous No. 1's answer. Its losers are the Vicar, the Squire and the Baker.
 pub const ravenous_answer = "BSGV SVBG GBVS SVBG GSVB GSVB GBVS BGVS BSGV VGSB GVSB GVSB"
 
-pub fn open_on_phone(address: Str, width: Int = 375, height: Int = 667) -> BrowserTab {
+pub fn open_on_phone(
+  address: Str,
+  width: Int = 375,
+  height: Int = 667,
+  has_touch_screen: Bool = true,
+) -> BrowserTab {
   tab = open_blank_tab()
-  tab.add_touch_screen()
+  if has_touch_screen { tab.add_touch_screen() }
   tab.resize(width, height)
   tab.visit(address)
   tab
@@ -46,24 +51,52 @@ pub fn store_grid(tab: BrowserTab, ballots: Ballots, village: Str = "easy/1") {
     }
   }
 
+  store_marks(tab, grid, village)
+}
+
+pub fn store_marks(tab: BrowserTab, grid: Grid, village: Str) {
   tab.store(:local, "village/{village}", "\{\"grid\":{json.encode(grid)}\}")
 }
 
-// Follows this many hints, and has the next one explained.
-pub fn explain_after(tab: BrowserTab, followed: Int) {
-  for _ in 0..followed {
-    for step in ["Hint", "Tell me more", "Mark it for me"] { tab.click(step) }
-  }
-
+pub fn explain_hint(tab: BrowserTab) {
   tab.click("Hint")
   tab.click("Tell me more")
 }
 
-pub fn shows_last_words(tab: BrowserTab) -> Bool {
-  words = tab.bounding_box(css(".hint p"))
-  last = tab.bounding_box(css(".hint p b:last-of-type"))
-  last.y + last.height <= words.y + words.height
+pub fn follow_hint(tab: BrowserTab) {
+  explain_hint(tab)
+  tab.click("Mark it for me")
 }
+
+// Follows this many hints, and has the next one explained.
+pub fn explain_after(tab: BrowserTab, followed: Int) {
+  for _ in 0..followed { follow_hint(tab) }
+  explain_hint(tab)
+}
+
+pub fn follow_every_hint(tab: BrowserTab) {
+  while tab.is_enabled("Hint") { follow_hint(tab) }
+}
+
+// Steps through the rest of a count that's up, with a check of each scene.
+pub fn step_through(tab: BrowserTab, check_scene: fn()) {
+  while tab.is_enabled("Step on") {
+    tab.click("Step on")
+    check_scene()
+  }
+}
+
+pub fn step_to_end(tab: BrowserTab) {
+  step_through(tab, () => {})
+}
+
+pub fn count_to_the_end(tab: BrowserTab) {
+  tab.click("Count the ballots")
+  step_to_end(tab)
+}
+
+// What a screen reader says of a control, after its label.
+pub fn read_out(tab: BrowserTab, target: Str) -> Text? { tab.attribute(target, "aria-description") }
 
 fn read_cell(tab: BrowserTab, cell: Str) -> Text {
   shown = ["baker", "squire", "vicar", "goat"].filter(
