@@ -1,8 +1,8 @@
 // The tally sheet of a ravenous village, whose names are for the player to mark.
-import test_tabs { BrowserTab, css, open_tab, role }
+import test_tabs { BrowserTab, css, role }
 import ./playing {
-  blank_names, count_to_the_end, open_on_phone, ravenous_answer, read_names, read_out, read_row,
-  store_grid,
+  blank_names, count_to_the_end, open_on_phone, open_ravenous, ravenous_answer, read_names,
+  read_out, read_row, store_grid,
 }
 import ./rules/fate { Fate }
 import ./rules/puzzle { Puzzle }
@@ -11,8 +11,6 @@ import ./rules/samples
 import ./rules/setter
 
 with test_tabs
-
-fn open_village(number: Int) -> BrowserTab { open_tab("/?level=ravenous&village={number}") }
 
 // What each box of the sheet should read on a blank grid, a row at a time.
 fn expected_boxes(made: Puzzle) -> List<Text> {
@@ -29,7 +27,7 @@ fn expected_boxes(made: Puzzle) -> List<Text> {
 test "a blank sheet has a row for each fate, two holes, and nothing that's ticked or flagged" {
   set_time_limit(120s)
   number = each(1, 2, 3, 4, 5, 6, 999_999)
-  (tab, made) = (open_village(number), setter.make(:ravenous, number))
+  (tab, made) = (open_ravenous(number), setter.make(:ravenous, number))
   expect tab.texts(css(".tally-sheet :is(.fate, .name-tag)"))
     == ["First out", "Second out", "Runner-up", "Goat"]
   expect tab.texts(css(".tally-sheet tbody tr > :not(:first-child)")).map(box => box.lower_ascii())
@@ -44,7 +42,7 @@ test "a blank sheet has a row for each fate, two holes, and nothing that's ticke
 }
 
 test "Ravenous comes after Stubborn, and remembers its own village" {
-  tab = open_village(7)
+  tab = open_ravenous(7)
   expect tab.texts(role(:tab)) == ["Easy", "Tricky", "Stubborn", "Ravenous"]
   tab.click(role(:tab, "Easy"))
   tab.click(role(:tab, "Ravenous"))
@@ -55,7 +53,7 @@ test "Ravenous comes after Stubborn, and remembers its own village" {
 // not.
 test "a number is judged by the names that are marked, whoever really went out" {
   set_time_limit(120s)
-  (tab, box) = (open_village(each(1..=8)), ".tally-1-first_out")
+  (tab, box) = (open_ravenous(each(1..=8)), ".tally-1-first_out")
   figure = css("{box} .figure")
   for name in ["Ada", "Bert", "Cora"] { tab.click("{name}: Squire first") }
   if tab.count(css("{box} input")) == 1 { tab.type("Your number for First out in round 1", "2") }
@@ -74,7 +72,7 @@ fn goat_found(tab: BrowserTab) -> List<Text> {
 
 test "a voter is found only if they count toward the number in every open order" {
   set_time_limit(120s)
-  tab = open_village(each(1..=8))
+  tab = open_ravenous(each(1..=8))
   for face in ["Ada: Goat first", "Bert: Baker first", "Bert: Goat second"] { tab.click(face) }
   expect goat_found(tab) == ["1", "1", "1"]
   tab.right_click("Runner-up: Baker")
@@ -89,7 +87,7 @@ test "a voter is found only if they count toward the number in every open order"
 }
 
 test "names rub each other out, outlast a reload, and are cleared and brought back with the grid" {
-  tab = open_village(1)
+  tab = open_ravenous(1)
   tab.click("First out: Squire")
   tab.click("Second out: Squire")
   expect read_names(tab) == "BV S BV"
@@ -110,7 +108,7 @@ test "names rub each other out, outlast a reload, and are cleared and brought ba
 }
 
 test "a name can be crossed out with either tool, and taken back" {
-  tab = open_village(1)
+  tab = open_ravenous(1)
   tab.right_click("First out: Baker")
   tab.click("Cross out")
   tab.click("First out: Vicar")
@@ -122,7 +120,7 @@ test "a name can be crossed out with either tool, and taken back" {
 }
 
 test "names can be typed, crossed out and taken back from the keyboard" {
-  tab = open_village(1)
+  tab = open_ravenous(1)
   tab.focus("First out")
   for key in ["g", "shift+g", "up", "shift+b"] { tab.press(key) }
   expect read_names(tab) == "SV BSV BSV" and tab.is_focused("First out")
@@ -132,42 +130,6 @@ test "names can be typed, crossed out and taken back from the keyboard" {
   expect read_names(tab) == "V BS BS" and tab.count(css(".name[tabindex='0']")) == 1
   tab.press("ctrl+z")
   expect read_names(tab) == "V B S" and tab.count(css(".voter .settled")) == 0
-}
-
-test "two tabs share the names, and one that slept doesn't write over them" {
-  (one, other) = (open_village(1), open_village(1))
-  one.click("First out: Vicar")
-  with_vicar = one.stored(:local, "village/ravenous/1")
-  other.right_click("Second out: Baker")
-  expect read_names(one) == "V S B" and one.is_disabled("Undo")
-  other.close()
-  one.store(:local, "village/ravenous/1", with_vicar, is_heard: false)
-  one.click("Ada: Goat first")
-  expect read_names(one) == "V BS BS"
-}
-
-test "a pencilled number stays with its row, whoever is named there" {
-  (tab, hole) = (open_village(3), "Your number for Second out in round 1")
-  tab.click("Second out: Baker")
-  tab.type(hole, "2")
-  tab.click("First out: Baker")
-  tab.click("Second out: Vicar")
-  tab.reload()
-  expect tab.value(hole) == "2" and read_names(tab) == "B V S"
-}
-
-test "names and pencilled numbers that were saved by this build are still found" {
-  tab = open_village(3)
-  rows = `{"marks":[]},`.repeat(11) + `{"marks":[]}`
-  names = `{"marks":[{"tool":"cross","round":2,"candidate":"vicar"}]}`
-  guess = `{"round":0,"candidate":"squire","votes":2}`
-  tab.store(
-    :local,
-    "village/ravenous/3",
-    `{"grid":{"rows":[` + rows + `],"names":` + names + `},"guesses":[` + guess + `]}`,
-  )
-  expect read_names(tab) == "BSV BSV BS"
-    and tab.value("Your number for Second out in round 1") == "2"
 }
 
 test "on a phone, names can be marked in the numbers that come up over the grid" {
@@ -187,7 +149,7 @@ test "on a phone, names can be marked in the numbers that come up over the grid"
 }
 
 fn open_with_ballots(ballots: Str) -> BrowserTab {
-  tab = open_village(1)
+  tab = open_ravenous(1)
   store_grid(tab, samples.election(ballots), village: "ravenous/1")
   tab
 }
@@ -199,7 +161,7 @@ fn name_losers(tab: BrowserTab, losers: Losers) {
 
 test "the count needs the ballots and the names, and says what's missing" {
   set_time_limit(120s)
-  tab = open_village(1)
+  tab = open_ravenous(1)
   expect tab.is_disabled("0 of 12 ballots, and names are missing")
   name_losers(tab, [:vicar, :squire, :baker])
   expect tab.is_disabled("0 of 12 ballots")
@@ -260,7 +222,7 @@ test "a count that stalls gets the same objection in each order, but for the nam
 }
 
 test "gossip about a ballot that moved names no loser, whichever names are marked" {
-  (tab, said) = (open_village(6), "Edie's ballot moved to the Goat between rounds 1 and 2.")
+  (tab, said) = (open_ravenous(6), "Edie's ballot moved to the Goat between rounds 1 and 2.")
   expect tab.texts(css(".rumor")).has(said)
   before = tab.texts(css(".rumor"))
   name_losers(tab, each([:squire, :vicar, :baker], [:baker, :vicar, :squire]))

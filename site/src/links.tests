@@ -5,9 +5,45 @@ import ./rules/level { Level }
 
 with test_tabs
 
+test "a first visit opens the first village, at an address that can be shared" {
+  tab = open_tab("/")
+  expect tab.address() == "/?level=easy&village=1" and tab.is_disabled("Previous village")
+  expect tab.texts(css(".village span")) == ["No. 1 · Little Muddling"]
+}
+
+test "each level remembers its village, and the page remembers its level" {
+  tab = open_tab("/?level=tricky&village=7")
+  tab.click(role(:tab, "Stubborn"))
+  expect tab.address() == "/?level=stubborn&village=1" and tab.count(css(".bite")) == 5
+  tab.click(role(:tab, "Tricky"))
+  expect tab.address() == "/?level=tricky&village=7"
+  expect open_tab("/").address() == "/?level=tricky&village=7"
+}
+
+test "a link gives a friend the same puzzle" {
+  address = "/?level=stubborn&village=999999"
+  (mine, theirs) = (open_tab(address), open_tab(address, browser: "phone"))
+  expect mine.texts(css(".rumor")) == theirs.texts(css(".rumor"))
+    and mine.is_disabled("Next village")
+}
+
+test "the link that's copied names this village" {
+  tab = open_tab("/?level=tricky&village=12")
+  tab.click("Copy a link to this village")
+  expect (tab.copied() else "").ends_with("/?level=tricky&village=12")
+  expect tab.is_visible("The link is copied. It doesn't include your marks.")
+}
+
+test "another path leads back to the village" {
+  tab = open_tab("/barn")
+  tab.click("Go back to the village")
+  expect tab.address() == "/?level=easy&village=1"
+}
+
 const mangled: List<Text> = [
   "/?level=easy&village=5.", "/?level=Ravenous&village=3",
   "/?level=tricky&village=0", "/?level=tricky&village=1000000",
+  "/?level=sheep&village=0", "/?village=many", "/?village=1000000",
 ]
 
 fn notice(village: Str) -> Text { "That link doesn't name a village, so this is {village}." }

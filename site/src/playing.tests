@@ -1,6 +1,6 @@
 // Steps and questions that the page tests share.
 import json
-import test_tabs { BrowserTab, css, open_blank_tab }
+import test_tabs { BrowserTab, css, open_blank_tab, open_tab }
 import ./rules/ballot { Rank }
 import ./rules/marks { Grid, Mark }
 import ./rules/samples
@@ -16,6 +16,8 @@ pub const first_answer = "VGSB VGSB VSGB GVBS BSVG GSVB BSVG SBGV GVSB BGSV SGVB
 
 // Ravenous No. 1's answer. Its losers are the Vicar, the Squire and the Baker.
 pub const ravenous_answer = "BSGV SVBG GBVS SVBG GSVB GSVB GBVS BGVS BSGV VGSB GVSB GVSB"
+
+pub fn open_ravenous(number: Int) -> BrowserTab { open_tab("/?level=ravenous&village={number}") }
 
 pub fn open_on_phone(
   address: Str,
