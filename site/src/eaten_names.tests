@@ -13,7 +13,7 @@ import ./rules/setter
 with test_tabs
 
 // What each box of the sheet should read on a blank grid, a row at a time.
-fn expected_boxes(made: Puzzle) -> List<Text> {
+fn blank_boxes_by_fate(made: Puzzle) -> List<Text> {
   rows = made.losers + [:goat]
   [0, 1, 2, 3].flat_map(row => [0, 1, 2].map(round => {
     if round > row { return Text("") }
@@ -31,7 +31,7 @@ test "a blank sheet has a row for each fate, two holes, and nothing that's ticke
   expect tab.texts(css(".tally-sheet :is(.fate, .name-tag)"))
     == ["First out", "Second out", "Runner-up", "Goat"]
   expect tab.texts(css(".tally-sheet tbody tr > :not(:first-child)")).map(box => box.lower_ascii())
-    == expected_boxes(made)
+    == blank_boxes_by_fate(made)
   expect read_names(tab) == blank_names and tab.count(css(".tally-sheet .choice")) == 9
   expect tab.count(css(".entry")) == 9 and tab.count(css(".bite")) == 2
   expect tab.count(css(".verdict-yes, .verdict-no")) == 0

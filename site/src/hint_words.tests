@@ -7,18 +7,13 @@ import ./rules/puzzle { Puzzle }
 import ./rules/runoff { votes }
 import ./rules/samples
 import ./rules/setter
+import ./rules/solving { moves }
 
 // What each hint says, for someone who follows them all.
 fn walkthrough(level: Level, number: Int) -> List<Text> { all_said(setter.make(level, number)) }
 
 fn all_said(puzzle: Puzzle) -> List<Text> {
-  var grid = Grid.blank(), said = List<Text>()
-  while hint.next(puzzle, grid) is some(next) {
-    said.push("{nudge(next)} / {explanation(next, puzzle.evidence.sheet)}")
-    next.follow(edit grid, puzzle)
-  }
-
-  said
+  moves(puzzle).map(move => "{nudge(move.hint)} / {explanation(move.hint, puzzle.evidence.sheet)}")
 }
 
 test "the first three levels' hints stay the same, word for word" {
@@ -75,7 +70,7 @@ fn expect_true_trouble(said: Str, clue: Clue, cross: NameMark, open: [Losers], m
 }
 
 // Reads "the Baker as the first out" and "the first out wasn't the Baker" as marks.
-fn read_names(text: Str, tool: Tool) -> List<NameMark> {
+fn read_name_marks(text: Str, tool: Tool) -> List<NameMark> {
   [0, 1, 2].flat_map(round => {
     row = ["the first out", "the second out", "the runner-up"][round]
     loser_faces
@@ -93,10 +88,10 @@ test "the voters, numbers and names in an explanation are the true ones" (
 ) {
   set_time_limit(120s)
   made = setter.make(level, number)
-  var grid = Grid.blank()
-  while hint.next(made, grid) is some(next) {
-    (said, open) = (explanation(next, made.evidence.sheet), grid.orders(made.evidence.sheet))
-    :deduction(found) = next else panic("a hint blamed its own marks")
+  for move in moves(made) {
+    said = explanation(move.hint, made.evidence.sheet)
+    open = move.before.orders(made.evidence.sheet)
+    :deduction(found) = move.hint else panic("a hint blamed its own marks")
     expect_true_numbers(said, made)
     if found.clue is some(used) {
       match found.name_advice {
@@ -107,10 +102,9 @@ test "the voters, numbers and names in an explanation are the true ones" (
 
     // The names that it quotes are marked, and are all that it takes for granted.
     tool: Tool = if said.starts_with("You've named") { :place } else { :cross }
-    quoted = read_names(said.cut_text(". ").0, tool)
+    quoted = read_name_marks(said.cut_text(". ").0, tool)
     granted = made.evidence.sheet.orders().filter(losers => quoted.all(mark => mark.fits(losers)))
     expect granted == found.orders and open.all(losers => granted.has(losers))
-    next.follow(edit grid, made)
   }
 }
 
@@ -157,12 +151,11 @@ fn read_spots(text: Str, tool: Tool) -> List<Mark> {
 test "a hint's words give just the marks that following it makes" (level: Level, number: u16) {
   set_time_limit(120s)
   made = setter.make(level, number)
-  var grid = Grid.blank()
-  while hint.next(made, grid) is some(next) {
-    said = explanation(next, made.evidence.sheet)
-    crosses = read_names(said.split_text(". ").list().last() else "", :cross)
+  for move in moves(made) {
+    said = explanation(move.hint, made.evidence.sheet)
+    crosses = read_name_marks(said.split_text(". ").list().last() else "", :cross)
     sentences = if crosses.is_empty() { read_marks(said) } else { [] }
-    var by_hand = copy grid
+    var by_hand = copy move.before
     for cross in crosses { by_hand.names.add(cross) }
     for (voters, marks) in sentences {
       expect not marks.is_empty() and sentences.count(other => other.1 == marks) == 1
@@ -174,8 +167,7 @@ test "a hint's words give just the marks that following it makes" (level: Level,
 
     leaders = sentences.map(sentence => sentence.0[0])
     expect leaders == leaders.sorted()
-    next.follow(edit grid, made)
-    expect grid == by_hand
+    expect move.after == by_hand
   }
 }
 
@@ -266,19 +258,17 @@ test "whatever is marked next, a hint that still applies quotes no broken rumor"
   set_time_limit(120s)
   made = setter.make(each(Level.all), each(1..=5))
   sheet = made.evidence.sheet
-  var grid = Grid.blank(), broken = 0
-  while hint.next(made, grid) is some(given) {
-    said = explanation(given, sheet)
+  var broken = 0
+  for move in moves(made) {
+    said = explanation(move.hint, sheet)
     for rumor in made.evidence.gossip {
       if not said.contains(words.sentence(rumor, sheet.orders())) { continue }
-      for marked in after_each_mark(grid, rumor.voters()) {
+      for marked in after_each_mark(move.before, rumor.voters()) {
         if options.judge(marked.options(), rumor, marked.orders(sheet)) != :no { continue }
-        expect not given.applies(marked, made)
+        expect not move.hint.applies(marked, made)
         broken += 1
       }
     }
-
-    given.follow(edit grid, made)
   }
 
   expect broken > 0

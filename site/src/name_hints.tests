@@ -5,9 +5,8 @@ import ./playing {
   blank_names, count_to_the_end, explain_after, explain_hint, follow_every_hint, open_on_phone,
   read_names, store_marks,
 }
-import ./rules/hint
-import ./rules/marks { Grid }
 import ./rules/setter
+import ./rules/solving
 import ./hint_words
 
 with test_tabs
@@ -16,14 +15,11 @@ with test_tabs
 // explains it.
 fn explain_first_with(tab: BrowserTab, said: Str) {
   made = setter.make(:ravenous, 1)
-  var grid = Grid.blank()
-  loop {
-    given = hint.next(made, grid) else panic("no hint says that")
-    if hint_words.explanation(given, made.evidence.sheet).contains(said) { break }
-    given.follow(edit grid, made)
-  }
+  move = solving.moves(made)
+      .first_where(it => hint_words.explanation(it.hint, made.evidence.sheet).contains(said))
+    else panic("no hint says that")
 
-  store_marks(tab, grid, "ravenous/1")
+  store_marks(tab, move.before, "ravenous/1")
   tab.click("Hint")
   expect tab.count(css(".to-place, .to-cross, .lit")) == 0
   tab.click("Tell me more")

@@ -31,7 +31,7 @@ test "each head-to-head shows both sides" {
 }
 
 // What each box of the sheet should read on a blank grid, a candidate at a time.
-fn expected_boxes(made: Puzzle) -> List<Text> {
+fn blank_boxes_by_candidate(made: Puzzle) -> List<Text> {
   losers = made.losers
   Candidate.all.flat_map(candidate => [0, 1, 2].map(round => {
     if losers[..round].has(candidate) { return Text("") }
@@ -49,7 +49,7 @@ fn expect_numbers(tab: BrowserTab, within: Str, made: Puzzle) {
   expect tab.texts(css("{within} .tally-sheet .name-tag")) == ["Baker", "Squire", "Vicar", "Goat"]
   expect tab.texts(css("{within} .tally-sheet tbody tr > :not(:first-child)"))
       .map(box => box.lower_ascii())
-    == expected_boxes(made)
+    == blank_boxes_by_candidate(made)
   expect tab.texts(css("{within} .order b")) == made.losers.map(loser => Text(loser.title))
   expect tab.texts(css("{within} .side :is(.name-tag, strong)"))
     == made.evidence.head_to_heads.flat_map(pair => {

@@ -1,15 +1,7 @@
 import ./level { Level }
 import ./samples
 import ./setter
-
-// Follows hints until there are no more. Each one has to change the grid.
-fn follow_all(edit grid: Grid, puzzle: Puzzle) {
-  while next(puzzle, grid) is some(hint) {
-    expect not hint.is_done(grid, puzzle)
-    hint.follow(edit grid, puzzle)
-    expect hint.is_done(grid, puzzle)
-  }
-}
+import ./solving { moves }
 
 test "hints lead to the answer from any marks, right or wrong" (
   level: Level,
@@ -20,8 +12,8 @@ test "hints lead to the answer from any marks, right or wrong" (
   puzzle = setter.make(level, number)
   var grid = Grid.blank()
   for one in scribbles { grid.rows[one.voter].add(one.mark) }
-  follow_all(edit grid, puzzle)
-  expect grid.finished() == puzzle.answer
+  solved = moves(puzzle, from: grid).last()?.after else grid
+  expect solved.finished() == puzzle.answer
 }
 
 test "a hint gives no mark that its others imply" {
@@ -40,8 +32,8 @@ test "hints settle eaten names too, from any marks on them" (scribbles: List<Nam
   puzzle = samples.nameless_comeback()
   var grid = Grid.blank()
   for mark in scribbles { grid.names.add(mark) }
-  follow_all(edit grid, puzzle)
-  expect grid.finished() == puzzle.answer and grid.names.orders() == [puzzle.losers]
+  solved = moves(puzzle, from: grid).last()?.after else grid
+  expect solved.finished() == puzzle.answer and solved.names.orders() == [puzzle.losers]
 }
 
 test "a wrong name is blamed before any step, and only it is rubbed out" {
@@ -59,14 +51,12 @@ test "a step stops applying without a name that it uses, and not without one tha
   var grid = Grid.blank()
   grid.names.add(named(0, :vicar))
   grid.names.add(named(1, :squire))
-  var outlasted = List<(Bool, Bool)>()
-  while next(puzzle, grid) is some(hint) {
-    var without_first = copy grid, without_second = copy grid
+  outlasted = moves(puzzle, from: grid).map(move => {
+    var without_first = copy move.before, without_second = copy move.before
     without_first.names.rub_out(named(0, :vicar))
     without_second.names.rub_out(named(1, :squire))
-    outlasted.push((hint.applies(without_first, puzzle), hint.applies(without_second, puzzle)))
-    hint.follow(edit grid, puzzle)
-  }
+    (move.hint.applies(without_first, puzzle), move.hint.applies(without_second, puzzle))
+  })
 
   // The twelve rumors, then the Vicar's number in round 1, and the Squire's in round 2.
   expect outlasted == List.filled(12, (true, true)) + [(false, true), (false, false)]

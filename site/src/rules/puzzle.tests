@@ -1,19 +1,8 @@
 import ./clue { Clue }
 import ./evidence { HeadToHead }
 import ./names
-import ./samples { comeback, comeback_losers }
+import ./samples { all_but_edie, comeback, comeback_losers }
 import ./sheet
-
-// The whole tally sheet, and every ballot read aloud except Edie's, which is "VGSB".
-fn all_but_edie(gossip: List<Clue> = [], head_to_heads: List<HeadToHead> = []) -> Evidence {
-  told =
-    [0, 1, 2, 3, 5, 6, 7, 8, 9, 10, 11].map(voter => Clue.about(voter, :exactly(comeback()[voter])))
-  Evidence {
-    sheet: sheet.written_for(comeback(), comeback_losers()),
-    head_to_heads,
-    gossip: told + gossip,
-  }
-}
 
 test "the tallies fix the choices that the count reaches, and leave the lower ones open" {
   expect samples.spell(solver.deduce(all_but_edie()).options[4]) == "VGBS VGSB"

@@ -8,9 +8,10 @@ import ./options { judge }
 import ./puzzle { Puzzle }
 import ./replay
 import ./runoff { Losers, all_orders, dropouts, votes }
-import ./setter
-import ./village { Ballots, Voter, voter_count }
 import ./samples
+import ./setter
+import ./solving
+import ./village { Ballots, Voter, voter_count }
 
 // A round at a time, and in each from the first out to the goat.
 fn nine_numbers(made: Puzzle) -> List<Int> {
@@ -29,10 +30,10 @@ fn uses_the_sheet(given: Hint) -> Bool {
 
 // Follows every hint from a blank grid, and says whether the last name came in the middle.
 fn names_come_midway(made: Puzzle) -> Bool {
-  var grid = Grid.blank(), before = List<Hint>(), after = List<Hint>()
-  while hint.next(made, grid) is some(given) {
-    if grid.names.orders().size > 1 { before.push(given) } else { after.push(given) }
-    given.follow(edit grid, made)
+  var before = List<Hint>(), after = List<Hint>(), grid = Grid.blank()
+  for move in solving.moves(made) {
+    if grid.names.orders().size > 1 { before.push(move.hint) } else { after.push(move.hint) }
+    grid = move.after
   }
 
   // Every clue is then ticked, and the count goes as the sheet and the names say.

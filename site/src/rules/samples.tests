@@ -1,7 +1,7 @@
 // Elections that are written by hand, for the tests of every rule.
 import ./ballot { Ballot, Candidate, Rank }
 import ./clue { Clue }
-import ./evidence { Evidence }
+import ./evidence { Evidence, HeadToHead }
 import ./puzzle { Puzzle }
 import ./runoff { Losers }
 import ./sheet { Sheet }
@@ -33,16 +33,24 @@ pub fn comeback() -> Ballots {
 
 pub fn comeback_losers() -> Losers { [:vicar, :squire, :baker] }
 
-// That election with its names eaten. Every ballot is read aloud, apart from Edie's first choice.
-pub fn nameless_comeback() -> Puzzle {
+// That election's whole tally sheet, and every ballot read aloud except Edie's, which is "VGSB".
+pub fn all_but_edie(
+  gossip: List<Clue> = [],
+  head_to_heads: List<HeadToHead> = [],
+  has_names: Bool = true,
+) -> Evidence {
   told =
     [0, 1, 2, 3, 5, 6, 7, 8, 9, 10, 11].map(voter => Clue.about(voter, :exactly(comeback()[voter])))
-  given = Evidence {
-    sheet: sheet.written_for(comeback(), comeback_losers(), has_names: false),
-    head_to_heads: [],
-    gossip: told + [Clue.about(4, :puts(:baker, :last))],
+  Evidence {
+    sheet: sheet.written_for(comeback(), comeback_losers(), has_names: has_names),
+    head_to_heads,
+    gossip: told + gossip,
   }
+}
 
+// The same with its names eaten, and with Edie's last choice, which makes it a puzzle.
+pub fn nameless_comeback() -> Puzzle {
+  given = all_but_edie(gossip: [:about(4, :puts(:baker, :last))], has_names: false)
   Puzzle.of(given, comeback(), comeback_losers()) else panic("the sample isn't a puzzle")
 }
 
