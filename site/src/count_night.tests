@@ -2,8 +2,8 @@ import test_tabs { BrowserTab, css, open_tab, role, wait }
 import ./clerk
 import ./measuring { is_inside, window }
 import ./playing {
-  blank_row, count_to_the_end, fill_grid, fill_row, first_answer, open_on_phone, read_row,
-  step_through, step_to_end, store_grid,
+  blank_row, count_to_the_end, fill_grid, fill_row, first_answer, follow_every_hint, open_on_phone,
+  read_row, step_through, step_to_end, store_grid,
 }
 import ./rules/samples
 import ./rules/village { name_of }
@@ -66,6 +66,16 @@ test "the ballots slide from pile to pile until the goat takes office" {
   tab.click("Another village")
   expect tab.address() == "/?level=easy&village=2" and tab.count(role(:dialog)) == 0
   expect read_row(tab, 0) == blank_row
+}
+
+test "the last village has no other to go on to" {
+  set_time_limit(120s)
+  tab = open_tab("/?level=easy&village=999999")
+  follow_every_hint(tab)
+  count_to_the_end(tab)
+  expect tab.texts(css(".commentary p"))
+    == ["The Goat is duly elected mayor.", "Her first act was to appoint a cabinet of three hens."]
+  expect not tab.is_visible("Another village")
 }
 
 test "whoever wins or ties, each scene has a clerk's words, totals and stamps" {

@@ -16,12 +16,13 @@ fn all_said(puzzle: Puzzle) -> List<Text> {
   moves(puzzle).map(move => "{nudge(move.hint)} / {explanation(move.hint, puzzle.evidence.sheet)}")
 }
 
-test "the first three levels' hints stay the same, word for word" {
+test "each level's hints stay the same, word for word" {
   set_time_limit(120s)
   (level, pinned) = each(
     (Level.easy, "12e048d7caef9ac9"),
     (Level.tricky, "3b74685d98f6e2ab"),
     (Level.stubborn, "7e37d699f8ae59c5"),
+    (Level.ravenous, "59754c3ca84d3d6d"),
   )
   said = List.filled_by(20, index => walkthrough(level, index + 1).join("\n")).join("\n")
   expect codec.hex(sha256.sha256(said)[..8]) == pinned

@@ -1,5 +1,8 @@
 import test_tabs { css, open_tab, role }
-import ./playing { blank_row, count_to_the_end, first_answer, read_row, store_grid }
+import ./playing {
+  blank_names, blank_row, count_to_the_end, first_answer, open_ravenous, read_names, read_row,
+  store_grid,
+}
 import ./rules/samples
 
 with test_tabs
@@ -36,6 +39,49 @@ test "Shift crosses out, and Backspace takes back what was clicked" {
   expect read_row(tab, 2) == blank_row
   tab.press("shift+b")
   expect read_row(tab, 2) == "BSVG SVG BSVG BSVG"
+}
+
+test "when a choice's last face is crossed out, its oldest cross goes" {
+  tab = open_tab("/")
+  tab.focus("Ada's first choice")
+  for key in ["shift+b", "shift+s", "shift+v"] { tab.press(key) }
+  expect tab.is_visible("Ada's first choice is the Goat")
+  tab.press("shift+g")
+  expect tab.is_visible("Ada's first choice is the Baker")
+  tab.press("delete")
+  expect read_row(tab, 0) == "BG BSVG BSVG BSVG"
+}
+
+test "when a name's last face is crossed out, its oldest cross goes" {
+  tab = open_ravenous(1)
+  tab.focus("First out")
+  for key in ["shift+b", "shift+s"] { tab.press(key) }
+  expect tab.is_visible("First out is the Vicar")
+  tab.press("shift+v")
+  expect tab.is_visible("First out is the Baker")
+  tab.press("delete")
+  expect read_names(tab) == "BV BSV BSV"
+}
+
+test "among the names, Left, Right and G do nothing, and a name that's typed again is no step" {
+  tab = open_ravenous(1)
+  tab.focus("First out")
+  for key in ["right", "left", "g"] {
+    tab.press(key)
+    expect tab.is_focused("First out") and tab.is_disabled("Undo")
+  }
+
+  for key in ["v", "up", "v"] { tab.press(key) }
+  expect read_names(tab) == "V BS BS" and tab.is_focused("Second out")
+  tab.click("Undo")
+  expect read_names(tab) == blank_names and tab.is_disabled("Undo")
+}
+
+test "typing stops at the last cell of the grid" {
+  tab = open_ravenous(1)
+  tab.focus("Lena's last choice")
+  for key in ["b", "b"] { tab.press(key) }
+  expect read_row(tab, 11) == "SVG SVG SVG B" and tab.is_focused("Lena's last choice")
 }
 
 test "the tools have shortcuts" {

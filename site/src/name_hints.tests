@@ -1,9 +1,9 @@
 // Hints in a ravenous village, as the page shows them.
-import test_tabs { BrowserTab, css, open_tab, wait }
+import test_tabs { BrowserTab, css, wait }
 import ./measuring { is_above_note }
 import ./playing {
-  blank_names, count_to_the_end, explain_after, explain_hint, follow_every_hint, open_on_phone,
-  read_names, store_marks,
+  blank_names, blank_row, count_to_the_end, explain_after, explain_hint, follow_every_hint,
+  open_on_phone, open_ravenous, read_names, read_row, store_marks,
 }
 import ./rules/setter
 import ./rules/solving
@@ -27,7 +27,7 @@ fn explain_first_with(tab: BrowserTab, said: Str) {
 }
 
 fn open_at_hint(said: Str) -> BrowserTab {
-  tab = open_tab("/?level=ravenous&village=1")
+  tab = open_ravenous(1)
   explain_first_with(tab, said)
   tab
 }
@@ -67,13 +67,27 @@ test "a hint is put away when a name that it rests on is taken back or overwritt
 test "a hint goes as soon as a name turns the rumor that it quotes red" {
   set_time_limit(120s)
   rumor = "Ada's ballot counted for the Vicar in round 2."
-  tab = open_tab("/?level=ravenous&village=4")
+  tab = open_ravenous(4)
   explain_after(tab, 13)
   expect tab.texts(css(".hint p"))[0].starts_with(rumor)
   tab.click("First out: Vicar")
   expect tab.texts(css(".rumor.verdict-no")).has(rumor) and tab.count(css(".hint, .lit")) == 0
   explain_hint(tab)
   expect tab.texts(css(".hint p")) == ["The losers' names have a mark that isn't true."]
+}
+
+test "a wrong row is blamed before a wrong name, which lights the names and rings no face" {
+  tab = open_ravenous(1)
+  for step in ["First out: Baker", "Joe: Goat first", "Hint"] { tab.click(step) }
+  expect tab.texts(css(".hint p")) == ["There's a wrong mark somewhere on Orchard End."]
+  for step in ["Tell me more", "Rub it out"] { tab.click(step) }
+  expect read_row(tab, 9) == blank_row and read_names(tab) == "B SV SV"
+  explain_hint(tab)
+  expect tab.texts(css(".hint p")) == ["The losers' names have a mark that isn't true."]
+  expect tab.count(css(".name.lit")) == tab.count(css(".lit")) == 3
+  expect tab.count(css(".to-place, .to-cross")) == 0
+  tab.click("First out is the Baker")
+  expect tab.count(css(".hint, .lit")) == 0
 }
 
 test "marking a hint after a slip in the names rubs out the slip" {
@@ -93,9 +107,18 @@ test "on a phone, a hint about a name brings the names into sight above its note
   expect is_above_note(tab, "First out") and is_above_note(tab, "Runner-up")
 }
 
+test "the numbers stay up over the grid when a name that's marked there puts a hint away" {
+  set_time_limit(120s)
+  tab = open_on_phone("/?level=ravenous&village=1")
+  explain_first_with(tab, "So the first out wasn't the Baker.")
+  tab.tap("Show the numbers")
+  tab.tap(css("dialog [aria-label='First out: Vicar']"))
+  expect tab.count(css(".hint")) == 0 and read_names(tab, sheet_copy: "drawer") == "V BS BS"
+}
+
 test "hints alone finish a ravenous village, with every clue ticked and the goat in office" {
   set_time_limit(300s)
-  tab = open_tab("/?level=ravenous&village={each(1, 4)}")
+  tab = open_ravenous(each(1, 4))
   follow_every_hint(tab)
 
   // All that's left unticked is the two holes, where nothing has been pencilled.

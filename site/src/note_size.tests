@@ -1,7 +1,7 @@
 // However a phone is held, a note leaves room for the grid.
-import test_tabs { BrowserTab, becomes_true, css, wait }
+import test_tabs { BrowserTab, becomes_true, css, open_tab, wait }
 import ./measuring { is_above_note, is_inside, window }
-import ./playing { explain_after, open_on_phone }
+import ./playing { explain_after, explain_hint, follow_hint, open_on_phone }
 
 with test_tabs
 
@@ -135,4 +135,19 @@ test "on a phone on its side, a hint brings what it speaks of into sight, from a
       expect is_above_note(tab, spoken_of)
     }
   }
+}
+
+test "in a larger window too, a hint brings the whole of its row into sight above the note" {
+  set_time_limit(120s)
+  tab = open_tab("/")
+  (width, height) = each((1280, 720), (800, 600))
+  tab.resize(width, height)
+  for _ in 0..8 { follow_hint(tab) }
+  tab.scroll_by(css("html"), 0.0, -5000.0)
+  wait(1s)
+  expect tab.bounding_box(css("html")).y == 0.0
+  explain_hint(tab)
+  wait(1s)
+  expect tab.texts(css(".hint p"))[0].starts_with("Out of spite, Kit")
+  expect is_above_note(tab, css("#voter-11"))
 }

@@ -23,6 +23,20 @@ test "a pencilled number stays with its row, whoever is named there" {
   expect tab.value(hole) == "2" and read_names(tab) == "B V S"
 }
 
+test "at Ravenous, numbers are saved as if the Baker, the Squire and the Vicar went out in turn" {
+  tab = open_ravenous(10)
+  holes = ["First out in round 1", "Runner-up in round 3"].map(it => "Your number for {it}")
+  tab.type(holes[0], "1")
+  tab.type(holes[1], "5")
+  expect tab.is_disabled("Undo") and tab.is_disabled("Clear the grid")
+  expect (tab.stored(:local, "village/ravenous/10") else "").contains(
+    `"guesses":[{"round":0,"candidate":"baker","votes":1},{"round":2,"candidate":"vicar","votes":5}]`
+  )
+  for face in ["First out: Vicar", "Runner-up: Baker"] { tab.click(face) }
+  tab.reload()
+  expect holes.map(hole => tab.value(hole)) == ["1", "5"] and read_names(tab) == "V S B"
+}
+
 test "marks that were saved by an earlier build are still found, in their own village alone" {
   tab = open_tab("/")
   marks = `{"tool":"place","rank":"first","candidate":"goat"},`
