@@ -5,7 +5,8 @@ import ./game { game }
 import ./keys { cursor, name_cursor }
 import ./rules/ballot { Candidate, Rank }
 import ./rules/fate { out_in }
-import ./rules/marks { Mark, Tool, candidates_at }
+import ./rules/marking { Tool }
+import ./rules/marks { Mark, candidates_at }
 import ./rules/names { NameMark, loser_faces, losers_in }
 import ./rules/runoff { Round }
 import ./rules/village { Voter, name_of }
@@ -28,7 +29,7 @@ pub view Cell(game: game, cursor: cursor, voter: Voter, rank: Rank) {
     on.contextmenu.prevent={}
   >
     if @left is [only] {
-      <Settled label={@label} candidate={only} on.reopen={game.reopen(voter, rank)}/>
+      <Settled label={@label} candidate={only} on.reopen={game.reopen(:choice(voter, rank))}/>
     } else {
       for candidate in Candidate.all {
         <Choice
@@ -38,7 +39,7 @@ pub view Cell(game: game, cursor: cursor, voter: Voter, rank: Rank) {
           is_crossed={game.grid.rows[voter].marks.has(Mark { tool: :cross, rank, candidate })}
           advised={game.advised(voter, rank, candidate)}
           tool={game.tool}
-          on.mark={game.toggle(voter, Mark { tool: value, rank, candidate })}
+          on.mark={game.toggle(:on_row(voter, Mark { tool: value, rank, candidate }))}
         />
       }
     }
@@ -65,7 +66,7 @@ pub view NameCell(game: game, cursor: name_cursor, round: Round) {
     on.contextmenu.prevent={}
   >
     if @left is [only] {
-      <Settled label={@label} candidate={only} on.reopen={game.reopen_name(round)}/>
+      <Settled label={@label} candidate={only} on.reopen={game.reopen(:name(round))}/>
     } else {
       for candidate in loser_faces {
         <Choice
@@ -75,7 +76,7 @@ pub view NameCell(game: game, cursor: name_cursor, round: Round) {
           is_crossed={game.grid.names.marks.has(NameMark { tool: :cross, round, candidate })}
           advised={game.advised_name(round, candidate)}
           tool={game.tool}
-          on.mark={game.toggle_name(NameMark { tool: value, round, candidate })}
+          on.mark={game.toggle(:on_names(NameMark { tool: value, round, candidate }))}
         />
       }
     }

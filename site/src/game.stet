@@ -7,8 +7,8 @@ import ./rules/ballot { Candidate, Rank }
 import ./rules/clue { Clue, Habit }
 import ./rules/fate { Fate }
 import ./rules/hint { Advice, Hint }
-import ./rules/marks { Entry, Grid, Mark, Tool }
-import ./rules/names { NameMark }
+import ./rules/marking { Tool }
+import ./rules/marks { Entry, Grid, GridMark, Mark, Slot }
 import ./rules/options { Answer }
 import ./rules/runoff { Round }
 import ./rules/setter
@@ -96,17 +96,11 @@ pub helper game(village: Village) {
     save(next)
   }
 
-  pub fn add(voter: Voter, mark: Mark) { change(it => it.rows[voter].add(mark)) }
+  pub fn add(mark: GridMark) { change(it => it.add(mark)) }
 
-  pub fn toggle(voter: Voter, mark: Mark) { change(it => it.rows[voter].toggle(mark)) }
+  pub fn toggle(mark: GridMark) { change(it => it.toggle(mark)) }
 
-  pub fn reopen(voter: Voter, rank: Rank) { change(it => it.rows[voter].reopen(rank)) }
-
-  pub fn add_name(mark: NameMark) { change(it => it.names.add(mark)) }
-
-  pub fn toggle_name(mark: NameMark) { change(it => it.names.toggle(mark)) }
-
-  pub fn reopen_name(round: Round) { change(it => it.names.reopen(round)) }
+  pub fn reopen(slot: Slot) { change(it => it.reopen(slot)) }
 
   // These three change marks that the player may not be looking at, so they put any hint away.
   pub fn clear(asked_about: Grid) {

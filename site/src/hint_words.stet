@@ -3,7 +3,8 @@ import ./rules/ballot { all_ballots }
 import ./rules/clue { Clue, Habit }
 import ./rules/fate { Fate, out_in }
 import ./rules/hint { Deduction, Hint, SharedAdvice }
-import ./rules/marks { Mark, Tool }
+import ./rules/marking { Tool }
+import ./rules/marks { Mark }
 import ./rules/names as name_marks { NameMark, loser_faces, losers_in }
 import ./rules/options { Options, answer_for }
 import ./rules/runoff { Losers, Round, round_count }

@@ -157,12 +157,12 @@ test "a hint's words give just the marks that following it makes" (level: Level,
     crosses = read_name_marks(said.split_text(". ").list().last() else "", :cross)
     sentences = if crosses.is_empty() { read_marks(said) } else { [] }
     var by_hand = copy move.before
-    for cross in crosses { by_hand.names.add(cross) }
+    for cross in crosses { by_hand.add(:on_names(cross)) }
     for (voters, marks) in sentences {
       expect not marks.is_empty() and sentences.count(other => other.1 == marks) == 1
       for voter in voters {
         expect sentences.count(other => other.0.has(voter)) == 1
-        for mark in marks { by_hand.rows[voter].add(mark) }
+        for mark in marks { by_hand.add(:on_row(voter, mark)) }
       }
     }
 
@@ -237,7 +237,7 @@ fn after_each_mark(grid: Grid, voters: [Voter]) -> List<Grid> {
       for rank in Rank.all {
         for voter in voters {
           var marked = copy grid
-          marked.rows[voter].add(Mark { tool, rank, candidate })
+          marked.add(:on_row(voter, Mark { tool, rank, candidate }))
           grids.push(marked)
         }
       }
@@ -245,7 +245,7 @@ fn after_each_mark(grid: Grid, voters: [Voter]) -> List<Grid> {
       if candidate == :goat { continue }
       for round in 0..round_count {
         var marked = copy grid
-        marked.names.add(NameMark { tool, round, candidate })
+        marked.add(:on_names(NameMark { tool, round, candidate }))
         grids.push(marked)
       }
     }

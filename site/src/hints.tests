@@ -4,7 +4,7 @@ import ./playing {
   follow_every_hint, follow_hint, read_out, read_row, store_grid,
 }
 import ./rules/ballot { Candidate, Rank }
-import ./rules/marks { Tool }
+import ./rules/marking { Tool }
 import ./rules/samples
 import ./rules/village { Group, name_of }
 

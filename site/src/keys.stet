@@ -2,7 +2,8 @@
 import widgets/shortcuts { Command }
 import ./game { game }
 import ./rules/ballot { Candidate, Rank }
-import ./rules/marks { Mark, Tool }
+import ./rules/marking { Tool }
+import ./rules/marks { Mark }
 import ./rules/names { NameMark }
 import ./rules/runoff { Round }
 import ./rules/village { Voter }
@@ -80,10 +81,11 @@ pub helper cursor(game: game) {
   pub fn press(event: KeyEvent) {
     match @listener.press(event, cell_keys) else return {
       :move(down, right) => go_to(@voter + down, Int(@rank) + right)
-      :reopen => game.reopen(@voter, @rank)
-      :mark(:cross, candidate) => game.toggle(@voter, Mark { tool: :cross, rank: @rank, candidate })
+      :reopen => game.reopen(:choice(@voter, @rank))
+      :mark(:cross, candidate) =>
+        game.toggle(:on_row(@voter, Mark { tool: :cross, rank: @rank, candidate }))
       :mark(:place, candidate) => {
-        game.add(@voter, Mark { tool: :place, rank: @rank, candidate })
+        game.add(:on_row(@voter, Mark { tool: :place, rank: @rank, candidate }))
 
         // Moving on lets a whole ballot be typed as a word.
         if @rank == :last { go_to(@voter + 1, 0) } else { go_to(@voter, Int(@rank) + 1) }
@@ -115,12 +117,12 @@ pub helper name_cursor(game: game, sheet_copy: SheetCopy) {
   pub fn press(event: KeyEvent) {
     match @listener.press(event, cell_keys) else return {
       :move(down, _) => go_to(@round + down)
-      :reopen => game.reopen_name(@round)
+      :reopen => game.reopen(:name(@round))
       :mark(_, :goat) => {}
       :mark(:cross, candidate) =>
-        game.toggle_name(NameMark { tool: :cross, round: @round, candidate })
+        game.toggle(:on_names(NameMark { tool: :cross, round: @round, candidate }))
       :mark(:place, candidate) => {
-        game.add_name(NameMark { tool: :place, round: @round, candidate })
+        game.add(:on_names(NameMark { tool: :place, round: @round, candidate }))
         go_to(@round + 1)
       }
     }

@@ -49,7 +49,7 @@ pub fn store_grid(tab: BrowserTab, ballots: Ballots, village: Str = "easy/1") {
   var grid = Grid.blank()
   for voter, paper in ballots {
     for rank in Rank.all {
-      grid.rows[voter].add(Mark { tool: :place, rank, candidate: paper.at(rank) })
+      grid.add(:on_row(voter, Mark { tool: :place, rank, candidate: paper.at(rank) }))
     }
   }
 

@@ -1,8 +1,9 @@
 // Finds the player's next step, by the same reasoning that the solver uses.
 import ./ballot { Ballot, Candidate, Rank }
 import ./clue { Clue }
-import ./marks { Grid, Mark, Tool }
-import ./names { NameMark, Names }
+import ./marking { Tool }
+import ./marks { Grid, Mark, Names }
+import ./names { NameMark }
 import ./options { Options, allows, allows_voters, refutes }
 import ./puzzle { Puzzle }
 import ./runoff { Losers }
@@ -241,16 +242,15 @@ fn on_fewest_names(take found: Deduction, clues: [Clue], marked: Names) -> Deduc
   claim is_fair(result, clues) and gives_same_advice(result, old found)
   claim every losers in marked.orders() { result.orders.has(losers) }
 
-  var needed = copy marked
+  var needed = copy marked.marks
   for mark in marked.marks {
     // Only the step's reasons change, and never its advice.
     invariant is_fair(found, clues) and gives_same_advice(found, old found)
-    invariant found.orders == needed.orders()
-      and every kept in needed.marks { marked.marks.has(kept) }
+    invariant found.orders == marking.left_by(needed)
+      and every kept in needed { marked.marks.has(kept) }
 
-    var fewer = copy needed
-    fewer.rub_out(mark)
-    if found.widen(clues, fewer.orders()) { needed = fewer }
+    fewer = needed.filter(other => other != mark)
+    if found.widen(clues, marking.left_by(fewer)) { needed = fewer }
   }
 
   found
@@ -363,9 +363,10 @@ pub fn Hint.follow(self, edit grid: Grid, puzzle: Puzzle) {
   }
 
   match self {
-    :mistake(voter) => grid.rows[voter].correct(puzzle.answer[voter])
-    :wrong_name => grid.names.correct(puzzle.losers)
+    :mistake(voter) => grid.correct_row(voter, puzzle.answer[voter])
+    :wrong_name => grid.correct_names(puzzle.losers)
     :deduction(found) => {
+      proof runoff.order_is_listed(puzzle.answer, puzzle.losers)
       for index, one in found.advice {
         // Each piece of advice is a true mark too, so the later ones leave it alone.
         invariant if is_true { keeps_true_marks(old grid, grid, puzzle.answer) }
@@ -373,11 +374,12 @@ pub fn Hint.follow(self, edit grid: Grid, puzzle: Puzzle) {
           every made in found.advice[..index] { grid.rows[made.voter].marks.has(made.mark) }
         }
 
-        grid.rows[one.voter].add_advised(one.mark, puzzle.answer[one.voter])
+        grid.add_advised(:on_row(one.voter, one.mark), puzzle.answer, puzzle.losers)
       }
 
-      proof runoff.order_is_listed(puzzle.answer, puzzle.losers)
-      if found.name_advice is some(mark) { grid.names.add_advised(mark, puzzle.losers) }
+      if found.name_advice is some(mark) {
+        grid.add_advised(:on_names(mark), puzzle.answer, puzzle.losers)
+      }
     }
   }
 }

@@ -11,7 +11,7 @@ test "hints lead to the answer from any marks, right or wrong" (
   set_time_limit(120s)
   puzzle = setter.make(level, number)
   var grid = Grid.blank()
-  for one in scribbles { grid.rows[one.voter].add(one.mark) }
+  for one in scribbles { grid.add(:on_row(one.voter, one.mark)) }
   solved = moves(puzzle, from: grid).last()?.after else grid
   expect solved.finished() == puzzle.answer
 }
@@ -31,7 +31,7 @@ fn named(round: Int, candidate: Candidate) -> NameMark {
 test "hints settle eaten names too, from any marks on them" (scribbles: List<NameMark>) {
   puzzle = samples.nameless_comeback()
   var grid = Grid.blank()
-  for mark in scribbles { grid.names.add(mark) }
+  for mark in scribbles { grid.add(:on_names(mark)) }
   solved = moves(puzzle, from: grid).last()?.after else grid
   expect solved.finished() == puzzle.answer and solved.names.orders() == [puzzle.losers]
 }
@@ -39,8 +39,8 @@ test "hints settle eaten names too, from any marks on them" (scribbles: List<Nam
 test "a wrong name is blamed before any step, and only it is rubbed out" {
   puzzle = samples.nameless_comeback()
   var grid = Grid.blank()
-  grid.names.add(named(0, :vicar))
-  grid.names.add(named(1, :baker))
+  grid.add(:on_names(named(0, :vicar)))
+  grid.add(:on_names(named(1, :baker)))
   expect next(puzzle, grid) == Hint.wrong_name
   Hint.wrong_name.follow(edit grid, puzzle)
   expect grid.names.marks == [named(0, :vicar)]
@@ -49,12 +49,12 @@ test "a wrong name is blamed before any step, and only it is rubbed out" {
 test "a step stops applying without a name that it uses, and not without one that it doesn't" {
   puzzle = samples.nameless_comeback()
   var grid = Grid.blank()
-  grid.names.add(named(0, :vicar))
-  grid.names.add(named(1, :squire))
+  grid.add(:on_names(named(0, :vicar)))
+  grid.add(:on_names(named(1, :squire)))
   outlasted = moves(puzzle, from: grid).map(move => {
     var without_first = copy move.before, without_second = copy move.before
-    without_first.names.rub_out(named(0, :vicar))
-    without_second.names.rub_out(named(1, :squire))
+    without_first.toggle(:on_names(named(0, :vicar)))
+    without_second.toggle(:on_names(named(1, :squire)))
     (move.hint.applies(without_first, puzzle), move.hint.applies(without_second, puzzle))
   })
 

@@ -1,35 +1,30 @@
 // What the player has written on the grid.
 import json { Json }
 import ./ballot { Ballot, Candidate, Rank, all_ballots }
-import ./names { Names }
+import ./marking { Marking, Tool }
+import ./names { NameMark, loser_faces }
 import ./options { Options }
-import ./runoff { Losers }
+import ./runoff { Losers, Round, all_orders }
 import ./sheet { Sheet }
 import ./village { Ballots, Voter, voter_count }
-
-pub type Tool = place | cross
 
 // That a candidate is at a rank, or that they aren't.
 pub data Mark { tool: Tool, rank: Rank, candidate: Candidate }
 
-pub fn Mark.fits(self, ballot: Ballot) -> Bool {
-  (ballot.at(@rank) == @candidate) == (@tool == :place)
-}
+pub Mark is Marking {
+  Lineup = Ballot
+  Position = Rank
+  lineups = all_ballots
 
-fn is_possible(marks: [Mark]) -> Bool {
-  all_ballots.any(ballot => marks.all(mark => mark.fits(ballot)))
-}
+  fn who_is_at(ballots: [Ballot], rank: Rank) -> List<Candidate> { candidates_at(ballots, rank) }
 
-spec fn rules_out(marks: [Mark], other: Mark) -> Bool {
-  every paper in all_ballots {
-    not (other.fits(paper) and marks.all(mark => mark.fits(paper)))
-  }
+  fn fits(self, ballot: Ballot) -> Bool { (ballot.at(@rank) == @candidate) == (@tool == :place) }
 }
 
 // One voter's marks, oldest first.
 pub type Row { pub readonly marks: List<Mark> }
   // However it's marked, a row can still be finished as a proper ballot.
-  claim is_possible(@marks)
+  claim marking.is_possible(@marks)
 
 pub Row is Json
 
@@ -40,10 +35,10 @@ pub fn Row.ballots(self) -> List<Ballot> {
   claim not result.is_empty()
   claim every paper: Ballot { result.has(paper) == @allows(paper) } by { ballot.is_listed(paper) }
 
-  all_ballots.filter(paper => @allows(paper))
+  marking.left_by(@marks)
 }
 
-pub fn Row.allows(self, ballot: Ballot) -> Bool { @marks.all(mark => mark.fits(ballot)) }
+pub fn Row.allows(self, ballot: Ballot) -> Bool { marking.all_fit(@marks, ballot) }
 
 // The candidates who are at this rank in at least one of the ballots.
 pub fn candidates_at(ballots: [Ballot], rank: Rank) -> List<Candidate> {
@@ -54,83 +49,25 @@ pub fn candidates_at(ballots: [Ballot], rank: Rank) -> List<Candidate> {
   Candidate.all.filter(candidate => ballots.any(ballot => ballot.at(rank) == candidate))
 }
 
-// Who's at this rank, whether the player placed them there or left nobody else who could be.
-pub fn Row.settled(self, rank: Rank) -> Candidate? {
-  [only] = candidates_at(@ballots(), rank) else return none
-  only
-}
+// The marks on all three of the eaten names, oldest first.
+pub type Names { pub readonly marks: List<NameMark> }
+  // However they're marked, each loser can still be given one row.
+  claim marking.is_possible(@marks)
 
-// The newest mark always wins, and any older one that can't stand beside it is rubbed out.
-pub fn Row.add(edit self, mark: Mark) {
-  claim @marks.last() == mark
-  claim every kept in @marks { kept == mark or old @marks.has(kept) }
+pub Names is Json
 
-  // Nothing is rubbed out if some ballot fits the row and the new mark too.
-  claim every paper in all_ballots {
-    if old @allows(paper) and mark.fits(paper) {
-      every older in old @marks { @marks.has(older) }
-    }
+pub fn Names.blank() -> Names { Names { marks: [] } }
+
+pub fn Names.allows(self, losers: Losers) -> Bool { marking.all_fit(@marks, losers) }
+
+// The orders that the marks leave open.
+pub fn Names.orders(self) -> List<Losers> {
+  claim not result.is_empty()
+  claim every losers: Losers {
+    result.has(losers) == (all_orders.has(losers) and @allows(losers))
   }
 
-  // Otherwise, a mark only goes if it can't stand beside those that stay.
-  claim every older in old @marks { @marks.has(older) or rules_out(@marks, older) }
-
-  var kept: List<Mark> = [mark]
-  for index, older in reverse @marks {
-    invariant kept.has(mark) and every one in kept { one == mark or @marks.has(one) }
-    invariant every seen in @marks[index..] { kept.has(seen) or rules_out(kept, seen) }
-
-    with_older = [older] + kept
-
-    // A ballot that fits the old row and the new mark shows that the older mark can stay.
-    prove every paper in all_ballots {
-      if @allows(paper) and mark.fits(paper) { with_older.all(one => one.fits(paper)) }
-    }
-
-    if older != mark and is_possible(with_older) { kept = with_older }
-  }
-
-  @marks = kept
-}
-
-// Makes the mark, or rubs it out if it's already there.
-pub fn Row.toggle(edit self, mark: Mark) {
-  if @marks.has(mark) { @marks.retain(other => other != mark) } else { @add(mark) }
-}
-
-// Rubs out each mark that this ballot goes against.
-pub fn Row.correct(edit self, truth: Ballot) {
-  claim @allows(truth)
-  claim every mark: Mark {
-    @marks.has(mark) == (old @marks.has(mark) and mark.fits(truth))
-  }
-
-  @marks.retain(mark => mark.fits(truth))
-}
-
-// Adds a mark that's true of `truth`. If the row can't take it, it's the wrong marks that give way.
-pub fn Row.add_advised(edit self, mark: Mark, truth: Ballot) {
-  claim @marks.has(mark)
-  claim every kept in @marks { kept == mark or old @marks.has(kept) }
-  claim every older in old @marks {
-    if mark.fits(truth) and older.fits(truth) { @marks.has(older) }
-  }
-
-  proof ballot.is_listed(truth)
-  if not is_possible(@marks + [mark]) { @correct(truth) }
-  @add(mark)
-}
-
-// Makes a settled rank open again, by rubbing out the latest marks that settle it.
-pub fn Row.reopen(edit self, rank: Rank) {
-  var kept = Row.blank()
-  for mark in @marks {
-    var with_mark = copy kept
-    with_mark.add(mark)
-    if with_mark.settled(rank) is none { kept = with_mark }
-  }
-
-  self = kept
+  marking.left_by(@marks)
 }
 
 // The names stay blank where the tally sheet gives them.
@@ -139,6 +76,77 @@ pub data Grid { rows: List<Row>, names: Names = Names.blank() } where rows.size 
 pub Grid is Json
 
 pub fn Grid.blank() -> Grid { Grid { rows: List.filled(voter_count, Row.blank()) } }
+
+// A place for one candidate, which is a voter's choice or the name of a round's loser.
+pub type Slot = choice(Voter, Rank) | name(Round)
+
+pub type GridMark = on_row(Voter, Mark) | on_names(NameMark)
+
+// Those who can be marked there.
+pub fn Slot.faces(self) -> [Candidate] {
+  match self {
+    :choice(_, _) => Candidate.all
+    :name(_) => loser_faces
+  }
+}
+
+pub fn Slot.mark(self, tool: Tool, candidate: Candidate) -> GridMark {
+  require @faces().has(candidate)
+
+  match self {
+    :choice(voter, rank) => :on_row(voter, Mark { tool, rank, candidate })
+    :name(round) => :on_names(NameMark { tool, round, candidate })
+  }
+}
+
+pub fn Grid.has(self, wanted: GridMark) -> Bool {
+  match wanted {
+    :on_row(voter, mark) => @rows[voter].marks.has(mark)
+    :on_names(mark) => @names.marks.has(mark)
+  }
+}
+
+pub fn Grid.add(edit self, made: GridMark) {
+  match made {
+    :on_row(voter, mark) => marking.add(edit @rows[voter].marks, mark)
+    :on_names(mark) => marking.add(edit @names.marks, mark)
+  }
+}
+
+// Makes the mark, or rubs it out if it's already there.
+pub fn Grid.toggle(edit self, made: GridMark) {
+  if not @has(made) { return @add(made) }
+  match made {
+    :on_row(voter, mark) => @rows[voter].marks.retain(other => other != mark)
+    :on_names(mark) => @names.marks.retain(other => other != mark)
+  }
+}
+
+pub fn Grid.reopen(edit self, slot: Slot) {
+  match slot {
+    :choice(voter, rank) => marking.reopen(edit @rows[voter].marks, rank)
+    :name(round) => marking.reopen(edit @names.marks, round)
+  }
+}
+
+// Adds a mark that's true of these ballots and losers, and only wrong marks give way to it.
+pub fn Grid.add_advised(edit self, made: GridMark, ballots: Ballots, losers: Losers) {
+  proved require all_orders.has(losers)
+
+  match made {
+    :on_row(voter, mark) => {
+      proof ballot.is_listed(ballots[voter])
+      marking.add_advised(edit @rows[voter].marks, mark, ballots[voter])
+    }
+    :on_names(mark) => marking.add_advised(edit @names.marks, mark, losers)
+  }
+}
+
+pub fn Grid.correct_row(edit self, voter: Voter, truth: Ballot) {
+  marking.correct(edit @rows[voter].marks, truth)
+}
+
+pub fn Grid.correct_names(edit self, truth: Losers) { marking.correct(edit @names.marks, truth) }
 
 pub fn Grid.options(self) -> Options {
   claim every voter, row in @rows {

@@ -1,5 +1,5 @@
 import ./ballot { Rank }
-import ./marks { Mark, Row }
+import ./marks { Grid, Mark, Names }
 
 fn place(round: Round, candidate: Candidate) -> NameMark {
   NameMark { tool: :place, round, candidate }
@@ -9,11 +9,13 @@ fn cross(round: Round, candidate: Candidate) -> NameMark {
   NameMark { tool: :cross, round, candidate }
 }
 
-fn names_of(marks: [NameMark]) -> Names {
-  var marked = Names.blank()
-  for mark in marks { marked.add(mark) }
-  marked
+fn grid_of(marks: [NameMark]) -> Grid {
+  var grid = Grid.blank()
+  for mark in marks { grid.add(:on_names(mark)) }
+  grid
 }
+
+fn names_of(marks: [NameMark]) -> Names { grid_of(marks).names }
 
 expect Set.of(Names.blank().orders()).size == 6
 
@@ -34,13 +36,17 @@ test "the last face of a row can be crossed out, which brings back the oldest" {
 }
 
 test "names are marked just as a ballot is that has to end with the goat" (marks: List<NameMark>) {
-  var row = Row.blank()
+  var grid = Grid.blank()
   for mark in marks {
-    row.add(Mark { tool: :place, rank: :last, candidate: :goat })
-    row.add(Mark { tool: mark.tool, rank: Rank.all[mark.round], candidate: mark.candidate })
+    grid.add(:on_row(0, Mark { tool: :place, rank: :last, candidate: :goat }))
+    grid.add(:on_row(0, Mark {
+      tool: mark.tool,
+      rank: Rank.all[mark.round],
+      candidate: mark.candidate,
+    }))
   }
 
-  rankings = row.ballots().filter(paper => paper.last == :goat)
+  rankings = grid.rows[0].ballots().filter(paper => paper.last == :goat)
   expect names_of(marks).orders()
     == rankings.map(paper => Losers([paper.first, paper.second, paper.third]))
 }
@@ -49,9 +55,9 @@ test "reopening a row rubs out only marks that would settle it again" (
   marks: List<NameMark>,
   round: Round,
 ) {
-  before = names_of(marks)
-  var after = copy before
-  after.reopen(round)
+  var grid = grid_of(marks)
+  grid.reopen(:name(round))
+  (before, after) = (names_of(marks), grid.names)
   expect losers_in(after.orders(), round).size > 1 and after.marks.all(it => before.marks.has(it))
   for mark in before.marks {
     expect after.marks.has(mark)
