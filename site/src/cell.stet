@@ -2,85 +2,68 @@
 // left.
 import ./art/faces { Face }
 import ./game { game }
-import ./keys { cursor, name_cursor }
-import ./rules/ballot { Candidate, Rank }
+import ./keys { cursor }
+import ./rules/ballot { Candidate }
 import ./rules/fate { out_in }
 import ./rules/marking { Tool }
-import ./rules/marks { Mark, candidates_at }
-import ./rules/names { NameMark, loser_faces, losers_in }
-import ./rules/runoff { Round }
-import ./rules/village { Voter, name_of }
+import ./rules/marks { Slot, candidates_at }
+import ./rules/names { losers_in }
+import ./rules/village { name_of }
 import ./words
 
-// One voter's choice at one rank.
-pub view Cell(game: game, cursor: cursor, voter: Voter, rank: Rank) {
-  live left = candidates_at(game.open_ballots[voter], rank)
-  live label = "{name_of(voter)}'s {rank.name} choice"
+pub view Cell(game: game, cursor: cursor, slot: Slot) {
+  live left = match slot {
+    :choice(voter, rank) => candidates_at(game.open_ballots[voter], rank)
+    :name(round) => losers_in(game.orders, round)
+  }
+
+  live is_name = slot is :name(_)
+  live is_hinted =
+    @is_name and game.is_hint_explained and game.shown_hint is some(hint) and hint.is_about_names()
 
   <div
     class="cell"
-    id="cell-{voter}-{rank.name}"
+    class.name={@is_name}
+    class.lit={@is_hinted}
+    id={cursor.id_of(slot)}
     role="group"
-    aria-label={@label}
+    aria-label={label_of(slot)}
     aria-description={words.listed(@left.map(words.the), by: "or")}
-    tabindex={if cursor.voter == voter and cursor.rank == rank { 0 } else { -1 }}
-    on.focusin={cursor.rest_at(voter, rank)}
+    tabindex={if cursor.slot == slot { 0 } else { -1 }}
+    on.focusin={cursor.rest_at(slot)}
     on.keydown={cursor.press(event)}
     on.contextmenu.prevent={}
   >
     if @left is [only] {
-      <Settled label={@label} candidate={only} on.reopen={game.reopen(:choice(voter, rank))}/>
+      <Settled label={label_of(slot)} candidate={only} on.reopen={game.reopen(slot)}/>
     } else {
-      for candidate in Candidate.all {
+      for candidate in slot.faces() {
         <Choice
-          label="{name_of(voter)}: {candidate.title} {rank.name}"
+          label={face_label(slot, candidate)}
           candidate={candidate}
           is_left={@left.has(candidate)}
-          is_crossed={game.grid.rows[voter].marks.has(Mark { tool: :cross, rank, candidate })}
-          advised={game.advised(voter, rank, candidate)}
+          is_crossed={game.grid.has(slot.mark(:cross, candidate))}
+          advised={game.advised(slot, candidate)}
           tool={game.tool}
-          on.mark={game.toggle(:on_row(voter, Mark { tool: value, rank, candidate }))}
+          on.mark={game.toggle(slot.mark(value, candidate))}
         />
       }
     }
   </div>
 }
 
-// The eaten name of whoever went out in one round.
-pub view NameCell(game: game, cursor: name_cursor, round: Round) {
-  live left = losers_in(game.orders, round)
-  live label = out_in(round).title
-  live is_hinted =
-    game.is_hint_explained and game.shown_hint is some(hint) and hint.is_about_names()
+fn label_of(slot: Slot) -> Text {
+  match slot {
+    :choice(voter, rank) => "{name_of(voter)}'s {rank.name} choice"
+    :name(round) => out_in(round).title
+  }
+}
 
-  <div
-    class="cell name"
-    class.lit={@is_hinted}
-    id={cursor.id_of(round)}
-    role="group"
-    aria-label={@label}
-    aria-description={words.listed(@left.map(words.the), by: "or")}
-    tabindex={if cursor.round == round { 0 } else { -1 }}
-    on.focusin={cursor.rest_at(round)}
-    on.keydown={cursor.press(event)}
-    on.contextmenu.prevent={}
-  >
-    if @left is [only] {
-      <Settled label={@label} candidate={only} on.reopen={game.reopen(:name(round))}/>
-    } else {
-      for candidate in loser_faces {
-        <Choice
-          label="{@label}: {candidate.title}"
-          candidate={candidate}
-          is_left={@left.has(candidate)}
-          is_crossed={game.grid.names.marks.has(NameMark { tool: :cross, round, candidate })}
-          advised={game.advised_name(round, candidate)}
-          tool={game.tool}
-          on.mark={game.toggle(:on_names(NameMark { tool: value, round, candidate }))}
-        />
-      }
-    }
-  </div>
+fn face_label(slot: Slot, candidate: Candidate) -> Text {
+  match slot {
+    :choice(voter, rank) => "{name_of(voter)}: {candidate.title} {rank.name}"
+    :name(round) => "{out_in(round).title}: {candidate.title}"
+  }
 }
 
 view Settled(label: Str, candidate: Candidate, on.reopen) {

@@ -2,13 +2,13 @@
 import json { Json }
 import storage
 import extra/undo
-import ./keys { name_id }
-import ./rules/ballot { Candidate, Rank }
+import ./keys { cell_id }
+import ./rules/ballot { Candidate }
 import ./rules/clue { Clue, Habit }
 import ./rules/fate { Fate }
 import ./rules/hint { Advice, Hint }
 import ./rules/marking { Tool }
-import ./rules/marks { Entry, Grid, GridMark, Mark, Slot }
+import ./rules/marks { Entry, Grid, GridMark, Slot }
 import ./rules/options { Answer }
 import ./rules/runoff { Round }
 import ./rules/setter
@@ -31,7 +31,7 @@ pub type Spotlight = number(Habit) | voter(Voter)
 fn place_of(given: Hint) -> HtmlName {
   if given.voters().first() is some(voter) { return "voter-{voter}" }
   round = if given is :deduction(found) { found.name_advice?.round } else { none }
-  name_id(:page, round else 1)
+  cell_id(:name(round else 1))
 }
 
 pub helper game(village: Village) {
@@ -179,20 +179,12 @@ pub helper game(village: Village) {
   }
 
   // The mark that an explained hint advises for this face.
-  pub fn advised(voter: Voter, rank: Rank, candidate: Candidate) -> Tool? {
+  pub fn advised(slot: Slot, candidate: Candidate) -> Tool? {
     if not @is_hint_explained { return none }
     some(:deduction(found)) = @shown_hint else return none
-    Tool.all.first_where(it => found.advice.has(Advice {
-      voter,
-      mark: Mark { tool: it, rank, candidate },
-    }))
-  }
-
-  // The same, for a face on the tally sheet.
-  pub fn advised_name(round: Round, candidate: Candidate) -> Tool? {
-    if not @is_hint_explained { return none }
-    some(:deduction(found)) = @shown_hint else return none
-    mark = try found.name_advice
-    if mark.round == round and mark.candidate == candidate { some(mark.tool) } else { none }
+    Tool.all.first_where(it => match slot.mark(it, candidate) {
+      :on_row(voter, mark) => found.advice.has(Advice { voter, mark })
+      :on_names(mark) => found.name_advice == mark
+    })
   }
 }

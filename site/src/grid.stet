@@ -9,7 +9,7 @@ import ./rules/options { answer_for }
 import ./rules/village { Group, Lane, Voter, name_of }
 
 pub view BallotGrid(game: game) {
-  live keyboard = cursor(game)
+  live keyboard = cursor(game, :choice(0, :first))
 
   <div class="lanes">
     for lane in Lane.all { <LaneRows game={game} cursor={@keyboard} lane={lane}/> }
@@ -68,7 +68,7 @@ view VoterRow(game: game, cursor: cursor, voter: Voter) {
     </div>
     <div class="ranks">
       for rank in Rank.all {
-        <Cell game={game} cursor={cursor} voter={voter} rank={rank}/>
+        <Cell game={game} cursor={cursor} slot={:choice(voter, rank)}/>
       }
     </div>
     <ul class="gossip">

@@ -1,10 +1,9 @@
-// The keyboard: shortcuts for the tools, and cursors that move over the ballots and the names.
+// The keyboard: shortcuts for the tools, and a cursor that moves over the ballots or the names.
 import widgets/shortcuts { Command }
 import ./game { game }
 import ./rules/ballot { Candidate, Rank }
 import ./rules/marking { Tool }
-import ./rules/marks { Mark }
-import ./rules/names { NameMark }
+import ./rules/marks { Slot }
 import ./rules/runoff { Round }
 import ./rules/village { Voter }
 
@@ -70,66 +69,59 @@ const cell_keys: List<Command<CellKey>> = [
     },
   ])
 
-// The Tab key stops at only one cell, which is the one that last had the focus.
-pub helper cursor(game: game) {
-  pub var voter: Voter = 0
-  pub var rank = Rank.first
-  var listener = shortcuts.Listener()
-
-  pub fn rest_at(row: Voter, column: Rank) { (@voter, @rank) = (row, column) }
-
-  pub fn press(event: KeyEvent) {
-    match @listener.press(event, cell_keys) else return {
-      :move(down, right) => go_to(@voter + down, Int(@rank) + right)
-      :reopen => game.reopen(:choice(@voter, @rank))
-      :mark(:cross, candidate) =>
-        game.toggle(:on_row(@voter, Mark { tool: :cross, rank: @rank, candidate }))
-      :mark(:place, candidate) => {
-        game.add(:on_row(@voter, Mark { tool: :place, rank: @rank, candidate }))
-
-        // Moving on lets a whole ballot be typed as a word.
-        if @rank == :last { go_to(@voter + 1, 0) } else { go_to(@voter, Int(@rank) + 1) }
-      }
-    }
-  }
-
-  // At the edge of the grid, the cursor stays where it is.
-  fn go_to(row: Int, column: Int) {
-    rest_at(Voter.of(row) else return, Rank.all.get(column) else return)
-    Window.focus("cell-{@voter}-{@rank.name}")
-  }
-}
-
 // A phone draws the tally sheet a second time, over the grid.
 pub type SheetCopy = page | drawer
 
-pub fn name_id(sheet_copy: SheetCopy, round: Round) -> HtmlName { "name-{sheet_copy.name}-{round}" }
+pub fn cell_id(slot: Slot, sheet_copy: SheetCopy = :page) -> HtmlName {
+  match slot {
+    :choice(voter, rank) => "cell-{voter}-{rank.name}"
+    :name(round) => "name-{sheet_copy.name}-{round}"
+  }
+}
 
-// The same keys mark the eaten names, which are a column of three cells.
-pub helper name_cursor(game: game, sheet_copy: SheetCopy) {
-  pub var round: Round = 0
+// The ballots are a table, and the names are one column. There's nothing past their edges.
+fn moved(slot: Slot, down: Int, right: Int) -> Slot? {
+  match slot {
+    :choice(voter, rank) =>
+      some(:choice(try Voter.of(voter + down), try Rank.all.get(Int(rank) + right)))
+    :name(round) => some(:name(try Round.of(round + down)))
+  }
+}
+
+// Moving on after a letter lets a whole ballot, or all of the names, be typed as a word.
+fn next_to_type(slot: Slot) -> Slot? {
+  match slot {
+    :choice(voter, :last) => moved(:choice(voter, :first), 1, 0)
+    :choice(_, _) => moved(slot, 0, 1)
+    :name(_) => moved(slot, 1, 0)
+  }
+}
+
+// The ballots have one of these, and so does each copy of the names. The Tab key stops at only one
+// of its cells, which is the one that last had the focus.
+pub helper cursor(game: game, start: Slot, sheet_copy: SheetCopy = :page) {
+  pub var slot = start
   var listener = shortcuts.Listener()
 
-  pub fn id_of(row: Round) -> HtmlName { name_id(sheet_copy, row) }
+  pub fn id_of(cell: Slot) -> HtmlName { cell_id(cell, sheet_copy: sheet_copy) }
 
-  pub fn rest_at(row: Round) { @round = row }
+  pub fn rest_at(cell: Slot) { @slot = cell }
 
   pub fn press(event: KeyEvent) {
     match @listener.press(event, cell_keys) else return {
-      :move(down, _) => go_to(@round + down)
-      :reopen => game.reopen(:name(@round))
-      :mark(_, :goat) => {}
-      :mark(:cross, candidate) =>
-        game.toggle(:on_names(NameMark { tool: :cross, round: @round, candidate }))
+      :move(down, right) => go_to(moved(@slot, down, right))
+      :reopen => game.reopen(@slot)
+      :mark(_, candidate) if not @slot.faces().has(candidate) => {}
+      :mark(:cross, candidate) => game.toggle(@slot.mark(:cross, candidate))
       :mark(:place, candidate) => {
-        game.add(:on_names(NameMark { tool: :place, round: @round, candidate }))
-        go_to(@round + 1)
+        game.add(@slot.mark(:place, candidate))
+        go_to(next_to_type(@slot))
       }
     }
   }
 
-  fn go_to(row: Int) {
-    rest_at(Round.of(row) else return)
-    Window.focus(id_of(@round))
+  fn go_to(cell: Slot?) {
+    rest_at(cell else return)
+    Window.focus(id_of(@slot))
   }
 }

@@ -2,10 +2,10 @@
 import fields
 import extra/data_table
 import ./art/faces { Face }
-import ./cell { NameCell }
+import ./cell { Cell }
 import ./game { game }
 import ./gossip { Verdict }
-import ./keys { SheetCopy, name_cursor }
+import ./keys { SheetCopy, cursor }
 import ./prose { Prose }
 import ./rules/ballot { Candidate }
 import ./rules/clue { Habit }
@@ -30,7 +30,7 @@ pub view Paperwork(game: game, sheet_copy: SheetCopy) {
 }
 
 view TallySheet(game: game, sheet_copy: SheetCopy) {
-  live keyboard = name_cursor(game, sheet_copy)
+  live keyboard = cursor(game, :name(0), sheet_copy: sheet_copy)
   live rows = game.sheet.rows().map(fate => SheetRow { fate })
   live columns = [data_table.column("fate", "Candidate", sortable: false)] + List.filled_by(
     round_fields.size,
@@ -62,7 +62,7 @@ view TallySheet(game: game, sheet_copy: SheetCopy) {
           <Badge candidate={candidate}/>
         } else {
           <span class="fate" aria-hidden="true">{row.fate.title}</span>
-          <NameCell game={game} cursor={@keyboard} round={Int(row.fate)}/>
+          <Cell game={game} cursor={@keyboard} slot={:name(Int(row.fate))}/>
         }
       }
     </data_table.Table>
