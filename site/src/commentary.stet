@@ -47,13 +47,14 @@ fn weakest(ballots: Ballots, gone: [Candidate]) -> List<Candidate> {
 pub fn objection(given: Evidence, entry: Entry) -> Text {
   losers = listed(entry.named.map(the))
   broken = given.broken_by(entry.ballots, entry.named).size.with_noun("clue", "clues")
-  match (dropouts(entry.ballots) == entry.named, given.sheet.names) {
-    (false, some(_)) =>
+  is_in_order = dropouts(entry.ballots) == entry.named
+  match (is_in_order, given.sheet.has_eaten_names()) {
+    (false, false) =>
       "That isn't how it went. On the night, {losers} dropped out in that order, with no ties."
-    (true, some(_)) =>
+    (true, false) =>
       "The right winner, but not the right ballots. They break {broken}, marked in red."
-    (false, none) => "You named {losers} to go out in that order, with no ties. Your marks break {broken}, shown in red."
-    (true, none) =>
+    (false, true) => "You named {losers} to go out in that order, with no ties. Your marks break {broken}, shown in red."
+    (true, true) =>
       "The losers went out as you named them, but your marks break {broken}, shown in red."
   }
 }

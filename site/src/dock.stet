@@ -17,7 +17,7 @@ pub view Dock(game: game) {
       if game.spotlight is some(:number(habit)) { <NumberNote game={game} habit={habit}/> }
       if game.spotlight is some(:voter(voter)) { <VoterNote game={game} voter={voter}/> }
     </div>
-    <div class="tools" class.nameless={game.sheet.names is none}>
+    <div class="tools" class.nameless={game.sheet.has_eaten_names()}>
       <ToolSwitch game={game}/>
       <button
         class="ghost icon"
@@ -118,7 +118,7 @@ view NumbersButton(game: game) {
       <Paperwork game={game} sheet_copy={:drawer}/>
       <div class="drawer-tools">
         // The dock can't be reached from here, and names may need crossing out.
-        if game.sheet.names is none { <ToolSwitch game={game}/> }
+        if game.sheet.has_eaten_names() { <ToolSwitch game={game}/> }
         <button autofocus on.click={@is_open = false}>"Back to the grid"</button>
       </div>
     </dialog.Sheet>

@@ -26,7 +26,7 @@ pub view Mentions(game: game, voter: Voter) {
   if not @neighbors.is_empty() {
     <li class="mention">
       <Icon name={icons.corner_down_right}/>
-      <span>"See also " {words.names(@neighbors)} "."</span>
+      <span>"See also " {words.listed_voters(@neighbors)} "."</span>
     </li>
   }
 }

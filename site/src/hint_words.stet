@@ -5,13 +5,13 @@ import ./rules/fate { Fate, out_in }
 import ./rules/hint { Deduction, Hint, SharedAdvice }
 import ./rules/marking { Tool }
 import ./rules/marks { Mark }
-import ./rules/names as name_marks { NameMark, loser_faces, losers_in }
+import ./rules/names { NameMark, loser_faces, losers_in }
 import ./rules/options { Options, answer_for }
 import ./rules/runoff { Losers, Round, round_count }
 import ./rules/sheet { Sheet }
 import ./rules/solver { supposing }
 import ./rules/village { Group, Voter, lane_of, name_of }
-import ./words { deed, listed, names, the, the_row }
+import ./words { deed, listed, listed_voters, the, the_row }
 
 pub fn nudge(hint: Hint) -> Text {
   found = match hint {
@@ -26,7 +26,7 @@ pub fn nudge(hint: Hint) -> Text {
     some(:between(one, _, other)) => "Compare {name_of(one)}'s ballot with {name_of(other)}'s."
     some(:total(:lane(lane), habit, _)) => "Who on {lane.title} {deed(habit, found.orders)}?"
     some(:total(:village, habit, _)) => "Who {deed(habit, found.orders)}?"
-    else => "There's more to be had from the gossip about {names(hint.voters())}."
+    else => "There's more to be had from the gossip about {listed_voters(hint.voters())}."
   }
 }
 
@@ -76,9 +76,9 @@ fn reason(found: Deduction, sheet: Sheet) -> Text {
 
   (sure, possible) = doers(found.known, group, habit, found.orders)
   if sure.size == total {
-    "{premise} By your marks and the gossip, {names(sure)} did, so nobody else did."
+    "{premise} By your marks and the gossip, {listed_voters(sure)} did, so nobody else did."
   } else {
-    "{premise} By your marks and the gossip, it can only have been {names(possible)}."
+    "{premise} By your marks and the gossip, it can only have been {listed_voters(possible)}."
   }
 }
 
@@ -93,11 +93,11 @@ fn reason_against(cross: NameMark, found: Deduction, sheet: Sheet) -> Text {
       (sure, possible) = doers(found.known, group, habit, supposed)
       "by your marks and the gossip, "
         + if sure.size > total {
-          "{names(sure)} did, which is too many"
+          "{listed_voters(sure)} did, which is too many"
         } else if possible.is_empty() {
           "nobody could have"
         } else {
-          "only {names(possible)} could have, which is too few"
+          "only {listed_voters(possible)} could have, which is too few"
         }
     }
     :between(_, _, _) | :order_of_losers => panic("a name was ruled out by a clue that can't do so")
@@ -152,7 +152,7 @@ fn marks_in_words(shared: SharedAdvice) -> Text {
   var deeds = List<Text>()
   if not placed.is_empty() { deeds.push("put {listed(placed)}") }
   if not crossed.is_empty() { deeds.push("didn't put {listed(crossed, by: "or")}") }
-  "{names(shared.voters)} {deeds.join(", and ")}."
+  "{listed_voters(shared.voters)} {deeds.join(", and ")}."
 }
 
 fn spots(marks: [Mark], tool: Tool) -> List<Text> {

@@ -36,7 +36,7 @@ test "every hint can be put into words" (level: Level, number: u16) {
 // The explanation names just the voters who really have the habit.
 fn expect_true_voters(said: Str, clue: Clue, made: Puzzle) {
   :total(group, habit, total) = clue else return
-  doers = names(group.voters().filter(voter => habit.fits(made.answer[voter], made.losers)))
+  doers = listed_voters(group.voters().filter(voter => habit.fits(made.answer[voter], made.losers)))
   expect total == 0
     or said.contains("the gossip, {doers} did, so nobody else did.")
     or said.contains("it can only have been {doers}.")

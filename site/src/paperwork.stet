@@ -45,11 +45,11 @@ view TallySheet(game: game, sheet_copy: SheetCopy) {
 
   <section
     class="paper tally-sheet"
-    class.nameless={game.sheet.names is none}
+    class.nameless={game.sheet.has_eaten_names()}
     aria-label="The tally sheet"
   >
     <h2>"The tally sheet"</h2>
-    if game.sheet.names is none {
+    if game.sheet.has_eaten_names() {
       <p>"The goat has eaten two numbers, and the losers' names. Pick a face for each row."</p>
     } else {
       <p>"The goat has eaten some of it. Pencil in what you can work out."</p>
@@ -61,8 +61,9 @@ view TallySheet(game: game, sheet_copy: SheetCopy) {
         } else if row.fate.settled(game.sheet.orders()) is some(candidate) {
           <Badge candidate={candidate}/>
         } else {
+          // Only a loser's name is ever eaten, and it's marked by the round that they went out in.
           <span class="fate" aria-hidden="true">{row.fate.title}</span>
-          <Cell game={game} cursor={@keyboard} slot={:name(Int(row.fate))}/>
+          <Cell game={game} cursor={@keyboard} slot={:name(row.fate.last_round)}/>
         }
       }
     </data_table.Table>

@@ -129,4 +129,4 @@ pub fn listed(items: [Text], by: Str = "and") -> Text {
   if items.size == 1 { last } else { "{items[..items.size - 1].join(", ")} {by} {last}" }
 }
 
-pub fn names(voters: [Voter]) -> Text { listed(voters.map(voter => Text(name_of(voter)))) }
+pub fn listed_voters(voters: [Voter]) -> Text { listed(voters.map(voter => Text(name_of(voter)))) }

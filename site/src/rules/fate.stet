@@ -2,11 +2,12 @@
 import ./ballot { Candidate }
 import ./runoff { Losers, Round }
 
-pub table Fate | title: Str {
-  first_out    | "First out"
-  second_out   | "Second out"
-  runner_up    | "Runner-up"
-  goat         | "Goat"
+// A row has numbers up to its `last_round`, which for a loser is the one that they went out in.
+pub table Fate | title: Str   | last_round: Round {
+  first_out    | "First out"  | 0
+  second_out   | "Second out" | 1
+  runner_up    | "Runner-up"  | 2
+  goat         | "Goat"       | 2
 }
 
 pub fn Fate.holder(self, losers: Losers) -> Candidate {
@@ -26,6 +27,6 @@ pub fn Fate.settled(self, orders: [Losers]) -> Candidate? {
   if orders.all(losers => @holder(losers) == candidate) { some(candidate) } else { none }
 }
 
-pub fn Fate.is_standing(self, round: Round) -> Bool { round <= Int(self) }
+pub fn Fate.is_standing(self, round: Round) -> Bool { round <= @last_round }
 
 pub fn out_in(round: Round) -> Fate { Fate.all[round] }

@@ -170,7 +170,7 @@ pub fn next(puzzle: Puzzle, grid: Grid) -> Hint? {
   (clues, orders) = (puzzle.evidence.clues(), grid.orders(puzzle.evidence.sheet))
   if not orders.has(puzzle.losers) { return :wrong_name }
   var found = try deduce(clues, grid.options(), orders)
-  if puzzle.evidence.sheet.names is none { found = on_fewest_names(found, clues, grid.names) }
+  if puzzle.evidence.sheet.has_eaten_names() { found = on_fewest_names(found, clues, grid.names) }
   proof is_worth_giving(found, grid, puzzle)
   :deduction(found)
 }

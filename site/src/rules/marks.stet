@@ -161,10 +161,10 @@ pub fn Grid.orders(self, sheet: Sheet) -> List<Losers> {
   claim not result.is_empty()
   claim every losers: Losers {
     result.has(losers)
-      == (sheet.orders().has(losers) and (sheet.names is not none or @names.allows(losers)))
+      == (sheet.orders().has(losers) and (not sheet.has_eaten_names() or @names.allows(losers)))
   }
 
-  if sheet.names is none { @names.orders() } else { sheet.orders() }
+  if sheet.has_eaten_names() { @names.orders() } else { sheet.orders() }
 }
 
 pub spec fn Grid.allows(self, ballots: Ballots) -> Bool {

@@ -42,7 +42,7 @@ test "an election with a tie for who drops out is refused" {
 }
 
 fn without_names(given: Evidence, tallies: List<sheet.Tally>) -> Evidence {
-  Evidence { ..given, sheet: sheet.Sheet { names: none, tallies } }
+  Evidence { ..given, sheet: sheet.Sheet { printed_losers: none, tallies } }
 }
 
 test "the numbers can settle the names, and no other order is accepted" {

@@ -37,12 +37,12 @@ pub fn comeback_losers() -> Losers { [:vicar, :squire, :baker] }
 pub fn all_but_edie(
   gossip: List<Clue> = [],
   head_to_heads: List<HeadToHead> = [],
-  has_names: Bool = true,
+  eats_names: Bool = false,
 ) -> Evidence {
   told =
     [0, 1, 2, 3, 5, 6, 7, 8, 9, 10, 11].map(voter => Clue.about(voter, :exactly(comeback()[voter])))
   Evidence {
-    sheet: sheet.written_for(comeback(), comeback_losers(), has_names: has_names),
+    sheet: sheet.written_for(comeback(), comeback_losers(), eats_names: eats_names),
     head_to_heads,
     gossip: told + gossip,
   }
@@ -50,7 +50,7 @@ pub fn all_but_edie(
 
 // The same with its names eaten, and with Edie's last choice, which makes it a puzzle.
 pub fn nameless_comeback() -> Puzzle {
-  given = all_but_edie(gossip: [:about(4, :puts(:baker, :last))], has_names: false)
+  given = all_but_edie(gossip: [:about(4, :puts(:baker, :last))], eats_names: true)
   Puzzle.of(given, comeback(), comeback_losers()) else panic("the sample isn't a puzzle")
 }
 

@@ -78,7 +78,7 @@ fn cast_ballots(edit rng: Rng) -> Ballots {
 }
 
 fn nibbled_sheet(edit rng: Rng, level: Level, ballots: Ballots, losers: Losers) -> Sheet {
-  var eaten = sheet.written_for(ballots, losers, has_names: not level.eats_names)
+  var eaten = sheet.written_for(ballots, losers, eats_names: level.eats_names)
   for _ in 0..level.holes { _ = eaten.tallies.remove(rng.below(eaten.tallies.size)) }
   eaten
 }

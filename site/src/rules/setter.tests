@@ -14,7 +14,7 @@ test "there's a puzzle for any level and number, and the goat comes from behind 
   expect level == :ravenous
     or votes(made.answer, losers[..1], :goat) < votes(made.answer, losers[..1], losers[2])
   expect votes(made.answer, [], losers[0]) > 0
-  expect (made.evidence.sheet.names is none) == (level == :ravenous)
+  expect made.evidence.sheet.has_eaten_names() == (level == :ravenous)
   expect made.evidence.sheet.tallies.size == 9 - level.holes
   expect made.evidence.head_to_heads.size == level.head_to_heads
 }

@@ -12,11 +12,13 @@ pub data Tally { round: Round, fate: Fate, votes: Votes }
 pub fn Tally.clue(self) -> Clue { clue.tally(@round, @fate, @votes) }
 
 // Only some of the numbers can be read. If the names have been eaten too, nothing here tells them.
-pub data Sheet { names: Losers?, tallies: List<Tally> }
+pub data Sheet { printed_losers: Losers?, tallies: List<Tally> }
+
+pub fn Sheet.has_eaten_names(self) -> Bool { @printed_losers is none }
 
 // The orders in which the losers may have gone out, for all that the sheet says.
 pub fn Sheet.orders(self) -> List<Losers> {
-  if @names is some(given) { [given] } else { all_orders }
+  if @printed_losers is some(given) { [given] } else { all_orders }
 }
 
 pub fn row_votes(ballots: [Ballot], losers: Losers, round: Round, fate: Fate) -> Int {
@@ -26,7 +28,7 @@ pub fn row_votes(ballots: [Ballot], losers: Losers, round: Round, fate: Fate) ->
 pub fn Sheet.describes(self, ballots: Ballots, losers: Losers) -> Bool {
   claim if result { @orders().has(losers) }
 
-  (@names is none or @names == losers)
+  (@has_eaten_names() or @printed_losers == losers)
     and elects_goat(ballots, losers)
     and @tallies.all(tally => row_votes(ballots, losers, tally.round, tally.fate) == tally.votes)
 }
@@ -35,7 +37,7 @@ pub fn Sheet.describes(self, ballots: Ballots, losers: Losers) -> Bool {
 pub fn Sheet.rows(self) -> List<Fate> {
   claim every fate: Fate { result.has(fate) }
 
-  given = @names else return Fate.all.list()
+  given = @printed_losers else return Fate.all.list()
   Fate.all.sorted_by(row => Int(row.holder(given)))
 }
 
@@ -145,7 +147,7 @@ fn Sheet.next_mend(self) -> Tally? {
 
 // The sheet with each hole filled that can be, without looking at any ballot.
 pub fn Sheet.mended(self) -> Sheet {
-  claim result.names == @names
+  claim result.printed_losers == @printed_losers
   claim every ballots: Ballots, losers: Losers {
     if @describes(ballots, losers) { result.describes(ballots, losers) }
   }
@@ -197,8 +199,9 @@ pub fn Sheet.clues(self) -> List<Clue> {
 }
 
 // The whole sheet, as the clerk wrote it, with or without the names.
-pub fn written_for(ballots: Ballots, losers: Losers, has_names: Bool = true) -> Sheet {
-  var sheet = Sheet { names: if has_names { some(losers) } else { none }, tallies: [] }
+pub fn written_for(ballots: Ballots, losers: Losers, eats_names: Bool = false) -> Sheet {
+  printed_losers = if eats_names { none } else { some(losers) }
+  var sheet = Sheet { printed_losers, tallies: [] }
   for round in 0..round_count {
     for fate in sheet.rows() {
       if not fate.is_standing(round) { continue }

@@ -10,11 +10,11 @@ pub type Voter = Int where 0 <= it < voter_count
 // One ballot for each voter.
 pub type Ballots = List<Ballot> where it.size == voter_count
 
-const names: List<Text> = [
+const voter_names: List<Text> = [
   "Ada", "Bert", "Cora", "Dev", "Edie", "Finn", "Gwen", "Hugo", "Iris", "Joe", "Kit", "Lena",
 ]
 
-pub fn name_of(voter: Voter) -> Str { names[voter] }
+pub fn name_of(voter: Voter) -> Str { voter_names[voter] }
 
 pub table Lane | title: Str {
   mill         | "Mill Lane"
