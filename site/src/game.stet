@@ -1,8 +1,8 @@
 // The state of one puzzle while it's being played.
-import json { Json }
 import storage
 import extra/undo
 import ./keys { cell_id }
+import ./progress { Progress }
 import ./rules/ballot { Candidate }
 import ./rules/clue { Clue, Habit }
 import ./rules/fate { Fate }
@@ -15,14 +15,6 @@ import ./rules/setter
 import ./rules/sheet { Votes }
 import ./rules/village { Voter }
 import ./villages { Village }
-
-// A number that the player has pencilled into a hole in the tally sheet.
-data Guess { round: Round, candidate: Candidate, votes: Votes }
-
-// The puzzle itself isn't saved, since the setter makes it again from its level and number.
-data Progress { grid: Grid = Grid.blank(), guesses: List<Guess> = [] }
-
-Progress is Json
 
 // A number that's pressed points out its voters, and a voter who's pressed is followed.
 pub type Spotlight = number(Habit) | voter(Voter)
@@ -124,21 +116,11 @@ pub helper game(village: Village) {
     if @history.redo(edit next) { save(next) }
   }
 
-  // A row's guesses are saved under its candidate. If the names are eaten, the first order stands
-  // in for them, so that a guess stays with its row and doesn't tell whose that is.
-  fn filed_under(fate: Fate) -> Candidate { fate.holder(@sheet.orders()[0]) }
-
-  pub fn guess(round: Round, fate: Fate) -> Votes? {
-    candidate = filed_under(fate)
-    @saved.value.guesses.first_where(it => it.round == round and it.candidate == candidate)?.votes
-  }
+  pub fn guess(round: Round, fate: Fate) -> Votes? { @saved.value.guess(@sheet, round, fate) }
 
   pub fn set_guess(round: Round, fate: Fate, guessed: Votes?) {
-    candidate = filed_under(fate)
-    @saved.change(it => {
-      it.guesses.retain(other => other.round != round or other.candidate != candidate)
-      if guessed is some(votes) { it.guesses.push(Guess { round, candidate, votes }) }
-    })
+    printed = @sheet
+    @saved.change(it => it.set_guess(printed, round, fate, guessed))
   }
 
   pub fn start_count() { @counting = @grid.entry(@sheet) }
