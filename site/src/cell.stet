@@ -18,8 +18,10 @@ pub view Cell(game: game, cursor: cursor, slot: Slot) {
   }
 
   live is_name = slot is :name(_)
-  live is_hinted =
-    @is_name and game.is_hint_explained and game.shown_hint is some(hint) and hint.is_about_names()
+  live is_hinted = @is_name
+    and game.is_hint_explained
+    and game.shown_hint is some(hint)
+    and hint.subject() is :names(_)
 
   <div
     class="cell"

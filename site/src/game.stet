@@ -6,7 +6,7 @@ import ./progress { Progress }
 import ./rules/ballot { Candidate }
 import ./rules/clue { Clue, Habit }
 import ./rules/fate { Fate }
-import ./rules/hint { Advice, Hint }
+import ./rules/hint { Hint }
 import ./rules/marking { Tool }
 import ./rules/marks { Entry, Grid, GridMark, Slot }
 import ./rules/options { Answer }
@@ -21,9 +21,10 @@ pub type Spotlight = number(Habit) | voter(Voter)
 
 // The id of the first thing that a hint would change. For a wrong name, that's the middle one.
 fn place_of(given: Hint) -> HtmlName {
-  if given.voters().first() is some(voter) { return "voter-{voter}" }
-  round = if given is :deduction(found) { found.name_advice?.round } else { none }
-  cell_id(:name(round else 1))
+  match given.subject() {
+    :rows(voters) => "voter-{voters[0]}"
+    :names(round) => cell_id(:name(round else 1))
+  }
 }
 
 pub helper game(village: Village) {
@@ -164,9 +165,6 @@ pub helper game(village: Village) {
   pub fn advised(slot: Slot, candidate: Candidate) -> Tool? {
     if not @is_hint_explained { return none }
     some(:deduction(found)) = @shown_hint else return none
-    Tool.all.first_where(it => match slot.mark(it, candidate) {
-      :on_row(voter, mark) => found.advice.has(Advice { voter, mark })
-      :on_names(mark) => found.name_advice == mark
-    })
+    Tool.all.first_where(it => found.step.marks().has(slot.mark(it, candidate)))
   }
 }

@@ -1,8 +1,8 @@
 // A hint in two strengths: a nudge that says where to look, and then the reasoning.
 import ./rules/ballot { all_ballots }
-import ./rules/clue { Clue, Habit }
+import ./rules/clue { Clue, Habit, HabitClue }
 import ./rules/fate { Fate, out_in }
-import ./rules/hint { Deduction, Hint, SharedAdvice }
+import ./rules/hint { Advice, Deduction, Hint, SharedAdvice, by_voter }
 import ./rules/marking { Tool }
 import ./rules/marks { Mark }
 import ./rules/names { NameMark, loser_faces, losers_in }
@@ -20,13 +20,19 @@ pub fn nudge(hint: Hint) -> Text {
     :deduction(found) => found
   }
 
-  lead = if hint.is_about_names() { "A name can be ruled out. " } else { "" }
-  lead + match found.clue {
+  match found.step {
+    :on_ballots(_, _) => where_to_look(found)
+    :on_name(_, _) => "A name can be ruled out. {where_to_look(found)}"
+  }
+}
+
+fn where_to_look(found: Deduction) -> Text {
+  match found.step.clue() {
     some(:about(voter, _)) => "Look at the gossip about {name_of(voter)}."
     some(:between(one, _, other)) => "Compare {name_of(one)}'s ballot with {name_of(other)}'s."
     some(:total(:lane(lane), habit, _)) => "Who on {lane.title} {deed(habit, found.orders)}?"
     some(:total(:village, habit, _)) => "Who {deed(habit, found.orders)}?"
-    else => "There's more to be had from the gossip about {listed_voters(hint.voters())}."
+    else => "There's more to be had from the gossip about {name_of(found.step.rests_on()[0])}."
   }
 }
 
@@ -37,12 +43,11 @@ pub fn explanation(hint: Hint, sheet: Sheet) -> Text {
     :deduction(found) => found
   }
 
-  names_used(found.orders, sheet)
-    + if found.name_advice is some(cross) {
-      "{reason_against(cross, found, sheet)} So {row_of(cross.round)} wasn't {the(cross.candidate)}."
-    } else {
-      "{reason(found, sheet)} {conclusion(found)}"
-    }
+  names_used(found.orders, sheet) + match found.step {
+    :on_ballots(none, advice) => "The gossip about {name_of(advice[0].voter)} is enough, with what you've marked. {conclusion(advice)}"
+    :on_ballots(some(clue), advice) => "{reason(clue, found, sheet)} {conclusion(advice)}"
+    :on_name(given, cross) => "{reason_against(cross, given, found, sheet)} So {row_of(cross.round)} wasn't {the(cross.candidate)}."
+  }
 }
 
 fn row_of(round: Round) -> Text { "the {out_in(round).title.lower_ascii()}" }
@@ -66,9 +71,7 @@ fn names_used(orders: [Losers], sheet: Sheet) -> Text {
   }
 }
 
-fn reason(found: Deduction, sheet: Sheet) -> Text {
-  clue = found.clue
-    else return "The gossip about {name_of(found.advice[0].voter)} is enough, with what you've marked."
+fn reason(clue: Clue, found: Deduction, sheet: Sheet) -> Text {
   premise = quote(clue, found.orders, sheet)
   :total(group, habit, total) =
     clue else return "{premise} Use the marks and the gossip in both rows."
@@ -83,10 +86,9 @@ fn reason(found: Deduction, sheet: Sheet) -> Text {
 }
 
 // Says what would go wrong if the name were right.
-fn reason_against(cross: NameMark, found: Deduction, sheet: Sheet) -> Text {
-  clue = found.clue else panic("a name was ruled out by no clue")
+fn reason_against(cross: NameMark, given: HabitClue, found: Deduction, sheet: Sheet) -> Text {
   supposed = supposing(found.orders, cross.round, cross.candidate)
-  trouble: Text = match clue {
+  trouble: Text = match given {
     :about(_, habit) if answer_for(all_ballots, habit, supposed) == :no => "no ballot could have"
     :about(voter, _) => "by your marks and the gossip, {name_of(voter)}'s can't have"
     :total(group, habit, total) => {
@@ -100,10 +102,9 @@ fn reason_against(cross: NameMark, found: Deduction, sheet: Sheet) -> Text {
           "only {listed_voters(possible)} could have, which is too few"
         }
     }
-    :between(_, _, _) | :order_of_losers => panic("a name was ruled out by a clue that can't do so")
   }
 
-  "{quote(clue, found.orders, sheet)} If {row_of(cross.round)} was {the(cross.candidate)}, then {trouble}."
+  "{quote(given.clue(), found.orders, sheet)} If {row_of(cross.round)} was {the(cross.candidate)}, then {trouble}."
 }
 
 // Those who are sure to have the habit, and those who may have it.
@@ -143,9 +144,7 @@ fn mending(sheet: Sheet, round: Round, fate: Fate, orders: [Losers]) -> Text {
   "The sheet only works if {the_row(fate, orders)} had {votes} in round {round + 1}. "
 }
 
-fn conclusion(found: Deduction) -> Text {
-  "So " + found.shared_advice().map(marks_in_words).join(" ")
-}
+fn conclusion(advice: [Advice]) -> Text { "So " + by_voter(advice).map(marks_in_words).join(" ") }
 
 fn marks_in_words(shared: SharedAdvice) -> Text {
   (placed, crossed) = (spots(shared.marks, :place), spots(shared.marks, :cross))

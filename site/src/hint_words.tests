@@ -94,11 +94,10 @@ test "the voters, numbers and names in an explanation are the true ones" (
     open = move.before.orders(made.evidence.sheet)
     :deduction(found) = move.hint else panic("a hint blamed its own marks")
     expect_true_numbers(said, made)
-    if found.clue is some(used) {
-      match found.name_advice {
-        some(cross) => expect_true_trouble(said, used, cross, open, made)
-        none => expect_true_voters(said, used, made)
-      }
+    match found.step {
+      :on_ballots(none, _) => {}
+      :on_ballots(some(used), _) => expect_true_voters(said, used, made)
+      :on_name(used, cross) => expect_true_trouble(said, used.clue(), cross, open, made)
     }
 
     // The names that it quotes are marked, and are all that it takes for granted.

@@ -73,6 +73,24 @@ pub type Clue =
   // The losers drop out in the sheet's order, with no tie.
   | order_of_losers
 
+// A clue that counts who has a habit. Only this kind is ever used to rule out a name.
+pub type HabitClue = about(Voter, Habit) | total(Group, Habit, Int)
+
+pub fn HabitClue.of(clue: Clue) -> HabitClue? {
+  match clue {
+    :about(voter, habit) => some(:about(voter, habit))
+    :total(group, habit, total) => some(:total(group, habit, total))
+    :between(_, _, _) | :order_of_losers => none
+  }
+}
+
+pub fn HabitClue.clue(self) -> Clue {
+  match self {
+    :about(voter, habit) => :about(voter, habit)
+    :total(group, habit, total) => :total(group, habit, total)
+  }
+}
+
 pub fn tally(round: Round, fate: Fate, votes: Int) -> Clue {
   :total(:village, :counts_for_row(round, fate), votes)
 }

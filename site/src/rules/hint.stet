@@ -1,53 +1,62 @@
 // Finds the player's next step, by the same reasoning that the solver uses.
 import ./ballot { Ballot, Candidate, Rank }
-import ./clue { Clue }
+import ./clue { Clue, HabitClue }
 import ./marking { Tool }
-import ./marks { Grid, Mark, Names }
+import ./marks { Grid, GridMark, Mark, Names }
 import ./names { NameMark }
 import ./options { Options, allows, allows_voters, refutes }
 import ./puzzle { Puzzle }
-import ./runoff { Losers }
+import ./runoff { Losers, Round }
 import ./solver
 import ./village { Ballots, Voter, voter_count }
 
 pub data Advice { voter: Voter, mark: Mark }
 
-// `clue` is none if the gossip about one voter is enough. `marked` is what the grid left open when
-// the step was found, and `known` is what's left of that after the gossip about single voters.
-// `orders` are those left open by the names that the step uses. It advises on ballots or on a name.
-pub data Deduction {
-  clue: Clue?,
-  marked: Options,
-  known: Options,
-  orders: List<Losers>,
-  advice: List<Advice>,
-  name_advice: NameMark?,
+pub type Step =
+  // There's no clue if the gossip about one voter is enough.
+  | on_ballots(clue: Clue?, advice: List<Advice>)
+  | on_name(clue: HabitClue, cross: NameMark)
+
+pub fn Step.clue(self) -> Clue? {
+  match self {
+    :on_ballots(used, _) => used
+    :on_name(used, _) => some(used.clue())
+  }
 }
 
+// A step, with what it takes for granted. `marked` is what the grid left open when it was found,
+// and `known` is what's left of that after the gossip about single voters. `orders` are those left
+// open by the names that it uses.
+pub data Deduction { step: Step, marked: Options, known: Options, orders: List<Losers> }
+
 // The voters whose rows the step reasons from.
-pub fn Deduction.rests_on(self) -> List<Voter> {
-  if @clue is some(used) { used.voters() } else { @advice.map(one => one.voter) }
+pub fn Step.rests_on(self) -> List<Voter> {
+  match self {
+    :on_ballots(none, advice) => advice.map(one => one.voter)
+    :on_ballots(some(used), _) => used.voters()
+    :on_name(used, _) => used.clue().voters()
+  }
 }
 
 // Voters who are all told to make just these marks.
 pub data SharedAdvice { voters: List<Voter>, marks: List<Mark> }
 
-fn Deduction.marks_for(self, voter: Voter) -> List<Mark> {
-  claim every mark: Mark { result.has(mark) == @advice.has(Advice { voter, mark }) }
+fn marks_for(advice: [Advice], voter: Voter) -> List<Mark> {
+  claim every mark: Mark { result.has(mark) == advice.has(Advice { voter, mark }) }
 
-  all_marks.filter(mark => @advice.has(Advice { voter, mark }))
+  all_marks.filter(mark => advice.has(Advice { voter, mark }))
 }
 
 // The advice as it's put into words, in the grid's order.
-pub fn Deduction.shared_advice(self) -> List<SharedAdvice> {
+pub fn by_voter(advice: [Advice]) -> List<SharedAdvice> {
   // No mark is left out, and none is given to a voter that it isn't for.
-  claim every one in @advice {
+  claim every one in advice {
     any shared in result { shared.voters.has(one.voter) and shared.marks.has(one.mark) }
   }
 
   claim every shared in result {
     every voter in shared.voters {
-      every mark in shared.marks { @advice.has(Advice { voter, mark }) }
+      every mark in shared.marks { advice.has(Advice { voter, mark }) }
     }
   }
 
@@ -56,20 +65,29 @@ pub fn Deduction.shared_advice(self) -> List<SharedAdvice> {
   for voter in 0..voter_count {
     invariant every shared in all {
       every other: Voter {
-        shared.voters.has(other) == (@marks_for(other) == shared.marks)
+        shared.voters.has(other) == (marks_for(advice, other) == shared.marks)
       }
     }
 
     invariant every done in 0..voter {
-      @marks_for(done).is_empty() or any shared in all { shared.marks == @marks_for(done) }
+      marks_for(advice, done).is_empty()
+        or any shared in all { shared.marks == marks_for(advice, done) }
     }
 
-    marks = @marks_for(voter)
+    marks = marks_for(advice, voter)
     if marks.is_empty() or all.any(shared => shared.marks == marks) { continue }
-    all.push(SharedAdvice { voters: voters.filter(other => @marks_for(other) == marks), marks })
+    all.push(SharedAdvice {
+      voters: voters.filter(other => marks_for(advice, other) == marks),
+      marks,
+    })
   }
 
   all
+}
+
+// The voters whom the advice is for, in the grid's order.
+pub fn advised_voters(advice: [Advice]) -> List<Voter> {
+  village.Group.village.voters().filter(voter => advice.any(one => one.voter == voter))
 }
 
 pub type Hint = mistake(Voter) | wrong_name | deduction(Deduction)
@@ -78,28 +96,32 @@ spec fn is_sound(advice: [Advice], answer: Ballots) -> Bool {
   every one in advice { one.mark.fits(answer[one.voter]) }
 }
 
-spec fn Deduction.is_true_of(self, ballots: Ballots, losers: Losers) -> Bool {
-  is_sound(@advice, ballots) and if @name_advice is some(mark) { mark.fits(losers) }
+spec fn Step.is_true_of(self, ballots: Ballots, losers: Losers) -> Bool {
+  match self {
+    :on_ballots(_, advice) => is_sound(advice, ballots)
+    :on_name(_, cross) => cross.fits(losers)
+  }
 }
 
-spec fn is_news(mark: Mark, open: [Ballot]) -> Bool {
-  any paper in open { not mark.fits(paper) }
+spec fn is_news(mark: Mark, choices: [Ballot]) -> Bool {
+  any paper in choices { not mark.fits(paper) }
 }
 
 // Whether the ballots and order fit all that the step names: its rows' marks, their own gossip, the
 // names that it uses and its clue.
 spec fn fits_reasons(found: Deduction, clues: [Clue], ballots: Ballots, losers: Losers) -> Bool {
-  (every voter in found.rests_on() { found.marked[voter].has(ballots[voter]) })
+  (every voter in found.step.rests_on() { found.marked[voter].has(ballots[voter]) })
     and solver.keeps_own_gossip(ballots, clues, losers)
     and found.orders.has(losers)
-    and (if found.clue is some(used) { used.holds(ballots, losers) })
+    and (if found.step.clue() is some(used) { used.holds(ballots, losers) })
 }
 
 // The step's clue is one of the puzzle's, and whatever fits its reasons fits its advice too.
 spec fn follows(found: Deduction, clues: [Clue]) -> Bool {
-  (if found.clue is some(used) { clues.has(used) }) and every ballots: Ballots, losers: Losers {
-    if fits_reasons(found, clues, ballots, losers) { found.is_true_of(ballots, losers) }
-  }
+  (if found.step.clue() is some(used) { clues.has(used) })
+    and every ballots: Ballots, losers: Losers {
+      if fits_reasons(found, clues, ballots, losers) { found.step.is_true_of(ballots, losers) }
+    }
 }
 
 // The step's `known` has every ballot that its marks, its names and the gossip leave open.
@@ -116,39 +138,34 @@ spec fn knows_no_more(found: Deduction, clues: [Clue]) -> Bool {
 spec fn is_fair(found: Deduction, clues: [Clue]) -> Bool {
   follows(found, clues)
     and knows_no_more(found, clues)
-    and if found.name_advice is some(mark) {
-      mark.tool == :cross and found.clue is not none and found.advice.is_empty()
-    }
+    and if found.step is :on_name(_, cross) { cross.tool == :cross }
 }
 
 // The step advises something, and all of it is new when these orders are open.
-spec fn has_news(found: Deduction, open: [Losers]) -> Bool {
-  (not found.advice.is_empty() or found.name_advice is not none)
-    and (every one in found.advice { is_news(one.mark, found.marked[one.voter]) })
-    and if found.name_advice is some(mark) {
-      any losers in open { not mark.fits(losers) }
-    }
+spec fn has_news(found: Deduction, orders: [Losers]) -> Bool {
+  match found.step {
+    :on_ballots(_, advice) => not advice.is_empty()
+      and every one in advice { is_news(one.mark, found.marked[one.voter]) }
+    :on_name(_, cross) => any losers in orders { not cross.fits(losers) }
+  }
 }
 
 spec fn gives_same_advice(one: Deduction, other: Deduction) -> Bool {
-  one.clue == other.clue
-    and one.marked == other.marked
-    and one.advice == other.advice
-    and one.name_advice == other.name_advice
+  one.step == other.step and one.marked == other.marked
 }
 
 pub fn next(puzzle: Puzzle, grid: Grid) -> Hint? {
   // A row or a name is blamed only if it's wrong, and a wrong one comes before any other hint.
-  spec open = grid.orders(puzzle.evidence.sheet)
+  spec open_orders = grid.orders(puzzle.evidence.sheet)
   claim if result is some(:mistake(voter)) {
     not grid.rows[voter].allows(puzzle.answer[voter])
   } else {
     every voter, row in grid.rows { row.allows(puzzle.answer[voter]) }
-      and (result is some(:wrong_name)) == not open.has(puzzle.losers)
+      and (result is some(:wrong_name)) == not open_orders.has(puzzle.losers)
   }
 
   // Whatever it says to mark is true.
-  claim if result is some(:deduction(found)) { found.is_true_of(puzzle.answer, puzzle.losers) }
+  claim if result is some(:deduction(found)) { found.step.is_true_of(puzzle.answer, puzzle.losers) }
 
   // It follows from the reasons that are given, so it's never a peek at the answer.
   claim if result is some(:deduction(found)) {
@@ -157,7 +174,7 @@ pub fn next(puzzle: Puzzle, grid: Grid) -> Hint? {
 
   // Those reasons rule out no order that the player hasn't.
   claim if result is some(:deduction(found)) {
-    every losers in open { found.orders.has(losers) }
+    every losers in open_orders { found.orders.has(losers) }
   }
 
   // It applies when it's given, so it has something new to say.
@@ -177,13 +194,14 @@ pub fn next(puzzle: Puzzle, grid: Grid) -> Hint? {
 
 // A fair step that has news for a right grid is true, and applies to it.
 proof fn is_worth_giving(found: Deduction, grid: Grid, puzzle: Puzzle) {
-  spec open = grid.orders(puzzle.evidence.sheet)
+  spec open_orders = grid.orders(puzzle.evidence.sheet)
 
-  require is_fair(found, puzzle.evidence.clues()) and has_news(found, open)
-  require found.marked == grid.options() and every losers in open { found.orders.has(losers) }
-  require grid.allows(puzzle.answer) and open.has(puzzle.losers)
+  require is_fair(found, puzzle.evidence.clues()) and has_news(found, open_orders)
+  require found.marked == grid.options()
+    and every losers in open_orders { found.orders.has(losers) }
+  require grid.allows(puzzle.answer) and open_orders.has(puzzle.losers)
 
-  claim found.is_true_of(puzzle.answer, puzzle.losers)
+  claim found.step.is_true_of(puzzle.answer, puzzle.losers)
   claim Hint.deduction(found).applies(grid, puzzle)
 
   // The true ballots fit the step's reasons, so no row goes against its gossip.
@@ -202,17 +220,22 @@ fn deduce(clues: [Clue], marked: Options, orders: [Losers]) -> Deduction? {
   claim if result is some(found) { has_news(found, orders) }
 
   known: Options = solver.with_own_gossip(marked, clues, orders)
-  step = Deduction { clue: none, marked, known, orders, advice: [], name_advice: none }
   for voter in 0..voter_count {
     advice = advise(voter, marked[voter], known[voter])
-    if not advice.is_empty() { return Deduction { ..step, advice } }
+    if not advice.is_empty() {
+      return Deduction { step: :on_ballots(none, advice), marked, known, orders }
+    }
   }
 
   for clue in clues {
-    name_advice = solver.name_step(known, clue, orders)
-    if name_advice is not none { return Deduction { ..step, clue, name_advice } }
+    if HabitClue.of(clue) is some(given) and solver.name_step(known, given, orders) is some(cross) {
+      return Deduction { step: :on_name(given, cross), marked, known, orders }
+    }
+
     advice = advise_from(clue, marked, known, orders)
-    if not advice.is_empty() { return Deduction { ..step, clue, advice } }
+    if not advice.is_empty() {
+      return Deduction { step: :on_ballots(clue, advice), marked, known, orders }
+    }
   }
 
   none
@@ -263,11 +286,12 @@ fn Deduction.widen(edit self, clues: [Clue], orders: [Losers]) -> Bool {
   claim if result { @orders == orders } else { @orders == old @orders }
 
   known: Options = solver.with_own_gossip(copy @marked, clues, orders)
-  is_same = match (@clue, @name_advice) {
-    (some(used), some(cross)) =>
+  is_same = match @step {
+    :on_ballots(none, advice) =>
+      advice.all(one => known[one.voter].all(paper => one.mark.fits(paper)))
+    :on_ballots(some(used), advice) => advise_from(used, @marked, known, orders) == advice
+    :on_name(used, cross) =>
       refutes(known, used, solver.supposing(orders, cross.round, cross.candidate))
-    (some(used), none) => advise_from(used, @marked, known, orders) == @advice
-    (none, _) => @advice.all(one => known[one.voter].all(paper => one.mark.fits(paper)))
   }
 
   if is_same { (@known, @orders) = (known, orders.list()) }
@@ -285,31 +309,47 @@ fn advise(voter: Voter, marked: [Ballot], left: [Ballot]) -> List<Advice> {
     one.voter == voter and left.all(paper => one.mark.fits(paper)) and is_news(one.mark, marked)
   }
 
-  var advice = List<Advice>(), open = marked.list()
+  var advice = List<Advice>(), choices = marked.list()
   for mark in all_marks {
-    invariant every paper in open { marked.has(paper) }
+    invariant every paper in choices { marked.has(paper) }
 
-    if left.all(paper => mark.fits(paper)) and not open.all(paper => mark.fits(paper)) {
+    if left.all(paper => mark.fits(paper)) and not choices.all(paper => mark.fits(paper)) {
       advice.push(Advice { voter, mark })
-      open.retain(paper => mark.fits(paper))
+      choices.retain(paper => mark.fits(paper))
     }
   }
 
   advice
 }
 
-// The voters whose rows the hint would change.
-pub fn Hint.voters(self) -> List<Voter> {
+// What a hint would change. A wrong name may be any of the three, so it has no round.
+pub type Subject = rows(List<Voter>) | names(round: Round?)
+
+pub fn Hint.subject(self) -> Subject {
   match self {
-    :mistake(voter) => [voter]
-    :wrong_name => []
-    :deduction(found) =>
-      village.Group.village.voters().filter(voter => found.advice.any(one => one.voter == voter))
+    :mistake(voter) => :rows([voter])
+    :wrong_name => :names(none)
+    :deduction(found) => match found.step {
+      :on_ballots(_, advice) => :rows(advised_voters(advice))
+      :on_name(_, cross) => :names(cross.round)
+    }
   }
 }
 
-pub fn Hint.is_about_names(self) -> Bool {
-  self is :wrong_name or (self is :deduction(found) and found.name_advice is not none)
+// The marks that the step says to make.
+pub fn Step.marks(self) -> List<GridMark> {
+  match self {
+    :on_ballots(_, advice) => advice.map(one => GridMark.on_row(one.voter, one.mark))
+    :on_name(_, cross) => [:on_names(cross)]
+  }
+}
+
+spec fn Hint.ballot_advice(self) -> [Advice] {
+  if self is :deduction(found) and found.step is :on_ballots(_, advice) { advice } else { [] }
+}
+
+spec fn Hint.name_advice(self) -> NameMark? {
+  if self is :deduction(found) and found.step is :on_name(_, cross) { some(cross) } else { none }
 }
 
 spec fn keeps_true_marks(before: Grid, after: Grid, answer: Ballots) -> Bool {
@@ -324,27 +364,22 @@ pub fn Hint.follow(self, edit grid: Grid, puzzle: Puzzle) {
   claim if self is :mistake(voter) { grid.rows[voter].allows(puzzle.answer[voter]) }
 
   // Following true advice leaves a right grid right.
-  claim if self is :deduction(step)
-      and is_sound(step.advice, puzzle.answer)
-      and (old grid).allows(puzzle.answer) {
-    grid.allows(puzzle.answer)
-  }
+  spec advice = @ballot_advice()
+  spec is_true = is_sound(advice, puzzle.answer)
+  claim if is_true and (old grid).allows(puzzle.answer) { grid.allows(puzzle.answer) }
 
   // Whatever has been marked since the hint was given, it costs the player no mark that's true.
-  spec is_true = if self is :deduction(step) { is_sound(step.advice, puzzle.answer) }
   claim if is_true { keeps_true_marks(old grid, grid, puzzle.answer) }
 
   // And all of its advice ends up on the grid.
-  claim if is_true and self is :deduction(step) {
-    every one in step.advice { grid.rows[one.voter].marks.has(one.mark) }
+  claim if is_true {
+    every one in advice { grid.rows[one.voter].marks.has(one.mark) }
   }
 
   // It makes no mark that it didn't advise.
-  claim if self is :deduction(step) {
-    every voter: Voter {
-      every mark in grid.rows[voter].marks {
-        (old grid).rows[voter].marks.has(mark) or step.advice.has(Advice { voter, mark })
-      }
+  claim every voter: Voter {
+    every mark in grid.rows[voter].marks {
+      (old grid).rows[voter].marks.has(mark) or advice.has(Advice { voter, mark })
     }
   }
 
@@ -353,7 +388,7 @@ pub fn Hint.follow(self, edit grid: Grid, puzzle: Puzzle) {
     grid.names.allows(puzzle.losers) and grid.rows == (old grid).rows
   }
 
-  spec name_advice = if self is :deduction(step) { step.name_advice } else { none }
+  spec name_advice = @name_advice()
   claim if name_advice is some(mark) { grid.names.marks.has(mark) }
   claim every mark in grid.names.marks { (old grid).names.marks.has(mark) or name_advice == mark }
   claim if (if name_advice is some(mark) { mark.fits(puzzle.losers) }) {
@@ -362,23 +397,22 @@ pub fn Hint.follow(self, edit grid: Grid, puzzle: Puzzle) {
     }
   }
 
+  proof runoff.order_is_listed(puzzle.answer, puzzle.losers)
   match self {
     :mistake(voter) => grid.correct_row(voter, puzzle.answer[voter])
     :wrong_name => grid.correct_names(puzzle.losers)
-    :deduction(found) => {
-      proof runoff.order_is_listed(puzzle.answer, puzzle.losers)
-      for index, one in found.advice {
-        // Each piece of advice is a true mark too, so the later ones leave it alone.
-        invariant if is_true { keeps_true_marks(old grid, grid, puzzle.answer) }
-        invariant if is_true {
-          every made in found.advice[..index] { grid.rows[made.voter].marks.has(made.mark) }
+    :deduction(found) => match found.step {
+      :on_name(_, cross) => grid.add_advised(:on_names(cross), puzzle.answer, puzzle.losers)
+      :on_ballots(_, given) => {
+        for index, one in given {
+          // Each piece of advice is a true mark too, so the later ones leave it alone.
+          invariant if is_true { keeps_true_marks(old grid, grid, puzzle.answer) }
+          invariant if is_true {
+            every made in given[..index] { grid.rows[made.voter].marks.has(made.mark) }
+          }
+
+          grid.add_advised(:on_row(one.voter, one.mark), puzzle.answer, puzzle.losers)
         }
-
-        grid.add_advised(:on_row(one.voter, one.mark), puzzle.answer, puzzle.losers)
-      }
-
-      if found.name_advice is some(mark) {
-        grid.add_advised(:on_names(mark), puzzle.answer, puzzle.losers)
       }
     }
   }
@@ -386,14 +420,14 @@ pub fn Hint.follow(self, edit grid: Grid, puzzle: Puzzle) {
 
 // Whether the grid already has all that the hint would give it.
 pub fn Hint.is_done(self, grid: Grid, puzzle: Puzzle) -> Bool {
-  open = grid.orders(puzzle.evidence.sheet)
+  orders = grid.orders(puzzle.evidence.sheet)
   match self {
     :mistake(voter) => grid.rows[voter].allows(puzzle.answer[voter])
-    :wrong_name => open.has(puzzle.losers)
-    :deduction(found) => if found.name_advice is some(mark) {
-      open.all(losers => mark.fits(losers))
-    } else {
-      found.advice.all(one => grid.rows[one.voter].ballots().all(paper => one.mark.fits(paper)))
+    :wrong_name => orders.has(puzzle.losers)
+    :deduction(found) => match found.step {
+      :on_ballots(_, advice) =>
+        advice.all(one => grid.rows[one.voter].ballots().all(paper => one.mark.fits(paper)))
+      :on_name(_, cross) => orders.all(losers => cross.fits(losers))
     }
   }
 }
@@ -404,44 +438,44 @@ pub fn Hint.applies(self, grid: Grid, puzzle: Puzzle) -> Bool {
   claim if self is :mistake(voter) { result == not grid.rows[voter].allows(puzzle.answer[voter]) }
 
   // A step only stays up while its rows still rule out every ballot that they did.
-  claim if result and self is :deduction(step) {
-    every voter in step.rests_on() {
+  claim if result and self is :deduction(found) {
+    every voter in found.step.rests_on() {
       every paper: Ballot {
-        if grid.rows[voter].allows(paper) { step.marked[voter].has(paper) }
+        if grid.rows[voter].allows(paper) { found.marked[voter].has(paper) }
       }
     }
   }
 
   // The same goes for the names.
-  spec open = grid.orders(puzzle.evidence.sheet)
-  claim if self is :wrong_name { result == not open.has(puzzle.losers) }
-  claim if result and self is :deduction(step) {
-    every losers in open { step.orders.has(losers) }
+  spec open_orders = grid.orders(puzzle.evidence.sheet)
+  claim if self is :wrong_name { result == not open_orders.has(puzzle.losers) }
+  claim if result and self is :deduction(found) {
+    every losers in open_orders { found.orders.has(losers) }
   }
 
   // No rumor that it quotes is one that the page shows as broken.
-  claim if result and self is :deduction(step) {
+  claim if result and self is :deduction(found) {
     every rumor in puzzle.evidence.gossip {
-      if step.clue == rumor { options.judge(grid.options(), rumor, open) != :no }
+      if found.step.clue() == rumor { options.judge(grid.options(), rumor, open_orders) != :no }
     }
   }
 
   if @is_done(grid, puzzle) { return false }
   :deduction(found) = self else return true
   orders = grid.orders(puzzle.evidence.sheet)
-  found.rests_on().all(voter => found.stands_on(voter, grid.rows[voter].ballots()))
+  found.step.rests_on().all(voter => found.stands_on(voter, grid.rows[voter].ballots()))
     and orders.all(losers => found.orders.has(losers))
     and not found.quotes_broken_rumor(puzzle.evidence.gossip, grid.options(), orders)
 }
 
 // A number isn't a rumor, so breaking one leaves the hint up.
-fn Deduction.quotes_broken_rumor(self, gossip: [Clue], open: Options, orders: [Losers]) -> Bool {
-  @clue is some(used) and gossip.has(used) and options.judge(open, used, orders) == :no
+fn Deduction.quotes_broken_rumor(self, gossip: [Clue], marked: Options, orders: [Losers]) -> Bool {
+  @step.clue() is some(used) and gossip.has(used) and options.judge(marked, used, orders) == :no
 }
 
 // The row has to rule out all that it did. And since a clue's step quotes what the marks and the
 // gossip show together, the row mustn't have come to go against its gossip.
-fn Deduction.stands_on(self, voter: Voter, open: [Ballot]) -> Bool {
-  open.all(paper => @marked[voter].has(paper))
-    and (@clue is none or open.any(paper => @known[voter].has(paper)))
+fn Deduction.stands_on(self, voter: Voter, choices: [Ballot]) -> Bool {
+  choices.all(paper => @marked[voter].has(paper))
+    and (@step.clue() is none or choices.any(paper => @known[voter].has(paper)))
 }

@@ -1,6 +1,6 @@
 // Which ballots each voter may still have cast, and what one clue says about that.
 import ./ballot { Ballot, Candidate }
-import ./clue { Clue, Habit, Link, count_fitting }
+import ./clue { Clue, Habit, HabitClue, Link, count_fitting }
 import ./runoff { Losers, Round, elects_goat, is_weakest, votes }
 import ./village { Ballots, Voter, voter_count }
 
@@ -184,18 +184,19 @@ fn narrow_by_total(
 }
 
 // Whether the clue rules out all of these orders, and for one reason, which a hint can give.
-pub fn refutes(options: Options, clue: Clue, orders: [Losers]) -> Bool {
+pub fn refutes(options: Options, given: HabitClue, orders: [Losers]) -> Bool {
   claim every ballots: Ballots {
     every losers in orders {
-      if result and allows_voters(options, clue, ballots) { not clue.holds(ballots, losers) }
+      if result and allows_voters(options, given.clue(), ballots) {
+        not given.clue().holds(ballots, losers)
+      }
     }
   }
 
-  match clue {
+  match given {
     :about(voter, habit) => answer_for(options[voter], habit, orders) == :no
     :total(group, habit, total) =>
       judge_total(options[group.start()..group.end()], habit, total, orders) == :no
-    :between(_, _, _) | :order_of_losers => false
   }
 }
 

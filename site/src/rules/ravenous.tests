@@ -21,11 +21,13 @@ fn nine_numbers(made: Puzzle) -> List<Int> {
   )
 }
 
-fn marks_ballots(given: Hint) -> Bool { given is :deduction(found) and not found.advice.is_empty() }
+fn marks_ballots(given: Hint) -> Bool {
+  given is :deduction(found) and found.step is :on_ballots(_, advice) and not advice.is_empty()
+}
 
 fn uses_the_sheet(given: Hint) -> Bool {
   given is :deduction(found)
-    and found.clue is some(:total(:village, :counts_for_row(_, _) | :moves_to_row(_, _), _))
+    and found.step.clue() is some(:total(:village, :counts_for_row(_, _) | :moves_to_row(_, _), _))
 }
 
 // Follows every hint from a blank grid, and says whether the last name came in the middle.

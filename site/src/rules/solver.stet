@@ -3,7 +3,7 @@
 // show than the grid has room to mark. While names are missing, it goes by what's true in every
 // order that's still open.
 import ./ballot { Ballot, Candidate, Rank, all_ballots }
-import ./clue { Clue }
+import ./clue { Clue, HabitClue }
 import ./evidence { Evidence }
 import ./names { NameMark, losers_in }
 import ./options { Options, allows, allows_for, allows_voters, narrow, refutes }
@@ -103,7 +103,7 @@ pub fn supposing(orders: [Losers], round: Round, candidate: Candidate) -> List<L
 }
 
 // A name that's still open, and that the clue shows to be wrong.
-pub fn name_step(options: Options, clue: Clue, orders: [Losers]) -> NameMark? {
+pub fn name_step(options: Options, given: HabitClue, orders: [Losers]) -> NameMark? {
   claim if result is some(cross) {
     cross.tool == :cross and any losers in orders { not cross.fits(losers) }
   }
@@ -111,8 +111,8 @@ pub fn name_step(options: Options, clue: Clue, orders: [Losers]) -> NameMark? {
   // The true order is never crossed out.
   claim every ballots: Ballots {
     every losers in orders {
-      if allows_voters(options, clue, ballots)
-          and clue.holds(ballots, losers)
+      if allows_voters(options, given.clue(), ballots)
+          and given.clue().holds(ballots, losers)
           and result is some(cross) {
         cross.fits(losers)
       }
@@ -120,10 +120,10 @@ pub fn name_step(options: Options, clue: Clue, orders: [Losers]) -> NameMark? {
   }
 
   for round in 0..round_count {
-    open = losers_in(orders, round)
-    if open.size <= 1 { continue }
-    for candidate in open {
-      if refutes(options, clue, supposing(orders, round, candidate)) {
+    left = losers_in(orders, round)
+    if left.size <= 1 { continue }
+    for candidate in left {
+      if refutes(options, given, supposing(orders, round, candidate)) {
         return NameMark { tool: :cross, round, candidate }
       }
     }
@@ -164,7 +164,8 @@ pub fn deduce(evidence: Evidence) -> Doubts {
 
 fn first_name_step(options: Options, clues: [Clue], orders: [Losers]) -> NameMark? {
   for clue in clues {
-    if name_step(options, clue, orders) is some(cross) { return cross }
+    given = HabitClue.of(clue) else continue
+    if name_step(options, given, orders) is some(cross) { return cross }
   }
 
   none
