@@ -7,6 +7,8 @@ import ./rules/ballot { Candidate }
 import ./rules/clue { Clue, Habit }
 import ./rules/fate { Fate }
 import ./rules/hint { Hint }
+import ./rules/hint_expiry { applies }
+import ./rules/hint_marking { follow }
 import ./rules/marking { Tool }
 import ./rules/marks { Entry, Grid, GridMark, Slot }
 import ./rules/options { Answer }
@@ -38,7 +40,7 @@ pub helper game(village: Village) {
   // A hint stays up while the player works through it, until it no longer applies or they hide it.
   pub var shown_hint: Hint? = none
   pub var is_hint_explained = false
-  tested claim if @shown_hint is some(shown) { shown.applies(@grid, @puzzle) }
+  tested claim if @shown_hint is some(shown) { applies(shown, @grid, @puzzle) }
 
   // The ballots and names whose count is being shown.
   pub var counting: Entry? = none
@@ -75,7 +77,7 @@ pub helper game(village: Village) {
 
   fn save(next: Grid) {
     @saved.change(it => it.grid = next)
-    if @shown_hint is some(shown) and not shown.applies(next, @puzzle) { @shown_hint = none }
+    if @shown_hint is some(shown) and not applies(shown, next, @puzzle) { @shown_hint = none }
   }
 
   // Changes the grid, as one step for Undo.
@@ -158,7 +160,7 @@ pub helper game(village: Village) {
 
   pub fn follow_hint() {
     (followed, solved) = (@shown_hint else return, @puzzle)
-    change(it => followed.follow(edit it, solved))
+    change(it => follow(followed, edit it, solved))
   }
 
   // The mark that an explained hint advises for this face.

@@ -1,8 +1,10 @@
 // A hint in two strengths: a nudge that says where to look, and then the reasoning.
+import ./rules/advice { Advice, SharedAdvice, by_voter }
 import ./rules/ballot { all_ballots }
 import ./rules/clue { Clue, Habit, HabitClue }
+import ./rules/deduction { Deduction }
 import ./rules/fate { Fate, out_in }
-import ./rules/hint { Advice, Deduction, Hint, SharedAdvice, by_voter }
+import ./rules/hint { Hint }
 import ./rules/marking { Tool }
 import ./rules/marks { Mark }
 import ./rules/names { NameMark, loser_faces, losers_in }

@@ -1,6 +1,7 @@
 import codec
 import sha256
 import ./rules/ballot { Candidate, Rank }
+import ./rules/hint_expiry { applies }
 import ./rules/level { Level }
 import ./rules/marks { Grid }
 import ./rules/puzzle { Puzzle }
@@ -265,7 +266,7 @@ test "whatever is marked next, a hint that still applies quotes no broken rumor"
       if not said.contains(words.sentence(rumor, sheet.orders())) { continue }
       for marked in after_each_mark(move.before, rumor.voters()) {
         if options.judge(marked.options(), rumor, marked.orders(sheet)) != :no { continue }
-        expect not move.hint.applies(marked, made)
+        expect not applies(move.hint, marked, made)
         broken += 1
       }
     }

@@ -1,4 +1,8 @@
+import ./advice { Advice }
+import ./ballot { Candidate }
+import ./hint_marking { follow }
 import ./level { Level }
+import ./names { NameMark }
 import ./samples
 import ./setter
 import ./solving { moves }
@@ -14,14 +18,6 @@ test "hints lead to the answer from any marks, right or wrong" (
   for one in scribbles { grid.add(:on_row(one.voter, one.mark)) }
   solved = moves(puzzle, from: grid).last()?.after else grid
   expect solved.finished() == puzzle.answer
-}
-
-test "a hint gives no mark that its others imply" {
-  open = ballot.all_ballots
-  advice = advise(0, open, [samples.ballot("VGSB")])
-  expect advice.map(one => "{one.mark.tool.name} {one.mark.candidate.name} {one.mark.rank.name}")
-    == ["place vicar first", "place goat second", "place squire third"]
-  expect advise(0, open, open).is_empty()
 }
 
 fn named(round: Int, candidate: Candidate) -> NameMark {
@@ -42,7 +38,7 @@ test "a wrong name is blamed before any step, and only it is rubbed out" {
   grid.add(:on_names(named(0, :vicar)))
   grid.add(:on_names(named(1, :baker)))
   expect next(puzzle, grid) == Hint.wrong_name
-  Hint.wrong_name.follow(edit grid, puzzle)
+  follow(:wrong_name, edit grid, puzzle)
   expect grid.names.marks == [named(0, :vicar)]
 }
 
@@ -55,7 +51,7 @@ test "a step stops applying without a name that it uses, and not without one tha
     var without_first = copy move.before, without_second = copy move.before
     without_first.toggle(:on_names(named(0, :vicar)))
     without_second.toggle(:on_names(named(1, :squire)))
-    (move.hint.applies(without_first, puzzle), move.hint.applies(without_second, puzzle))
+    (applies(move.hint, without_first, puzzle), applies(move.hint, without_second, puzzle))
   })
 
   // The twelve rumors, then the Vicar's number in round 1, and the Squire's in round 2.

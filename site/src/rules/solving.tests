@@ -1,5 +1,7 @@
 // Solving a puzzle by its hints, for the tests that look at each one.
 import ./hint { Hint }
+import ./hint_expiry { is_done }
+import ./hint_marking { follow }
 import ./marks { Grid }
 import ./puzzle { Puzzle }
 
@@ -11,8 +13,8 @@ pub fn moves(puzzle: Puzzle, from: Grid = Grid.blank()) -> List<Move> {
   var grid = copy from, made = List<Move>()
   while hint.next(puzzle, grid) is some(given) {
     before = copy grid
-    given.follow(edit grid, puzzle)
-    expect not given.is_done(before, puzzle) and given.is_done(grid, puzzle)
+    follow(given, edit grid, puzzle)
+    expect not is_done(given, before, puzzle) and is_done(given, grid, puzzle)
     made.push(Move { before, hint: given, after: grid })
   }
 
