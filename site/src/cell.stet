@@ -18,15 +18,11 @@ pub view Cell(game: game, cursor: cursor, slot: Slot) {
   }
 
   live is_name = slot is :name(_)
-  live is_hinted = @is_name
-    and game.is_hint_explained
-    and game.shown_hint is some(hint)
-    and hint.subject() is :names(_)
 
   <div
     class="cell"
     class.name={@is_name}
-    class.lit={@is_hinted}
+    class.lit={@is_name and game.highlights.lights_names}
     id={cursor.id_of(slot)}
     role="group"
     aria-label={label_of(slot)}
@@ -45,7 +41,9 @@ pub view Cell(game: game, cursor: cursor, slot: Slot) {
           candidate={candidate}
           is_left={@left.has(candidate)}
           is_crossed={game.grid.has(slot.mark(:cross, candidate))}
-          advised={game.advised(slot, candidate)}
+          advised={Tool.all.first_where(
+            tool => game.highlights.rings.has(slot.mark(tool, candidate))
+          )}
           tool={game.tool}
           on.mark={game.toggle(slot.mark(value, candidate))}
         />

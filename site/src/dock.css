@@ -59,8 +59,8 @@
 /* A phone has room for one row of tools, so the count only appears once it's ready. */
 @media (width < 42rem) {
   .tools { gap: 0.375rem 0.125rem; padding-inline: 0.25rem }
-  .segmented :global(svg), .tools :global(.hint-button svg), .count:disabled { display: none }
-  .segmented button, .tools :global(.hint-button) { padding-inline: 0.375rem }
+  .segmented :global(svg), .hint-button :global(svg), .count:disabled { display: none }
+  .segmented button, .tools .hint-button { padding-inline: 0.375rem }
 
   /* The icons give way a little before the row would wrap. */
   .tools > .icon { flex: 1; min-width: 2.25rem; max-width: 2.75rem }

@@ -2,21 +2,13 @@
 import icons { Icon }
 import widgets/dialog
 import ./game { game }
-import ./hints { HintButton, HintNote }
+import ./note_views { ShownNote }
 import ./paperwork { Paperwork }
-import ./prose { Prose }
-import ./rules/clue { Habit }
-import ./rules/options { count_possible, count_sure }
-import ./rules/village { Voter, voter_count }
-import ./words
+import ./rules/village { voter_count }
 
 pub view Dock(game: game) {
   <div class="dock">
-    <div role="status">
-      if game.shown_hint is some(hint) { <HintNote game={game} hint={hint}/> }
-      if game.spotlight is some(:number(habit)) { <NumberNote game={game} habit={habit}/> }
-      if game.spotlight is some(:voter(voter)) { <VoterNote game={game} voter={voter}/> }
-    </div>
+    <div role="status"><ShownNote game={game}/></div>
     <div class="tools" class.nameless={game.sheet.has_eaten_names()}>
       <ToolSwitch game={game}/>
       <button
@@ -24,7 +16,7 @@ pub view Dock(game: game) {
         aria-label="Undo"
         data-tip="Undo"
         disabled={not game.can_undo}
-        on.click={game.step_back()}
+        on.click={game.retrace(:back)}
       >
         <Icon name={icons.undo_2}/>
       </button>
@@ -33,7 +25,7 @@ pub view Dock(game: game) {
         aria-label="Redo"
         data-tip="Redo"
         disabled={not game.can_redo}
-        on.click={game.step_forward()}
+        on.click={game.retrace(:forward)}
       >
         <Icon name={icons.redo_2}/>
       </button>
@@ -125,6 +117,12 @@ view NumbersButton(game: game) {
   }
 }
 
+view HintButton(game: game) {
+  <button class="ghost hint-button" disabled={game.is_solved} on.click={game.ask_for_hint()}>
+    <Icon name={icons.lightbulb}/>"Hint"
+  </button>
+}
+
 view CountButton(game: game) {
   live filled = game.open_ballots.count(choices => choices.size == 1)
   live lacks_names = game.orders.size > 1
@@ -139,29 +137,4 @@ view CountButton(game: game) {
       if @lacks_names { ", and names are missing" }
     </button>
   }
-}
-
-view NumberNote(game: game, habit: Habit) {
-  live sure = count_sure(game.open_ballots, habit, game.orders)
-  live unsure = count_possible(game.open_ballots, habit, game.orders) - @sure
-
-  <Note close_label="Stop pointing them out" on.close={game.hide_notes()}>
-    <Prose text="Who {words.deed(habit, game.orders)}? "/>
-    "By your marks, {@sure} did and {@unsure} more may have."
-  </Note>
-}
-
-view VoterNote(game: game, voter: Voter) {
-  <Note close_label="Stop following this ballot" on.close={game.hide_notes()}>
-    <Prose text={words.whereabouts(voter, game.open_ballots[voter], game.orders)}/>
-  </Note>
-}
-
-view Note(close_label: Str, children: view(), on.close) {
-  <div class="note">
-    <p>children()</p>
-    <button class="ghost icon small" aria-label={close_label} on.click={on.close()}>
-      <Icon name={icons.x}/>
-    </button>
-  </div>
 }

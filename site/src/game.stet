@@ -2,9 +2,9 @@
 import storage
 import extra/undo
 import ./keys { cell_id }
+import ./note { Note, Spotlight }
 import ./progress { Progress }
-import ./rules/ballot { Candidate }
-import ./rules/clue { Clue, Habit }
+import ./rules/clue { Clue }
 import ./rules/fate { Fate }
 import ./rules/hint { Hint }
 import ./rules/hint_expiry { applies }
@@ -15,11 +15,7 @@ import ./rules/options { Answer }
 import ./rules/runoff { Round }
 import ./rules/setter
 import ./rules/sheet { Votes }
-import ./rules/village { Voter }
 import ./villages { Village }
-
-// A number that's pressed points out its voters, and a voter who's pressed is followed.
-pub type Spotlight = number(Habit) | voter(Voter)
 
 // The id of the first thing that a hint would change. For a wrong name, that's the middle one.
 fn place_of(given: Hint) -> HtmlName {
@@ -29,18 +25,15 @@ fn place_of(given: Hint) -> HtmlName {
   }
 }
 
+// Undo goes back, and Redo goes forward.
+pub type Direction = back | forward
+
 pub helper game(village: Village) {
   var history = undo.History<Grid>.new()
   pub var tool = Tool.place
 
-  // There's one note at a time.
-  pub var spotlight: Spotlight? = none
-  tested claim @spotlight is none or @shown_hint is none
-
-  // A hint stays up while the player works through it, until it no longer applies or they hide it.
-  pub var shown_hint: Hint? = none
-  pub var is_hint_explained = false
-  tested claim if @shown_hint is some(shown) { applies(shown, @grid, @puzzle) }
+  pub var note = Note.hidden
+  tested claim if @note is :hint(shown, _) { applies(shown, @grid, @puzzle) }
 
   // The ballots and names whose count is being shown.
   pub var counting: Entry? = none
@@ -65,6 +58,9 @@ pub helper game(village: Village) {
   pub live can_undo = @history.can_undo()
   pub live can_redo = @history.can_redo()
 
+  pub live spotlight: Spotlight? = if @note is :spotlight(pressed) { some(pressed) } else { none }
+  pub live highlights = @note.highlights()
+
   // Whether the marks so far keep the clue, break it or leave it open.
   pub fn verdict(clue: Clue) -> Answer { options.judge(@open_ballots, clue, @orders) }
 
@@ -72,12 +68,12 @@ pub helper game(village: Village) {
   fn yield_to_other_tab() {
     @history.clear()
     @counting = none
-    @shown_hint = none
+    @note.put_hint_away()
   }
 
   fn save(next: Grid) {
     @saved.change(it => it.grid = next)
-    if @shown_hint is some(shown) and not applies(shown, next, @puzzle) { @shown_hint = none }
+    @note.keep_up_with(next, @puzzle)
   }
 
   // Changes the grid, as one step for Undo.
@@ -97,26 +93,25 @@ pub helper game(village: Village) {
 
   pub fn reopen(slot: Slot) { change(it => it.reopen(slot)) }
 
-  // These three change marks that the player may not be looking at, so they put any hint away.
+  // Clear, Undo and Redo change marks that the player may not be looking at, so they put any hint
+  // away.
   pub fn clear(asked_about: Grid) {
-    @shown_hint = none
+    @note.put_hint_away()
 
     // A tab that was asleep may find marks that the player wasn't asked about, and those stay.
     change(it => if it == asked_about { it = Grid.blank() })
   }
 
-  pub fn step_back() {
-    @shown_hint = none
+  pub fn retrace(direction: Direction) {
+    @note.put_hint_away()
     @saved.read_again()
     var next = copy @grid
-    if @history.undo(edit next) { save(next) }
-  }
+    has_moved = match direction {
+      :back => @history.undo(edit next)
+      :forward => @history.redo(edit next)
+    }
 
-  pub fn step_forward() {
-    @shown_hint = none
-    @saved.read_again()
-    var next = copy @grid
-    if @history.redo(edit next) { save(next) }
+    if has_moved { save(next) }
   }
 
   pub fn guess(round: Round, fate: Fate) -> Votes? { @saved.value.guess(@sheet, round, fate) }
@@ -135,38 +130,23 @@ pub helper game(village: Village) {
   pub fn toggle_spotlight(pressed: Spotlight) {
     claim never uses Storage
 
-    @spotlight = if @spotlight == pressed { none } else { some(pressed) }
-    @shown_hint = none
+    @note.toggle_spotlight(pressed)
   }
 
-  pub fn hide_notes() {
+  pub fn hide_note() {
     claim never uses Storage
 
-    @spotlight = none
-    @shown_hint = none
+    @note = :hidden
   }
 
-  // Asking once gives a nudge, and asking again explains it.
   pub fn ask_for_hint() {
-    @spotlight = none
-    if @shown_hint is some(shown) {
-      Window.scroll_into_view(place_of(shown))
-      @is_hint_explained = true
-    } else {
-      @shown_hint = hint.next(@puzzle, @grid)
-      @is_hint_explained = false
-    }
+    @note.ask_for_hint(@grid, @puzzle)
+    if @note is :hint(shown, true) { Window.scroll_into_view(place_of(shown)) }
   }
 
   pub fn follow_hint() {
-    (followed, solved) = (@shown_hint else return, @puzzle)
+    :hint(followed, _) = @note else return
+    solved = @puzzle
     change(it => follow(followed, edit it, solved))
-  }
-
-  // The mark that an explained hint advises for this face.
-  pub fn advised(slot: Slot, candidate: Candidate) -> Tool? {
-    if not @is_hint_explained { return none }
-    some(:deduction(found)) = @shown_hint else return none
-    Tool.all.first_where(it => found.step.marks().has(slot.mark(it, candidate)))
   }
 }

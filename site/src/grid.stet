@@ -41,10 +41,7 @@ view VoterRow(game: game, cursor: cursor, voter: Voter) {
   }
 
   live is_followed = game.spotlight == some(:voter(voter))
-  live is_hinted = game.is_hint_explained
-    and game.shown_hint is some(hint)
-    and hint.subject() is :rows(voters)
-    and voters.has(voter)
+  live is_hinted = game.highlights.voters.has(voter)
 
   <div
     class="voter"

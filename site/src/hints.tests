@@ -7,6 +7,7 @@ import ./rules/ballot { Candidate, Rank }
 import ./rules/marking { Tool }
 import ./rules/samples
 import ./rules/village { Group, name_of }
+import ./hint_words
 
 with test_tabs
 

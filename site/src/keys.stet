@@ -7,14 +7,14 @@ import ./rules/marks { Slot }
 import ./rules/runoff { Round }
 import ./rules/village { Voter }
 
-pub type Shortcut = undo | redo | hint | switch_tool | hide_notes
+pub type Shortcut = undo | redo | hint | switch_tool | hide_note
 
 pub const tool_keys: List<Command<Shortcut>> = [
   Command { id: :undo, label: "Undo", keys: "mod+z" },
   Command { id: :redo, label: "Redo", keys: "mod+shift+z" },
   Command { id: :hint, label: "Hint", keys: "h" },
   Command { id: :switch_tool, label: "Switch between Place and Cross out", keys: "x" },
-  Command { id: :hide_notes, label: "Hide a hint or a note", keys: "escape" },
+  Command { id: :hide_note, label: "Hide a hint or a note", keys: "escape" },
 ]
 
 // The whole page listens, and it outlasts each game, so a shortcut waits here for the game to run.
@@ -38,11 +38,11 @@ pub helper tool_shortcuts(game: game) {
 
 fn run(game: game, shortcut: Shortcut) {
   match shortcut {
-    :undo => game.step_back()
-    :redo => game.step_forward()
+    :undo => game.retrace(:back)
+    :redo => game.retrace(:forward)
     :hint => game.ask_for_hint()
     :switch_tool => game.pick_tool(if game.tool == :place { :cross } else { :place })
-    :hide_notes => game.hide_notes()
+    :hide_note => game.hide_note()
   }
 }
 

@@ -23,3 +23,10 @@ test "a number, a hint and a voter each take the one note, and leave nothing of 
   expect tab.texts(note)
     == ["Ada's ballot. Round 1: the Goat. Round 2: the Goat. Round 3: the Goat."]
 }
+
+test "a hint's close button keeps the focus while the hint is explained" {
+  tab = open_tab("/")
+  tab.click("Hint")
+  tab.press_in("Hide the hint", "h")
+  expect tab.is_visible("Mark it for me") and tab.is_focused("Hide the hint")
+}
