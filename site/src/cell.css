@@ -5,7 +5,7 @@
   padding: 0 0.125rem;
   border-radius: 0.5rem;
   background: var(--well);
-  scroll-margin-block: 2rem 8rem;
+  scroll-margin-block: var(--cell-margins);
   user-select: none;
   -webkit-touch-callout: none;
 }
@@ -77,16 +77,8 @@ button {
 }
 
 /* A name's three faces stay on one line, however wide the window is. */
-.name { grid-template: 1fr / repeat(3, 1fr); height: 2.375rem; padding-block: 0 }
+.name { grid-template: 1fr / repeat(3, 1fr); height: 2.375rem; padding-block: 0; scroll-margin-block: var(--name-margins) }
 .name .choice :global(.face) { width: 1.75rem }
 .name .settled { flex-direction: row; justify-content: start; gap: 0.4rem; padding-inline: 0.4rem; font-size: 0.95rem }
 .name .settled :global(.face) { width: 2rem }
 .name.lit { background: var(--glow); box-shadow: 0 0 0 2px var(--gold) }
-
-/* When a hint scrolls to one name, the other two come too, clear of its note and the tools. */
-.name { scroll-margin-block: 9rem calc(33dvh + 9rem) }
-
-/* A phone on its side only has room for the one. */
-@media (height < 30rem) {
-  .name { scroll-margin-block: 1.5rem calc(33dvh + 7.5rem) }
-}

@@ -1,3 +1,51 @@
+/* The dock covers the bottom of the window, so whatever is scrolled to has to stop short of it.
+   Every scroll margin is worked out here, from the heights of a note and of a row of tools. */
+:global(:root) {
+  /* In any window, a note takes a third of the height at most. */
+  --note-height: 33dvh;
+
+  /* This is a row's share of the tools on a touch screen. Change it if you make them taller. */
+  --tool-row-height: 3.5rem;
+
+  /* The tools may wrap to a second row. */
+  --tools-height: calc(2 * var(--tool-row-height));
+  --dock-height: calc(var(--note-height) + var(--tools-height));
+
+  /* The focus clears the tools. A voter also clears a note of a few lines, such as their own. */
+  --cell-margins: 2rem calc(var(--tools-height) + 1rem);
+  --voter-margins: 2rem calc(var(--tools-height) + 6rem);
+}
+
+/* A hint scrolls to a row or a name. A window gets each margin from just one of the rules below.
+   Where there's the height for it, a name brings the other two with it. */
+@media (height >= 30rem) {
+  :global(:root) { --name-margins: 9rem calc(var(--dock-height) + 2rem) }
+}
+
+@media (height < 30rem) {
+  :global(:root) { --name-margins: 1.5rem calc(var(--dock-height) + 0.5rem) }
+}
+
+/* In a large window, a hint usually takes only a few lines. */
+@media (height >= 30rem) and (width >= 42rem) {
+  :global(:root) { --row-margins: var(--voter-margins) }
+}
+
+/* On an upright phone, it may take all of its height. */
+@media (height >= 30rem) and (width < 42rem) {
+  :global(:root) { --row-margins: 2rem calc(var(--dock-height) + 0.5rem) }
+}
+
+/* A phone on its side has no height to spare, so the margin is just the dock. */
+@media (height < 30rem) and (width >= 42rem) {
+  :global(:root) { --row-margins: 0.5rem var(--dock-height) }
+}
+
+/* On a small one, the tools are one row, and the slim line that says what's missing. */
+@media (height < 30rem) and (width < 42rem) {
+  :global(:root) { --row-margins: 0.5rem calc(var(--note-height) + var(--tool-row-height) + 1.5rem) }
+}
+
 .dock {
   position: sticky;
   bottom: 0;
@@ -20,13 +68,12 @@
 .count { min-width: 10.5rem }
 .nameless .count { min-width: 18rem }
 
-/* In any window, a note takes a third of the height at most. */
 .dock :global(.note) {
   display: flex;
   align-items: center;
   justify-content: center;
   gap: 0.75rem;
-  max-height: 33dvh;
+  max-height: var(--note-height);
   padding: 0.375rem 0.75rem;
   background: var(--glow);
 }
@@ -37,7 +84,7 @@
    line covers it, with a pixel to spare, or its edge would show when the page is zoomed. */
 .dock :global(.note p) {
   max-width: 50rem;
-  max-height: calc(33dvh - 0.75rem);
+  max-height: calc(var(--note-height) - 0.75rem);
   margin: 0;
   overflow-y: auto;
   background:

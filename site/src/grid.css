@@ -30,8 +30,8 @@ h2 {
   white-space: nowrap;
 }
 
-/* The margin keeps a row clear of the dock when it's scrolled to. */
-.voter { border-top: 1px solid var(--rule-faint); scroll-margin-block: 2rem 13rem }
+/* The scroll margins are in dock.css, since they keep things clear of the dock. */
+.voter { border-top: 1px solid var(--rule-faint); scroll-margin-block: var(--row-margins) }
 
 .who { position: relative; display: grid }
 
@@ -45,7 +45,7 @@ h2 {
   border-radius: 0.5rem;
   font: 600 1rem var(--font-heading);
   cursor: pointer;
-  scroll-margin-block: 2rem 13rem;
+  scroll-margin-block: var(--voter-margins);
   touch-action: manipulation;
 }
 
@@ -94,16 +94,4 @@ header .ranks {
   .gossip:has(:global(li)) { margin-top: 0.375rem }
   .who button { flex-direction: column; gap: 0; font-size: 0.85rem }
   .answer { position: static }
-
-  /* A hint's note may take a third of the height, on top of two rows of tools. */
-  .voter { scroll-margin-bottom: calc(33dvh + 7.5rem) }
-}
-
-/* A phone on its side has no height to spare, so the margin is just the note and the tools. */
-@media (height < 30rem) {
-  .voter { scroll-margin-block: 0.5rem calc(33dvh + 7rem) }
-}
-
-@media (height < 30rem) and (width < 42rem) {
-  .voter { scroll-margin-bottom: calc(33dvh + 5rem) }
 }
