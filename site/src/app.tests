@@ -1,7 +1,18 @@
 import test_tabs { css, open_tab, role }
-import ./playing { blank_row, read_row }
+import ./playing { blank_row, fill_row, read_row }
 
 with test_tabs
+
+test "the README's first deduction goes as it says" {
+  tab = open_tab("/?level=easy&village=1")
+  fill_row(tab, 1, "VGSB")
+  expect read_row(tab, 1) == "V G S B"
+  expect tab.texts(css(".rumor.verdict-yes"))
+    == ["Bert voted Vicar, Goat, Squire, Baker, out loud."]
+  expect tab.texts(css("#voter-0 .rumor")) == ["Ada peeked, and copied Bert's ballot exactly."]
+  tab.click("Ada: Vicar first")
+  expect tab.texts(css(".tally-1-vicar")) == ["3 2 found"]
+}
 
 test "each village has its own marks and its own undo" {
   tab = open_tab("/")
