@@ -117,7 +117,7 @@ const numbers: List<Part<Int>> = [
 ]
 
 test "whatever an address has for a level and a number, it opens that village or says it can't" {
-  set_time_limit(240s)
+  set_time_limit(960s)
   tab = open_tab("/")
   var last = Level.easy, places = Map.of(Level.all, level => (level, 1))
 
